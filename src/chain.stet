@@ -1,0 +1,112 @@
+// The order of the members, who may accuse whom, and how an accusation changes that order.
+import ./signing { MemberId, Signed }
+
+pub const head_id: MemberId = 0
+
+// With fewer members, a quorum takes all of them and leaves no spare.
+pub const min_members = 4
+
+// The fewest members that are more than two thirds of all.
+pub fn quorum(member_count: Size) -> Size {
+  claim 3 * result > 2 * member_count and 3 * (result - 1) <= 2 * member_count
+
+  2 * member_count / 3 + 1
+}
+
+pub type Chain {
+  pub readonly epoch: Int,              // This is 1 at first, and goes up with each rearrangement.
+  pub readonly active: List<MemberId>,  // Results pass through these, from the head to the tail.
+  pub readonly spares: List<MemberId>,  // The one that has waited longest is first.
+}
+  // The head leads a chain that is just long enough to commit a result, and there is a spare.
+  claim @active.size >= 3 and @spares.size >= 1 and @active[0] == head_id
+  claim @active.size == 2 * (@active.size + @spares.size) / 3 + 1
+  // Every member has exactly one place.
+  claim is_permutation(@active + @spares, range_list(0, @active.size + @spares.size))
+
+// Says that `accused` didn't answer in time for the result with this number.
+pub data Charge { epoch: Int, number: Int, accused: MemberId }
+
+// The accuser is whoever signed it.
+pub type Accusation = Signed<Charge>
+
+pub type Dismissal = other_chain | not_its_successor
+
+pub fn Chain.new(member_count: Size) -> Chain {
+  require member_count >= min_members
+  claim result.member_count() == member_count
+
+  members = List.filled_by(member_count, member => MemberId(member))
+  length = quorum(member_count)
+  Chain { epoch: 1, active: members[..length], spares: members[length..] }
+}
+
+pub fn Chain.member_count(self) -> Size { @active.size + @spares.size }
+
+// The head is at 0, and a spare has no position.
+pub fn Chain.position(self, member: MemberId) -> Size? { @active.find(member) }
+
+pub fn Chain.successor(self, member: MemberId) -> MemberId? {
+  @active.get((try @position(member)) + 1)
+}
+
+pub fn Chain.predecessor(self, member: MemberId) -> MemberId? {
+  @active.get((try @position(member)) - 1)
+}
+
+// True if the accusation is about this chain, and the accused comes right after the accuser in it.
+pub spec fn accuses_successor(chain: Chain, accusation: Accusation) -> Bool {
+  accusation.statement.epoch == chain.epoch and any at in 1..chain.active.size {
+    chain.active[at - 1] == accusation.signer and chain.active[at] == accusation.statement.accused
+  }
+}
+
+// Returns why the accusation doesn't count, or none if it does.
+pub fn Chain.dismissal(self, accusation: Accusation) -> Dismissal? {
+  // A member can accuse its immediate successor in this chain, and nobody else.
+  claim (result is none) == accuses_successor(self, accusation)
+
+  if accusation.statement.epoch != @epoch { return :other_chain }
+  if @successor(accusation.signer) != accusation.statement.accused { return :not_its_successor }
+  none
+}
+
+// Returns the chain that answers an accusation.
+pub fn Chain.rearranged(self, accusation: Accusation) -> Chain {
+  require @dismissal(accusation) is none
+
+  // Earlier accusations no longer count, and the members are the same.
+  claim result.epoch == @epoch + 1 and result.member_count() == @member_count()
+
+  // The spare that has waited longest is drawn in behind the head, and the accused is the last
+  // spare.
+  claim result.active[1] == @spares[0]
+  claim result.spares == @spares[1..] + [accusation.statement.accused]
+
+  // An accuser other than the head becomes the tail.
+  claim accusation.signer == head_id or result.active.last() == accusation.signer
+
+  // No result waits for the accused. Neither of the two can accuse anyone, unless it's the head.
+  claim not result.active.has(accusation.statement.accused)
+  claim every next: Accusation {
+    if accuses_successor(result, next) {
+      next.signer != accusation.statement.accused
+        and (next.signer != accusation.signer or next.signer == head_id)
+    }
+  }
+
+  accuser = accusation.signer
+  at = @position(accuser) else panic("an accuser is in the chain")
+  var active: List<MemberId> = [head_id, @spares[0]]
+  if accuser == head_id {
+    active.extend(@active[2..])
+  } else {
+    active.extend(@active[1..at])
+    active.extend(@active[at + 2..])
+    active.push(accuser)
+  }
+
+  var spares = copy @spares[1..]
+  spares.push(accusation.statement.accused)
+  Chain { epoch: @epoch + 1, active, spares }
+}
