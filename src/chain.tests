@@ -1,8 +1,4 @@
-import ./signing
-
-fn accuse(accuser: MemberId, accused: MemberId, epoch: Int = 1) -> Accusation {
-  signing.issue_key(accuser).sign(Charge { epoch, number: 1, accused })
-}
+import ./helpers { accuse }
 
 test quorum {
   4   => 3

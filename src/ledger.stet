@@ -1,0 +1,88 @@
+// Endorsements, and the results that a member has committed because it saw enough of them.
+import ./chain { quorum }
+import ./plant { TestResult }
+import ./signing { MemberId, Signed }
+
+// A result, and the number that the head gave it. Numbers start at 1.
+pub data Entry { number: Int, result: TestResult }
+
+// An endorsement names no chain, so it stays good when the chain is rearranged.
+pub type Endorsement = Signed<Entry>
+
+// The endorsements of one entry, with a slot for each member, so that nobody counts twice.
+pub type Tally { pub readonly entry: Entry, pub readonly slots: List<Endorsement?> }
+  // A slot only holds its own member's endorsement of exactly this entry.
+  claim every member, slot in @slots {
+    if slot is some(endorsement) {
+      endorsement.signer == member and endorsement.statement == @entry
+    }
+  }
+
+pub fn Tally.new(entry: Entry, member_count: Size) -> Tally {
+  claim result.entry == entry and result.slots.size == member_count
+
+  Tally { entry, slots: List<Endorsement?>.filled(member_count, none) }
+}
+
+// Ignores any that endorse something else, or that aren't from a member.
+pub fn Tally.add(edit self, endorsements: [Endorsement]) {
+  claim @entry == old @entry and @slots.size == old @slots.size
+
+  for endorsement in endorsements {
+    if endorsement.statement == @entry and endorsement.signer < @slots.size {
+      @slots[endorsement.signer] = endorsement
+    }
+  }
+}
+
+pub fn Tally.has_all(self, members: [MemberId]) -> Bool {
+  members.all(member => @slots[member] is not none)
+}
+
+pub fn Tally.endorsements(self) -> List<Endorsement> { @slots.filter_map(slot => slot) }
+
+pub spec fn has_over_two_thirds(tally: Tally, member_count: Int) -> Bool {
+  tally.slots.size == member_count
+    and 3 * tally.slots.count(slot => slot is not none) > 2 * member_count
+}
+
+// What one member has committed. A member that missed some results has gaps until it catches up.
+pub type Ledger {
+  pub readonly member_count: Size,
+  pub readonly committed: Map<Int, Tally> = Map(),  // The key is the result's number.
+  pub readonly height: Size = 0,                    // There is no gap up to this number.
+}
+  // Every committed result has matching endorsements from more than two thirds of all members.
+  claim every number, tally in @committed {
+    tally.entry.number == number and has_over_two_thirds(tally, @member_count)
+  }
+
+  claim every number in 1..=@height { @committed.has(number) }
+
+// True if `now` has every result that `before` had, under the same number.
+pub spec fn keeps_results(before: Ledger, now: Ledger) -> Bool {
+  now.member_count == before.member_count and every number, tally in before.committed {
+    now.committed.get(number) is some(kept) and kept.entry == tally.entry
+  }
+}
+
+pub fn Ledger.new(member_count: Size) -> Ledger { Ledger { member_count } }
+
+pub fn Ledger.holds(self, entry: Entry) -> Bool {
+  @committed.get(entry.number) is some(tally) and tally.entry == entry
+}
+
+// Returns true if this call committed the tally's entry.
+pub fn Ledger.commit(edit self, tally: Tally) -> Bool {
+  // It commits exactly when the number is free and there are enough endorsements.
+  claim result
+    == (not (old @committed).has(tally.entry.number) and has_over_two_thirds(tally, @member_count))
+  claim if result { @holds(tally.entry) } else { identical(self, old self) }
+  claim keeps_results(old self, self)
+
+  if @committed.has(tally.entry.number) or tally.slots.size != @member_count { return false }
+  if tally.slots.count(slot => slot is not none) < quorum(@member_count) { return false }
+  @committed[tally.entry.number] = tally
+  while @committed.has(@height + 1) { @height += 1 }
+  true
+}
