@@ -1,0 +1,89 @@
+// What a sound member is willing to endorse, and why that keeps all members' ledgers in agreement.
+import ./ledger { Endorsement, Entry, Ledger, Tally }
+import ./plant { TestResult }
+import ./signing { Key }
+
+// All that one member has ever endorsed. A rearrangement doesn't clear it.
+pub type Endorser {
+  results: Map<Int, TestResult> = Map(),  // By number.
+  numbers: Map<Size, Int> = Map(),        // By serial.
+}
+  claim every number, endorsed in @results { @numbers.get(endorsed.serial) == number }
+
+pub spec fn has_endorsed(endorser: Endorser, entry: Entry) -> Bool {
+  endorser.results.get(entry.number) == entry.result
+}
+
+pub fn Endorser.new() -> Endorser { Endorser {} }
+
+// Returns none if the member has endorsed another result under this number, or this result under
+// another number. It endorses the same entry as often as it's asked.
+pub fn Endorser.endorse(edit self, key: Key, entry: Entry) -> Endorsement? {
+  // Whatever it signs is remembered, and nothing is forgotten.
+  claim if result is some(signed) { signed.statement == entry and has_endorsed(self, entry) }
+  claim every earlier: Entry {
+    if has_endorsed(old self, earlier) { has_endorsed(self, earlier) }
+  }
+
+  if @results.get(entry.number) is some(earlier) and earlier != entry.result { return none }
+  if @numbers.get(entry.result.serial) is some(earlier) and earlier != entry.number { return none }
+  @results[entry.number] = entry.result
+  @numbers[entry.result.serial] = entry.number
+  key.sign(entry)
+}
+
+// In what follows, `members` has each sound member's Endorser, and none for each liar.
+
+// True if each sound member's endorsement in the tally came from that member's Endorser.
+pub spec fn is_unforged(tally: Tally, members: [Endorser?]) -> Bool {
+  tally.slots.size == members.size and every member in 0..members.size {
+    if tally.slots[member] is not none and members[member] is some(endorser) {
+      has_endorsed(endorser, tally.entry)
+    }
+  }
+}
+
+// If at most a third of the members lie and nobody forges an endorsement, then no two ledgers have
+// different results under one number, or one result under two numbers. The head may be a liar.
+pub proof fn ledgers_agree(a: Ledger, b: Ledger, members: [Endorser?]) {
+  require 3 * members.count(member => member is none) <= members.size
+  require every _, tally in a.committed { is_unforged(tally, members) }
+  require every _, tally in b.committed { is_unforged(tally, members) }
+
+  claim every a_number, in_a in a.committed {
+    every b_number, in_b in b.committed {
+      (a_number == b_number) == (in_a.entry.result == in_b.entry.result)
+    }
+  }
+
+  prove every a_number, in_a in a.committed {
+    every b_number, in_b in b.committed {
+      (a_number == b_number) == (in_a.entry.result == in_b.entry.result)
+    }
+  } by {
+    quorums_agree(in_a, in_b, members)
+  }
+}
+
+// Two quorums share more than a third of the members, so they share a sound one.
+proof fn quorums_agree(a: Tally, b: Tally, members: [Endorser?]) {
+  require 3 * members.count(member => member is none) <= members.size
+  require is_unforged(a, members), ledger.has_over_two_thirds(a, members.size)
+  require is_unforged(b, members), ledger.has_over_two_thirds(b, members.size)
+
+  claim (a.entry.number == b.entry.number) == (a.entry.result == b.entry.result)
+
+  overlap(a.slots, b.slots, members, members.size)
+}
+
+proof fn overlap(a: [Endorsement?], b: [Endorsement?], members: [Endorser?], size: Int) {
+  require 0 <= size <= members.size, a.size == members.size, b.size == members.size
+
+  claim (any at in 0..size {
+    a[at] is not none and b[at] is not none and members[at] is not none
+  })
+    or a[..size].count(slot => slot is not none) + b[..size].count(slot => slot is not none)
+      <= size + members[..size].count(member => member is none)
+
+  if size > 0 { overlap(a, b, members, size - 1) }
+}
