@@ -1,0 +1,31 @@
+// What members say to each other, and what they ask of the world around them. A member's rules take
+// one input and return a list of actions, so they know nothing of the network or the clock.
+import ./chain { Accusation, Chain, Dismissal }
+import ./ledger { Endorsement, Entry, Tally }
+import ./signing { MemberId, Signed }
+
+pub type Ticks = Int
+
+// Says that the signer has committed the entry that came down the chain of this epoch.
+pub data Receipt { epoch: Int, entry: Entry }
+
+pub type Acknowledgment = Signed<Receipt>
+
+// An entry with its endorsements, and the chain as the head last announced it.
+pub data Parcel { announced: Signed<Chain>, entry: Entry, endorsements: List<Endorsement> }
+
+// Any of these may come from a liar, so its receiver checks every part.
+pub type Message =
+  // Goes forward, and gathers endorsements.
+  | pass(Parcel)
+  // Comes back from the tail with all the endorsements, and gathers acknowledgments.
+  | acknowledge(endorsements: List<Endorsement>, List<Acknowledgment>)
+  // Comes back from the accuser, with the endorsements that the result had when it left there.
+  | accuse(Accusation, endorsements: List<Endorsement>)
+
+// Timers are never canceled. A member ignores one that it no longer needs.
+pub type Timer = answer(epoch: Int, number: Int)
+
+pub type Event = committed(Tally) | dismissed(Accusation, Dismissal)
+
+pub type Action = send(to: MemberId, Message) | set_timer(Timer, after: Ticks) | report(Event)
