@@ -26,6 +26,6 @@ pub type Message =
 // Timers are never canceled. A member ignores one that it no longer needs.
 pub type Timer = answer(epoch: Int, number: Int)
 
-pub type Event = committed(Tally) | dismissed(Accusation, Dismissal)
+pub type Event = committed(Tally) | rearranged(Accusation, Chain) | dismissed(Accusation, Dismissal)
 
 pub type Action = send(to: MemberId, Message) | set_timer(Timer, after: Ticks) | report(Event)

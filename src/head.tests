@@ -1,0 +1,61 @@
+// These use four members, so the first chain is 0 1 2, and the spare is 3.
+import ./helpers { accuse, acknowledged_by, endorsed_by, entry, parcel }
+import ./signing
+
+// A head with one result under way, and another in its queue.
+fn busy_head() -> Head {
+  var head = Head(signing.issue_key(0), Chain(4), 1)
+  expect head.submit(entry(1, 1).result)
+    == [:send(1, :pass(parcel(Chain(4), entry(1, 1), [0]))), :set_timer(:answer(1, 1), 6)]
+  expect head.submit(entry(2, 2).result) == []
+  head
+}
+
+fn acknowledgments(members: [Size]) -> Message {
+  :acknowledge(endorsed_by([0, 1, 2], entry(1, 1)), acknowledged_by(members, entry(1, 1)))
+}
+
+test "the head commits on the chain's acknowledgments, and starts the next result" {
+  var head = busy_head()
+  expect head.receive(acknowledgments([1])) == []
+  expect head.receive(acknowledgments([2, 1]))
+    .has(:send(1, :pass(parcel(Chain(4), entry(2, 2), [0]))))
+  expect head.ledger.holds(entry(1, 1)) and head.ledger.height == 1
+  expect head.receive(acknowledgments([2, 1])) == [] and head.time_out(:answer(1, 1)) == []
+}
+
+test "the head answers an accusation once, and sends the same entry down the new chain" {
+  var head = busy_head()
+  accusation = Message.accuse(accuse(1, 2), endorsed_by([0, 1], entry(1, 1)))
+  next = Chain(4).rearranged(accuse(1, 2))
+  expect head.receive(accusation) == [
+    :report(:rearranged(accuse(1, 2), next)),
+    :send(3, :pass(parcel(next, entry(1, 1), [0]))),
+    :set_timer(:answer(2, 1), 6),
+  ]
+  expect head.receive(accusation) == [:report(:dismissed(accuse(1, 2), :other_chain))]
+  expect head.time_out(:answer(1, 1)) == [] and head.chain == next
+}
+
+test "the head ignores an accusation of a stranger, or one with no evidence" {
+  var head = busy_head()
+  expect head.receive(:accuse(accuse(1, 3), endorsed_by([0, 1], entry(1, 1))))
+    == [:report(:dismissed(accuse(1, 3), :not_its_successor))]
+  expect head.receive(:accuse(accuse(1, 2), endorsed_by([0], entry(1, 1)))) == []
+  expect head.chain == Chain(4)
+}
+
+test "a head that hears nothing replaces its successor" {
+  var head = busy_head()
+  expect head.time_out(:answer(1, 1))[0] is :report(:rearranged(accusation, _))
+    and accusation == accuse(0, 1)
+  expect head.chain.active == [0, 3, 2] and head.chain.spares == [1]
+}
+
+test "endorsements from two spoiled chains add up to a quorum" {
+  var head = busy_head()
+  _ = head.receive(:accuse(accuse(1, 2), endorsed_by([0, 1], entry(1, 1))))
+  expect head.ledger.height == 0
+  _ = head.receive(:accuse(accuse(3, 1, epoch: 2), endorsed_by([0, 3], entry(1, 1))))
+  expect head.ledger.holds(entry(1, 1)) and head.chain.epoch == 3
+}
