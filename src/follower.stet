@@ -35,11 +35,20 @@ pub fn Follower.new(key: Key, chain: Chain, max_delay: MaxDelay) -> Follower {
 pub fn Follower.receive(edit self, from: MemberId, message: Message) -> List<Action> {
   claim accuses_fairly(@chain, result)
 
+  // It only moves to a later chain, and only to one that the head has signed.
+  claim @chain == old @chain
+    or (message is :pass(parcel) | :follow(parcel)
+      and parcel.announced.signer == head_id
+      and @chain == parcel.announced.statement
+      and @chain.epoch > (old @chain).epoch)
+
   match message {
     :pass(parcel) => @take_result(from, parcel)
     :acknowledge(endorsements, acknowledgments) =>
       @take_acknowledgments(endorsements, acknowledgments)
     :accuse(accusation, endorsements) => @relay_accusation(accusation, endorsements)
+    :follow(parcel) => @follow(parcel)
+    :confirm(_) => []
   }
 }
 
@@ -102,6 +111,16 @@ fn Follower.acknowledge(edit self, tally: Tally, earlier: [Acknowledgment]) -> L
   var acknowledgments = copy earlier
   acknowledgments.push(@key.sign(Receipt { epoch: @chain.epoch, entry: tally.entry }))
   actions.push(@answer(:acknowledge(tally.endorsements(), acknowledgments)))
+  actions
+}
+
+// The endorsements speak for themselves, so a spare needn't trust whoever sent them.
+fn Follower.follow(edit self, parcel: Parcel) -> List<Action> {
+  @adopt(parcel.announced)
+  var tally = Tally(parcel.entry, @ledger.member_count)
+  tally.add(parcel.endorsements)
+  var actions = @commit(tally)
+  actions.push(:send(head_id, :confirm(@ledger.height)))
   actions
 }
 

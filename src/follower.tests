@@ -100,3 +100,14 @@ test "in a new chain, a member endorses the same entry again, but no other under
   expect follower.receive(1, :pass(parcel(Chain(7), entry(2, 2), [0, 1]))) == []
   expect follower.receive(5, :pass(parcel(next, entry(1, 1), [0, 5]))) is [:send(3, :pass(_)), _]
 }
+
+test "a spare follows the chain, and commits only what a quorum has endorsed" {
+  var spare = member(6)
+  next = Chain(7).rearranged(accuse(0, 1))
+  expect spare.receive(0, :follow(parcel(next, entry(1, 1), [0, 2, 3, 4, 4])))
+    == [:send(0, :confirm(0))]
+  expect spare.chain == next
+  expect spare.receive(0, :follow(parcel(next, entry(1, 1), [0, 2, 3, 4, 5]))).last()
+    == :send(0, :confirm(1))
+  expect spare.ledger.holds(entry(1, 1))
+}

@@ -4,9 +4,9 @@ import ./answer { MaxDelay }
 import ./chain { Accusation, Chain, Charge, accuses_successor, head_id }
 import ./endorser { Endorser }
 import ./ledger { Endorsement, Entry, Ledger, Tally, keeps_results }
-import ./message { Acknowledgment, Action, Message, Parcel, Timer }
+import ./message { Acknowledgment, Action, Message, Parcel, Ticks, Timer }
 import ./plant { TestResult }
-import ./signing { Key }
+import ./signing { Key, MemberId }
 
 pub type Head {
   key: Key,
@@ -16,6 +16,8 @@ pub type Head {
   endorser: Endorser = Endorser(),
   queue: Deque<TestResult> = Deque(),  // Results that have no number yet.
   current: Tally? = none,  // The result that's under way. It keeps its number until it commits.
+  confirmed: List<Size>,  // For each member, the height that it's known to have reached.
+  is_resend_due: Bool = false,
 }
   // Neither a rearrangement nor anything else changes a committed result.
   claim every method { keeps_results(old @ledger, @ledger) }
@@ -29,7 +31,9 @@ pub type Head {
 pub fn Head.new(key: Key, chain: Chain, max_delay: MaxDelay) -> Head {
   require key.owner == head_id
 
-  Head { key, max_delay, chain, ledger: Ledger(chain.member_count()) }
+  member_count = chain.member_count()
+  confirmed = List<Size>.filled(member_count, 0)
+  Head { key, max_delay, chain, ledger: Ledger(member_count), confirmed }
 }
 
 // The plant submits each result once.
@@ -40,7 +44,8 @@ pub fn Head.submit(edit self, take submitted: TestResult) -> List<Action> {
   if @current is none { @start_next() } else { [] }
 }
 
-pub fn Head.receive(edit self, message: Message) -> List<Action> {
+// The network vouches for `from`.
+pub fn Head.receive(edit self, from: MemberId, message: Message) -> List<Action> {
   // Only an accusation of the accuser's successor changes the chain, and only by the usual rule.
   claim @chain == old @chain
     or (message is :accuse(accusation, _)
@@ -51,19 +56,28 @@ pub fn Head.receive(edit self, message: Message) -> List<Action> {
     :acknowledge(endorsements, acknowledgments) =>
       @take_acknowledgments(endorsements, acknowledgments)
     :accuse(accusation, endorsements) => @take_accusation(accusation, endorsements)
-    :pass(_) => []
+    :confirm(height) => @take_confirmation(from, height)
+    :pass(_) | :follow(_) => []
   }
 }
 
-// Accuses the head's own successor, if it still hasn't answered.
 pub fn Head.time_out(edit self, timer: Timer) -> List<Action> {
   // The head can put out nobody but its successor.
   claim @chain == old @chain or @chain.spares == (old @chain).spares[1..] + [(old @chain).active[1]]
 
+  match timer {
+    :answer(epoch, number) => @accuse_successor(epoch, number)
+    :resend => @resend()
+  }
+}
+
+// How long the head waits for its successor. No member waits longer.
+pub fn Head.timeout(self) -> Ticks { answer.timeout(@chain.active.size - 1, @max_delay) }
+
+fn Head.accuse_successor(edit self, epoch: Int, number: Int) -> List<Action> {
   tally = @current else return []
-  number = tally.entry.number
-  if timer != :answer(@chain.epoch, number) { return [] }
-  @rearrange(@key.sign(Charge { epoch: @chain.epoch, number, accused: @chain.active[1] }), tally)
+  if epoch != @chain.epoch or number != tally.entry.number { return [] }
+  @rearrange(@key.sign(Charge { epoch, number, accused: @chain.active[1] }), tally)
 }
 
 fn Head.start_next(edit self) -> List<Action> {
@@ -77,8 +91,8 @@ fn Head.send_down(edit self, take tally: Tally) -> List<Action> {
   tally.add([own])
   @current = tally
   parcel = Parcel { announced: @key.sign(@chain), entry, endorsements: [own] }
-  timeout = answer.timeout(@chain.active.size - 1, @max_delay)
-  [:send(@chain.active[1], :pass(parcel)), :set_timer(:answer(@chain.epoch, entry.number), timeout)]
+  timer = Timer.answer(@chain.epoch, entry.number)
+  [:send(@chain.active[1], :pass(parcel)), :set_timer(timer, @timeout())]
 }
 
 fn Head.take_acknowledgments(
@@ -89,6 +103,10 @@ fn Head.take_acknowledgments(
   entry = @current?.entry else return []
   if not answer.is_acknowledged(@chain, 0, entry, acknowledgments) { return [] }
   tally = answer.tally_with(@chain, @chain.active, entry, endorsements) else return []
+  for signed in acknowledgments {
+    if @confirmed[signed.signer] == entry.number - 1 { @confirmed[signed.signer] += 1 }
+  }
+
   @commit_or_retry(tally)
 }
 
@@ -121,6 +139,42 @@ fn Head.commit_or_retry(edit self, take tally: Tally) -> List<Action> {
   if not @ledger.commit(tally) { return @send_down(tally) }
   @current = none
   var actions: List<Action> = [:report(:committed(tally))]
+  for member in @members_behind() { actions.push(@share(member, tally.entry.number)) }
+  actions.append(@plan_resend())
   actions.append(@start_next())
   actions
+}
+
+// A member that's catching up gets the next result as soon as it confirms the last.
+fn Head.take_confirmation(edit self, from: MemberId, height: Size) -> List<Action> {
+  if height <= @confirmed[from] { return [] }
+  @confirmed[from] = height
+  if height < @ledger.height { [@share(from, height + 1)] } else { [] }
+}
+
+fn Head.resend(edit self) -> List<Action> {
+  @is_resend_due = false
+  var actions = @members_behind().map(member => @share(member, @confirmed[member] + 1))
+  actions.append(@plan_resend())
+  actions
+}
+
+fn Head.plan_resend(edit self) -> List<Action> {
+  if @is_resend_due or @members_behind().is_empty() { return [] }
+  @is_resend_due = true
+  [:set_timer(:resend, @timeout())]
+}
+
+fn Head.members_behind(self) -> List<MemberId> {
+  (@chain.active[1..] + @chain.spares).filter(member => @confirmed[member] < @ledger.height)
+}
+
+fn Head.share(self, member: MemberId, number: Int) -> Action {
+  tally = @ledger.committed.get(number) else panic("the head shares only what it has committed")
+  announced = @key.sign(@chain)
+  :send(member, :follow(Parcel {
+    announced,
+    entry: tally.entry,
+    endorsements: tally.endorsements(),
+  }))
 }

@@ -17,31 +17,31 @@ fn acknowledgments(members: [Size]) -> Message {
 
 test "the head commits on the chain's acknowledgments, and starts the next result" {
   var head = busy_head()
-  expect head.receive(acknowledgments([1])) == []
-  expect head.receive(acknowledgments([2, 1]))
+  expect head.receive(1, acknowledgments([1])) == []
+  expect head.receive(1, acknowledgments([2, 1]))
     .has(:send(1, :pass(parcel(Chain(4), entry(2, 2), [0]))))
   expect head.ledger.holds(entry(1, 1)) and head.ledger.height == 1
-  expect head.receive(acknowledgments([2, 1])) == [] and head.time_out(:answer(1, 1)) == []
+  expect head.receive(1, acknowledgments([2, 1])) == [] and head.time_out(:answer(1, 1)) == []
 }
 
 test "the head answers an accusation once, and sends the same entry down the new chain" {
   var head = busy_head()
   accusation = Message.accuse(accuse(1, 2), endorsed_by([0, 1], entry(1, 1)))
   next = Chain(4).rearranged(accuse(1, 2))
-  expect head.receive(accusation) == [
+  expect head.receive(1, accusation) == [
     :report(:rearranged(accuse(1, 2), next)),
     :send(3, :pass(parcel(next, entry(1, 1), [0]))),
     :set_timer(:answer(2, 1), 6),
   ]
-  expect head.receive(accusation) == [:report(:dismissed(accuse(1, 2), :other_chain))]
+  expect head.receive(1, accusation) == [:report(:dismissed(accuse(1, 2), :other_chain))]
   expect head.time_out(:answer(1, 1)) == [] and head.chain == next
 }
 
 test "the head ignores an accusation of a stranger, or one with no evidence" {
   var head = busy_head()
-  expect head.receive(:accuse(accuse(1, 3), endorsed_by([0, 1], entry(1, 1))))
+  expect head.receive(1, :accuse(accuse(1, 3), endorsed_by([0, 1], entry(1, 1))))
     == [:report(:dismissed(accuse(1, 3), :not_its_successor))]
-  expect head.receive(:accuse(accuse(1, 2), endorsed_by([0], entry(1, 1)))) == []
+  expect head.receive(1, :accuse(accuse(1, 2), endorsed_by([0], entry(1, 1)))) == []
   expect head.chain == Chain(4)
 }
 
@@ -54,8 +54,28 @@ test "a head that hears nothing replaces its successor" {
 
 test "endorsements from two spoiled chains add up to a quorum" {
   var head = busy_head()
-  _ = head.receive(:accuse(accuse(1, 2), endorsed_by([0, 1], entry(1, 1))))
+  _ = head.receive(1, :accuse(accuse(1, 2), endorsed_by([0, 1], entry(1, 1))))
   expect head.ledger.height == 0
-  _ = head.receive(:accuse(accuse(3, 1, epoch: 2), endorsed_by([0, 3], entry(1, 1))))
+  _ = head.receive(1, :accuse(accuse(3, 1, epoch: 2), endorsed_by([0, 3], entry(1, 1))))
   expect head.ledger.holds(entry(1, 1)) and head.chain.epoch == 3
+}
+
+fn shared(number: Size) -> Message { :follow(parcel(Chain(4), entry(number, number), [0, 1, 2])) }
+
+test "the head sends each result to the spare, and again until the spare confirms it" {
+  var head = busy_head()
+  expect head.receive(1, acknowledgments([2, 1]))[1..3]
+    == [Action.send(3, shared(1)), :set_timer(:resend, 6)]
+  expect head.time_out(:resend) == [:send(3, shared(1)), :set_timer(:resend, 6)]
+  expect head.receive(3, :confirm(1)) == [] and head.time_out(:resend) == []
+}
+
+test "a member that is two results behind gets them in turn" {
+  var head = busy_head()
+  _ = head.receive(1, acknowledgments([2, 1]))
+  second = entry(2, 2)
+  _ = head.receive(1, :acknowledge(endorsed_by([0, 1, 2], second), acknowledged_by([2, 1], second)))
+  expect head.time_out(:resend)[0] == :send(3, shared(1))
+  expect head.receive(3, :confirm(1)) == [:send(3, shared(2))]
+  expect head.receive(3, :confirm(1)) == []
 }

@@ -22,9 +22,13 @@ pub type Message =
   | acknowledge(endorsements: List<Endorsement>, List<Acknowledgment>)
   // Comes back from the accuser, with the endorsements that the result had when it left there.
   | accuse(Accusation, endorsements: List<Endorsement>)
+  // Takes a committed result from the head to a spare, or to a member that has fallen behind.
+  | follow(Parcel)
+  // Tells the head that the sender has every result up to this number.
+  | confirm(height: Size)
 
 // Timers are never canceled. A member ignores one that it no longer needs.
-pub type Timer = answer(epoch: Int, number: Int)
+pub type Timer = answer(epoch: Int, number: Int) | resend
 
 pub type Event = committed(Tally) | rearranged(Accusation, Chain) | dismissed(Accusation, Dismissal)
 
