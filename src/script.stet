@@ -1,0 +1,149 @@
+// Reads the script for a run. README.md describes the format.
+import ./chain { min_members }
+import ./message { Ticks }
+import ./network { Delay, Outage, Percent, Trouble, Window }
+import ./signing { MemberId }
+
+pub data Submission { tick: u32, text: Text }
+
+pub data Script {
+  names: List<Text>,  // By MemberId.
+  delay: Delay? = none,
+  submissions: List<Submission> = [],
+  outages: List<Outage> = [],
+  stop: u32? = none,
+}
+
+// The line is none for a mistake in the script as a whole.
+pub data ScriptError { line: Int?, message: Text }
+
+type Mistake { message: Text }
+
+// After this tick, the script changes nothing.
+pub fn Script.last_change(self) -> Ticks {
+  var last = 0
+  for submission in @submissions { last = max(last, Int(submission.tick)) }
+  for outage in @outages { last = max(last, outage.window.last_change()) }
+  last
+}
+
+pub fn parse(text: Str) -> Script {
+  var script: Script? = none
+  for index, whole_line in text.trim_prefix("\u{feff}").lines() {
+    line = whole_line.trim()
+    if line.is_empty() or line.starts_with("#") { continue }
+    {
+      // Names and results are printed, and mustn't be able to rewrite the report on a terminal.
+      if line.chars.any(c => c != '\t' and c.is_unsafe_to_print()) {
+        fail Mistake { message: "the line has a control character" }
+      }
+
+      if edit script is some(begun) {
+        begun.add(line)
+      } else {
+        script = Script { names: parse_members(line) }
+      }
+    } catch mistake {
+      fail ScriptError { line: index + 1, message: mistake.message }
+    }
+  }
+
+  script else fail ScriptError { line: none, message: "the script has no `members` line" }
+}
+
+fn parse_members(line: Str) -> List<Text> {
+  words = line.words().list()
+  if words[0] != "members" {
+    fail Mistake { message: "the script has to begin with `members`" }
+  }
+
+  var names = Set<Text>()
+  for name in words[1..] {
+    if names.has(name) { fail Mistake { message: "two members are named `{name}`" } }
+    names.add(name)
+  }
+
+  if names.size < min_members {
+    fail Mistake { message: "it takes at least {min_members} members to have a spare" }
+  }
+
+  names.keys()
+}
+
+fn Script.add(edit self, line: Str) {
+  words = line.words().list()
+  match words[0] {
+    "members" => fail repeated("members")
+    "delay" => {
+      if @delay is not none { fail repeated("delay") }
+      [_, least, most] = words else fail expected("delay LEAST MOST")
+      @delay = parse_delay(least, most)
+    }
+    "submit" => {
+      [_, tick, _, ..] = words else fail expected("submit TICK TEXT")
+      text = line.trim_prefix("submit").trim_start().trim_prefix(tick).trim_start()
+      @submissions.push(Submission { tick: parse_number(tick), text })
+    }
+    "cut" => {
+      [_, a, b, ..] = words else fail expected("cut MEMBER MEMBER")
+      if a == b {
+        fail Mistake { message: "a cut needs two different members" }
+      }
+
+      trouble = Trouble.cut(@member(a), @member(b))
+      @outages.push(Outage { trouble, window: parse_window(words[3..]) })
+    }
+    "lose" => {
+      [_, share, ..] = words else fail expected("lose PERCENT")
+      percent = share.to_int() else fail expected("lose PERCENT")
+      trouble = Trouble.loss(Percent.of(percent)
+        else fail Mistake { message: "a percentage is from 0 to 100" })
+      @outages.push(Outage { trouble, window: parse_window(words[2..]) })
+    }
+    "stop" => {
+      if @stop is not none { fail repeated("stop") }
+      [_, tick] = words else fail expected("stop TICK")
+      @stop = parse_number(tick)
+    }
+    else => fail Mistake { message: "no line begins with `{words[0]}`" }
+  }
+}
+
+fn Script.member(self, name: Str) -> MemberId {
+  @names.find_where(known => known == name)
+    else fail Mistake { message: "no member is named `{name}`" }
+}
+
+fn parse_delay(least_word: Str, most_word: Str) -> Delay {
+  (least, most) = (parse_number(least_word), parse_number(most_word))
+  if not 1 <= least <= most { fail Mistake { message: "a delay needs 1 <= LEAST <= MOST" } }
+  Delay { least, most }
+}
+
+fn parse_window(words: [Str]) -> Window {
+  window = match words {
+    [] => Window {}
+    ["from", from] => Window { from: parse_number(from) }
+    ["until", until] => Window { until: parse_number(until) }
+    ["from", from, "until", until] => Window {
+      from: parse_number(from),
+      until: parse_number(until),
+    }
+    else => fail expected("[from TICK] [until TICK]")
+  }
+
+  if not window.has(window.from) {
+    fail Mistake { message: "`until` has to be later than `from`" }
+  }
+
+  window
+}
+
+fn parse_number(word: Str) -> u32 {
+  if word.to_u64() is some(number) and u32.of(number) is some(small) { return small }
+  fail Mistake { message: "`{word}` isn't a number from 0 to {u32.max_value()}" }
+}
+
+fn expected(form: Str) -> Mistake { Mistake { message: "expected `{form}`" } }
+
+fn repeated(keyword: Str) -> Mistake { Mistake { message: "there is already a `{keyword}` line" } }

@@ -1,0 +1,60 @@
+test "every kind of line is read" {
+  script = parse("""
+    # A comment.
+    members A B C D
+
+    delay 2 5
+    submit 7   washer #12:  pass
+    cut B D from 3 until 90
+    lose 10 until 4
+    lose 1 from 20
+    stop 500
+    """)
+  expect script == Script {
+    names: ["A", "B", "C", "D"],
+    delay: Delay { least: 2, most: 5 },
+    submissions: [Submission { tick: 7, text: "washer #12:  pass" }],
+    outages: [
+      Outage { trouble: :cut(1, 3), window: Window { from: 3, until: 90 } },
+      Outage { trouble: :loss(10), window: Window { until: 4 } },
+      Outage { trouble: :loss(1), window: Window { from: 20 } },
+    ],
+    stop: 500,
+  }
+
+  expect script.last_change() == 90
+}
+
+fn complaint(text: Str) -> Text {
+  _ = parse(text) catch e { return e.message }
+  "none"
+}
+
+test complaint {
+  "# nothing"                         => "the script has no `members` line"
+  "submit 0 x"                        => "the script has to begin with `members`"
+  "members A B C"                     => "it takes at least 4 members to have a spare"
+  "members A B C A"                   => "two members are named `A`"
+  "members A B C D\nstop 1\nstop 2"   => "there is already a `stop` line"
+  "\u{feff}members A B C D\r\nstop 1" => "none"
+}
+
+fn line_complaint(line: Str) -> Text { complaint("members A B C D\n{line}") }
+
+test line_complaint {
+  "members E F G H"        => "there is already a `members` line"
+  "dance"                  => "no line begins with `dance`"
+  "submit 4"               => "expected `submit TICK TEXT`"
+  "submit -1 x"            => "`-1` isn't a number from 0 to 4294967295"
+  "submit 4294967296 x"    => "`4294967296` isn't a number from 0 to 4294967295"
+  "submit 0 \u{1b}[2J"     => "the line has a control character"
+  "delay 0 1"              => "a delay needs 1 <= LEAST <= MOST"
+  "delay 3 2"              => "a delay needs 1 <= LEAST <= MOST"
+  "cut A E"                => "no member is named `E`"
+  "cut A A"                => "a cut needs two different members"
+  "cut A B from 5 until 5" => "`until` has to be later than `from`"
+  "cut A B at 5"           => "expected `[from TICK] [until TICK]`"
+  "lose 101"               => "a percentage is from 0 to 100"
+}
+
+expect parse("\nmembers A B C D\n\ndance") fails ScriptError { line: 4, .. }
