@@ -1,0 +1,158 @@
+// Runs the members of a script over the simulated network, one input at a time.
+import ./chain { Chain, head_id }
+import ./follower { Follower }
+import ./head { Head }
+import ./ledger { Ledger, Tally }
+import ./message { Action, Event, Message, Ticks, Timer }
+import ./network { Delay, Network }
+import ./plant { TestResult }
+import ./script { Script }
+import ./signing { MemberId }
+
+// Something that a member did. Only the first member to commit a result is seen to.
+pub data Observation { tick: Ticks, member: MemberId, deed: Deed }
+
+// A message with no arrival is lost.
+pub type Deed = reported(Event) | sent(to: MemberId, Message, arrival: Ticks?)
+
+type Input = submission(TestResult) | message(from: MemberId, Message) | timer(Timer)
+
+// Inputs for the same tick are taken in the order that they were scheduled.
+data Appointment { tick: Ticks, sequence: Int, member: MemberId, input: Input }
+
+pub type Simulation {
+  script: Script,
+  network: Network,
+  pub readonly head: Head,
+  followers: Map<MemberId, Follower>,
+  agenda: Heap<Appointment> = Heap(),
+  scheduled_count: Int = 0,
+  now: Ticks = 0,
+  // What any member has committed, by number, and those results' serials.
+  pub readonly committed: Map<Int, TestResult> = Map(),
+  serials: Set<Size> = Set(),
+  // When a member last committed a result, or when the script makes its last change if that's
+  // later.
+  quiet_since: Ticks,
+  quiet_rearrangements: Int = 0,
+}
+
+pub fn Simulation.new(script: Script, seed: Int) -> Simulation {
+  delay = script.delay else Delay {}
+  chain = Chain(script.names.size)
+  var followers = Map<MemberId, Follower>()
+  for member in 1..script.names.size {
+    followers[member] = Follower(signing.issue_key(member), chain, delay.most)
+  }
+
+  var simulation = Simulation {
+    script,
+    network: Network(delay, script.outages, seed),
+    head: Head(signing.issue_key(head_id), chain, delay.most),
+    followers,
+    quiet_since: script.last_change(),
+  }
+
+  for serial, submission in script.submissions.sorted_by(submission => submission.tick) {
+    simulation.schedule(
+      submission.tick,
+      head_id,
+      :submission(plant.record(serial, submission.text)),
+    )
+  }
+
+  simulation
+}
+
+// Runs until nothing is left to do, or it's time to stop.
+pub fn Simulation.run<E>(edit self, observe: fn(Observation) fails E) {
+  while @agenda.pop(is_earlier) is some(next) {
+    if @should_stop(next.tick) { return }
+    @now = next.tick
+    for action in @deliver(next.member, next.input) {
+      if @perform(next.member, action) is some(deed) {
+        observe(Observation { tick: @now, member: next.member, deed })
+      }
+    }
+  }
+}
+
+pub fn Simulation.ledger(self, member: MemberId) -> read Ledger {
+  if member == head_id { @head.ledger } else { @followers[member].ledger }
+}
+
+// True if every member holds every result in the script.
+pub fn Simulation.is_finished(self) -> Bool {
+  every member in 0..@script.names.size { @ledger(member).height == @script.submissions.size }
+}
+
+fn is_earlier(a: Appointment, b: Appointment) -> Bool {
+  (a.tick, a.sequence) < (b.tick, b.sequence)
+}
+
+fn Simulation.schedule(edit self, tick: Ticks, member: MemberId, take input: Input) {
+  @agenda.push(Appointment { tick, sequence: @scheduled_count, member, input }, is_earlier)
+  @scheduled_count += 1
+}
+
+// The members never give up, so the simulator has to. Liars can hold up one result for at most
+// members * (spares + 1) rearrangements, and it waits for twice that many, or as long as they'd
+// take.
+fn Simulation.should_stop(self, tick: Ticks) -> Bool {
+  if @script.stop is some(stop) { return tick > stop }
+  patience = 2 * @head.chain.member_count() * (@head.chain.spares.size + 1)
+  @quiet_rearrangements >= patience or (tick - @quiet_since) / @head.timeout() > patience
+}
+
+fn Simulation.deliver(edit self, member: MemberId, input: Input) -> List<Action> {
+  match input {
+    :submission(submitted) => @head.submit(submitted)
+    :message(from, message) if member == head_id => @head.receive(from, message)
+    :message(from, message) => @followers[member].receive(from, message)
+    :timer(timer) if member == head_id => @head.time_out(timer)
+    :timer(timer) => @followers[member].time_out(timer)
+  }
+}
+
+fn Simulation.perform(edit self, member: MemberId, action: Action) -> Deed? {
+  match action {
+    :send(to, message) => {
+      arrival = @network.arrival(member, to, @now)
+      if arrival is some(tick) { @schedule(tick, to, :message(member, message)) }
+      :sent(to, message, arrival)
+    }
+    :set_timer(timer, after) => {
+      @schedule(@now + after, member, :timer(timer))
+      none
+    }
+    :report(event) => if @note(event) { :reported(event) } else { none }
+  }
+}
+
+// Returns true if the event is news.
+fn Simulation.note(edit self, event: Event) -> Bool {
+  match event {
+    :committed(tally) => {
+      if @now >= @quiet_since { (@quiet_since, @quiet_rearrangements) = (@now, 0) }
+      return @audit(tally)
+    }
+    :rearranged(_, _) => if @now > @quiet_since { @quiet_rearrangements += 1 }
+    :dismissed(_, _) => {}
+  }
+
+  true
+}
+
+// Checks a commit against all the others, and returns true if it's the result's first.
+fn Simulation.audit(edit self, tally: Tally) -> Bool {
+  entry = tally.entry
+  if @committed.get(entry.number) is some(earlier) {
+    if earlier != entry.result { panic("two results were committed under one number") }
+    return false
+  }
+
+  if @serials.has(entry.result.serial) { panic("one result was committed under two numbers") }
+  @committed[entry.number] = entry.result
+  @serials.add(entry.result.serial)
+  true
+}
