@@ -1,0 +1,101 @@
+// Puts a run into words.
+import ./chain { Accusation, Chain, head_id }
+import ./ledger { Endorsement }
+import ./message { Event, Message }
+import ./script { Script }
+import ./signing { MemberId }
+import ./simulation { Observation, Simulation }
+
+pub data Report { script: read Script, shows_messages: Bool }
+
+pub fn Report.opening(self, chain: Chain) -> Text { "tick 0: {@chain(chain)}\n" }
+
+// Returns one line, or none for a message that isn't shown.
+pub fn Report.line(self, seen: Observation) -> Text? {
+  who = @name(seen.member)
+  text = match seen.deed {
+    :reported(event) => @event(who, event)
+    :sent(to, message, arrival) => {
+      if not @shows_messages { return none }
+      fate = if arrival is some(tick) { "arrives at {tick}" } else { "lost" }
+      "  {who} -> {@name(to)}: {@message(message)} ({fate})"
+    }
+  }
+
+  "tick {seen.tick}: {text}\n"
+}
+
+pub fn Report.closing(self, simulation: Simulation) -> Text {
+  var text = "\nCommitted results\n"
+  for number in simulation.committed.keys().sorted() {
+    text.add("  #{number} {simulation.committed[number].text.value}\n")
+  }
+
+  if simulation.committed.is_empty() { text.add("  none\n") }
+
+  total = @script.submissions.size
+  chain = simulation.head.chain
+  text.add("\nMembers\n")
+  for member in chain.active + chain.spares {
+    held = simulation.ledger(member).committed.size
+    text.add("  {@name(member)}: {role(chain, member)}, holds {held} of {total}\n")
+  }
+
+  verdict = if simulation.is_finished() { "Finished" } else { "Unfinished" }
+  results = "{simulation.committed.size} of {total.with_noun("result", "results")} committed"
+  rearrangements = (chain.epoch - 1).with_noun("rearrangement", "rearrangements")
+  text.add("\n{verdict}: {results}, {rearrangements}.\n")
+  text
+}
+
+fn role(chain: Chain, member: MemberId) -> Str {
+  if member == head_id { return "head" }
+  if chain.active.last() == member { return "tail" }
+  if chain.spares.has(member) { "spare" } else { "middle" }
+}
+
+fn Report.event(self, who: Str, event: Event) -> Text {
+  match event {
+    :committed(tally) =>
+      "{who} commits #{tally.entry.number}, endorsed by {@signers(tally.endorsements())}"
+    :rearranged(accusation, chain) => "{@accusation(accusation)}, so {@chain(chain)}"
+    :dismissed(accusation, reason) => {
+      why = match reason {
+        :other_chain => "that was in chain {accusation.statement.epoch}"
+        :not_its_successor => "not its successor"
+      }
+
+      "{@accusation(accusation)}, and {who} dismisses it: {why}"
+    }
+  }
+}
+
+fn Report.message(self, message: Message) -> Text {
+  match message {
+    :pass(parcel) => "pass #{parcel.entry.number}, endorsed by {@signers(parcel.endorsements)}"
+    :acknowledge(_, acknowledgments) =>
+      "acknowledged by {@names(acknowledgments.map(signed => signed.signer))}"
+    :accuse(accusation, _) => @accusation(accusation)
+    :follow(parcel) => "follow #{parcel.entry.number}"
+    :confirm(height) => "confirm up to #{height}"
+  }
+}
+
+fn Report.accusation(self, accusation: Accusation) -> Text {
+  charge = accusation.statement
+  "{@name(accusation.signer)} accuses {@name(charge.accused)} over #{charge.number}"
+}
+
+fn Report.chain(self, chain: Chain) -> Text {
+  "chain {chain.epoch} is {@names(chain.active)} | {@names(chain.spares)}"
+}
+
+fn Report.signers(self, endorsements: [Endorsement]) -> Text {
+  @names(endorsements.map(signed => signed.signer))
+}
+
+fn Report.names(self, members: [MemberId]) -> Text {
+  members.map(member => @name(member)).join(" ")
+}
+
+fn Report.name(self, member: MemberId) -> Str { @script.names[member] }
