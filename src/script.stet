@@ -1,6 +1,7 @@
 // Reads the script for a run. README.md describes the format.
-import ./chain { min_members }
+import ./chain { head_id, min_members }
 import ./message { Ticks }
+import ./misbehavior { Fault, Trick }
 import ./network { Delay, Outage, Percent, Trouble, Window }
 import ./signing { MemberId }
 
@@ -10,6 +11,7 @@ pub data Script {
   names: List<Text>,  // By MemberId.
   delay: Delay? = none,
   submissions: List<Submission> = [],
+  faults: List<Fault> = [],
   outages: List<Outage> = [],
   stop: u32? = none,
 }
@@ -23,6 +25,7 @@ type Mistake { message: Text }
 pub fn Script.last_change(self) -> Ticks {
   var last = 0
   for submission in @submissions { last = max(last, Int(submission.tick)) }
+  for fault in @faults { last = max(last, fault.window.last_change()) }
   for outage in @outages { last = max(last, outage.window.last_change()) }
   last
 }
@@ -84,6 +87,7 @@ fn Script.add(edit self, line: Str) {
       text = line.trim_prefix("submit").trim_start().trim_prefix(tick).trim_start()
       @submissions.push(Submission { tick: parse_number(tick), text })
     }
+    "fault" => @faults.push(@parse_fault(words[1..]))
     "cut" => {
       [_, a, b, ..] = words else fail expected("cut MEMBER MEMBER")
       if a == b {
@@ -107,6 +111,28 @@ fn Script.add(edit self, line: Str) {
     }
     else => fail Mistake { message: "no line begins with `{words[0]}`" }
   }
+}
+
+fn Script.parse_fault(self, words: [Str]) -> Fault {
+  [name, kind, ..] = words else fail expected("fault MEMBER KIND")
+  member = @member(name)
+  trick: Trick = match kind {
+    "crash" => :crash
+    "drop" => :drop
+    "withhold" => :withhold
+    "blame" => :blame
+    "renumber" => :renumber
+    "frame" => :frame(@member(words.get(2) else fail expected("fault MEMBER frame MEMBER")))
+    "slow" => :slow(parse_number(words.get(2) else fail expected("fault MEMBER slow TICKS")))
+    else => fail Mistake { message: "no fault is named `{kind}`" }
+  }
+
+  if member == head_id and trick is :withhold | :frame(_) {
+    fail Mistake { message: "the head sends nothing back, so it can't {kind}" }
+  }
+
+  window_at = if trick is :frame(_) | :slow(_) { 3 } else { 2 }
+  Fault { member, trick, window: parse_window(words[window_at..]) }
 }
 
 fn Script.member(self, name: Str) -> MemberId {

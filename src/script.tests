@@ -5,6 +5,9 @@ test "every kind of line is read" {
 
     delay 2 5
     submit 7   washer #12:  pass
+    fault B frame D from 2
+    fault C slow 9 until 95
+    fault A blame
     cut B D from 3 until 90
     lose 10 until 4
     lose 1 from 20
@@ -14,6 +17,11 @@ test "every kind of line is read" {
     names: ["A", "B", "C", "D"],
     delay: Delay { least: 2, most: 5 },
     submissions: [Submission { tick: 7, text: "washer #12:  pass" }],
+    faults: [
+      Fault { member: 1, trick: :frame(3), window: Window { from: 2 } },
+      Fault { member: 2, trick: :slow(9), window: Window { until: 95 } },
+      Fault { member: 0, trick: :blame, window: Window {} },
+    ],
     outages: [
       Outage { trouble: :cut(1, 3), window: Window { from: 3, until: 90 } },
       Outage { trouble: :loss(10), window: Window { until: 4 } },
@@ -22,7 +30,7 @@ test "every kind of line is read" {
     stop: 500,
   }
 
-  expect script.last_change() == 90
+  expect script.last_change() == 95
 }
 
 fn complaint(text: Str) -> Text {
@@ -54,6 +62,10 @@ test line_complaint {
   "cut A A"                => "a cut needs two different members"
   "cut A B from 5 until 5" => "`until` has to be later than `from`"
   "cut A B at 5"           => "expected `[from TICK] [until TICK]`"
+  "fault B"                => "expected `fault MEMBER KIND`"
+  "fault B sulk"           => "no fault is named `sulk`"
+  "fault B slow"           => "expected `fault MEMBER slow TICKS`"
+  "fault A frame C"        => "the head sends nothing back, so it can't frame"
   "lose 101"               => "a percentage is from 0 to 100"
 }
 

@@ -4,6 +4,7 @@ import ./follower { Follower }
 import ./head { Head }
 import ./ledger { Ledger, Tally }
 import ./message { Action, Event, Message, Ticks, Timer }
+import ./misbehavior { Liar }
 import ./network { Delay, Network }
 import ./plant { TestResult }
 import ./script { Script }
@@ -25,6 +26,7 @@ pub type Simulation {
   network: Network,
   pub readonly head: Head,
   followers: Map<MemberId, Follower>,
+  liars: List<Liar>,  // By MemberId.
   agenda: Heap<Appointment> = Heap(),
   scheduled_count: Int = 0,
   now: Ticks = 0,
@@ -50,6 +52,10 @@ pub fn Simulation.new(script: Script, seed: Int) -> Simulation {
     network: Network(delay, script.outages, seed),
     head: Head(signing.issue_key(head_id), chain, delay.most),
     followers,
+    liars: List.filled_by(
+      script.names.size,
+      member => Liar(signing.issue_key(member), script.faults),
+    ),
     quiet_since: script.last_change(),
   }
 
@@ -69,7 +75,7 @@ pub fn Simulation.run<E>(edit self, observe: fn(Observation) fails E) {
   while @agenda.pop(is_earlier) is some(next) {
     if @should_stop(next.tick) { return }
     @now = next.tick
-    for action in @deliver(next.member, next.input) {
+    for action in @attend(next) {
       if @perform(next.member, action) is some(deed) {
         observe(Observation { tick: @now, member: next.member, deed })
       }
@@ -81,9 +87,12 @@ pub fn Simulation.ledger(self, member: MemberId) -> read Ledger {
   if member == head_id { @head.ledger } else { @followers[member].ledger }
 }
 
-// True if every member holds every result in the script.
+// True if every result in the script is committed, and held by every member that's sound in the
+// end.
 pub fn Simulation.is_finished(self) -> Bool {
-  every member in 0..@script.names.size { @ledger(member).height == @script.submissions.size }
+  total = @script.submissions.size
+  @committed.size == total
+    and every member, liar in @liars { liar.never_recovers() or @ledger(member).height == total }
 }
 
 fn is_earlier(a: Appointment, b: Appointment) -> Bool {
@@ -104,6 +113,33 @@ fn Simulation.should_stop(self, tick: Ticks) -> Bool {
   @quiet_rearrangements >= patience or (tick - @quiet_since) / @head.timeout() > patience
 }
 
+// Returns what a member does with an input, once its faults have had their say.
+fn Simulation.attend(edit self, appointment: Appointment) -> List<Action> {
+  member = appointment.member
+  input = appointment.input
+
+  // Otherwise the head would go on for ever, for a member that will never confirm.
+  if input is :timer(:resend) and @is_finished() { return [] }
+
+  // A crashed member misses its messages, but its timers and the plant's results wait for it.
+  if @liars[member].crash(@now) is some(window) {
+    if window.until is some(tick) and input is not :message(_, _) {
+      @agenda.push(Appointment { ..appointment, tick }, is_earlier)
+    }
+
+    return []
+  }
+
+  var actions = List<Action>()
+  if input is :message(from, message) {
+    if message is :pass(parcel) { actions = @liars[member].slander(@now, from, parcel) }
+    if not @liars[member].hears(@now, message) { return actions }
+  }
+
+  asked = @deliver(member, input)
+  actions + @liars[member].distort(@now, asked)
+}
+
 fn Simulation.deliver(edit self, member: MemberId, input: Input) -> List<Action> {
   match input {
     :submission(submitted) => @head.submit(submitted)
@@ -117,7 +153,7 @@ fn Simulation.deliver(edit self, member: MemberId, input: Input) -> List<Action>
 fn Simulation.perform(edit self, member: MemberId, action: Action) -> Deed? {
   match action {
     :send(to, message) => {
-      arrival = @network.arrival(member, to, @now)
+      arrival = @network.arrival(member, to, @now + @liars[member].lag(@now))
       if arrival is some(tick) { @schedule(tick, to, :message(member, message)) }
       :sent(to, message, arrival)
     }

@@ -66,3 +66,52 @@ test "a stop line ends the run" {
   outcome = outcome_of("{members(4)}stop 30\n{three_results}")
   expect not outcome.is_finished and outcome.texts == ["a", "b"]
 }
+
+// Each chain after the first, as its members' numbers, with the spares last.
+fn chains_with(faults: Str, count: Int = 4) -> Text {
+  outcome = outcome_of("{members(count)}{faults}\n{three_results}")
+  expect outcome.is_finished and outcome.texts == ["a", "b", "c"]
+  outcome.chains.map(chain => (chain.active + chain.spares).map(id => "{id}").join("")).join(" ")
+}
+
+fn among_four(faults: Str) -> Text { chains_with(faults) }
+
+test among_four {
+  "fault m1 crash"                => "0321"
+  "fault m2 drop"                 => "0312"
+  "fault m3 crash"                => ""
+  "fault m2 withhold"             => "0312"
+  "fault m1 renumber"             => "0312 0231"
+  "fault m1 slow 1"               => "0321"  // It delays the result and the answer, which uses up the head's slack.
+  "fault m3 slow 50"              => ""
+  "fault m2 slow 2"               => "0312"
+  "fault m1 blame"                => "0312"
+  "fault m2 blame"                => ""
+  "fault m1 blame\nfault m1 drop" => "0312 0231"
+  "fault m1 frame m3"             => ""
+  "fault m2 frame m3"             => ""
+  "fault m1 frame m0"             => ""
+  "fault m1 frame m2"             => "0312"
+  "fault m0 crash until 30"       => ""
+}
+
+test "of all the members that wait, only the one next to the fault accuses" {
+  expect chains_with("fault m3 drop", 7) == "0514263"
+}
+
+test "a member that comes back from a crash catches up" {
+  expect outcome_of("{members(4)}fault m1 crash until 5000\n{three_results}").heights
+    == [3, 3, 3, 3]
+}
+
+test "two crashes among four leave too few to commit" {
+  outcome = outcome_of("{members(4)}fault m1 crash\nfault m3 crash\n{three_results}")
+  expect not outcome.is_finished and outcome.texts == []
+}
+
+test "a faulty head holds results up, but commits none twice" {
+  trick = each("crash", "drop", "blame", "renumber")
+  outcome = outcome_of("{members(4)}fault m0 {trick} from 4\n{three_results}")
+  expect not outcome.is_finished
+  expect outcome.texts == if trick is "crash" | "drop" { ["a"] } else { ["a", "b"] }
+}

@@ -1,0 +1,95 @@
+// Scripted faults. A faulty member runs the same rules as a sound one, behind a Liar that keeps
+// messages from them, and changes what they send. It can sign anything, but only with its own key.
+import ./chain { Charge, head_id }
+import ./ledger { Endorsement, Entry }
+import ./message { Action, Message, Parcel, Ticks }
+import ./network { Window }
+import ./signing { Key, MemberId }
+
+pub type Trick =
+  | crash            // Does nothing at all, but keeps its memory.
+  | drop             // Takes no result from its predecessor, and passes none on.
+  | withhold         // Sends no acknowledgment back.
+  | blame            // Accuses its successor over every result, without waiting.
+  | frame(MemberId)  // Accuses this member over every result, wherever that member is.
+  | renumber         // Endorses each result under the next number.
+  | slow(u32)        // Holds each message for this many ticks before it sends it.
+
+pub data Fault { member: MemberId, trick: Trick, window: Window }
+
+// For a sound member, this has no faults and changes nothing.
+pub type Liar { key: Key, faults: List<Fault> }
+
+pub fn Liar.new(key: Key, faults: [Fault]) -> Liar {
+  Liar { key, faults: faults.filter(fault => fault.member == key.owner) }
+}
+
+pub fn Liar.never_recovers(self) -> Bool { @faults.any(fault => fault.window.until is none) }
+
+// Returns the window of a crash that the member is in, if any.
+pub fn Liar.crash(self, now: Ticks) -> Window? {
+  @faults.first_where(fault => fault.trick is :crash and fault.window.has(now))?.window
+}
+
+pub fn Liar.hears(self, now: Ticks, message: Message) -> Bool {
+  not (message is :pass(_) and @tricks(now).has(:drop))
+}
+
+pub fn Liar.lag(self, now: Ticks) -> Ticks {
+  @tricks(now).sum(trick => if trick is :slow(ticks) { Int(ticks) } else { 0 })
+}
+
+// Returns the false accusations that the member sends back when a result reaches it.
+pub fn Liar.slander(self, now: Ticks, from: MemberId, parcel: Parcel) -> List<Action> {
+  chain = parcel.announced.statement
+  victims = @tricks(now).filter_map(trick => match trick {
+    :blame => chain.successor(@key.owner)
+    :frame(victim) => victim
+    :crash | :drop | :withhold | :renumber | :slow(_) => none
+  })
+
+  victims.map(accused => {
+    charge = Charge { epoch: chain.epoch, number: parcel.entry.number, accused }
+    Action.send(from, :accuse(@key.sign(charge), parcel.endorsements + [@key.sign(parcel.entry)]))
+  })
+}
+
+// Returns what the member does in place of the actions that the rules asked for.
+pub fn Liar.distort(self, now: Ticks, take asked: List<Action>) -> List<Action> {
+  var actions = asked
+  for trick in @tricks(now) {
+    actions = actions.filter_map(action => @apply(trick, action))
+  }
+
+  actions
+}
+
+fn Liar.apply(self, trick: Trick, action: Action) -> Action? {
+  match (trick, action) {
+    (:drop, :send(_, :pass(_))) | (:withhold, :send(_, :acknowledge(_, _))) => none
+    // The head has nobody to send an accusation to. It blames by giving up on its successor at
+    // once.
+    (:blame, :set_timer(:answer(epoch, number), _)) if @key.owner == head_id =>
+      :set_timer(:answer(epoch, number), 1)
+    (:renumber, :send(to, :pass(parcel))) => {
+      endorsements = @renumber_own(parcel.endorsements)
+      :send(to, :pass(Parcel { ..parcel, entry: renumbered(parcel.entry), endorsements }))
+    }
+    (:renumber, :send(to, :acknowledge(endorsements, acknowledgments))) =>
+      :send(to, :acknowledge(@renumber_own(endorsements), acknowledgments))
+    else => action
+  }
+}
+
+// The other members' endorsements can't be made to match.
+fn Liar.renumber_own(self, endorsements: [Endorsement]) -> List<Endorsement> {
+  endorsements.map(signed => {
+    if signed.signer == @key.owner { @key.sign(renumbered(signed.statement)) } else { signed }
+  })
+}
+
+fn renumbered(entry: Entry) -> Entry { Entry { ..entry, number: entry.number + 1 } }
+
+fn Liar.tricks(self, now: Ticks) -> List<Trick> {
+  @faults.filter(fault => fault.window.has(now)).map(fault => fault.trick)
+}
