@@ -79,3 +79,43 @@ test "a member that is two results behind gets them in turn" {
   expect head.receive(3, :confirm(1)) == [:send(3, shared(2))]
   expect head.receive(3, :confirm(1)) == []
 }
+
+// Plays every way in which the liars can spoil the head's chains while the network is timely, and
+// returns the most rearrangements that they can force before the result commits. It's written from
+// the rules: a liar can accuse its successor, or keep silent so that its predecessor accuses it.
+fn longest_holdup(head: Head, liars: [MemberId], edit known: Map<Text, Int>, limit: Int) -> Int {
+  if head.ledger.height == 1 { return 0 }
+  expect limit > 0
+  active = head.chain.active
+  state = "{active} {head.chain.spares} {head.endorsers()}"
+  if known.get(state) is some(longest) { return longest }
+
+  var longest = 0
+  for at in 0..active.size - 1 {
+    if not liars.has(active[at]) and not liars.has(active[at + 1]) { continue }
+    var next = copy head
+    accusation = accuse(active[at], active[at + 1], head.chain.epoch)
+    _ = if at == 0 {
+      next.time_out(:answer(head.chain.epoch, 1))
+    } else {
+      next.receive(active[1], :accuse(accusation, endorsed_by(active[..at + 1], entry(1, 1))))
+    }
+
+    longest = max(longest, 1 + longest_holdup(next, liars, edit known, limit - 1))
+  }
+
+  known[state] = longest
+  longest
+}
+
+fn Head.endorsers(self) -> List<MemberId> {
+  tally = @current else return []
+  tally.endorsements().map(signed => signed.signer)
+}
+
+test "no two liars among seven can hold a result up for more than members * (spares + 1) chains" {
+  var head = Head(signing.issue_key(0), Chain(7), 1), known = Map<Text, Int>()
+  _ = head.submit(entry(1, 1).result)
+  liars = [MemberId(each(1..7)), MemberId(each(1..7))]
+  expect longest_holdup(head, liars, edit known, 21) <= 21
+}

@@ -27,8 +27,8 @@ fn read_script(file: cli.File?) -> Script {
   }
 }
 
-// Returns true if the run finished.
-fn run(options: Options) -> Bool {
+// Returns the exit code for how the run ended.
+fn run(options: Options) -> u8 {
   script = read_script(options.script)
   report = Report { script, shows_messages: options.trace }
   var simulation = Simulation(script, options.seed)
@@ -40,7 +40,8 @@ fn run(options: Options) -> Bool {
     fail Failure.write_failed("the output is incomplete: {e.text()}")
   }
 
-  simulation.is_finished()
+  if simulation.conflict is not none { return 4 }
+  if simulation.is_finished() { 0 } else { 1 }
 }
 
 fn report_error(exit_code: u8, message: Str) -> u8 {
@@ -49,12 +50,10 @@ fn report_error(exit_code: u8, message: Str) -> u8 {
 
 fn main() -> u8 {
   options = cli.read<Options>("suspects") catch e { return cli.report(e) }
-  is_finished = run(options) catch failure {
-    return match failure {
+  run(options) catch failure {
+    match failure {
       :bad_script(message) => report_error(2, message)
       :write_failed(message) => report_error(3, message)
     }
   }
-
-  if is_finished { 0 } else { 1 }
 }

@@ -67,6 +67,17 @@ test "a run that doesn't finish says so, and exits with 1" with scenarios {
   })
 }
 
+test "two liars among four can cause a conflict, which exits with 4" with scenarios {
+  input = "members A B C D\nfault A renumber until 1\nfault B blame\nsubmit 0 x"
+  with_tool(() => {
+    ran = run_command("", input: input)
+    expect ran.exit_code == 4 and ran.stderr == ""
+    expect ran.stdout.ends_with(
+      `Conflict: #2 "x" and #1 "x" were both committed, with 2 of 4 members faulty.` + "\n"
+    )
+  })
+}
+
 test "a script that can't be used exits with 2" with scenarios {
   with_tool(() => {
     expect run_command("x")

@@ -1,6 +1,6 @@
 // Puts a run into words.
 import ./chain { Accusation, Chain, head_id }
-import ./ledger { Endorsement }
+import ./ledger { Endorsement, Entry }
 import ./message { Event, Message }
 import ./script { Script }
 import ./signing { MemberId }
@@ -41,12 +41,24 @@ pub fn Report.closing(self, simulation: Simulation) -> Text {
     text.add("  {@name(member)}: {role(chain, member)}, holds {held} of {total}\n")
   }
 
+  text + "\n{@verdict(simulation)}\n"
+}
+
+fn Report.verdict(self, simulation: Simulation) -> Text {
+  if simulation.conflict is some(conflict) {
+    faulty = Set.of(@script.faults.map(fault => fault.member)).size
+    both = "{quoted(conflict.earlier)} and {quoted(conflict.later)} were both committed"
+    return "Conflict: {both}, with {faulty} of {@script.names.size} members faulty."
+  }
+
+  total = @script.submissions.size
   verdict = if simulation.is_finished() { "Finished" } else { "Unfinished" }
   results = "{simulation.committed.size} of {total.with_noun("result", "results")} committed"
-  rearrangements = (chain.epoch - 1).with_noun("rearrangement", "rearrangements")
-  text.add("\n{verdict}: {results}, {rearrangements}.\n")
-  text
+  rearrangements = (simulation.head.chain.epoch - 1).with_noun("rearrangement", "rearrangements")
+  "{verdict}: {results}, {rearrangements}."
 }
+
+fn quoted(entry: Entry) -> Text { "#{entry.number} \"{entry.result.text.value}\"" }
 
 fn role(chain: Chain, member: MemberId) -> Str {
   if member == head_id { return "head" }

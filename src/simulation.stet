@@ -2,7 +2,7 @@
 import ./chain { Chain, head_id }
 import ./follower { Follower }
 import ./head { Head }
-import ./ledger { Ledger, Tally }
+import ./ledger { Entry, Ledger }
 import ./message { Action, Event, Message, Ticks, Timer }
 import ./misbehavior { Liar }
 import ./network { Delay, Network }
@@ -15,6 +15,10 @@ pub data Observation { tick: Ticks, member: MemberId, deed: Deed }
 
 // A message with no arrival is lost.
 pub type Deed = reported(Event) | sent(to: MemberId, Message, arrival: Ticks?)
+
+// Two commits that share a number or a result, but not both. It takes more than a third of the
+// members to bring that about.
+pub data Conflict { earlier: Entry, later: Entry }
 
 type Input = submission(TestResult) | message(from: MemberId, Message) | timer(Timer)
 
@@ -30,9 +34,10 @@ pub type Simulation {
   agenda: Heap<Appointment> = Heap(),
   scheduled_count: Int = 0,
   now: Ticks = 0,
-  // What any member has committed, by number, and those results' serials.
+  // What any member has committed, by number, and those results' numbers, by serial.
   pub readonly committed: Map<Int, TestResult> = Map(),
-  serials: Set<Size> = Set(),
+  numbers: Map<Size, Int> = Map(),
+  pub readonly conflict: Conflict? = none,
   // When a member last committed a result, or when the script makes its last change if that's
   // later.
   quiet_since: Ticks,
@@ -70,10 +75,10 @@ pub fn Simulation.new(script: Script, seed: Int) -> Simulation {
   simulation
 }
 
-// Runs until nothing is left to do, or it's time to stop.
+// Runs until nothing is left to do, it's time to stop, or two members disagree.
 pub fn Simulation.run<E>(edit self, observe: fn(Observation) fails E) {
   while @agenda.pop(is_earlier) is some(next) {
-    if @should_stop(next.tick) { return }
+    if @conflict is not none or @should_stop(next.tick) { return }
     @now = next.tick
     for action in @attend(next) {
       if @perform(next.member, action) is some(deed) {
@@ -91,7 +96,8 @@ pub fn Simulation.ledger(self, member: MemberId) -> read Ledger {
 // end.
 pub fn Simulation.is_finished(self) -> Bool {
   total = @script.submissions.size
-  @committed.size == total
+  @conflict is none
+    and @committed.size == total
     and every member, liar in @liars { liar.never_recovers() or @ledger(member).height == total }
 }
 
@@ -170,7 +176,7 @@ fn Simulation.note(edit self, event: Event) -> Bool {
   match event {
     :committed(tally) => {
       if @now >= @quiet_since { (@quiet_since, @quiet_rearrangements) = (@now, 0) }
-      return @audit(tally)
+      return @audit(tally.entry)
     }
     :rearranged(_, _) => if @now > @quiet_since { @quiet_rearrangements += 1 }
     :dismissed(_, _) => {}
@@ -179,16 +185,17 @@ fn Simulation.note(edit self, event: Event) -> Bool {
   true
 }
 
-// Checks a commit against all the others, and returns true if it's the result's first.
-fn Simulation.audit(edit self, tally: Tally) -> Bool {
-  entry = tally.entry
+// Checks a commit against all the others, and returns true if no member made it before.
+fn Simulation.audit(edit self, entry: Entry) -> Bool {
   if @committed.get(entry.number) is some(earlier) {
-    if earlier != entry.result { panic("two results were committed under one number") }
-    return false
+    if earlier == entry.result { return false }
+    @conflict = Conflict { earlier: Entry { ..entry, result: earlier }, later: entry }
+  } else if @numbers.get(entry.result.serial) is some(number) {
+    @conflict = Conflict { earlier: Entry { ..entry, number }, later: entry }
+  } else {
+    @committed[entry.number] = entry.result
+    @numbers[entry.result.serial] = entry.number
   }
 
-  if @serials.has(entry.result.serial) { panic("one result was committed under two numbers") }
-  @committed[entry.number] = entry.result
-  @serials.add(entry.result.serial)
   true
 }

@@ -1,6 +1,14 @@
+import random
+import ./helpers { entry }
 import ./script
 
-data Outcome { is_finished: Bool, chains: List<Chain>, heights: List<Int>, texts: List<Text> }
+data Outcome {
+  is_finished: Bool,
+  conflict: Conflict? = none,
+  chains: List<Chain>,
+  heights: List<Int>,
+  texts: List<Text>,
+}
 
 fn outcome_of(text: Str, seed: Int = 1) -> Outcome {
   parsed = script.parse(text)
@@ -8,6 +16,7 @@ fn outcome_of(text: Str, seed: Int = 1) -> Outcome {
   simulation.run(seen => if seen.deed is :reported(:rearranged(_, chain)) { chains.push(chain) })
   Outcome {
     is_finished: simulation.is_finished(),
+    conflict: simulation.conflict,
     chains,
     heights: List.filled_by(parsed.names.size, member => Int(simulation.ledger(member).height)),
     texts: simulation.committed.entry_list()
@@ -114,4 +123,106 @@ test "a faulty head holds results up, but commits none twice" {
   outcome = outcome_of("{members(4)}fault m0 {trick} from 4\n{three_results}")
   expect not outcome.is_finished
   expect outcome.texts == if trick is "crash" | "drop" { ["a"] } else { ["a", "b"] }
+}
+
+table Kind | words: Str {
+  crash    | "crash"
+  drop     | "drop"
+  withhold | "withhold"
+  blame    | "blame"
+  frame    | "frame m2"
+  renumber | "renumber"
+  slow     | "slow 7"
+}
+
+// A fault of one of the liars. It lasts for good if it has no length.
+data Spell { liar: u8, kind: Kind, from: u8, length: u8? }
+type Spells = List<Spell> where it.size <= 12
+
+fn fault_lines(spells: [Spell], liars: [Int]) -> Text {
+  var lines = ""
+  for spell in spells {
+    liar = liars[Int(spell.liar) % liars.size]
+    if liar == 0 and spell.kind is :withhold | :frame { continue }  // A script can't say these.
+    until = if spell.length is some(length) { " until {Int(spell.from) + length + 1}" } else { "" }
+    lines.add("fault m{liar} {spell.kind.words} from {spell.from}{until}\n")
+  }
+
+  lines
+}
+
+fn some_followers(count: Int, how_many: Int, seed: Int) -> List<Int> {
+  var rng = random.new(seed)
+  rng.sample(List.filled_by(count - 1, id => id + 1), Size(how_many))
+}
+
+const steady_results = "submit 0 a\nsubmit 0 b\nsubmit 30 c\nsubmit 100 d\nsubmit 260 e\n"
+
+test "whatever one liar does, it takes at most two rearrangements" (
+  count: MemberCount,
+  most: MostDelay,
+  spells: Spells,
+  seed: Int,
+) {
+  faults = fault_lines(spells, some_followers(count, 1, seed))
+  outcome = outcome_of("{members(count)}delay 1 {most}\n{faults}{steady_results}", seed)
+  expect outcome.is_finished and outcome.texts == ["a", "b", "c", "d", "e"]
+  expect outcome.chains.size <= 2
+}
+
+test "every result gets through while fewer than a third are faulty" (
+  count: MemberCount,
+  most: MostDelay,
+  spells: Spells,
+  percent: network.Percent,
+  seed: Int,
+) {
+  faults = fault_lines(spells, some_followers(count, (count - 1) / 3, seed))
+  loss = "lose {percent} until 200\n"
+  outcome = outcome_of("{members(count)}delay 1 {most}\n{loss}{faults}{steady_results}", seed)
+  expect outcome.is_finished and outcome.texts == ["a", "b", "c", "d", "e"]
+}
+
+test "liars that take turns to spoil every chain can't hold a result up" {
+  count = each(7, 10, 13)
+  liars = some_followers(count, (count - 1) / 3, each(0..12))
+  faults = liars.map(id => "fault m{id} blame\nfault m{id} drop\n").join("")
+  outcome = outcome_of("{members(count)}{faults}{three_results}")
+  expect outcome.is_finished and outcome.texts == ["a", "b", "c"]
+}
+
+test "ledgers agree while at most a third are faulty, even if the head is one" (
+  count: MemberCount,
+  spells: Spells,
+  seed: Int,
+) {
+  faults = fault_lines(spells, some_followers(count, count / 3 - 1, seed) + [0])
+  outcome = outcome_of("{members(count)}delay 1 3\n{faults}{steady_results}", seed)
+  expect outcome.conflict is none and "abcde".starts_with(outcome.texts.join(""))
+}
+
+test "with any number of faulty members, the run ends, and any disagreement is reported" (
+  spells: Spells,
+  seed: Int,
+) {
+  count = each(4, 7)
+  faults = fault_lines(spells, List.filled_by(count, id => id))
+  var simulation =
+    Simulation(script.parse("{members(count)}delay 1 3\n{faults}{steady_results}"), seed)
+  simulation.run(_ => {})
+
+  var held = List<Entry>()
+  for member in 0..count {
+    for _, tally in simulation.ledger(member).committed { held.push(tally.entry) }
+  }
+
+  agree = held.all(a => held.all(b => (a.number == b.number) == (a.result == b.result)))
+  expect agree == (simulation.conflict is none)
+}
+
+test "the audit notices two results under one number" {
+  var simulation = Simulation(script.parse(members(4)), 1)
+  expect simulation.audit(entry(1, 1)) and not simulation.audit(entry(1, 1))
+  expect simulation.conflict is none and simulation.audit(entry(1, 2))
+  expect simulation.conflict == Conflict { earlier: entry(1, 1), later: entry(1, 2) }
 }
