@@ -38,7 +38,9 @@ pub fn Report.closing(self, simulation: Simulation) -> Text {
   text.add("\nMembers\n")
   for member in chain.active + chain.spares {
     held = simulation.ledger(member).committed.size
-    text.add("  {@name(member)}: {role(chain, member)}, holds {held} of {total}\n")
+    text.add(
+      "  {@name(member)}: {role(chain, member)}, holds {held.with_commas()} of {total.with_commas()}\n"
+    )
   }
 
   text + "\n{@verdict(simulation)}\n"
@@ -53,7 +55,8 @@ fn Report.verdict(self, simulation: Simulation) -> Text {
 
   total = @script.submissions.size
   verdict = if simulation.is_finished() { "Finished" } else { "Unfinished" }
-  results = "{simulation.committed.size} of {total.with_noun("result", "results")} committed"
+  results =
+    "{simulation.committed.size.with_commas()} of {total.with_noun("result", "results")} committed"
   rearrangements = (simulation.head.chain.epoch - 1).with_noun("rearrangement", "rearrangements")
   "{verdict}: {results}, {rearrangements}."
 }
