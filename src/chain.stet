@@ -100,13 +100,20 @@ pub fn Chain.rearranged(self, accusation: Accusation) -> Chain {
   var active: List<MemberId> = [head_id, @spares[0]]
   if accuser == head_id {
     active.extend(@active[2..])
+    prove @active == [head_id, accusation.statement.accused] + @active[2..]
   } else {
     active.extend(@active[1..at])
     active.extend(@active[at + 2..])
     active.push(accuser)
+    prove @active
+      == [head_id] + @active[1..at] + [accuser, accusation.statement.accused] + @active[at + 2..]
   }
 
   var spares = copy @spares[1..]
   spares.push(accusation.statement.accused)
+  prove @spares == [@spares[0]] + @spares[1..]
+
+  // Members only change places.
+  prove is_permutation(active + spares, @active + @spares)
   Chain { epoch: @epoch + 1, active, spares }
 }

@@ -54,12 +54,6 @@ pub proof fn ledgers_agree(a: Ledger, b: Ledger, members: [Endorser?]) {
     every b_number, in_b in b.committed {
       (a_number == b_number) == (in_a.entry.result == in_b.entry.result)
     }
-  }
-
-  prove every a_number, in_a in a.committed {
-    every b_number, in_b in b.committed {
-      (a_number == b_number) == (in_a.entry.result == in_b.entry.result)
-    }
   } by {
     quorums_agree(in_a, in_b, members)
   }
@@ -76,6 +70,7 @@ proof fn quorums_agree(a: Tally, b: Tally, members: [Endorser?]) {
   overlap(a.slots, b.slots, members, members.size)
 }
 
+// Among the first `size` members, either a sound one is in both tallies, or only liars count twice.
 proof fn overlap(a: [Endorsement?], b: [Endorsement?], members: [Endorser?], size: Int) {
   require 0 <= size <= members.size, a.size == members.size, b.size == members.size
 

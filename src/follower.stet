@@ -15,6 +15,9 @@ pub type Follower {
   last_number: Int = 0,    // The last result that it took from its predecessor in this chain.
   waiting: Tally? = none,  // That result, until the successor answers.
 }
+  // Its ledger counts two thirds of all the members, spares included.
+  claim @ledger.member_count == @chain.active.size + @chain.spares.size
+
   // Nothing that a member hears, of a new chain or anything else, changes a committed result.
   claim every method { keeps_results(old @ledger, @ledger) }
 

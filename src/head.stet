@@ -19,6 +19,9 @@ pub type Head {
   confirmed: List<Size>,  // For each member, the height that it's known to have reached.
   is_resend_due: Bool = false,
 }
+  // Its ledger counts two thirds of all the members, spares included.
+  claim @ledger.member_count == @chain.active.size + @chain.spares.size
+
   // Neither a rearrangement nor anything else changes a committed result.
   claim every method { keeps_results(old @ledger, @ledger) }
 
