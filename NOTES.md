@@ -19,3 +19,21 @@
    loses or repeats no member.
 6. If the head is sound, fewer than a third of the members are faulty and the network delivers on
    time, every result reaches every sound member, spares included.
+
+## Other rules
+- The head has one result in the chain at a time. It numbers results from 1 in the order that they're
+  submitted, and by their order in the script within a tick.
+- A member waits (2 × MOST + 1) ticks for each member behind it in the chain. An answer that arrives
+  on the tick that the wait ends is too late.
+- An accusation counts only if it's about the result that's under way, and shows the endorsements of
+  the accuser and of everyone before it. One that names the wrong member or chain is printed as
+  dismissed, and other bad messages are ignored.
+- Spares, and members that have fallen behind, get committed results only from the head, which sends
+  them again until they're confirmed. So a member that's cut off from the head may stay behind.
+- A commit is printed once, for the first member that makes it.
+- The plant's results wait for a crashed head, and a crashed member's timers wait until it recovers.
+- A script can't have the head `withhold` or `frame`, since it sends nothing back. Nor can it hold a
+  control character other than a tab, outside its comments.
+- With no `stop` line, a run gives up after 2 × members × (spares + 1) rearrangements with no commit,
+  or after that many of the head's timeouts. It counts from the script's last change.
+- A run ends at the first conflict.
