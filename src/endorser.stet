@@ -8,21 +8,48 @@ pub type Endorser {
   results: Map<Int, TestResult> = Map(),  // By number.
   numbers: Map<Size, Int> = Map(),        // By serial.
 }
+  // The two maps say the same.
   claim every number, endorsed in @results { @numbers.get(endorsed.serial) == number }
+  claim every serial, number in @numbers { @results.get(number)?.serial == serial }
 
 pub spec fn has_endorsed(endorser: Endorser, entry: Entry) -> Bool {
   endorser.results.get(entry.number) == entry.result
 }
 
-pub fn Endorser.new() -> Endorser { Endorser {} }
+// True if `now` remembers all that `before` did.
+pub spec fn remembers(before: Endorser, now: Endorser) -> Bool {
+  every entry: Entry {
+    if has_endorsed(before, entry) { has_endorsed(now, entry) }
+  }
+}
+
+// True if the member has endorsed another result under this number, or this result under another.
+pub spec fn has_endorsed_rival(endorser: Endorser, entry: Entry) -> Bool {
+  any number, endorsed in endorser.results {
+    if number == entry.number {
+      endorsed != entry.result
+    } else {
+      endorsed.serial == entry.result.serial
+    }
+  }
+}
+
+pub fn Endorser.new() -> Endorser {
+  claim every entry: Entry { not has_endorsed(result, entry) }
+
+  Endorser {}
+}
 
 // Returns none if the member has endorsed another result under this number, or this result under
 // another number. It endorses the same entry as often as it's asked.
 pub fn Endorser.endorse(edit self, key: Key, entry: Entry) -> Endorsement? {
-  // Whatever it signs is remembered, and nothing is forgotten.
-  claim if result is some(signed) { signed.statement == entry and has_endorsed(self, entry) }
-  claim every earlier: Entry {
-    if has_endorsed(old self, earlier) { has_endorsed(self, earlier) }
+  claim (result is none) == has_endorsed_rival(old self, entry)
+  claim if result is some(signed) { signed.signer == key.owner and signed.statement == entry }
+
+  // Whatever it signs is remembered, and nothing else is. Nothing is forgotten.
+  claim every other: Entry {
+    has_endorsed(self, other)
+      == (has_endorsed(old self, other) or (result is not none and other == entry))
   }
 
   if @results.get(entry.number) is some(earlier) and earlier != entry.result { return none }

@@ -18,8 +18,13 @@ pub type Tally { pub readonly entry: Entry, pub readonly slots: List<Endorsement
     }
   }
 
+pub spec fn Tally.has(self, endorsement: Endorsement) -> Bool {
+  endorsement.signer < @slots.size and @slots[endorsement.signer] == endorsement
+}
+
 pub fn Tally.new(entry: Entry, member_count: Size) -> Tally {
   claim result.entry == entry and result.slots.size == member_count
+  claim every slot in result.slots { slot is none }
 
   Tally { entry, slots: List<Endorsement?>.filled(member_count, none) }
 }
@@ -27,6 +32,15 @@ pub fn Tally.new(entry: Entry, member_count: Size) -> Tally {
 // Ignores any that endorse something else, or that aren't from a member.
 pub fn Tally.add(edit self, endorsements: [Endorsement]) {
   claim @entry == old @entry and @slots.size == old @slots.size
+
+  // It gains every matching endorsement, loses none and makes none up.
+  claim every signed: Endorsement {
+    @has(signed)
+      == ((old self).has(signed)
+        or (endorsements.has(signed)
+          and signed.statement == @entry
+          and signed.signer < @slots.size))
+  }
 
   for endorsement in endorsements {
     if endorsement.statement == @entry and endorsement.signer < @slots.size {
@@ -39,7 +53,11 @@ pub fn Tally.has_all(self, members: [MemberId]) -> Bool {
   members.all(member => @slots[member] is not none)
 }
 
-pub fn Tally.endorsements(self) -> List<Endorsement> { @slots.filter_map(slot => slot) }
+pub fn Tally.endorsements(self) -> List<Endorsement> {
+  claim every signed: Endorsement { result.has(signed) == @has(signed) }
+
+  @slots.filter_map(slot => slot)
+}
 
 pub spec fn has_over_two_thirds(tally: Tally, member_count: Int) -> Bool {
   tally.slots.size == member_count
@@ -57,7 +75,9 @@ pub type Ledger {
     tally.entry.number == number and has_over_two_thirds(tally, @member_count)
   }
 
+  // The height is as far as the results go without a gap.
   claim every number in 1..=@height { @committed.has(number) }
+  claim not @committed.has(@height + 1)
 
 // True if `now` has every result that `before` had, under the same number.
 pub spec fn keeps_results(before: Ledger, now: Ledger) -> Bool {
@@ -66,7 +86,11 @@ pub spec fn keeps_results(before: Ledger, now: Ledger) -> Bool {
   }
 }
 
-pub fn Ledger.new(member_count: Size) -> Ledger { Ledger { member_count } }
+pub fn Ledger.new(member_count: Size) -> Ledger {
+  claim result.member_count == member_count and result.committed.is_empty()
+
+  Ledger { member_count }
+}
 
 pub fn Ledger.holds(self, entry: Entry) -> Bool {
   @committed.get(entry.number) is some(tally) and tally.entry == entry
@@ -79,6 +103,12 @@ pub fn Ledger.commit(edit self, tally: Tally) -> Bool {
     == (not (old @committed).has(tally.entry.number) and has_over_two_thirds(tally, @member_count))
   claim if result { @holds(tally.entry) } else { identical(self, old self) }
   claim keeps_results(old self, self)
+
+  // It stores the tally as it is, and nothing else.
+  claim if result { @committed.get(tally.entry.number) == tally }
+  claim every other: Int {
+    other == tally.entry.number or @committed.get(other) == (old @committed).get(other)
+  }
 
   if @committed.has(tally.entry.number) or tally.slots.size != @member_count { return false }
   if tally.slots.count(slot => slot is not none) < quorum(@member_count) { return false }
