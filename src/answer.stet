@@ -21,6 +21,30 @@ pub proof fn successor_times_out_first(hops_to_tail: u16, max_delay: MaxDelay) {
     > Int(max_delay) + timeout(hops_to_tail, max_delay) + Int(max_delay)
 }
 
+// True if the tally has the members' endorsements of the entry that are in the list, and no others.
+pub spec fn is_tally_of(
+  tally: Tally,
+  chain: Chain,
+  entry: Entry,
+  endorsements: [Endorsement],
+) -> Bool {
+  tally.entry == entry
+    and tally.slots.size == chain.active.size + chain.spares.size
+    and every signed: Endorsement {
+      tally.has(signed)
+        == (endorsements.has(signed)
+          and signed.statement == entry
+          and signed.signer < tally.slots.size)
+    }
+}
+
+// True if each of the members has endorsed exactly this entry.
+pub spec fn all_endorse(members: [MemberId], entry: Entry, endorsements: [Endorsement]) -> Bool {
+  every member in members {
+    any signed in endorsements { signed.signer == member and signed.statement == entry }
+  }
+}
+
 // Returns a tally of the endorsements, unless one of the `needed` members hasn't endorsed the
 // entry.
 pub fn tally_with(
@@ -29,7 +53,9 @@ pub fn tally_with(
   entry: Entry,
   endorsements: [Endorsement],
 ) -> Tally? {
-  claim if result is some(tally) { tally.entry == entry }
+  proved require every member in needed { member < chain.member_count() }
+  claim (result is not none) == all_endorse(needed, entry, endorsements)
+  claim if result is some(tally) { is_tally_of(tally, chain, entry, endorsements) }
 
   var tally = Tally(entry, chain.member_count())
   tally.add(endorsements)
@@ -37,15 +63,51 @@ pub fn tally_with(
 }
 
 // True if each member behind `position` has acknowledged the entry in turn, starting with the tail.
+pub spec fn all_acknowledge(
+  chain: Chain,
+  position: Int,
+  entry: Entry,
+  acknowledgments: [Acknowledgment],
+) -> Bool {
+  position >= 0
+    and position + 1 + acknowledgments.size == chain.active.size
+    and every turn, signed in acknowledgments {
+      signed.signer == chain.active[chain.active.size - 1 - turn]
+        and signed.statement.epoch == chain.epoch
+        and signed.statement.entry == entry
+    }
+}
+
 pub fn is_acknowledged(
   chain: Chain,
   position: Size,
   entry: Entry,
   acknowledgments: [Acknowledgment],
 ) -> Bool {
+  proved require position < chain.active.size
+  claim result == all_acknowledge(chain, position, entry, acknowledgments)
+
   receipt = Receipt { epoch: chain.epoch, entry }
   acknowledgments.all(signed => signed.statement == receipt)
     and acknowledgments.map(signed => signed.signer) == chain.active[position + 1..].reversed()
+}
+
+// True if a member behind `position` accuses its successor over this entry, and shows that everyone
+// up to itself has endorsed it.
+pub spec fn is_good_accusation(
+  chain: Chain,
+  position: Int,
+  entry: Entry,
+  accusation: Accusation,
+  endorsements: [Endorsement],
+) -> Bool {
+  accuses_successor(chain, accusation)
+    and accusation.statement.number == entry.number
+    and any at in 0..chain.active.size {
+      at > position
+        and chain.active[at] == accusation.signer
+        and all_endorse(chain.active[..at + 1], entry, endorsements)
+    }
 }
 
 // Returns the endorsements that back an accusation from further down the chain, or none if it isn't
@@ -57,7 +119,8 @@ pub fn evidence(
   accusation: Accusation,
   endorsements: [Endorsement],
 ) -> Tally? {
-  claim if result is not none { accuses_successor(chain, accusation) }
+  claim (result is not none) == is_good_accusation(chain, position, entry, accusation, endorsements)
+  claim if result is some(tally) { is_tally_of(tally, chain, entry, endorsements) }
 
   if chain.dismissal(accusation) is not none or accusation.statement.number != entry.number {
     return none

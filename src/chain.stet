@@ -34,7 +34,8 @@ pub type Dismissal = other_chain | not_its_successor
 
 pub fn Chain.new(member_count: Size) -> Chain {
   require member_count >= min_members
-  claim result.member_count() == member_count
+  claim result.epoch == 1 and result.member_count() == member_count
+  claim result.active + result.spares == range_list(0, member_count)
 
   members = List.filled_by(member_count, member => MemberId(member))
   length = quorum(member_count)
@@ -46,19 +47,27 @@ pub fn Chain.member_count(self) -> Size { @active.size + @spares.size }
 // The head is at 0, and a spare has no position.
 pub fn Chain.position(self, member: MemberId) -> Size? { @active.find(member) }
 
+// True if `second` comes right after `first` in the chain.
+pub spec fn are_neighbors(chain: Chain, first: MemberId, second: MemberId) -> Bool {
+  any at in 1..chain.active.size { chain.active[at - 1] == first and chain.active[at] == second }
+}
+
 pub fn Chain.successor(self, member: MemberId) -> MemberId? {
+  claim every other: MemberId { (result == other) == are_neighbors(self, member, other) }
+
   @active.get((try @position(member)) + 1)
 }
 
 pub fn Chain.predecessor(self, member: MemberId) -> MemberId? {
+  claim every other: MemberId { (result == other) == are_neighbors(self, other, member) }
+
   @active.get((try @position(member)) - 1)
 }
 
 // True if the accusation is about this chain, and the accused comes right after the accuser in it.
 pub spec fn accuses_successor(chain: Chain, accusation: Accusation) -> Bool {
-  accusation.statement.epoch == chain.epoch and any at in 1..chain.active.size {
-    chain.active[at - 1] == accusation.signer and chain.active[at] == accusation.statement.accused
-  }
+  accusation.statement.epoch == chain.epoch
+    and are_neighbors(chain, accusation.signer, accusation.statement.accused)
 }
 
 // Returns why the accusation doesn't count, or none if it does.
@@ -85,6 +94,18 @@ pub fn Chain.rearranged(self, accusation: Accusation) -> Chain {
 
   // An accuser other than the head becomes the tail.
   claim accusation.signer == head_id or result.active.last() == accusation.signer
+
+  // The others keep their order.
+  claim every at in 1..@active.size {
+    if @active[at] == accusation.statement.accused {
+      result.active[2..]
+        == if at == 1 {
+          @active[2..]
+        } else {
+          @active[1..at - 1] + @active[at + 1..] + [accusation.signer]
+        }
+    }
+  }
 
   // No result waits for the accused. Neither of the two can accuse anyone, unless it's the head.
   claim not result.active.has(accusation.statement.accused)
