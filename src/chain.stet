@@ -80,9 +80,30 @@ pub fn Chain.dismissal(self, accusation: Accusation) -> Dismissal? {
   none
 }
 
+// The whole rule for a rearrangement. The members that it doesn't move keep their order.
+pub spec fn is_rearrangement(before: Chain, accusation: Accusation, now: Chain) -> Bool {
+  accuser = accusation.signer
+  accused = accusation.statement.accused
+  accuses_successor(before, accusation)
+    and now.epoch == before.epoch + 1
+    and now.spares == before.spares[1..] + [accused]
+    and every at in 1..before.active.size {
+      if before.active[at] == accused {
+        now.active
+          == [head_id, before.spares[0]]
+            + if at == 1 {
+              before.active[2..]
+            } else {
+              before.active[1..at - 1] + before.active[at + 1..] + [accuser]
+            }
+      }
+    }
+}
+
 // Returns the chain that answers an accusation.
 pub fn Chain.rearranged(self, accusation: Accusation) -> Chain {
   require @dismissal(accusation) is none
+  claim is_rearrangement(self, accusation, result)
 
   // Earlier accusations no longer count, and the members are the same.
   claim result.epoch == @epoch + 1 and result.member_count() == @member_count()
@@ -94,18 +115,6 @@ pub fn Chain.rearranged(self, accusation: Accusation) -> Chain {
 
   // An accuser other than the head becomes the tail.
   claim accusation.signer == head_id or result.active.last() == accusation.signer
-
-  // The others keep their order.
-  claim every at in 1..@active.size {
-    if @active[at] == accusation.statement.accused {
-      result.active[2..]
-        == if at == 1 {
-          @active[2..]
-        } else {
-          @active[1..at - 1] + @active[at + 1..] + [accusation.signer]
-        }
-    }
-  }
 
   // No result waits for the accused. Neither of the two can accuse anyone, unless it's the head.
   claim not result.active.has(accusation.statement.accused)

@@ -3,7 +3,9 @@ import ./answer { MaxDelay }
 import ./chain { Accusation, Chain, Charge, accuses_successor, head_id }
 import ./endorser { Endorser }
 import ./ledger { Endorsement, Ledger, Tally, keeps_results }
-import ./message { Acknowledgment, Action, Message, Parcel, Receipt, Timer }
+import ./message {
+  Acknowledgment, Action, Message, Parcel, Receipt, Timer, dismisses_fairly, reports_commits,
+}
 import ./signing { Key, MemberId, Signed }
 
 pub type Follower {
@@ -28,6 +30,13 @@ spec fn accuses_fairly(chain: Chain, actions: [Action]) -> Bool {
   }
 }
 
+// It's for the head to report rearrangements.
+spec fn reports_truly(actions: [Action], before: Follower, now: Follower) -> Bool {
+  reports_commits(actions, before.ledger, now.ledger)
+    and dismisses_fairly(actions, before.chain)
+    and every action in actions { action is not :report(:rearranged(_, _)) }
+}
+
 pub fn Follower.new(key: Key, chain: Chain, max_delay: MaxDelay) -> Follower {
   require key.owner != head_id
 
@@ -36,6 +45,7 @@ pub fn Follower.new(key: Key, chain: Chain, max_delay: MaxDelay) -> Follower {
 
 // The network vouches for `from`.
 pub fn Follower.receive(edit self, from: MemberId, message: Message) -> List<Action> {
+  claim reports_truly(result, old self, self)
   claim accuses_fairly(@chain, result)
 
   // It only moves to a later chain, and only to one that the head has signed.
@@ -57,6 +67,7 @@ pub fn Follower.receive(edit self, from: MemberId, message: Message) -> List<Act
 
 // Accuses the successor, if it still hasn't answered.
 pub fn Follower.time_out(edit self, timer: Timer) -> List<Action> {
+  claim reports_truly(result, old self, self)
   claim accuses_fairly(@chain, result)
 
   tally = @waiting else return []

@@ -4,7 +4,10 @@ import ./answer { MaxDelay }
 import ./chain { Accusation, Chain, Charge, accuses_successor, head_id }
 import ./endorser { Endorser }
 import ./ledger { Endorsement, Entry, Ledger, Tally, keeps_results }
-import ./message { Acknowledgment, Action, Message, Parcel, Ticks, Timer }
+import ./message {
+  Acknowledgment, Action, Message, Parcel, Ticks, Timer, dismisses_fairly, reports_commits,
+  reports_rearrangements,
+}
 import ./plant { TestResult }
 import ./signing { Key, MemberId }
 
@@ -19,6 +22,8 @@ pub type Head {
   confirmed: List<Size>,  // For each member, the height that it's known to have reached.
   is_resend_due: Bool = false,
 }
+  claim @key.owner == head_id
+
   // Its ledger counts two thirds of all the members, spares included.
   claim @ledger.member_count == @chain.active.size + @chain.spares.size
 
@@ -31,6 +36,22 @@ pub type Head {
     if old @current is some(tally) { @current?.entry == tally.entry or @ledger.holds(tally.entry) }
   }
 
+spec fn reports_truly(actions: [Action], before: Head, now: Head) -> Bool {
+  reports_commits(actions, before.ledger, now.ledger)
+    and reports_rearrangements(actions, before.chain, now.chain)
+    and dismisses_fairly(actions, before.chain)
+}
+
+// True of a step that leaves the chain and the ledger alone, and has nothing to report.
+spec fn is_quiet(actions: [Action], before: Head, now: Head) -> Bool {
+  identical(now.chain, before.chain)
+    and identical(now.ledger, before.ledger)
+    and every action in actions { action is not :report(_) }
+}
+
+// True if the entry is still under way, or has committed.
+spec fn Head.keeps(self, entry: Entry) -> Bool { @current?.entry == entry or @ledger.holds(entry) }
+
 pub fn Head.new(key: Key, chain: Chain, max_delay: MaxDelay) -> Head {
   require key.owner == head_id
 
@@ -41,6 +62,7 @@ pub fn Head.new(key: Key, chain: Chain, max_delay: MaxDelay) -> Head {
 
 // The plant submits each result once.
 pub fn Head.submit(edit self, take submitted: TestResult) -> List<Action> {
+  claim reports_truly(result, old self, self)
   claim @chain == old @chain
 
   @queue.push_back(submitted)
@@ -49,6 +71,8 @@ pub fn Head.submit(edit self, take submitted: TestResult) -> List<Action> {
 
 // The network vouches for `from`.
 pub fn Head.receive(edit self, from: MemberId, message: Message) -> List<Action> {
+  claim reports_truly(result, old self, self)
+
   // Only an accusation of the accuser's successor changes the chain, and only by the usual rule.
   claim @chain == old @chain
     or (message is :accuse(accusation, _)
@@ -65,6 +89,8 @@ pub fn Head.receive(edit self, from: MemberId, message: Message) -> List<Action>
 }
 
 pub fn Head.time_out(edit self, timer: Timer) -> List<Action> {
+  claim reports_truly(result, old self, self)
+
   // The head can put out nobody but its successor.
   claim @chain == old @chain or @chain.spares == (old @chain).spares[1..] + [(old @chain).active[1]]
 
@@ -84,11 +110,15 @@ fn Head.accuse_successor(edit self, epoch: Int, number: Int) -> List<Action> {
 }
 
 fn Head.start_next(edit self) -> List<Action> {
+  claim is_quiet(result, old self, self)
+
   next = @queue.pop_front() else return []
   @send_down(Tally(Entry { number: @ledger.height + 1, result: next }, @chain.member_count()))
 }
 
 fn Head.send_down(edit self, take tally: Tally) -> List<Action> {
+  claim is_quiet(result, old self, self) and @current?.entry == tally.entry
+
   entry = tally.entry
   own = @endorser.endorse(@key, entry) else panic("the head gives each result one number")
   tally.add([own])
@@ -132,6 +162,10 @@ fn Head.take_accusation(
 }
 
 fn Head.rearrange(edit self, accusation: Accusation, take tally: Tally) -> List<Action> {
+  proved require accuses_successor(@chain, accusation)
+  claim @chain == (old @chain).rearranged(accusation) and @keeps(tally.entry)
+  claim reports_truly(result, old self, self)
+
   @chain = @chain.rearranged(accusation)
   var actions: List<Action> = [:report(:rearranged(accusation, @chain))]
   actions.append(@commit_or_retry(tally))
@@ -139,6 +173,10 @@ fn Head.rearrange(edit self, accusation: Accusation, take tally: Tally) -> List<
 }
 
 fn Head.commit_or_retry(edit self, take tally: Tally) -> List<Action> {
+  claim identical(@chain, old @chain) and @keeps(tally.entry)
+  claim reports_commits(result, old @ledger, @ledger)
+  claim every action in result { action is not :report(:rearranged(_, _) | :dismissed(_, _)) }
+
   if not @ledger.commit(tally) { return @send_down(tally) }
   @current = none
   var actions: List<Action> = [:report(:committed(tally))]
@@ -156,6 +194,8 @@ fn Head.take_confirmation(edit self, from: MemberId, height: Size) -> List<Actio
 }
 
 fn Head.resend(edit self) -> List<Action> {
+  claim is_quiet(result, old self, self)
+
   @is_resend_due = false
   var actions = @members_behind().map(member => @share(member, @confirmed[member] + 1))
   actions.append(@plan_resend())
@@ -173,6 +213,8 @@ fn Head.members_behind(self) -> List<MemberId> {
 }
 
 fn Head.share(self, member: MemberId, number: Int) -> Action {
+  claim result is :send(_, :follow(_))
+
   tally = @ledger.committed.get(number) else panic("the head shares only what it has committed")
   announced = @key.sign(@chain)
   :send(member, :follow(Parcel {

@@ -1,7 +1,7 @@
 // What members say to each other, and what they ask of the world around them. A member's rules take
 // one input and return a list of actions, so they know nothing of the network or the clock.
-import ./chain { Accusation, Chain, Dismissal }
-import ./ledger { Endorsement, Entry, Tally }
+import ./chain { Accusation, Chain, Dismissal, accuses_successor, is_rearrangement }
+import ./ledger { Endorsement, Entry, Ledger, Tally }
 import ./signing { MemberId, Signed }
 
 pub type Ticks = Int
@@ -33,3 +33,34 @@ pub type Timer = answer(epoch: Int, number: Int) | resend
 pub type Event = committed(Tally) | rearranged(Accusation, Chain) | dismissed(Accusation, Dismissal)
 
 pub type Action = send(to: MemberId, Message) | set_timer(Timer, after: Ticks) | report(Event)
+
+// True if the actions report each tally that went into the ledger, and no other.
+pub spec fn reports_commits(actions: [Action], before: Ledger, now: Ledger) -> Bool {
+  (every action in actions {
+    if action is :report(:committed(tally)) {
+      now.committed.get(tally.entry.number) == tally
+        and not before.committed.has(tally.entry.number)
+    }
+  })
+    and every number, tally in now.committed {
+      before.committed.has(number) or actions.has(:report(:committed(tally)))
+    }
+}
+
+// True if no accusation that the actions report as dismissed is one that the chain allows.
+pub spec fn dismisses_fairly(actions: [Action], chain: Chain) -> Bool {
+  every action in actions {
+    if action is :report(:dismissed(accusation, _)) { not accuses_successor(chain, accusation) }
+  }
+}
+
+// True if the actions report a change of the chain once, with the accusation that caused it, and
+// report none if it hasn't changed.
+pub spec fn reports_rearrangements(actions: [Action], before: Chain, now: Chain) -> Bool {
+  actions.count(action => action is :report(:rearranged(_, _))) == Int(now != before)
+    and every action in actions {
+      if action is :report(:rearranged(accusation, reported)) {
+        reported == now and is_rearrangement(before, accusation, now)
+      }
+    }
+}
