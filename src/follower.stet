@@ -1,6 +1,6 @@
 // The rules for every member but the head, whether it's in the chain or a spare.
-import ./answer { MaxDelay }
-import ./chain { Accusation, Chain, Charge, accuses_successor, head_id }
+import ./answer { MaxDelay, is_good_accusation }
+import ./chain { Accusation, Chain, Charge, accuses_successor, are_neighbors, head_id }
 import ./endorser { Endorser }
 import ./ledger { Endorsement, Ledger, Tally, keeps_results }
 import ./message {
@@ -37,6 +37,18 @@ spec fn reports_truly(actions: [Action], before: Follower, now: Follower) -> Boo
     and every action in actions { action is not :report(:rearranged(_, _)) }
 }
 
+// True if this is the timer for the result that it has passed on, in the current chain.
+spec fn Follower.awaits(self, timer: Timer) -> Bool {
+  timer is :answer(epoch, number) and epoch == @chain.epoch and @waiting?.entry.number == number
+}
+
+// True if all that the actions do is to send this accusation to the member's predecessor.
+spec fn Follower.sends_back(self, actions: [Action], accusation: Accusation) -> Bool {
+  actions is [:send(to, :accuse(sent, _))]
+    and sent == accusation
+    and are_neighbors(@chain, to, @key.owner)
+}
+
 pub fn Follower.new(key: Key, chain: Chain, max_delay: MaxDelay) -> Follower {
   require key.owner != head_id
 
@@ -55,6 +67,23 @@ pub fn Follower.receive(edit self, from: MemberId, message: Message) -> List<Act
       and @chain == parcel.announced.statement
       and @chain.epoch > (old @chain).epoch)
 
+  // No message makes it accuse anyone itself. It relays a good accusation, and then stops waiting.
+  claim every action in result {
+    if action is :send(_, :accuse(sent, _)) { message is :accuse(heard, _) and heard == sent }
+  }
+
+  claim if message is :accuse(accusation, endorsements) and old @waiting is some(tally) {
+    every position, member in @chain.active {
+      if member == @key.owner {
+        if is_good_accusation(@chain, position, tally.entry, accusation, endorsements) {
+          @sends_back(result, accusation) and @waiting is none
+        } else {
+          identical(self, old self) and every action in result { action is not :send(_, _) }
+        }
+      }
+    }
+  }
+
   match message {
     :pass(parcel) => @take_result(from, parcel)
     :acknowledge(endorsements, acknowledgments) =>
@@ -69,6 +98,15 @@ pub fn Follower.receive(edit self, from: MemberId, message: Message) -> List<Act
 pub fn Follower.time_out(edit self, timer: Timer) -> List<Action> {
   claim reports_truly(result, old self, self)
   claim accuses_fairly(@chain, result)
+
+  // Only the timer that it's waiting for makes it accuse, and that one always does, once.
+  claim if (old self).awaits(timer) and timer is :answer(epoch, number) {
+    @waiting is none
+      and @chain.successor(@key.owner) is some(accused)
+      and @sends_back(result, @key.sign(Charge { epoch, number, accused }))
+  } else {
+    result.is_empty() and identical(self, old self)
+  }
 
   tally = @waiting else return []
   number = tally.entry.number

@@ -1,7 +1,7 @@
 // The rules for the head, which numbers the plant's results, sends them down the chain one at a
 // time, and answers accusations.
-import ./answer { MaxDelay }
-import ./chain { Accusation, Chain, Charge, accuses_successor, head_id }
+import ./answer { MaxDelay, is_good_accusation }
+import ./chain { Accusation, Chain, Charge, accuses_successor, head_id, is_rearrangement }
 import ./endorser { Endorser }
 import ./ledger { Endorsement, Entry, Ledger, Tally, keeps_results }
 import ./message {
@@ -52,6 +52,11 @@ spec fn is_quiet(actions: [Action], before: Head, now: Head) -> Bool {
 // True if the entry is still under way, or has committed.
 spec fn Head.keeps(self, entry: Entry) -> Bool { @current?.entry == entry or @ledger.holds(entry) }
 
+// True if this is the timer for the result that's under way, in the current chain.
+spec fn Head.awaits(self, timer: Timer) -> Bool {
+  timer is :answer(epoch, number) and epoch == @chain.epoch and @current?.entry.number == number
+}
+
 pub fn Head.new(key: Key, chain: Chain, max_delay: MaxDelay) -> Head {
   require key.owner == head_id
 
@@ -79,6 +84,15 @@ pub fn Head.receive(edit self, from: MemberId, message: Message) -> List<Action>
       and accuses_successor(old @chain, accusation)
       and @chain == (old @chain).rearranged(accusation))
 
+  // It answers every good accusation about the result that's under way, and no other.
+  claim (@chain != old @chain)
+    == (message is :accuse(accusation, endorsements)
+      and old @current is some(tally)
+      and is_good_accusation(old @chain, 0, tally.entry, accusation, endorsements))
+  claim if message is :accuse(accusation, _) and @chain != old @chain {
+    result.has(:report(:rearranged(accusation, @chain)))
+  }
+
   match message {
     :acknowledge(endorsements, acknowledgments) =>
       @take_acknowledgments(endorsements, acknowledgments)
@@ -93,6 +107,15 @@ pub fn Head.time_out(edit self, timer: Timer) -> List<Action> {
 
   // The head can put out nobody but its successor.
   claim @chain == old @chain or @chain.spares == (old @chain).spares[1..] + [(old @chain).active[1]]
+
+  // Only the timer that it's waiting for changes the chain, and that one always does. The head is
+  // then the accuser, and the usual rule applies.
+  claim (@chain != old @chain) == (old self).awaits(timer)
+  claim if (old self).awaits(timer) and timer is :answer(epoch, number) {
+    accusation = @key.sign(Charge { epoch, number, accused: (old @chain).active[1] })
+    is_rearrangement(old @chain, accusation, @chain)
+      and result.has(:report(:rearranged(accusation, @chain)))
+  }
 
   match timer {
     :answer(epoch, number) => @accuse_successor(epoch, number)
@@ -165,6 +188,7 @@ fn Head.rearrange(edit self, accusation: Accusation, take tally: Tally) -> List<
   proved require accuses_successor(@chain, accusation)
   claim @chain == (old @chain).rearranged(accusation) and @keeps(tally.entry)
   claim reports_truly(result, old self, self)
+  claim result.first() == :report(:rearranged(accusation, @chain))
 
   @chain = @chain.rearranged(accusation)
   var actions: List<Action> = [:report(:rearranged(accusation, @chain))]
