@@ -2,7 +2,7 @@
 // acknowledgments or an accusation. These rules, for the head and the rest alike, say how long it
 // waits and which answers it believes.
 import ./chain { Accusation, Chain, accuses_successor }
-import ./ledger { Endorsement, Entry, Tally }
+import ./ledger { Endorsement, Entry, Tally, has_over_two_thirds }
 import ./message { Acknowledgment, Receipt, Ticks }
 import ./signing { MemberId }
 
@@ -56,10 +56,28 @@ pub fn tally_with(
   proved require every member in needed { member < chain.member_count() }
   claim (result is not none) == all_endorse(needed, entry, endorsements)
   claim if result is some(tally) { is_tally_of(tally, chain, entry, endorsements) }
+  claim if result is some(tally) {
+    every member in needed { tally.slots[member] is not none }
+  }
 
   var tally = Tally(entry, chain.member_count())
   tally.add(endorsements)
   if tally.has_all(needed) { tally } else { none }
+}
+
+// The endorsements of the whole chain are enough to commit a result.
+pub proof fn chain_is_quorum(chain: Chain, tally: Tally) {
+  require tally.slots.size == chain.active.size + chain.spares.size
+  require every member in chain.active { tally.slots.get(member) is some(some(_)) }
+
+  claim has_over_two_thirds(tally, tally.slots.size)
+
+  members = range_list(0, tally.slots.size)
+  prove chain.active.count(member => tally.slots.get(member) is some(some(_))) == chain.active.size
+  prove (chain.active + chain.spares).count(member => tally.slots.get(member) is some(some(_)))
+    == members.count(member => tally.slots.get(member) is some(some(_)))
+  prove members.count(member => tally.slots.get(member) is some(some(_)))
+    == tally.slots.count(slot => slot is not none)
 }
 
 // True if each member behind `position` has acknowledged the entry in turn, starting with the tail.

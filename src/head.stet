@@ -1,9 +1,9 @@
 // The rules for the head, which numbers the plant's results, sends them down the chain one at a
 // time, and answers accusations.
-import ./answer { MaxDelay, is_good_accusation }
+import ./answer { MaxDelay, all_acknowledge, all_endorse, is_good_accusation }
 import ./chain { Accusation, Chain, Charge, accuses_successor, head_id, is_rearrangement }
 import ./endorser { Endorser }
-import ./ledger { Endorsement, Entry, Ledger, Tally, keeps_results }
+import ./ledger { Endorsement, Entry, Ledger, Tally, has_over_two_thirds, keeps_results }
 import ./message {
   Acknowledgment, Action, Message, Parcel, Ticks, Timer, dismisses_fairly, reports_commits,
   reports_rearrangements,
@@ -26,6 +26,17 @@ pub type Head {
 
   // Its ledger counts two thirds of all the members, spares included.
   claim @ledger.member_count == @chain.active.size + @chain.spares.size
+
+  // Its ledger has no gaps, and the result that's under way has the next number.
+  claim every number, _ in @ledger.committed { 1 <= number <= @ledger.height }
+  claim if @current is some(tally) {
+    tally.entry.number == @ledger.height + 1 and tally.slots.size == @ledger.member_count
+  }
+
+  // No result waits in the queue while the chain is idle.
+  claim every pub method {
+    if (old self).is_working() { @is_working() }
+  }
 
   // Neither a rearrangement nor anything else changes a committed result.
   claim every method { keeps_results(old @ledger, @ledger) }
@@ -57,8 +68,47 @@ spec fn Head.awaits(self, timer: Timer) -> Bool {
   timer is :answer(epoch, number) and epoch == @chain.epoch and @current?.entry.number == number
 }
 
+spec fn Head.is_working(self) -> Bool { @current is not none or @queue.size == 0 }
+
+// The results that it has been given and hasn't committed, in order.
+spec fn Head.backlog(self) -> [TestResult] {
+  if @current is some(tally) { [tally.entry.result] + @queue.items() } else { @queue.items() }
+}
+
+// True if the backlog is as it was, or else its first result has committed under the next number.
+spec fn keeps_order(before: Head, now: Head) -> Bool {
+  if now.ledger.height == before.ledger.height {
+    now.backlog() == before.backlog()
+  } else {
+    now.ledger.height == before.ledger.height + 1
+      and now.ledger.committed.get(now.ledger.height) is some(tally)
+      and [tally.entry.result] + now.backlog() == before.backlog()
+  }
+}
+
+// True if the actions send the result that's under way down the current chain, and set its timer.
+spec fn Head.sends_down(self, actions: [Action]) -> Bool {
+  if @current is some(tally) {
+    actions is [.., :send(to, :pass(parcel)), :set_timer(timer, _)]
+      and to == @chain.active[1]
+      and parcel.announced.signer == head_id
+      and parcel.announced.statement == @chain
+      and parcel.entry == tally.entry
+      and all_endorse([head_id], tally.entry, parcel.endorsements)
+      and @awaits(timer)
+  }
+}
+
+// True if a new result, or the same one in a new chain, is sent down at once.
+spec fn moves_on(actions: [Action], before: Head, now: Head) -> Bool {
+  (now.chain == before.chain and now.current?.entry == before.current?.entry)
+    or now.sends_down(actions)
+}
+
 pub fn Head.new(key: Key, chain: Chain, max_delay: MaxDelay) -> Head {
   require key.owner == head_id
+  claim result.chain == chain and result.ledger.committed.is_empty()
+  claim result.is_working() and result.backlog().size == 0
 
   member_count = chain.member_count()
   confirmed = List<Size>.filled(member_count, 0)
@@ -69,6 +119,7 @@ pub fn Head.new(key: Key, chain: Chain, max_delay: MaxDelay) -> Head {
 pub fn Head.submit(edit self, take submitted: TestResult) -> List<Action> {
   claim reports_truly(result, old self, self)
   claim @chain == old @chain
+  claim @backlog() == (old self).backlog() + [submitted] and moves_on(result, old self, self)
 
   @queue.push_back(submitted)
   if @current is none { @start_next() } else { [] }
@@ -77,6 +128,14 @@ pub fn Head.submit(edit self, take submitted: TestResult) -> List<Action> {
 // The network vouches for `from`.
 pub fn Head.receive(edit self, from: MemberId, message: Message) -> List<Action> {
   claim reports_truly(result, old self, self)
+  claim keeps_order(old self, self) and moves_on(result, old self, self)
+
+  // It commits when the whole chain has endorsed and acknowledged the result that's under way.
+  claim if message is :acknowledge(endorsements, acknowledgments) and old @current is some(tally) {
+    @ledger.holds(tally.entry)
+      == (all_endorse(@chain.active, tally.entry, endorsements)
+        and all_acknowledge(@chain, 0, tally.entry, acknowledgments))
+  }
 
   // Only an accusation of the accuser's successor changes the chain, and only by the usual rule.
   claim @chain == old @chain
@@ -104,6 +163,7 @@ pub fn Head.receive(edit self, from: MemberId, message: Message) -> List<Action>
 
 pub fn Head.time_out(edit self, timer: Timer) -> List<Action> {
   claim reports_truly(result, old self, self)
+  claim keeps_order(old self, self) and moves_on(result, old self, self)
 
   // The head can put out nobody but its successor.
   claim @chain == old @chain or @chain.spares == (old @chain).spares[1..] + [(old @chain).active[1]]
@@ -133,14 +193,18 @@ fn Head.accuse_successor(edit self, epoch: Int, number: Int) -> List<Action> {
 }
 
 fn Head.start_next(edit self) -> List<Action> {
+  proved require @current is none
   claim is_quiet(result, old self, self)
+  claim @backlog() == (old self).backlog() and @is_working() and @sends_down(result)
 
   next = @queue.pop_front() else return []
   @send_down(Tally(Entry { number: @ledger.height + 1, result: next }, @chain.member_count()))
 }
 
 fn Head.send_down(edit self, take tally: Tally) -> List<Action> {
-  claim is_quiet(result, old self, self) and @current?.entry == tally.entry
+  proved require tally.entry.number == @ledger.height + 1, tally.slots.size == @ledger.member_count
+  claim is_quiet(result, old self, self) and identical(@queue, old @queue)
+  claim @current?.entry == tally.entry and @sends_down(result)
 
   entry = tally.entry
   own = @endorser.endorse(@key, entry) else panic("the head gives each result one number")
@@ -163,6 +227,7 @@ fn Head.take_acknowledgments(
     if @confirmed[signed.signer] == entry.number - 1 { @confirmed[signed.signer] += 1 }
   }
 
+  proof answer.chain_is_quorum(@chain, tally)
   @commit_or_retry(tally)
 }
 
@@ -186,6 +251,8 @@ fn Head.take_accusation(
 
 fn Head.rearrange(edit self, accusation: Accusation, take tally: Tally) -> List<Action> {
   proved require accuses_successor(@chain, accusation)
+  proved require @current?.entry == tally.entry, tally.slots.size == @ledger.member_count
+  claim keeps_order(old self, self) and @is_working() and @sends_down(result)
   claim @chain == (old @chain).rearranged(accusation) and @keeps(tally.entry)
   claim reports_truly(result, old self, self)
   claim result.first() == :report(:rearranged(accusation, @chain))
@@ -197,6 +264,9 @@ fn Head.rearrange(edit self, accusation: Accusation, take tally: Tally) -> List<
 }
 
 fn Head.commit_or_retry(edit self, take tally: Tally) -> List<Action> {
+  proved require @current?.entry == tally.entry, tally.slots.size == @ledger.member_count
+  claim @ledger.holds(tally.entry) == has_over_two_thirds(tally, @ledger.member_count)
+  claim keeps_order(old self, self) and @is_working() and @sends_down(result)
   claim identical(@chain, old @chain) and @keeps(tally.entry)
   claim reports_commits(result, old @ledger, @ledger)
   claim every action in result { action is not :report(:rearranged(_, _) | :dismissed(_, _)) }
@@ -219,6 +289,7 @@ fn Head.take_confirmation(edit self, from: MemberId, height: Size) -> List<Actio
 
 fn Head.resend(edit self) -> List<Action> {
   claim is_quiet(result, old self, self)
+  claim identical(self, Head { ..old self, is_resend_due: @is_resend_due })
 
   @is_resend_due = false
   var actions = @members_behind().map(member => @share(member, @confirmed[member] + 1))
