@@ -38,11 +38,13 @@ pub spec fn is_tally_of(
     }
 }
 
-// True if each of the members has endorsed exactly this entry.
+// True if the member has endorsed exactly this entry.
+pub spec fn endorses(member: Int, entry: Entry, endorsements: [Endorsement]) -> Bool {
+  any signed in endorsements { signed.signer == member and signed.statement == entry }
+}
+
 pub spec fn all_endorse(members: [MemberId], entry: Entry, endorsements: [Endorsement]) -> Bool {
-  every member in members {
-    any signed in endorsements { signed.signer == member and signed.statement == entry }
-  }
+  every member in members { endorses(member, entry, endorsements) }
 }
 
 // Returns a tally of the endorsements, unless one of the `needed` members hasn't endorsed the
@@ -63,6 +65,16 @@ pub fn tally_with(
   var tally = Tally(entry, chain.member_count())
   tally.add(endorsements)
   if tally.has_all(needed) { tally } else { none }
+}
+
+pub proof fn lists_endorsers(tally: Tally, members: [MemberId]) {
+  require every member in members { tally.slots.get(member) is some(some(_)) }
+
+  claim all_endorse(members, tally.entry, tally.endorsements())
+
+  prove every member in members {
+    tally.slots[member] is some(signed) and tally.has(signed) and tally.endorsements().has(signed)
+  }
 }
 
 // The endorsements of the whole chain are enough to commit a result.

@@ -1,8 +1,8 @@
 // The rules for every member but the head, whether it's in the chain or a spare.
-import ./answer { MaxDelay, is_good_accusation }
+import ./answer { MaxDelay, all_acknowledge, all_endorse, endorses, is_good_accusation }
 import ./chain { Accusation, Chain, Charge, accuses_successor, are_neighbors, head_id }
-import ./endorser { Endorser }
-import ./ledger { Endorsement, Ledger, Tally, keeps_results }
+import ./endorser { Endorser, has_endorsed, has_endorsed_rival }
+import ./ledger { Endorsement, Entry, Ledger, Tally, keeps_results }
 import ./message {
   Acknowledgment, Action, Message, Parcel, Receipt, Timer, dismisses_fairly, reports_commits,
 }
@@ -23,34 +23,9 @@ pub type Follower {
   // Nothing that a member hears, of a new chain or anything else, changes a committed result.
   claim every method { keeps_results(old @ledger, @ledger) }
 
-// True if every accusation that these actions send is against the accuser's successor.
-spec fn accuses_fairly(chain: Chain, actions: [Action]) -> Bool {
-  every action in actions {
-    if action is :send(_, :accuse(accusation, _)) { accuses_successor(chain, accusation) }
-  }
-}
-
-// It's for the head to report rearrangements.
-spec fn reports_truly(actions: [Action], before: Follower, now: Follower) -> Bool {
-  reports_commits(actions, before.ledger, now.ledger)
-    and dismisses_fairly(actions, before.chain)
-    and every action in actions { action is not :report(:rearranged(_, _)) }
-}
-
-// True if this is the timer for the result that it has passed on, in the current chain.
-spec fn Follower.awaits(self, timer: Timer) -> Bool {
-  timer is :answer(epoch, number) and epoch == @chain.epoch and @waiting?.entry.number == number
-}
-
-// True if all that the actions do is to send this accusation to the member's predecessor.
-spec fn Follower.sends_back(self, actions: [Action], accusation: Accusation) -> Bool {
-  actions is [:send(to, :accuse(sent, _))]
-    and sent == accusation
-    and are_neighbors(@chain, to, @key.owner)
-}
-
 pub fn Follower.new(key: Key, chain: Chain, max_delay: MaxDelay) -> Follower {
   require key.owner != head_id
+  claim result.chain == chain and result.ledger.committed.is_empty()
 
   Follower { key, max_delay, chain, ledger: Ledger(chain.member_count()) }
 }
@@ -59,6 +34,7 @@ pub fn Follower.new(key: Key, chain: Chain, max_delay: MaxDelay) -> Follower {
 pub fn Follower.receive(edit self, from: MemberId, message: Message) -> List<Action> {
   claim reports_truly(result, old self, self)
   claim accuses_fairly(@chain, result)
+  claim @vouches_truly(result)
 
   // It only moves to a later chain, and only to one that the head has signed.
   claim @chain == old @chain
@@ -67,21 +43,20 @@ pub fn Follower.receive(edit self, from: MemberId, message: Message) -> List<Act
       and @chain == parcel.announced.statement
       and @chain.epoch > (old @chain).epoch)
 
-  // No message makes it accuse anyone itself. It relays a good accusation, and then stops waiting.
-  claim every action in result {
-    if action is :send(_, :accuse(sent, _)) { message is :accuse(heard, _) and heard == sent }
+  // It does its part for every good message, and nothing for a bad one.
+  claim match message {
+    :pass(parcel) => answers_pass(result, from, parcel, old self, self)
+    :acknowledge(endorsements, acknowledgments) =>
+      answers_acknowledgments(result, endorsements, acknowledgments, old self, self)
+    :accuse(accusation, endorsements) =>
+      answers_accusation(result, accusation, endorsements, old self, self)
+    :follow(parcel) => answers_follow(result, parcel, old self, self)
+    :confirm(_) => result.is_empty() and identical(self, old self)
   }
 
-  claim if message is :accuse(accusation, endorsements) and old @waiting is some(tally) {
-    every position, member in @chain.active {
-      if member == @key.owner {
-        if is_good_accusation(@chain, position, tally.entry, accusation, endorsements) {
-          @sends_back(result, accusation) and @waiting is none
-        } else {
-          identical(self, old self) and every action in result { action is not :send(_, _) }
-        }
-      }
-    }
+  // No message makes it accuse anyone itself.
+  claim every action in result {
+    if action is :send(_, :accuse(sent, _)) { message is :accuse(heard, _) and heard == sent }
   }
 
   match message {
@@ -127,6 +102,9 @@ fn Follower.adopt(edit self, announced: Signed<Chain>) {
 }
 
 fn Follower.take_result(edit self, from: MemberId, parcel: Parcel) -> List<Action> {
+  claim answers_pass(result, from, parcel, old self, self)
+  claim reports_truly(result, old self, self) and @vouches_truly(result) and accuses_nobody(result)
+
   @adopt(parcel.announced)
   if parcel.announced.signer != head_id or parcel.announced.statement != @chain { return [] }
   entry = parcel.entry
@@ -138,6 +116,8 @@ fn Follower.take_result(edit self, from: MemberId, parcel: Parcel) -> List<Actio
   tally.add([@endorser.endorse(@key, entry) else return []])
   @last_number = entry.number
 
+  prove every member in @chain.active[..position + 1] { tally.slots[member] is not none }
+  proof answer.lists_endorsers(tally, @chain.active[..position + 1])
   successor = @chain.successor(@key.owner) else return @acknowledge(tally, [])
   timeout = answer.timeout(@chain.active.size - 1 - position, @max_delay)
   endorsed = Parcel { announced: parcel.announced, entry, endorsements: tally.endorsements() }
@@ -150,6 +130,9 @@ fn Follower.take_acknowledgments(
   endorsements: [Endorsement],
   acknowledgments: [Acknowledgment],
 ) -> List<Action> {
+  claim answers_acknowledgments(result, endorsements, acknowledgments, old self, self)
+  claim reports_truly(result, old self, self) and @vouches_truly(result) and accuses_nobody(result)
+
   entry = @waiting?.entry else return []
   if not answer.is_acknowledged(@chain, @position(), entry, acknowledgments) { return [] }
   tally = answer.tally_with(@chain, @chain.active, entry, endorsements) else return []
@@ -158,6 +141,18 @@ fn Follower.take_acknowledgments(
 
 // Commits a result that the whole chain has endorsed, and adds this member's acknowledgment.
 fn Follower.acknowledge(edit self, tally: Tally, earlier: [Acknowledgment]) -> List<Action> {
+  proved require tally.slots.size == @ledger.member_count
+  proved require every member in @chain.active { tally.slots[member] is not none }
+  proved require every at, member in @chain.active {
+    if member == @key.owner { all_acknowledge(@chain, at, tally.entry, earlier) }
+  }
+
+  claim @acknowledges(result, tally.entry)
+  claim reports_truly(result, old self, self) and @vouches_truly(result) and accuses_nobody(result)
+  claim identical(self, Follower { ..old self, ledger: @ledger, waiting: @waiting })
+
+  proof answer.chain_is_quorum(@chain, tally)
+  proof answer.lists_endorsers(tally, @chain.active)
   var actions = @commit(tally)
   if not @ledger.holds(tally.entry) { return actions }
   var acknowledgments = copy earlier
@@ -168,9 +163,18 @@ fn Follower.acknowledge(edit self, tally: Tally, earlier: [Acknowledgment]) -> L
 
 // The endorsements speak for themselves, so a spare needn't trust whoever sent them.
 fn Follower.follow(edit self, parcel: Parcel) -> List<Action> {
+  claim answers_follow(result, parcel, old self, self)
+  claim reports_truly(result, old self, self) and @vouches_truly(result) and accuses_nobody(result)
+
   @adopt(parcel.announced)
   var tally = Tally(parcel.entry, @ledger.member_count)
   tally.add(parcel.endorsements)
+  prove every member in 0..tally.slots.size {
+    (tally.slots[member] is not none) == endorses(member, parcel.entry, parcel.endorsements)
+  }
+
+  prove tally.slots.count(slot => slot is not none) == range_list(0, @ledger.member_count)
+    .count(member => endorses(member, parcel.entry, parcel.endorsements))
   var actions = @commit(tally)
   actions.push(:send(head_id, :confirm(@ledger.height)))
   actions
@@ -186,6 +190,8 @@ fn Follower.relay_accusation(
   accusation: Accusation,
   endorsements: [Endorsement],
 ) -> List<Action> {
+  claim answers_accusation(result, accusation, endorsements, old self, self)
+
   if @chain.dismissal(accusation) is some(reason) {
     return [:report(:dismissed(accusation, reason))]
   }
@@ -203,4 +209,181 @@ fn Follower.answer(edit self, take message: Message) -> Action {
 
 fn Follower.position(self) -> Size {
   @chain.position(@key.owner) else panic("a spare neither takes a result nor waits")
+}
+
+// The rest of this file defines the words that the claims use.
+
+// True if every accusation that these actions send is against the accuser's successor.
+spec fn accuses_fairly(chain: Chain, actions: [Action]) -> Bool {
+  every action in actions {
+    if action is :send(_, :accuse(accusation, _)) { accuses_successor(chain, accusation) }
+  }
+}
+
+// It's for the head to report rearrangements.
+spec fn reports_truly(actions: [Action], before: Follower, now: Follower) -> Bool {
+  reports_commits(actions, before.ledger, now.ledger)
+    and dismisses_fairly(actions, before.chain)
+    and every action in actions { action is not :report(:rearranged(_, _)) }
+}
+
+// True if this is the timer for the result that it has passed on, in the current chain.
+spec fn Follower.awaits(self, timer: Timer) -> Bool {
+  timer is :answer(epoch, number) and epoch == @chain.epoch and @waiting?.entry.number == number
+}
+
+// True if all that the actions do is to send this accusation to the member's predecessor.
+spec fn Follower.sends_back(self, actions: [Action], accusation: Accusation) -> Bool {
+  actions is [:send(to, :accuse(sent, _))]
+    and sent == accusation
+    and are_neighbors(@chain, to, @key.owner)
+}
+
+// True if the parcel comes from the member's predecessor in the head's chain, is new to it there,
+// and has the endorsements of everyone before it.
+spec fn is_due(from: MemberId, parcel: Parcel, before: Follower, chain: Chain) -> Bool {
+  parcel.announced.signer == head_id
+    and parcel.announced.statement == chain
+    and parcel.entry.number > (if chain == before.chain { before.last_number } else { 0 })
+    and any at in 1..chain.active.size {
+      chain.active[at - 1] == from
+        and chain.active[at] == before.key.owner
+        and all_endorse(chain.active[..at], parcel.entry, parcel.endorsements)
+    }
+}
+
+// True if the actions pass the entry on with the endorsements so far, and wait for an answer.
+spec fn Follower.passes_on(self, actions: [Action], entry: Entry) -> Bool {
+  actions is [:send(to, :pass(parcel)), :set_timer(timer, _)]
+    and parcel.announced.signer == head_id
+    and parcel.announced.statement == @chain
+    and parcel.entry == entry
+    and @waiting?.entry == entry
+    and @awaits(timer)
+    and any at in 1..@chain.active.size {
+      @chain.active[at - 1] == @key.owner
+        and @chain.active[at] == to
+        and all_endorse(@chain.active[..at], entry, parcel.endorsements)
+    }
+}
+
+// True if the entry's number is committed and, if it's to this entry, the actions acknowledge it to
+// the predecessor for this member and all those behind it.
+spec fn Follower.acknowledges(self, actions: [Action], entry: Entry) -> Bool {
+  @ledger.committed.has(entry.number)
+    and if @ledger.holds(entry) {
+      actions is [.., :send(to, :acknowledge(endorsements, acknowledgments))]
+        and all_endorse(@chain.active, entry, endorsements)
+        and any at in 1..@chain.active.size {
+          @chain.active[at - 1] == to
+            and @chain.active[at] == @key.owner
+            and all_acknowledge(@chain, at - 1, entry, acknowledgments)
+        }
+    }
+}
+
+// True if all that the member's own acknowledgments and confirmations say is in its ledger.
+spec fn Follower.vouches_truly(self, actions: [Action]) -> Bool {
+  every action in actions {
+    match action {
+      :send(_, :acknowledge(_, acknowledgments)) => every signed in acknowledgments {
+        @ledger.holds(signed.statement.entry)
+      }
+      :send(_, :confirm(height)) => height == @ledger.height
+      else => true
+    }
+  }
+}
+
+// True if the member is in the announced chain, if that's a later one from the head, and otherwise
+// in the chain that it was in.
+spec fn adopts(announced: Signed<Chain>, before: Follower, now: Follower) -> Bool {
+  offered = announced.statement
+  is_newer = announced.signer == head_id
+    and offered.active.size + offered.spares.size == before.ledger.member_count
+    and offered.epoch > before.chain.epoch
+  now.chain == if is_newer { offered } else { before.chain }
+}
+
+// A member endorses a result that's due, unless it has endorsed a rival. It then passes the result
+// on, or commits it if it's the tail.
+spec fn answers_pass(
+  actions: [Action],
+  from: MemberId,
+  parcel: Parcel,
+  before: Follower,
+  now: Follower,
+) -> Bool {
+  entry = parcel.entry
+  adopts(parcel.announced, before, now)
+    and if is_due(from, parcel, before, now.chain)
+        and not has_endorsed_rival(before.endorser, entry) {
+          has_endorsed(now.endorser, entry)
+            and if now.chain.active.last() == now.key.owner {
+              now.acknowledges(actions, entry)
+            } else {
+              now.passes_on(actions, entry)
+            }
+        } else {
+          actions.is_empty()
+        }
+}
+
+// A member commits when the whole chain has endorsed the result that it's waiting on, and all those
+// behind it have acknowledged it.
+spec fn answers_acknowledgments(
+  actions: [Action],
+  endorsements: [Endorsement],
+  acknowledgments: [Acknowledgment],
+  before: Follower,
+  now: Follower,
+) -> Bool {
+  chain = before.chain
+  if before.waiting is some(tally)
+      and all_endorse(chain.active, tally.entry, endorsements)
+      and any at, member in chain.active {
+        member == before.key.owner and all_acknowledge(chain, at, tally.entry, acknowledgments)
+      } {
+    now.acknowledges(actions, tally.entry)
+  } else {
+    actions.is_empty() and identical(now, before)
+  }
+}
+
+// A member relays a good accusation about the result that it's waiting on, and stops waiting.
+spec fn answers_accusation(
+  actions: [Action],
+  accusation: Accusation,
+  endorsements: [Endorsement],
+  before: Follower,
+  now: Follower,
+) -> Bool {
+  chain = before.chain
+  if before.waiting is some(tally) and any at, member in chain.active {
+    member == before.key.owner
+      and is_good_accusation(chain, at, tally.entry, accusation, endorsements)
+  } {
+    now.sends_back(actions, accusation) and now.waiting is none
+  } else {
+    identical(now, before) and every action in actions { action is not :send(_, _) }
+  }
+}
+
+// A spare, or a member that has fallen behind, commits whatever a quorum has endorsed, and tells
+// the head how far it has got.
+spec fn answers_follow(actions: [Action], parcel: Parcel, before: Follower, now: Follower) -> Bool {
+  members = range_list(0, now.ledger.member_count)
+  endorsers = members.count(member => endorses(member, parcel.entry, parcel.endorsements))
+  adopts(parcel.announced, before, now)
+    and actions.last() == :send(head_id, :confirm(now.ledger.height))
+    and if 3 * endorsers > 2 * members.size
+        and not before.ledger.committed.has(parcel.entry.number) {
+          now.ledger.holds(parcel.entry)
+        } else {
+          identical(now.ledger, before.ledger)
+        }
+}
+
+spec fn accuses_nobody(actions: [Action]) -> Bool {
+  every action in actions { action is not :send(_, :accuse(_, _)) }
 }
