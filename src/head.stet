@@ -47,64 +47,6 @@ pub type Head {
     if old @current is some(tally) { @current?.entry == tally.entry or @ledger.holds(tally.entry) }
   }
 
-spec fn reports_truly(actions: [Action], before: Head, now: Head) -> Bool {
-  reports_commits(actions, before.ledger, now.ledger)
-    and reports_rearrangements(actions, before.chain, now.chain)
-    and dismisses_fairly(actions, before.chain)
-}
-
-// True of a step that leaves the chain and the ledger alone, and has nothing to report.
-spec fn is_quiet(actions: [Action], before: Head, now: Head) -> Bool {
-  identical(now.chain, before.chain)
-    and identical(now.ledger, before.ledger)
-    and every action in actions { action is not :report(_) }
-}
-
-// True if the entry is still under way, or has committed.
-spec fn Head.keeps(self, entry: Entry) -> Bool { @current?.entry == entry or @ledger.holds(entry) }
-
-// True if this is the timer for the result that's under way, in the current chain.
-spec fn Head.awaits(self, timer: Timer) -> Bool {
-  timer is :answer(epoch, number) and epoch == @chain.epoch and @current?.entry.number == number
-}
-
-spec fn Head.is_working(self) -> Bool { @current is not none or @queue.size == 0 }
-
-// The results that it has been given and hasn't committed, in order.
-spec fn Head.backlog(self) -> [TestResult] {
-  if @current is some(tally) { [tally.entry.result] + @queue.items() } else { @queue.items() }
-}
-
-// True if the backlog is as it was, or else its first result has committed under the next number.
-spec fn keeps_order(before: Head, now: Head) -> Bool {
-  if now.ledger.height == before.ledger.height {
-    now.backlog() == before.backlog()
-  } else {
-    now.ledger.height == before.ledger.height + 1
-      and now.ledger.committed.get(now.ledger.height) is some(tally)
-      and [tally.entry.result] + now.backlog() == before.backlog()
-  }
-}
-
-// True if the actions send the result that's under way down the current chain, and set its timer.
-spec fn Head.sends_down(self, actions: [Action]) -> Bool {
-  if @current is some(tally) {
-    actions is [.., :send(to, :pass(parcel)), :set_timer(timer, _)]
-      and to == @chain.active[1]
-      and parcel.announced.signer == head_id
-      and parcel.announced.statement == @chain
-      and parcel.entry == tally.entry
-      and all_endorse([head_id], tally.entry, parcel.endorsements)
-      and @awaits(timer)
-  }
-}
-
-// True if a new result, or the same one in a new chain, is sent down at once.
-spec fn moves_on(actions: [Action], before: Head, now: Head) -> Bool {
-  (now.chain == before.chain and now.current?.entry == before.current?.entry)
-    or now.sends_down(actions)
-}
-
 pub fn Head.new(key: Key, chain: Chain, max_delay: MaxDelay) -> Head {
   require key.owner == head_id
   claim result.chain == chain and result.ledger.committed.is_empty()
@@ -317,4 +259,64 @@ fn Head.share(self, member: MemberId, number: Int) -> Action {
     entry: tally.entry,
     endorsements: tally.endorsements(),
   }))
+}
+
+// The rest of this file defines the words that the claims use.
+
+spec fn reports_truly(actions: [Action], before: Head, now: Head) -> Bool {
+  reports_commits(actions, before.ledger, now.ledger)
+    and reports_rearrangements(actions, before.chain, now.chain)
+    and dismisses_fairly(actions, before.chain)
+}
+
+// True of a step that leaves the chain and the ledger alone, and has nothing to report.
+spec fn is_quiet(actions: [Action], before: Head, now: Head) -> Bool {
+  identical(now.chain, before.chain)
+    and identical(now.ledger, before.ledger)
+    and every action in actions { action is not :report(_) }
+}
+
+// True if the entry is still under way, or has committed.
+spec fn Head.keeps(self, entry: Entry) -> Bool { @current?.entry == entry or @ledger.holds(entry) }
+
+// True if this is the timer for the result that's under way, in the current chain.
+spec fn Head.awaits(self, timer: Timer) -> Bool {
+  timer is :answer(epoch, number) and epoch == @chain.epoch and @current?.entry.number == number
+}
+
+spec fn Head.is_working(self) -> Bool { @current is not none or @queue.size == 0 }
+
+// The results that it has been given and hasn't committed, in order.
+spec fn Head.backlog(self) -> [TestResult] {
+  if @current is some(tally) { [tally.entry.result] + @queue.items() } else { @queue.items() }
+}
+
+// True if the backlog is as it was, or else its first result has committed under the next number.
+spec fn keeps_order(before: Head, now: Head) -> Bool {
+  if now.ledger.height == before.ledger.height {
+    now.backlog() == before.backlog()
+  } else {
+    now.ledger.height == before.ledger.height + 1
+      and now.ledger.committed.get(now.ledger.height) is some(tally)
+      and [tally.entry.result] + now.backlog() == before.backlog()
+  }
+}
+
+// True if the actions send the result that's under way down the current chain, and set its timer.
+spec fn Head.sends_down(self, actions: [Action]) -> Bool {
+  if @current is some(tally) {
+    actions is [.., :send(to, :pass(parcel)), :set_timer(timer, _)]
+      and to == @chain.active[1]
+      and parcel.announced.signer == head_id
+      and parcel.announced.statement == @chain
+      and parcel.entry == tally.entry
+      and all_endorse([head_id], tally.entry, parcel.endorsements)
+      and @awaits(timer)
+  }
+}
+
+// True if a new result, or the same one in a new chain, is sent down at once.
+spec fn moves_on(actions: [Action], before: Head, now: Head) -> Bool {
+  (now.chain == before.chain and now.current?.entry == before.current?.entry)
+    or now.sends_down(actions)
 }
