@@ -273,6 +273,7 @@ spec fn Follower.acknowledges(self, actions: [Action], entry: Entry) -> Bool {
   @ledger.committed.has(entry.number)
     and if @ledger.holds(entry) {
       actions is [.., :send(to, :acknowledge(endorsements, acknowledgments))]
+        and @waiting is none
         and all_endorse(@chain.active, entry, endorsements)
         and any at in 1..@chain.active.size {
           @chain.active[at - 1] == to
@@ -319,13 +320,14 @@ spec fn answers_pass(
     and if is_due(from, parcel, before, now.chain)
         and not has_endorsed_rival(before.endorser, entry) {
           has_endorsed(now.endorser, entry)
+            and now.last_number == entry.number
             and if now.chain.active.last() == now.key.owner {
               now.acknowledges(actions, entry)
             } else {
               now.passes_on(actions, entry)
             }
         } else {
-          actions.is_empty()
+          actions.is_empty() and (now.chain != before.chain or identical(now, before))
         }
 }
 
@@ -375,6 +377,7 @@ spec fn answers_follow(actions: [Action], parcel: Parcel, before: Follower, now:
   members = range_list(0, now.ledger.member_count)
   endorsers = members.count(member => endorses(member, parcel.entry, parcel.endorsements))
   adopts(parcel.announced, before, now)
+    and (now.chain != before.chain or now.waiting == before.waiting)
     and actions.last() == :send(head_id, :confirm(now.ledger.height))
     and if 3 * endorsers > 2 * members.size
         and not before.ledger.committed.has(parcel.entry.number) {
