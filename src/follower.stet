@@ -1,10 +1,11 @@
 // The rules for every member but the head, whether it's in the chain or a spare.
 import ./answer { MaxDelay, all_acknowledge, all_endorse, endorses, is_good_accusation }
 import ./chain { Accusation, Chain, Charge, accuses_successor, are_neighbors, head_id }
-import ./endorser { Endorser, has_endorsed, has_endorsed_rival }
+import ./endorser { Endorser, has_endorsed, has_endorsed_rival, remembers }
 import ./ledger { Endorsement, Entry, Ledger, Tally, keeps_results }
 import ./message {
-  Acknowledgment, Action, Message, Parcel, Receipt, Timer, dismisses_fairly, reports_commits,
+  Acknowledgment, Action, Message, Parcel, Receipt, Timer, dismisses_fairly, endorsements_in, sends,
+  reports_commits,
 }
 import ./signing { Key, MemberId, Signed }
 
@@ -13,7 +14,7 @@ pub type Follower {
   max_delay: MaxDelay,
   pub readonly chain: Chain,  // The latest that it has heard of.
   pub readonly ledger: Ledger,
-  endorser: Endorser = Endorser(),
+  pub readonly endorser: Endorser = Endorser(),
   last_number: Int = 0,    // The last result that it took from its predecessor in this chain.
   waiting: Tally? = none,  // That result, until the successor answers.
 }
@@ -23,9 +24,13 @@ pub type Follower {
   // Nothing that a member hears, of a new chain or anything else, changes a committed result.
   claim every method { keeps_results(old @ledger, @ledger) }
 
+  // Nor does anything make it forget what it has endorsed, or change the name that it signs with.
+  claim every method { remembers(old @endorser, @endorser) and @key == old @key }
+
 pub fn Follower.new(key: Key, chain: Chain, max_delay: MaxDelay) -> Follower {
   require key.owner != head_id
   claim result.chain == chain and result.ledger.committed.is_empty()
+  claim result.id() == key.owner and every signed: Endorsement { not result.has(signed) }
 
   Follower { key, max_delay, chain, ledger: Ledger(chain.member_count()) }
 }
@@ -33,6 +38,7 @@ pub fn Follower.new(key: Key, chain: Chain, max_delay: MaxDelay) -> Follower {
 // The network vouches for `from`.
 pub fn Follower.receive(edit self, from: MemberId, message: Message) -> List<Action> {
   claim reports_truly(result, old self, self)
+  claim signs_truly(result, endorsements_in(message), old self, self)
   claim accuses_fairly(@chain, result)
   claim @vouches_truly(result)
 
@@ -72,6 +78,7 @@ pub fn Follower.receive(edit self, from: MemberId, message: Message) -> List<Act
 // Accuses the successor, if it still hasn't answered.
 pub fn Follower.time_out(edit self, timer: Timer) -> List<Action> {
   claim reports_truly(result, old self, self)
+  claim signs_truly(result, [], old self, self)
   claim accuses_fairly(@chain, result)
 
   // Only the timer that it's waiting for makes it accuse, and that one always does, once.
@@ -103,6 +110,7 @@ fn Follower.adopt(edit self, announced: Signed<Chain>) {
 
 fn Follower.take_result(edit self, from: MemberId, parcel: Parcel) -> List<Action> {
   claim answers_pass(result, from, parcel, old self, self)
+  claim signs_truly(result, parcel.endorsements, old self, self)
   claim reports_truly(result, old self, self) and @vouches_truly(result) and accuses_nobody(result)
 
   @adopt(parcel.announced)
@@ -131,6 +139,7 @@ fn Follower.take_acknowledgments(
   acknowledgments: [Acknowledgment],
 ) -> List<Action> {
   claim answers_acknowledgments(result, endorsements, acknowledgments, old self, self)
+  claim signs_truly(result, endorsements, old self, self)
   claim reports_truly(result, old self, self) and @vouches_truly(result) and accuses_nobody(result)
 
   entry = @waiting?.entry else return []
@@ -148,6 +157,7 @@ fn Follower.acknowledge(edit self, tally: Tally, earlier: [Acknowledgment]) -> L
   }
 
   claim @acknowledges(result, tally.entry)
+  claim signs_truly(result, tally.endorsements(), old self, self)
   claim reports_truly(result, old self, self) and @vouches_truly(result) and accuses_nobody(result)
   claim identical(self, Follower { ..old self, ledger: @ledger, waiting: @waiting })
 
@@ -164,6 +174,7 @@ fn Follower.acknowledge(edit self, tally: Tally, earlier: [Acknowledgment]) -> L
 // The endorsements speak for themselves, so a spare needn't trust whoever sent them.
 fn Follower.follow(edit self, parcel: Parcel) -> List<Action> {
   claim answers_follow(result, parcel, old self, self)
+  claim signs_truly(result, parcel.endorsements, old self, self)
   claim reports_truly(result, old self, self) and @vouches_truly(result) and accuses_nobody(result)
 
   @adopt(parcel.announced)
@@ -191,6 +202,7 @@ fn Follower.relay_accusation(
   endorsements: [Endorsement],
 ) -> List<Action> {
   claim answers_accusation(result, accusation, endorsements, old self, self)
+  claim signs_truly(result, endorsements, old self, self)
 
   if @chain.dismissal(accusation) is some(reason) {
     return [:report(:dismissed(accusation, reason))]
@@ -212,6 +224,29 @@ fn Follower.position(self) -> Size {
 }
 
 // The rest of this file defines the words that the claims use.
+
+pub spec fn Follower.id(self) -> MemberId { @key.owner }
+
+pub spec fn Follower.has(self, endorsement: Endorsement) -> Bool {
+  @ledger.has(endorsement) or (@waiting is some(tally) and tally.has(endorsement))
+}
+
+// True if each endorsement that the member keeps or sends is one that it had, one that it has just
+// heard, or one of its own that its Endorser remembers.
+spec fn signs_truly(
+  actions: [Action],
+  heard: [Endorsement],
+  before: Follower,
+  now: Follower,
+) -> Bool {
+  every signed: Endorsement {
+    if now.has(signed) or sends(actions, signed) {
+      before.has(signed)
+        or heard.has(signed)
+        or (signed.signer == now.id() and has_endorsed(now.endorser, signed.statement))
+    }
+  }
+}
 
 // True if every accusation that these actions send is against the accuser's successor.
 spec fn accuses_fairly(chain: Chain, actions: [Action]) -> Bool {

@@ -2,11 +2,11 @@
 // time, and answers accusations.
 import ./answer { MaxDelay, all_acknowledge, all_endorse, is_good_accusation }
 import ./chain { Accusation, Chain, Charge, accuses_successor, head_id, is_rearrangement }
-import ./endorser { Endorser }
+import ./endorser { Endorser, has_endorsed, remembers }
 import ./ledger { Endorsement, Entry, Ledger, Tally, has_over_two_thirds, keeps_results }
 import ./message {
-  Acknowledgment, Action, Message, Parcel, Ticks, Timer, dismisses_fairly, reports_commits,
-  reports_rearrangements,
+  Acknowledgment, Action, Message, Parcel, Ticks, Timer, dismisses_fairly, endorsements_in, sends,
+  reports_commits, reports_rearrangements,
 }
 import ./plant { TestResult }
 import ./signing { Key, MemberId }
@@ -16,7 +16,7 @@ pub type Head {
   max_delay: MaxDelay,
   pub readonly chain: Chain,
   pub readonly ledger: Ledger,
-  endorser: Endorser = Endorser(),
+  pub readonly endorser: Endorser = Endorser(),
   queue: Deque<TestResult> = Deque(),  // Results that have no number yet.
   current: Tally? = none,  // The result that's under way. It keeps its number until it commits.
   confirmed: List<Size>,  // For each member, the height that it's known to have reached.
@@ -41,6 +41,9 @@ pub type Head {
   // Neither a rearrangement nor anything else changes a committed result.
   claim every method { keeps_results(old @ledger, @ledger) }
 
+  // Nor does anything make it forget what it has endorsed.
+  claim every method { remembers(old @endorser, @endorser) }
+
   // The tail may have committed the result that's under way, so the head never renumbers or drops
   // it.
   claim every pub method {
@@ -50,6 +53,7 @@ pub type Head {
 pub fn Head.new(key: Key, chain: Chain, max_delay: MaxDelay) -> Head {
   require key.owner == head_id
   claim result.chain == chain and result.ledger.committed.is_empty()
+  claim every signed: Endorsement { not result.has(signed) }
   claim result.is_working() and result.backlog().size == 0
 
   member_count = chain.member_count()
@@ -60,6 +64,7 @@ pub fn Head.new(key: Key, chain: Chain, max_delay: MaxDelay) -> Head {
 // The plant submits each result once.
 pub fn Head.submit(edit self, take submitted: TestResult) -> List<Action> {
   claim reports_truly(result, old self, self)
+  claim signs_truly(result, [], old self, self)
   claim @chain == old @chain
   claim @backlog() == (old self).backlog() + [submitted] and moves_on(result, old self, self)
 
@@ -70,6 +75,7 @@ pub fn Head.submit(edit self, take submitted: TestResult) -> List<Action> {
 // The network vouches for `from`.
 pub fn Head.receive(edit self, from: MemberId, message: Message) -> List<Action> {
   claim reports_truly(result, old self, self)
+  claim signs_truly(result, endorsements_in(message), old self, self)
   claim keeps_order(old self, self) and moves_on(result, old self, self)
 
   // It commits when the whole chain has endorsed and acknowledged the result that's under way.
@@ -105,6 +111,7 @@ pub fn Head.receive(edit self, from: MemberId, message: Message) -> List<Action>
 
 pub fn Head.time_out(edit self, timer: Timer) -> List<Action> {
   claim reports_truly(result, old self, self)
+  claim signs_truly(result, [], old self, self)
   claim keeps_order(old self, self) and moves_on(result, old self, self)
 
   // The head can put out nobody but its successor.
@@ -137,6 +144,7 @@ fn Head.accuse_successor(edit self, epoch: Int, number: Int) -> List<Action> {
 fn Head.start_next(edit self) -> List<Action> {
   proved require @current is none
   claim is_quiet(result, old self, self)
+  claim signs_truly(result, [], old self, self)
   claim @backlog() == (old self).backlog() and @is_working() and @sends_down(result)
 
   next = @queue.pop_front() else return []
@@ -146,6 +154,7 @@ fn Head.start_next(edit self) -> List<Action> {
 fn Head.send_down(edit self, take tally: Tally) -> List<Action> {
   proved require tally.entry.number == @ledger.height + 1, tally.slots.size == @ledger.member_count
   claim is_quiet(result, old self, self) and identical(@queue, old @queue)
+  claim signs_truly(result, tally.endorsements(), old self, self)
   claim @current?.entry == tally.entry and @sends_down(result)
 
   entry = tally.entry
@@ -197,6 +206,7 @@ fn Head.rearrange(edit self, accusation: Accusation, take tally: Tally) -> List<
   claim keeps_order(old self, self) and @is_working() and @sends_down(result)
   claim @chain == (old @chain).rearranged(accusation) and @keeps(tally.entry)
   claim reports_truly(result, old self, self)
+  claim signs_truly(result, tally.endorsements(), old self, self)
   claim result.first() == :report(:rearranged(accusation, @chain))
 
   @chain = @chain.rearranged(accusation)
@@ -210,6 +220,7 @@ fn Head.commit_or_retry(edit self, take tally: Tally) -> List<Action> {
   claim @ledger.holds(tally.entry) == has_over_two_thirds(tally, @ledger.member_count)
   claim keeps_order(old self, self) and @is_working() and @sends_down(result)
   claim identical(@chain, old @chain) and @keeps(tally.entry)
+  claim signs_truly(result, tally.endorsements(), old self, self)
   claim reports_commits(result, old @ledger, @ledger)
   claim every action in result { action is not :report(:rearranged(_, _) | :dismissed(_, _)) }
 
@@ -231,6 +242,7 @@ fn Head.take_confirmation(edit self, from: MemberId, height: Size) -> List<Actio
 
 fn Head.resend(edit self) -> List<Action> {
   claim is_quiet(result, old self, self)
+  claim signs_truly(result, [], old self, self)
   claim identical(self, Head { ..old self, is_resend_due: @is_resend_due })
 
   @is_resend_due = false
@@ -250,7 +262,8 @@ fn Head.members_behind(self) -> List<MemberId> {
 }
 
 fn Head.share(self, member: MemberId, number: Int) -> Action {
-  claim result is :send(_, :follow(_))
+  claim result is :send(_, :follow(parcel))
+    and every signed in parcel.endorsements { @ledger.has(signed) }
 
   tally = @ledger.committed.get(number) else panic("the head shares only what it has committed")
   announced = @key.sign(@chain)
@@ -267,6 +280,22 @@ spec fn reports_truly(actions: [Action], before: Head, now: Head) -> Bool {
   reports_commits(actions, before.ledger, now.ledger)
     and reports_rearrangements(actions, before.chain, now.chain)
     and dismisses_fairly(actions, before.chain)
+}
+
+pub spec fn Head.has(self, endorsement: Endorsement) -> Bool {
+  @ledger.has(endorsement) or (@current is some(tally) and tally.has(endorsement))
+}
+
+// True if each endorsement that the head keeps or sends is one that it had, one that it has just
+// heard, or one of its own that its Endorser remembers.
+spec fn signs_truly(actions: [Action], heard: [Endorsement], before: Head, now: Head) -> Bool {
+  every signed: Endorsement {
+    if now.has(signed) or sends(actions, signed) {
+      before.has(signed)
+        or heard.has(signed)
+        or (signed.signer == head_id and has_endorsed(now.endorser, signed.statement))
+    }
+  }
 }
 
 // True of a step that leaves the chain and the ledger alone, and has nothing to report.

@@ -86,6 +86,10 @@ pub spec fn keeps_results(before: Ledger, now: Ledger) -> Bool {
   }
 }
 
+pub spec fn Ledger.has(self, endorsement: Endorsement) -> Bool {
+  @committed.get(endorsement.statement.number) is some(tally) and tally.has(endorsement)
+}
+
 pub fn Ledger.new(member_count: Size) -> Ledger {
   claim result.member_count == member_count and result.committed.is_empty()
 

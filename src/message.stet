@@ -64,3 +64,17 @@ pub spec fn reports_rearrangements(actions: [Action], before: Chain, now: Chain)
       }
     }
 }
+
+pub spec fn endorsements_in(message: Message) -> [Endorsement] {
+  match message {
+    :pass(parcel) | :follow(parcel) => parcel.endorsements
+    :acknowledge(endorsements, _) | :accuse(_, endorsements) => endorsements
+    :confirm(_) => []
+  }
+}
+
+pub spec fn sends(actions: [Action], endorsement: Endorsement) -> Bool {
+  any action in actions {
+    action is :send(_, message) and endorsements_in(message).has(endorsement)
+  }
+}
