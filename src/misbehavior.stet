@@ -2,7 +2,7 @@
 // messages from them, and changes what they send. It can sign anything, but only with its own key.
 import ./chain { Charge, head_id }
 import ./ledger { Endorsement, Entry }
-import ./message { Action, Message, Parcel, Ticks }
+import ./message { Action, Event, Message, Parcel, Ticks, endorsements_in, sends }
 import ./network { Window }
 import ./signing { Key, MemberId }
 
@@ -20,7 +20,19 @@ pub data Fault { member: MemberId, trick: Trick, window: Window }
 // For a sound member, this has no faults and changes nothing.
 pub type Liar { key: Key, faults: List<Fault> }
 
+pub spec fn Liar.id(self) -> MemberId { @key.owner }
+
+pub spec fn Liar.is_sound(self) -> Bool { @faults.size == 0 }
+
+// True if the member is faulty, and so may have signed this with no Endorser to stop it.
+spec fn Liar.may_have_signed(self, endorsement: Endorsement) -> Bool {
+  not @is_sound() and endorsement.signer == @id()
+}
+
 pub fn Liar.new(key: Key, faults: [Fault]) -> Liar {
+  claim result.id() == key.owner
+  claim result.is_sound() == every fault in faults { fault.member != key.owner }
+
   Liar { key, faults: faults.filter(fault => fault.member == key.owner) }
 }
 
@@ -28,19 +40,31 @@ pub fn Liar.never_recovers(self) -> Bool { @faults.any(fault => fault.window.unt
 
 // Returns the window of a crash that the member is in, if any.
 pub fn Liar.crash(self, now: Ticks) -> Window? {
+  claim if @is_sound() { result is none }
+
   @faults.first_where(fault => fault.trick is :crash and fault.window.has(now))?.window
 }
 
 pub fn Liar.hears(self, now: Ticks, message: Message) -> Bool {
+  claim if @is_sound() { result }
+
   not (message is :pass(_) and @tricks(now).has(:drop))
 }
 
 pub fn Liar.lag(self, now: Ticks) -> Ticks {
+  claim if @is_sound() { result == 0 }
+
   @tricks(now).sum(trick => if trick is :slow(ticks) { Int(ticks) } else { 0 })
 }
 
 // Returns the false accusations that the member sends back when a result reaches it.
 pub fn Liar.slander(self, now: Ticks, from: MemberId, parcel: Parcel) -> List<Action> {
+  claim if @is_sound() { result.is_empty() }
+  claim every action in result { action is :send(_, :accuse(_, _)) }
+  claim every signed: Endorsement {
+    if sends(result, signed) { parcel.endorsements.has(signed) or @may_have_signed(signed) }
+  }
+
   chain = parcel.announced.statement
   victims = @tricks(now).filter_map(trick => match trick {
     :blame => chain.successor(@key.owner)
@@ -56,8 +80,24 @@ pub fn Liar.slander(self, now: Ticks, from: MemberId, parcel: Parcel) -> List<Ac
 
 // Returns what the member does in place of the actions that the rules asked for.
 pub fn Liar.distort(self, now: Ticks, take asked: List<Action>) -> List<Action> {
+  claim if @is_sound() { result == asked }
+  claim every signed: Endorsement {
+    if sends(result, signed) { sends(asked, signed) or @may_have_signed(signed) }
+  }
+
+  // Reports are the simulator's view of the member, and no fault hides one or makes one up.
+  claim every event: Event { result.has(:report(event)) == asked.has(:report(event)) }
+
   var actions = asked
   for trick in @tricks(now) {
+    invariant every signed: Endorsement {
+      if sends(actions, signed) { sends(old asked, signed) or @may_have_signed(signed) }
+    }
+
+    invariant every event: Event {
+      actions.has(:report(event)) == (old asked).has(:report(event))
+    }
+
     actions = actions.filter_map(action => @apply(trick, action))
   }
 
@@ -65,6 +105,13 @@ pub fn Liar.distort(self, now: Ticks, take asked: List<Action>) -> List<Action> 
 }
 
 fn Liar.apply(self, trick: Trick, action: Action) -> Action? {
+  claim if action is :report(_) or result is some(:report(_)) { result == action }
+  claim if result is some(:send(_, sent)) {
+    action is :send(_, asked) and every signed in endorsements_in(sent) {
+      signed.signer == @id() or endorsements_in(asked).has(signed)
+    }
+  }
+
   match (trick, action) {
     (:drop, :send(_, :pass(_))) | (:withhold, :send(_, :acknowledge(_, _))) => none
     // The head has nobody to send an accusation to. It blames by giving up on its successor at
