@@ -21,6 +21,10 @@ pub data ScriptError { line: Int?, message: Text }
 
 type Mistake { message: Text }
 
+pub spec fn Script.is_faulty(self, member: Int) -> Bool {
+  any fault in @faults { fault.member == member }
+}
+
 // After this tick, the script changes nothing.
 pub fn Script.last_change(self) -> Ticks {
   var last = 0

@@ -1,9 +1,10 @@
 // Runs the members of a script over the simulated network, one input at a time.
 import ./chain { Chain, head_id }
+import ./endorser { has_endorsed }
 import ./follower { Follower }
 import ./head { Head }
-import ./ledger { Entry, Ledger }
-import ./message { Action, Event, Message, Ticks, Timer }
+import ./ledger { Endorsement, Entry, Ledger }
+import ./message { Action, Event, Message, Ticks, Timer, endorsements_in, sends }
 import ./misbehavior { Liar }
 import ./network { Delay, Network }
 import ./plant { TestResult }
@@ -43,12 +44,45 @@ pub type Simulation {
   quiet_since: Ticks,
   quiet_rearrangements: Int = 0,
 }
+  // Each member has its own key, and the script's faults for it. All count the same members.
+  claim @liars.size == @script.names.size and @head.ledger.member_count == @liars.size
+  claim every member, liar in @liars {
+    liar.id() == member and liar.is_sound() == not @script.is_faulty(member)
+  }
+
+  claim every member in 1..@liars.size { @followers.has(member) }
+  claim every member, follower in @followers {
+    1 <= member < @liars.size
+      and follower.id() == member
+      and follower.ledger.member_count == @liars.size
+  }
+
+  // No member has a forged endorsement, and none is on its way.
+  claim every signed: Endorsement {
+    if @head.has(signed) { @is_genuine(signed) }
+  }
+
+  claim every _, follower in @followers {
+    every signed: Endorsement {
+      if follower.has(signed) { @is_genuine(signed) }
+    }
+  }
+
+  claim every appointment in @agenda.items() { @is_genuine_input(appointment.input) }
 
 pub fn Simulation.new(script: Script, seed: Int) -> Simulation {
   delay = script.delay else Delay {}
   chain = Chain(script.names.size)
   var followers = Map<MemberId, Follower>()
   for member in 1..script.names.size {
+    invariant every earlier in 1..member { followers.has(earlier) }
+    invariant every id, follower in followers {
+      1 <= id < member
+        and follower.id() == id
+        and follower.ledger.member_count == script.names.size
+        and every signed: Endorsement { not follower.has(signed) }
+    }
+
     followers[member] = Follower(signing.issue_key(member), chain, delay.most)
   }
 
@@ -80,7 +114,10 @@ pub fn Simulation.run<E>(edit self, observe: fn(Observation) fails E) {
   while @agenda.pop(is_earlier) is some(next) {
     if @conflict is not none or @should_stop(next.tick) { return }
     @now = next.tick
-    for action in @attend(next) {
+    actions = @attend(next)
+    for action in actions {
+      invariant @sends_genuine(actions)
+
       if @perform(next.member, action) is some(deed) {
         observe(Observation { tick: @now, member: next.member, deed })
       }
@@ -106,6 +143,13 @@ fn is_earlier(a: Appointment, b: Appointment) -> Bool {
 }
 
 fn Simulation.schedule(edit self, tick: Ticks, member: MemberId, take input: Input) {
+  proved require @is_genuine_input(input)
+  claim identical(self, Simulation {
+    ..old self,
+    agenda: @agenda,
+    scheduled_count: @scheduled_count,
+  })
+
   @agenda.push(Appointment { tick, sequence: @scheduled_count, member, input }, is_earlier)
   @scheduled_count += 1
 }
@@ -121,6 +165,9 @@ fn Simulation.should_stop(self, tick: Ticks) -> Bool {
 
 // Returns what a member does with an input, once its faults have had their say.
 fn Simulation.attend(edit self, appointment: Appointment) -> List<Action> {
+  proved require @is_genuine_input(appointment.input)
+  claim @sends_genuine(result)
+
   member = appointment.member
   input = appointment.input
 
@@ -147,6 +194,14 @@ fn Simulation.attend(edit self, appointment: Appointment) -> List<Action> {
 }
 
 fn Simulation.deliver(edit self, member: MemberId, input: Input) -> List<Action> {
+  proved require @is_genuine_input(input)
+  claim @sends_genuine(result)
+  claim every signed: Endorsement {
+    if (old self).is_genuine(signed) { @is_genuine(signed) }
+  }
+
+  claim identical(self, Simulation { ..old self, head: @head, followers: @followers })
+
   match input {
     :submission(submitted) => @head.submit(submitted)
     :message(from, message) if member == head_id => @head.receive(from, message)
@@ -157,6 +212,9 @@ fn Simulation.deliver(edit self, member: MemberId, input: Input) -> List<Action>
 }
 
 fn Simulation.perform(edit self, member: MemberId, action: Action) -> Deed? {
+  proved require @sends_genuine([action])
+  claim has_same_members(old self, self)
+
   match action {
     :send(to, message) => {
       arrival = @network.arrival(member, to, @now + @liars[member].lag(@now))
@@ -198,4 +256,32 @@ fn Simulation.audit(edit self, entry: Entry) -> Bool {
   }
 
   true
+}
+
+// The rest of this file defines the words that the claims use.
+
+// True unless the endorsement is in a sound member's name, and its Endorser never gave it.
+spec fn Simulation.is_genuine(self, signed: Endorsement) -> Bool {
+  member = signed.signer
+  if member >= @liars.size or not @liars[member].is_sound() { return true }
+  if member == head_id { return has_endorsed(@head.endorser, signed.statement) }
+  @followers.get(member) is some(follower) and has_endorsed(follower.endorser, signed.statement)
+}
+
+spec fn Simulation.is_genuine_input(self, input: Input) -> Bool {
+  input is not :message(_, _)
+    or (input is :message(_, message)
+      and every signed in endorsements_in(message) { @is_genuine(signed) })
+}
+
+spec fn Simulation.sends_genuine(self, actions: [Action]) -> Bool {
+  every signed: Endorsement {
+    if sends(actions, signed) { @is_genuine(signed) }
+  }
+}
+
+spec fn has_same_members(before: Simulation, now: Simulation) -> Bool {
+  identical(now.head, before.head)
+    and identical(now.followers, before.followers)
+    and identical(now.liars, before.liars)
 }
