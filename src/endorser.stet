@@ -23,15 +23,13 @@ pub spec fn remembers(before: Endorser, now: Endorser) -> Bool {
   }
 }
 
-// True if the member has endorsed another result under this number, or this result under another.
+// True if these are two results under one number, or one result under two numbers.
+pub spec fn are_rivals(a: Entry, b: Entry) -> Bool {
+  if a.number == b.number { a.result != b.result } else { a.result.serial == b.result.serial }
+}
+
 pub spec fn has_endorsed_rival(endorser: Endorser, entry: Entry) -> Bool {
-  any number, endorsed in endorser.results {
-    if number == entry.number {
-      endorsed != entry.result
-    } else {
-      endorsed.serial == entry.result.serial
-    }
-  }
+  any number, endorsed in endorser.results { are_rivals(Entry { number, result: endorsed }, entry) }
 }
 
 pub fn Endorser.new() -> Endorser {
@@ -80,6 +78,7 @@ pub proof fn ledgers_agree(a: Ledger, b: Ledger, members: [Endorser?]) {
   claim every a_number, in_a in a.committed {
     every b_number, in_b in b.committed {
       (a_number == b_number) == (in_a.entry.result == in_b.entry.result)
+        and not are_rivals(in_a.entry, in_b.entry)
     }
   } by {
     quorums_agree(in_a, in_b, members)
@@ -92,7 +91,7 @@ proof fn quorums_agree(a: Tally, b: Tally, members: [Endorser?]) {
   require is_unforged(a, members), ledger.has_over_two_thirds(a, members.size)
   require is_unforged(b, members), ledger.has_over_two_thirds(b, members.size)
 
-  claim (a.entry.number == b.entry.number) == (a.entry.result == b.entry.result)
+  claim not are_rivals(a.entry, b.entry)
 
   overlap(a.slots, b.slots, members, members.size)
 }

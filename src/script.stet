@@ -25,6 +25,10 @@ pub spec fn Script.is_faulty(self, member: Int) -> Bool {
   any fault in @faults { fault.member == member }
 }
 
+pub spec fn Script.has_at_most_a_third_faulty(self) -> Bool {
+  3 * range_list(0, @names.size).count(member => @is_faulty(member)) <= @names.size
+}
+
 // After this tick, the script changes nothing.
 pub fn Script.last_change(self) -> Ticks {
   var last = 0

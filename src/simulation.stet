@@ -1,6 +1,6 @@
 // Runs the members of a script over the simulated network, one input at a time.
 import ./chain { Chain, head_id }
-import ./endorser { has_endorsed }
+import ./endorser { Endorser, are_rivals, has_endorsed, is_unforged }
 import ./follower { Follower }
 import ./head { Head }
 import ./ledger { Endorsement, Entry, Ledger }
@@ -69,6 +69,38 @@ pub type Simulation {
   }
 
   claim every appointment in @agenda.items() { @is_genuine_input(appointment.input) }
+
+// While at most a third of the members are faulty, head included, no two members hold different
+// results under one number, or one result under two. That's so at every step of every run.
+pub proof fn members_agree(simulation: Simulation, a: Entry, b: Entry) {
+  require simulation.tolerates_faults(), simulation.holds(a), simulation.holds(b)
+
+  claim not are_rivals(a, b)
+
+  ids = range_list(0, simulation.liars.size)
+  members = ids.map(member => simulation.sound_endorser(member))
+  prove members.count(member => member is none)
+    == ids.count(member => simulation.script.is_faulty(member))
+  prove every member in 0..ids.size {
+    every _, tally in simulation.ledger_of(member).committed { is_unforged(tally, members) }
+  } by {
+    prove every slot in tally.slots {
+      if slot is some(signed) {
+        simulation.ledger_of(member).has(signed) and simulation.is_genuine(signed)
+      }
+    }
+  }
+
+  prove every first in 0..ids.size {
+    every second in 0..ids.size {
+      if simulation.ledger_of(first).holds(a) and simulation.ledger_of(second).holds(b) {
+        not are_rivals(a, b)
+      }
+    }
+  } by {
+    endorser.ledgers_agree(simulation.ledger_of(first), simulation.ledger_of(second), members)
+  }
+}
 
 pub fn Simulation.new(script: Script, seed: Int) -> Simulation {
   delay = script.delay else Delay {}
@@ -284,4 +316,21 @@ spec fn has_same_members(before: Simulation, now: Simulation) -> Bool {
   identical(now.head, before.head)
     and identical(now.followers, before.followers)
     and identical(now.liars, before.liars)
+}
+
+pub spec fn Simulation.tolerates_faults(self) -> Bool { @script.has_at_most_a_third_faulty() }
+
+spec fn Simulation.ledger_of(self, member: Int) -> Ledger {
+  if @followers.get(member) is some(follower) { follower.ledger } else { @head.ledger }
+}
+
+// True if the entry is in some member's ledger.
+pub spec fn Simulation.holds(self, entry: Entry) -> Bool {
+  any member in 0..@liars.size { @ledger_of(member).holds(entry) }
+}
+
+// A faulty member has none, since it can sign without one.
+spec fn Simulation.sound_endorser(self, member: Int) -> Endorser? {
+  if @script.is_faulty(member) { return none }
+  if @followers.get(member) is some(follower) { follower.endorser } else { @head.endorser }
 }
