@@ -1,5 +1,5 @@
 // Runs the members of a script over the simulated network, one input at a time.
-import ./chain { Chain, head_id }
+import ./chain { Chain, head_id, is_rearrangement }
 import ./endorser { Endorser, are_rivals, has_endorsed, is_unforged }
 import ./follower { Follower }
 import ./head { Head }
@@ -70,6 +70,25 @@ pub type Simulation {
 
   claim every appointment in @agenda.items() { @is_genuine_input(appointment.input) }
 
+  // The plant's results all go to the head.
+  claim every appointment in @agenda.items() { is_addressed(appointment.member, appointment.input) }
+
+  // Each result that it lists as committed is in a member's ledger, and is listed once.
+  claim every number, listed in @committed {
+    @holds(Entry { number, result: listed }) and @numbers.get(listed.serial) == number
+  }
+
+  claim every serial, number in @numbers { @committed.get(number)?.serial == serial }
+
+  // It reports no conflict that isn't there.
+  claim if @conflict is some(conflict) {
+    @holds(conflict.earlier)
+      and @holds(conflict.later)
+      and are_rivals(conflict.earlier, conflict.later)
+  }
+
+  claim every method { identical(@script, old @script) }
+
 // While at most a third of the members are faulty, head included, no two members hold different
 // results under one number, or one result under two. That's so at every step of every run.
 pub proof fn members_agree(simulation: Simulation, a: Entry, b: Entry) {
@@ -91,6 +110,11 @@ pub proof fn members_agree(simulation: Simulation, a: Entry, b: Entry) {
     }
   }
 
+  prove identical(simulation.ledger_of(head_id), simulation.head.ledger)
+  prove every member, follower in simulation.followers {
+    identical(simulation.ledger_of(member), follower.ledger)
+  }
+
   prove every first in 0..ids.size {
     every second in 0..ids.size {
       if simulation.ledger_of(first).holds(a) and simulation.ledger_of(second).holds(b) {
@@ -103,6 +127,9 @@ pub proof fn members_agree(simulation: Simulation, a: Entry, b: Entry) {
 }
 
 pub fn Simulation.new(script: Script, seed: Int) -> Simulation {
+  claim result.tolerates_faults() == script.has_at_most_a_third_faulty()
+  claim result.lists_every_commit()
+
   delay = script.delay else Delay {}
   chain = Chain(script.names.size)
   var followers = Map<MemberId, Follower>()
@@ -131,6 +158,9 @@ pub fn Simulation.new(script: Script, seed: Int) -> Simulation {
   }
 
   for serial, submission in script.submissions.sorted_by(submission => submission.tick) {
+    invariant identical(simulation.script, script)
+      and every entry: Entry { not simulation.holds(entry) }
+
     simulation.schedule(
       submission.tick,
       head_id,
@@ -143,12 +173,23 @@ pub fn Simulation.new(script: Script, seed: Int) -> Simulation {
 
 // Runs until nothing is left to do, it's time to stop, or two members disagree.
 pub fn Simulation.run<E>(edit self, observe: fn(Observation) fails E) {
+  claim if succeeds and (old self).lists_every_commit() { @lists_every_commit() }
+
   while @agenda.pop(is_earlier) is some(next) {
+    invariant identical(@script, old @script)
+    invariant if (old self).lists_every_commit() { @lists_every_commit() }
+
     if @conflict is not none or @should_stop(next.tick) { return }
     @now = next.tick
     actions = @attend(next)
-    for action in actions {
-      invariant @sends_genuine(actions)
+    for done, action in actions {
+      invariant identical(@script, old @script)
+      invariant @sends_genuine(actions) and @are_true_reports(next.member, actions)
+      invariant if (old self).lists_every_commit() {
+        every entry: Entry {
+          if @holds(entry) { @lists(entry) or reports_commit(actions[done..], entry) }
+        }
+      }
 
       if @perform(next.member, action) is some(deed) {
         observe(Observation { tick: @now, member: next.member, deed })
@@ -175,7 +216,7 @@ fn is_earlier(a: Appointment, b: Appointment) -> Bool {
 }
 
 fn Simulation.schedule(edit self, tick: Ticks, member: MemberId, take input: Input) {
-  proved require @is_genuine_input(input)
+  proved require @is_genuine_input(input), is_addressed(member, input)
   claim identical(self, Simulation {
     ..old self,
     agenda: @agenda,
@@ -197,8 +238,9 @@ fn Simulation.should_stop(self, tick: Ticks) -> Bool {
 
 // Returns what a member does with an input, once its faults have had their say.
 fn Simulation.attend(edit self, appointment: Appointment) -> List<Action> {
-  proved require @is_genuine_input(appointment.input)
-  claim @sends_genuine(result)
+  proved require @is_genuine_input(appointment.input),
+    is_addressed(appointment.member, appointment.input)
+  claim @sends_genuine(result) and reports_step(result, appointment.member, old self, self)
 
   member = appointment.member
   input = appointment.input
@@ -222,12 +264,22 @@ fn Simulation.attend(edit self, appointment: Appointment) -> List<Action> {
   }
 
   asked = @deliver(member, input)
-  actions + @liars[member].distort(@now, asked)
+  spec undistorted = asked
+  done = @liars[member].distort(@now, asked)
+  prove every action in undistorted {
+    if action is :report(event) {
+      undistorted.has(:report(event))
+        and done.has(:report(event))
+        and (actions + done).has(:report(event))
+    }
+  }
+
+  actions + done
 }
 
 fn Simulation.deliver(edit self, member: MemberId, input: Input) -> List<Action> {
-  proved require @is_genuine_input(input)
-  claim @sends_genuine(result)
+  proved require @is_genuine_input(input), is_addressed(member, input)
+  claim @sends_genuine(result) and reports_step(result, member, old self, self)
   claim every signed: Endorsement {
     if (old self).is_genuine(signed) { @is_genuine(signed) }
   }
@@ -245,7 +297,20 @@ fn Simulation.deliver(edit self, member: MemberId, input: Input) -> List<Action>
 
 fn Simulation.perform(edit self, member: MemberId, action: Action) -> Deed? {
   proved require @sends_genuine([action])
-  claim has_same_members(old self, self)
+  proved require @are_true_reports(member, [action])
+  claim has_same_members(old self, self) and keeps_list(old self, self)
+  claim if action is :report(:committed(tally)) { @lists(tally.entry) }
+
+  // Every report is seen as it was made, apart from a commit that has been seen before.
+  claim match action {
+    :report(event) => if event is :committed(tally)
+        and (old @committed).get(tally.entry.number) == tally.entry.result {
+      result is none
+    } else {
+      result == :reported(event)
+    }
+    :send(_, _) | :set_timer(_, _) => result is not some(:reported(_))
+  }
 
   match action {
     :send(to, message) => {
@@ -263,6 +328,8 @@ fn Simulation.perform(edit self, member: MemberId, action: Action) -> Deed? {
 
 // Returns true if the event is news.
 fn Simulation.note(edit self, event: Event) -> Bool {
+  proved require if event is :committed(tally) { @holds(tally.entry) }
+
   match event {
     :committed(tally) => {
       if @now >= @quiet_since { (@quiet_since, @quiet_rearrangements) = (@now, 0) }
@@ -277,11 +344,13 @@ fn Simulation.note(edit self, event: Event) -> Bool {
 
 // Checks a commit against all the others, and returns true if no member made it before.
 fn Simulation.audit(edit self, entry: Entry) -> Bool {
+  proved require @holds(entry)
+
   if @committed.get(entry.number) is some(earlier) {
     if earlier == entry.result { return false }
     @conflict = Conflict { earlier: Entry { ..entry, result: earlier }, later: entry }
   } else if @numbers.get(entry.result.serial) is some(number) {
-    @conflict = Conflict { earlier: Entry { ..entry, number }, later: entry }
+    @conflict = Conflict { earlier: Entry { number, result: @committed[number] }, later: entry }
   } else {
     @committed[entry.number] = entry.result
     @numbers[entry.result.serial] = entry.number
@@ -326,11 +395,70 @@ spec fn Simulation.ledger_of(self, member: Int) -> Ledger {
 
 // True if the entry is in some member's ledger.
 pub spec fn Simulation.holds(self, entry: Entry) -> Bool {
-  any member in 0..@liars.size { @ledger_of(member).holds(entry) }
+  @head.ledger.holds(entry) or any _, follower in @followers { follower.ledger.holds(entry) }
 }
 
 // A faulty member has none, since it can sign without one.
 spec fn Simulation.sound_endorser(self, member: Int) -> Endorser? {
   if @script.is_faulty(member) { return none }
   if @followers.get(member) is some(follower) { follower.endorser } else { @head.endorser }
+}
+
+spec fn is_addressed(member: MemberId, input: Input) -> Bool {
+  member == head_id or input is not :submission(_)
+}
+
+// True if the entry is among the committed results that get printed, or a conflict has ended the
+// run.
+spec fn Simulation.lists(self, entry: Entry) -> Bool {
+  @conflict is not none or @committed.get(entry.number) == entry.result
+}
+
+pub spec fn Simulation.lists_every_commit(self) -> Bool {
+  every entry: Entry {
+    if @holds(entry) { @lists(entry) }
+  }
+}
+
+spec fn keeps_list(before: Simulation, now: Simulation) -> Bool {
+  every entry: Entry {
+    if before.lists(entry) { now.lists(entry) }
+  }
+}
+
+// True if each reported commit is in this member's ledger, with the same endorsements, and each
+// reported rearrangement is the head's, and gave the chain that it has now.
+spec fn Simulation.are_true_reports(self, member: MemberId, actions: [Action]) -> Bool {
+  every action in actions {
+    match action {
+      :report(:committed(tally)) =>
+        member < @liars.size and @ledger_of(member).committed.get(tally.entry.number) == tally
+      :report(:rearranged(_, chain)) => member == head_id and chain == @head.chain
+      else => true
+    }
+  }
+}
+
+spec fn reports_commit(actions: [Action], entry: Entry) -> Bool {
+  any action in actions {
+    action is :report(:committed(tally)) and tally.entry == entry
+  }
+}
+
+// True if the actions report all that changed in a member's step, and nothing that didn't happen.
+spec fn reports_step(
+  actions: [Action],
+  member: MemberId,
+  before: Simulation,
+  now: Simulation,
+) -> Bool {
+  now.are_true_reports(member, actions)
+    and keeps_list(before, now)
+    and (every entry: Entry {
+      now.holds(entry) == (before.holds(entry) or reports_commit(actions, entry))
+    })
+    and (now.head.chain == before.head.chain or any action in actions {
+      action is :report(:rearranged(accusation, _))
+        and is_rearrangement(before.head.chain, accusation, now.head.chain)
+    })
 }
