@@ -4,7 +4,7 @@ import io
 import system
 import ./report { Report }
 import ./script { Script }
-import ./simulation { Simulation }
+import ./simulation { Simulation, conflict_takes_more_than_a_third }
 
 // Simulates a replication chain, and prints each rearrangement and the committed results. Reads the
 // script from standard input if none is named.
@@ -29,6 +29,14 @@ fn read_script(file: cli.File?) -> Script {
 
 // Returns the exit code for how the run ended.
 fn run(options: Options) -> u8 {
+  // No script, whatever its faults and its network, ends in a conflict while at most a third lie.
+  claim if succeeds and result == 4 {
+    last read_script returned parsed and not parsed.has_at_most_a_third_faulty()
+  }
+
+  // The closing list leaves out no member's commit, unless a conflict ended the run.
+  claim before Report.closing(_, ended) { ended.lists_every_commit() }
+
   script = read_script(options.script)
   report = Report { script, shows_messages: options.trace }
   var simulation = Simulation(script, options.seed)
@@ -40,6 +48,7 @@ fn run(options: Options) -> u8 {
     fail Failure.write_failed("the output is incomplete: {e.text()}")
   }
 
+  proof conflict_takes_more_than_a_third(simulation)
   if simulation.conflict is not none { return 4 }
   if simulation.is_finished() { 0 } else { 1 }
 }

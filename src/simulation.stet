@@ -126,6 +126,14 @@ pub proof fn members_agree(simulation: Simulation, a: Entry, b: Entry) {
   }
 }
 
+pub proof fn conflict_takes_more_than_a_third(simulation: Simulation) {
+  claim simulation.conflict is none or not simulation.tolerates_faults()
+
+  if simulation.conflict is some(conflict) and simulation.tolerates_faults() {
+    members_agree(simulation, conflict.earlier, conflict.later)
+  }
+}
+
 pub fn Simulation.new(script: Script, seed: Int) -> Simulation {
   claim result.tolerates_faults() == script.has_at_most_a_third_faulty()
   claim result.lists_every_commit()
