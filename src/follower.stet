@@ -18,6 +18,10 @@ pub type Follower {
   last_number: Int = 0,    // The last result that it took from its predecessor in this chain.
   waiting: Tally? = none,  // That result, until the successor answers.
 }
+  // It only waits while it has a neighbor on each side.
+  claim @key.owner != head_id
+  claim @waiting is none or any at in 1..@chain.active.size - 1 { @chain.active[at] == @key.owner }
+
   // Its ledger counts two thirds of all the members, spares included.
   claim @ledger.member_count == @chain.active.size + @chain.spares.size
 
@@ -37,6 +41,9 @@ pub fn Follower.new(key: Key, chain: Chain, max_delay: MaxDelay) -> Follower {
 
 // The network vouches for `from`.
 pub fn Follower.receive(edit self, from: MemberId, message: Message) -> List<Action> {
+  // No message can crash it. The exceptions take billions of members or of results.
+  claim never panics except [answer.timeout, Ledger.commit]
+
   claim reports_truly(result, old self, self)
   claim signs_truly(result, endorsements_in(message), old self, self)
   claim accuses_fairly(@chain, result)
@@ -77,6 +84,7 @@ pub fn Follower.receive(edit self, from: MemberId, message: Message) -> List<Act
 
 // Accuses the successor, if it still hasn't answered.
 pub fn Follower.time_out(edit self, timer: Timer) -> List<Action> {
+  claim never panics
   claim reports_truly(result, old self, self)
   claim signs_truly(result, [], old self, self)
   claim accuses_fairly(@chain, result)
@@ -109,6 +117,7 @@ fn Follower.adopt(edit self, announced: Signed<Chain>) {
 }
 
 fn Follower.take_result(edit self, from: MemberId, parcel: Parcel) -> List<Action> {
+  claim never panics except [answer.timeout, Ledger.commit]
   claim answers_pass(result, from, parcel, old self, self)
   claim signs_truly(result, parcel.endorsements, old self, self)
   claim reports_truly(result, old self, self) and @vouches_truly(result) and accuses_nobody(result)
@@ -118,6 +127,7 @@ fn Follower.take_result(edit self, from: MemberId, parcel: Parcel) -> List<Actio
   entry = parcel.entry
   if @chain.predecessor(@key.owner) != from or entry.number <= @last_number { return [] }
 
+  prove are_neighbors(@chain, from, @key.owner)
   position = @position()
   var tally =
     answer.tally_with(@chain, @chain.active[..position], entry, parcel.endorsements) else return []
@@ -150,12 +160,14 @@ fn Follower.take_acknowledgments(
 
 // Commits a result that the whole chain has endorsed, and adds this member's acknowledgment.
 fn Follower.acknowledge(edit self, tally: Tally, earlier: [Acknowledgment]) -> List<Action> {
+  proved require @chain.active[1..].has(@key.owner)
   proved require tally.slots.size == @ledger.member_count
   proved require every member in @chain.active { tally.slots[member] is not none }
   proved require every at, member in @chain.active {
     if member == @key.owner { all_acknowledge(@chain, at, tally.entry, earlier) }
   }
 
+  claim never panics except [Ledger.commit]
   claim @acknowledges(result, tally.entry)
   claim signs_truly(result, tally.endorsements(), old self, self)
   claim reports_truly(result, old self, self) and @vouches_truly(result) and accuses_nobody(result)

@@ -22,12 +22,13 @@ pub type Head {
   confirmed: List<Size>,  // For each member, the height that it's known to have reached.
   is_resend_due: Bool = false,
 }
-  claim @key.owner == head_id
+  claim @key.owner == head_id and @confirmed.size == @ledger.member_count
 
   // Its ledger counts two thirds of all the members, spares included.
   claim @ledger.member_count == @chain.active.size + @chain.spares.size
 
   // Its ledger has no gaps, and the result that's under way has the next number.
+  claim @ledger.committed.size == @ledger.height
   claim every number, _ in @ledger.committed { 1 <= number <= @ledger.height }
   claim if @current is some(tally) {
     tally.entry.number == @ledger.height + 1 and tally.slots.size == @ledger.member_count
@@ -74,6 +75,12 @@ pub fn Head.submit(edit self, take submitted: TestResult) -> List<Action> {
 
 // The network vouches for `from`.
 pub fn Head.receive(edit self, from: MemberId, message: Message) -> List<Action> {
+  require from < @ledger.member_count
+
+  // No message can crash it. `send_down` panics if the plant submits a result twice, and the other
+  // exceptions take billions of members, results or rearrangements.
+  claim never panics except [Head.send_down, answer.timeout, Ledger.commit, Chain.rearranged]
+
   claim reports_truly(result, old self, self)
   claim signs_truly(result, endorsements_in(message), old self, self)
   claim keeps_order(old self, self) and moves_on(result, old self, self)
@@ -175,6 +182,9 @@ fn Head.take_acknowledgments(
   if not answer.is_acknowledged(@chain, 0, entry, acknowledgments) { return [] }
   tally = answer.tally_with(@chain, @chain.active, entry, endorsements) else return []
   for signed in acknowledgments {
+    invariant identical(self, Head { ..old self, confirmed: @confirmed })
+      and @confirmed.size == @ledger.member_count
+
     if @confirmed[signed.signer] == entry.number - 1 { @confirmed[signed.signer] += 1 }
   }
 
@@ -235,6 +245,8 @@ fn Head.commit_or_retry(edit self, take tally: Tally) -> List<Action> {
 
 // A member that's catching up gets the next result as soon as it confirms the last.
 fn Head.take_confirmation(edit self, from: MemberId, height: Size) -> List<Action> {
+  proved require from < @confirmed.size
+
   if height <= @confirmed[from] { return [] }
   @confirmed[from] = height
   if height < @ledger.height { [@share(from, height + 1)] } else { [] }
@@ -262,6 +274,7 @@ fn Head.members_behind(self) -> List<MemberId> {
 }
 
 fn Head.share(self, member: MemberId, number: Int) -> Action {
+  proved require @ledger.committed.has(number)
   claim result is :send(_, :follow(parcel))
     and every signed in parcel.endorsements { @ledger.has(signed) }
 

@@ -110,6 +110,7 @@ pub fn Ledger.commit(edit self, tally: Tally) -> Bool {
 
   // It stores the tally as it is, and nothing else.
   claim if result { @committed.get(tally.entry.number) == tally }
+  claim @committed.size == old @committed.size + Int(result)
   claim every other: Int {
     other == tally.entry.number or @committed.get(other) == (old @committed).get(other)
   }
