@@ -28,3 +28,31 @@ pub fn parcel(announced: Chain, carried: Entry, endorsers: [MemberId]) -> Parcel
     endorsements: endorsed_by(endorsers, carried),
   }
 }
+
+pub fn members(count: Int) -> Text { "members {List.filled_by(count, id => "m{id}").join(" ")}\n" }
+
+pub table Kind | words: Str {
+  crash        | "crash"
+  drop         | "drop"
+  withhold     | "withhold"
+  blame        | "blame"
+  frame        | "frame m2"
+  renumber     | "renumber"
+  slow         | "slow 7"
+}
+
+// A fault of one of the liars. It lasts for good if it has no length.
+pub data Spell { liar: u8, kind: Kind, from: u8, length: u8? }
+pub type Spells = List<Spell> where it.size <= 12
+
+pub fn fault_lines(spells: [Spell], liars: [Int]) -> Text {
+  var lines = ""
+  for spell in spells {
+    liar = liars[Int(spell.liar) % liars.size]
+    if liar == 0 and spell.kind is :withhold | :frame { continue }  // A script can't say these.
+    until = if spell.length is some(length) { " until {Int(spell.from) + length + 1}" } else { "" }
+    lines.add("fault m{liar} {spell.kind.words} from {spell.from}{until}\n")
+  }
+
+  lines
+}

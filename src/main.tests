@@ -1,5 +1,7 @@
 // These tests run the real main on a simulated machine.
 import server/scenarios { CommandResult, run_command, start_command }
+import ./helpers { Spells, fault_lines, members }
+import ./signing { MemberId }
 
 const cut_link = "members A B C D\ncut B C\nsubmit 0 washer 1 pass\nsubmit 0 dryer 2 fail\n"
 
@@ -95,5 +97,137 @@ test "a reader that goes away ends the tool with 141" with scenarios {
     process = start_command("cut")
     process.close_output()
     expect process.wait_for_exit(1m) == 141
+  })
+}
+
+// What a reader can work out from the printed lines alone. It's written from README.md, and shares
+// no code with the program.
+data Reading {
+  active: List<Text>,
+  spares: List<Text>,
+  rearrangements: Int = 0,
+  commits: List<PrintedCommit> = [],
+}
+
+data PrintedCommit { member: Text, number: Int, endorsers: List<Text> }
+
+fn names_in(text: Str) -> List<Text> { text.words().map(word => copy word) }
+
+fn Reading.chain(self) -> Text {
+  "chain {@rearrangements + 1} is {@active.join(" ")} | {@spares.join(" ")}"
+}
+
+fn Reading.rearrange(edit self, accuser: Str, accused: Str) {
+  at = @active.find_where(name => name == accuser) else panic("a spare has accused")
+  expect @active[at + 1] == accused
+  @spares.push(@active.remove(at + 1))
+  if at > 0 { @active.push(@active.remove(at)) }
+  @active.insert(1, @spares.remove(0))
+  @rearrangements += 1
+}
+
+// Follows a run's lines, and expects each to keep the spec's rules.
+fn read_events(text: Str, count: Int) -> Reading {
+  names = names_in(members(count).trim_prefix("members"))
+  length = 2 * count / 3 + 1
+  var reading = Reading { active: names[..length], spares: names[length..] }
+  lines = text.lines()
+  expect lines[0] == "tick 0: {reading.chain()}"
+  for line in lines[1..] {
+    match line.words().list()[2..] {
+      [accuser, "accuses", accused, "over", _, "so", ..] => {
+        reading.rearrange(accuser, accused)
+        expect line.ends_with(", so {reading.chain()}")
+      }
+      [member, "commits", number, "endorsed", "by", ..] => {
+        endorsers = names_in(line.cut_text("endorsed by").1 else "")
+        expect 3 * Set.of(endorsers).size > 2 * count
+        reading.commits.push(PrintedCommit {
+          member,
+          number: number.trim_chars(ascii_set("#,")).to_int() else panic("no number"),
+          endorsers,
+        })
+      }
+      else => expect line.contains("dismisses it")
+    }
+  }
+
+  reading
+}
+
+type MemberCount = Int where 4 <= it <= 8
+
+test "what's printed keeps the rules, and is what the members hold" (
+  count: MemberCount,
+  spells: Spells,
+  percent: u8,
+  seed: u16,
+) with scenarios {
+  input = members(count)
+    + fault_lines(spells, List.filled_by(count, id => id))
+    + "delay 1 3\nlose {percent % 50} until 100\nsubmit 0 a\nsubmit 0 b\nsubmit 90 c\n"
+  parsed = script.parse(input)
+  var simulation = Simulation(parsed, seed)
+  simulation.run(_ => {})
+
+  with_tool(() => {
+    ran = run_command("--seed {seed}", input: input)
+    [events, listed, roles, verdict] =
+      ran.stdout.split_text("\n\n").list() else panic("a report has four parts")
+    reading = read_events(events, count)
+    expect reading.rearrangements + 1 == simulation.head.chain.epoch
+
+    // Each printed commit is in that member's ledger, with those endorsements.
+    for commit in reading.commits {
+      member = commit.member.trim_prefix("m").to_int() else panic("no such member")
+      tally = simulation.ledger(MemberId(member)).committed[commit.number]
+      expect commit.endorsers == tally.endorsements().map(signed => "m{signed.signer}")
+    }
+
+    var held = Set<(Int, Text)>(), expected_roles = "Members", is_everywhere = true
+    for at, name in reading.active + reading.spares {
+      member = name.trim_prefix("m").to_int() else panic("no such member")
+      committed = simulation.ledger(MemberId(member)).committed
+      for number, tally in committed { held.add((number, tally.entry.result.text.value)) }
+      tail_at = reading.active.size - 1
+      role = if at == 0 {
+        "head"
+      } else if at < tail_at {
+        "middle"
+      } else if at == tail_at {
+        "tail"
+      } else {
+        "spare"
+      }
+
+      expected_roles.add("\n  {name}: {role}, holds {committed.size} of 3")
+      is_excused = parsed.faults.any(fault => fault.member == member and fault.window.until is none)
+      if not is_excused and not [1, 2, 3].all(number => committed.has(number)) {
+        is_everywhere = false
+      }
+    }
+
+    expect roles == expected_roles
+    results = held.keys().sorted()
+    if results.any(a => results.any(b => (a.0 == b.0) != (a.1 == b.1))) {
+      expect ran.exit_code == 4 and verdict.starts_with("Conflict")
+      return
+    }
+
+    // Whatever any member holds is printed once as it commits, and once in the list.
+    expect reading.commits.map(commit => commit.number).sorted()
+      == results.map(held_result => held_result.0)
+    expect listed.lines()[1..].join("\n")
+      == if results.is_empty() {
+        "  none"
+      } else {
+        results.map(((number, text)) => "  #{number} {text}").join("\n")
+      }
+
+    is_done = is_everywhere and results.size == 3
+    expect ran.exit_code == if is_done { 0 } else { 1 }
+    expect verdict.starts_with(
+      "{if is_done { "Finished" } else { "Unfinished" }}: {results.size} of 3 results committed, {reading.rearrangements} rearrangement"
+    )
   })
 }

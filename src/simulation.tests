@@ -1,5 +1,5 @@
 import random
-import ./helpers { entry }
+import ./helpers { Spells, entry, fault_lines, members }
 import ./script
 
 data Outcome {
@@ -24,8 +24,6 @@ fn outcome_of(text: Str, seed: Int = 1) -> Outcome {
       .map(held => held.value.text.value),
   }
 }
-
-fn members(count: Int) -> Text { "members {List.filled_by(count, id => "m{id}").join(" ")}\n" }
 
 const three_results = "submit 0 a\nsubmit 0 b\nsubmit 30 c\n"
 
@@ -123,32 +121,6 @@ test "a faulty head holds results up, but commits none twice" {
   outcome = outcome_of("{members(4)}fault m0 {trick} from 4\n{three_results}")
   expect not outcome.is_finished
   expect outcome.texts == if trick is "crash" | "drop" { ["a"] } else { ["a", "b"] }
-}
-
-table Kind | words: Str {
-  crash    | "crash"
-  drop     | "drop"
-  withhold | "withhold"
-  blame    | "blame"
-  frame    | "frame m2"
-  renumber | "renumber"
-  slow     | "slow 7"
-}
-
-// A fault of one of the liars. It lasts for good if it has no length.
-data Spell { liar: u8, kind: Kind, from: u8, length: u8? }
-type Spells = List<Spell> where it.size <= 12
-
-fn fault_lines(spells: [Spell], liars: [Int]) -> Text {
-  var lines = ""
-  for spell in spells {
-    liar = liars[Int(spell.liar) % liars.size]
-    if liar == 0 and spell.kind is :withhold | :frame { continue }  // A script can't say these.
-    until = if spell.length is some(length) { " until {Int(spell.from) + length + 1}" } else { "" }
-    lines.add("fault m{liar} {spell.kind.words} from {spell.from}{until}\n")
-  }
-
-  lines
 }
 
 fn some_followers(count: Int, how_many: Int, seed: Int) -> List<Int> {
