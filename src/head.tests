@@ -80,6 +80,18 @@ test "a member that is two results behind gets them in turn" {
   expect head.receive(3, :confirm(1)) == []
 }
 
+test "a confirmation that arrives late sets nobody back, and one resend is due at a time" {
+  var head = busy_head()
+  _ = head.receive(1, acknowledgments([2, 1]))
+  second = entry(2, 2)
+  expect head.receive(
+    1,
+    :acknowledge(endorsed_by([0, 1, 2], second), acknowledged_by([2, 1], second)),
+  )[1..] == [Action.send(3, shared(2))]
+  expect head.receive(3, :confirm(2)) == [] and head.receive(3, :confirm(1)) == []
+  expect head.time_out(:resend) == []
+}
+
 // Plays every way in which the liars can spoil the head's chains while the network is timely, and
 // returns the most rearrangements that they can force before the result commits. It's written from
 // the rules: a liar can accuse its successor, or keep silent so that its predecessor accuses it.

@@ -74,6 +74,54 @@ test "a stop line ends the run" {
   expect not outcome.is_finished and outcome.texts == ["a", "b"]
 }
 
+test "a run includes the tick of its stop line" {
+  // The tail commits at tick 2.
+  expect outcome_of("{members(4)}stop 1\nsubmit 0 a").texts == []
+  expect outcome_of("{members(4)}stop 2\nsubmit 0 a").texts == ["a"]
+}
+
+test "a run doesn't give up while results keep committing" {
+  backlog = "submit 0 x\n".repeat(200)
+  expect outcome_of("{members(4)}{backlog}").is_finished
+
+  // Four members are allowed 16 rearrangements for one commit, and not for the whole run.
+  lossy = outcome_of("{members(4)}lose 10\n{backlog}")
+  expect lossy.is_finished and lossy.chains.size > 16
+}
+
+// The ticks at which the head rearranges the chain, for one result among four members.
+fn rearrangement_ticks(faults: Str) -> List<Ticks> {
+  var simulation = Simulation(script.parse("{members(4)}{faults}\nsubmit 0 a"), 1)
+  var ticks = List<Ticks>()
+  simulation.run(seen => if seen.deed is :reported(:rearranged(_, _)) { ticks.push(seen.tick) })
+  expect simulation.is_finished()
+  ticks
+}
+
+test "a crashed member misses its messages, but its timers wait for it" {
+  expect rearrangement_ticks("fault m1 crash until 2") == [6]
+  expect rearrangement_ticks("fault m1 drop\nfault m0 crash from 1 until 50") == [50]
+}
+
+test "a member that is cut off from the head stays behind, and the run isn't finished" {
+  outcome = outcome_of("{members(4)}cut m0 m3\n{three_results}")
+  expect not outcome.is_finished and outcome.heights == [3, 3, 3, 0]
+}
+
+test "a run ends at the first conflict" {
+  faults = "fault m0 renumber until 1\nfault m1 blame\n"
+  var simulation = Simulation(script.parse("{members(4)}{faults}submit 0 a\nsubmit 99 b"), 1)
+  var last_tick = 0, last_commit_tick = 0, commits = 0
+  simulation.run(seen => {
+    last_tick = seen.tick
+    if seen.deed is :reported(:committed(_)) {
+      (commits, last_commit_tick) = (commits + 1, seen.tick)
+    }
+  })
+
+  expect simulation.conflict is not none and commits == 2 and last_tick == last_commit_tick
+}
+
 // Each chain after the first, as its members' numbers, with the spares last.
 fn chains_with(faults: Str, count: Int = 4) -> Text {
   outcome = outcome_of("{members(count)}{faults}\n{three_results}")
