@@ -52,6 +52,43 @@ test "a trace shows endorsements going forward and acknowledgments coming back" 
   })
 }
 
+test "a dismissed accusation says who dismissed it, and why" with scenarios {
+  input = """
+    members A B C D E F G
+    fault D frame B until 20
+    fault B blame from 20 until 22
+    fault C blame from 20 until 23
+    submit 0 x
+    submit 20 y
+    """
+  with_tool(() => {
+    expect run_command("", input: input).stdout.starts_with("""
+      tick 0: chain 1 is A B C D E | F G
+      tick 4: D accuses B over #1, and C dismisses it: not its successor
+      tick 4: E commits #1, endorsed by A B C D E
+      tick 22: B accuses C over #2, so chain 2 is A F D E B | G C
+      tick 24: C accuses D over #2, and A dismisses it: that was in chain 1
+      """)
+  })
+}
+
+test "a trace shows accusations, and the messages that are lost" with scenarios {
+  with_tool(() => {
+    printed = run_command("--trace", input: "members A B C D\ncut B C\nsubmit 0 x").stdout
+    expect printed.contains("""
+      tick 1:   B -> C: pass #1, endorsed by A B (lost)
+      tick 4:   B -> A: B accuses C over #1 (arrives at 5)
+      """)
+  })
+}
+
+test "a conflict counts a member with two faults once" with scenarios {
+  input = "members A B C D\nfault A renumber until 1\nfault B blame\nfault B slow 0\nsubmit 0 x"
+  with_tool(() => {
+    expect run_command("", input: input).stdout.ends_with("with 2 of 4 members faulty.\n")
+  })
+}
+
 test "a seed repeats its run, and another seed gives another" with scenarios {
   input = "members A B C D\ndelay 1 50\nlose 20 until 900\nsubmit 0 x\nsubmit 0 y"
   with_tool(() => {
@@ -88,6 +125,8 @@ test "a script that can't be used exits with 2" with scenarios {
       == CommandResult { exit_code: 2, stderr: "suspects: line 2: no member is named `E`\n" }
     expect run_command("", input: "")
       == CommandResult { exit_code: 2, stderr: "suspects: the script has no `members` line\n" }
+    expect run_command("", input: [0xff])
+      == CommandResult { exit_code: 2, stderr: "suspects: the script isn't UTF-8\n" }
     expect run_command("--help").stdout.contains("usage")
   })
 }

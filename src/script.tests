@@ -66,6 +66,13 @@ test line_complaint {
   "fault B sulk"           => "no fault is named `sulk`"
   "fault B slow"           => "expected `fault MEMBER slow TICKS`"
   "fault A frame C"        => "the head sends nothing back, so it can't frame"
+  "delay 1 2\ndelay 1 2"   => "there is already a `delay` line"
+  "delay 1"                => "expected `delay LEAST MOST`"
+  "cut A"                  => "expected `cut MEMBER MEMBER`"
+  "fault B frame"          => "expected `fault MEMBER frame MEMBER`"
+  "stop"                   => "expected `stop TICK`"
+  "lose"                   => "expected `lose PERCENT`"
+  "lose half"              => "expected `lose PERCENT`"
   "lose 101"               => "a percentage is from 0 to 100"
 }
 

@@ -24,6 +24,11 @@ expect_exit 0 "$PROGRAM" script
 expect_text out 'B accuses C over #1, so chain 2 is A D B | C'
 expect_text out '#1 washer 1 pass'
 
+if [ -w /dev/full ]; then
+  expect_exit 3 sh -c '"$PROGRAM" script > /dev/full'
+  expect_text err 'the output is incomplete'
+fi
+
 echo 'lose 100' >> script
 expect_exit 1 "$PROGRAM" script
 expect_text out Unfinished
