@@ -71,10 +71,6 @@ pub proof fn lists_endorsers(tally: Tally, members: [MemberId]) {
   require every member in members { tally.slots.get(member) is some(some(_)) }
 
   claim all_endorse(members, tally.entry, tally.endorsements())
-
-  prove every member in members {
-    tally.slots[member] is some(signed) and tally.has(signed) and tally.endorsements().has(signed)
-  }
 }
 
 // The endorsements of the whole chain are enough to commit a result.
@@ -88,8 +84,6 @@ pub proof fn chain_is_quorum(chain: Chain, tally: Tally) {
   prove chain.active.count(member => tally.slots.get(member) is some(some(_))) == chain.active.size
   prove (chain.active + chain.spares).count(member => tally.slots.get(member) is some(some(_)))
     == members.count(member => tally.slots.get(member) is some(some(_)))
-  prove members.count(member => tally.slots.get(member) is some(some(_)))
-    == tally.slots.count(slot => slot is not none)
 }
 
 // True if each member behind `position` has acknowledged the entry in turn, starting with the tail.

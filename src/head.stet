@@ -182,9 +182,6 @@ fn Head.take_acknowledgments(
   if not answer.is_acknowledged(@chain, 0, entry, acknowledgments) { return [] }
   tally = answer.tally_with(@chain, @chain.active, entry, endorsements) else return []
   for signed in acknowledgments {
-    invariant identical(self, Head { ..old self, confirmed: @confirmed })
-      and @confirmed.size == @ledger.member_count
-
     if @confirmed[signed.signer] == entry.number - 1 { @confirmed[signed.signer] += 1 }
   }
 

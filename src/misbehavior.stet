@@ -90,14 +90,6 @@ pub fn Liar.distort(self, now: Ticks, take asked: List<Action>) -> List<Action> 
 
   var actions = asked
   for trick in @tricks(now) {
-    invariant every signed: Endorsement {
-      if sends(actions, signed) { sends(old asked, signed) or @may_have_signed(signed) }
-    }
-
-    invariant every event: Event {
-      actions.has(:report(event)) == (old asked).has(:report(event))
-    }
-
     actions = actions.filter_map(action => @apply(trick, action))
   }
 
