@@ -19,6 +19,7 @@
    loses or repeats no member.
 6. If the head is sound, fewer than a third of the members are faulty and the network delivers on
    time, every result reaches every sound member, spares included.
+7. The commits and rearrangements that are printed are just those that the members made.
 
 ## Other rules
 - The head has one result in the chain at a time. It numbers results from 1 in the order that they're

@@ -71,24 +71,54 @@ both, as in `fault B crash from 10 until 50`.
 | `slow TICKS` | Holds each message that long before sending it. |
 
 ## What's proved, and what's tested
-Proved:
-- Only an accusation of the accuser's immediate successor in the head's current chain makes the head
-  rearrange it. A sound member sends or relays no other kind, going by the latest chain that it knows.
-- Every result in a member's ledger has matching endorsements from more than two thirds of all members.
-- No message, timeout or rearrangement changes a committed result or its number, and the head keeps
-  a result under the same number until it commits it.
-- A rearrangement draws in the first spare, makes the accused a spare, makes the accuser the tail
-  unless it's the head, and loses or repeats no member.
-- While at most a third of the members lie, no two ledgers have different results under one number,
-  or one result under two. This assumes that a sound member's endorsements all come from its
-  `Endorser`. That the members sign in no other way is only tested, and the simulator also compares
-  every commit with the earlier ones as it runs.
+### Proved of one member, whatever it's sent
+- **Accusations.** The head rearranges the chain in just two cases, and always does in those. One is an
+  accusation of the accuser's immediate successor in the current chain, about the result that's under
+  way, with the endorsements of everyone up to the accuser. The other is its own timer for that chain
+  and result, and then it's the accuser. Any other member accuses only its successor in the latest
+  chain that it knows, and only on its timer for that chain and result. It relays good accusations,
+  and no others.
+- **Rearranging** draws in the first spare behind the head, makes the accused the last spare, makes the
+  accuser the tail unless it's the head, keeps the others in order, and loses or repeats no member.
+- **Commits.** Every result in a ledger has matching endorsements from more than two thirds of all
+  members. No message, timeout or rearrangement changes a committed result or its number.
+- **Endorsements.** A member signs one only through its `Endorser`, which forgets nothing in a
+  rearrangement. That refuses a second result for a number or a second number for a result, and
+  nothing else.
+- **Doing its part.** The head commits results in the order that it's given them, numbers them from 1,
+  and drops none. It sends each one down each new chain, and sets a timer. A member passes on a result
+  that's due, commits it once the chain has endorsed and acknowledged it, and acknowledges only what it
+  holds. A spare commits what a quorum has endorsed. Each of these is about one step, and doesn't say
+  that the next message comes.
+- **Reports.** A member reports each commit that it makes, and no other. The head reports each
+  rearrangement once, with the accusation that caused it and the chain that it made.
+- **Bad messages** can't crash a member, short of billions of members, results or rearrangements. This
+  leaves out the head's `send_down`, which checks as it runs that no result gets two numbers, and
+  `Chain.rearranged`, which checks that the accusation is allowed.
 
-The compiler checks that only the simulator hands out keys and makes results, and that a signature
-takes the signer's key.
+### Proved of every run, for any script and seed
+- No endorsement in a sound member's name is ever held or sent unless its `Endorser` gave it. A member
+  is sound here if no `fault` line names it.
+- So while at most a third of the members are faulty, even if the head is one, no two members hold
+  different results under one number, or one result under two, and the exit code is never 4.
+- Each commit that the simulator announces is in that member's ledger, with those endorsements. Each
+  rearrangement that it announces is the head's, and gave the chain that the head then has. No fault
+  hides a report or makes one up.
+- The list of committed results has only what some member holds. It has all of that, unless a conflict
+  ended the run, and a conflict is always between two commits that members really hold.
 
-Only tested:
+These start from the script once it's been read, and stop at the events and the list that the simulator
+has ready to print. They cover the seven kinds of fault above, and a new kind would have to be proved
+too. Signatures are stand-ins: the compiler checks that only the simulator hands out keys and makes
+results, and that a signature takes the signer's key.
+
+With any number of liars, the simulator also compares each commit with the earlier ones as it runs.
+
+### Only tested
 - With a sound head, fewer than a third faulty and a network that recovers, every result reaches every
   sound member. On a timely network, one liar costs at most two rearrangements.
-- The members' timeouts, their checks of acknowledgments, and catching up.
-- Reading scripts, the simulated network and faults, and the printed report.
+- How long each member waits, that the head adds up endorsements from one chain to the next, and that
+  it sends results to the spares and to members that are behind.
+- Reading scripts, the network's delays and losses, what each fault does, and when a run stops.
+- Turning events into printed lines, and choosing the exit code. A test reads the output of generated
+  scripts, and checks it against the spec's rules and the members' ledgers.
