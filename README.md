@@ -71,7 +71,7 @@ both, as in `fault B crash from 10 until 50`.
 | `slow TICKS` | Holds each message that long before sending it. |
 
 ## What's proved, and what's tested
-### Proved of one member, whatever it's sent
+### Proved of a sound member, whatever it's sent
 - **Accusations.** The head rearranges the chain in just two cases, and always does in those. One is an
   accusation of the accuser's immediate successor in the current chain, about the result that's under
   way, with the endorsements of everyone up to the accuser. The other is its own timer for that chain
