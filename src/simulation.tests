@@ -103,6 +103,17 @@ test "a crashed member misses its messages, but its timers wait for it" {
   expect rearrangement_ticks("fault m1 drop\nfault m0 crash from 1 until 50") == [50]
 }
 
+test "what a slow member is holding when it crashes waits until it recovers" {
+  // m1 gets the result at tick 1, and holds it until tick 3. The tail commits a tick after it's
+  // sent.
+  holding = "{members(4)}fault m1 slow 2\nfault m3 crash\nsubmit 0 a\n"
+  expect outcome_of("{holding}fault m1 crash from 2").texts == []
+  expect outcome_of("{holding}fault m1 crash from 2 until 5\nstop 5").texts == []
+  expect outcome_of("{holding}fault m1 crash from 2 until 5\nstop 6").texts == ["a"]
+  expect outcome_of("{holding}fault m1 crash from 2 until 3\nstop 4").texts == ["a"]
+  expect outcome_of("{holding}fault m1 crash from 4\nstop 4").texts == ["a"]
+}
+
 test "a member that is cut off from the head stays behind, and the run isn't finished" {
   outcome = outcome_of("{members(4)}cut m0 m3\n{three_results}")
   expect not outcome.is_finished and outcome.heights == [3, 3, 3, 0]
