@@ -24,6 +24,10 @@ pub spec fn Liar.id(self) -> MemberId { @key.owner }
 
 pub spec fn Liar.is_sound(self) -> Bool { @faults.size == 0 }
 
+pub spec fn Liar.is_crashed(self, tick: Ticks) -> Bool {
+  any fault in @faults { fault.trick is :crash and fault.window.has(tick) }
+}
+
 // True if the member is faulty, and so may have signed this with no Endorser to stop it.
 spec fn Liar.may_have_signed(self, endorsement: Endorsement) -> Bool {
   not @is_sound() and endorsement.signer == @id()

@@ -309,6 +309,11 @@ fn Simulation.perform(edit self, member: MemberId, action: Action) -> Deed? {
   claim has_same_members(old self, self) and keeps_list(old self, self)
   claim if action is :report(:committed(tally)) { @lists(tally.entry) }
 
+  // No message leaves a member while it's crashed.
+  claim before Network.arrival(_, from, _, departure) {
+    from == member and not (old self).liars[member].is_crashed(departure)
+  }
+
   // Every report is seen as it was made, apart from a commit that has been seen before.
   claim match action {
     :report(event) => if event is :committed(tally)
