@@ -45,6 +45,7 @@ pub fn Liar.never_recovers(self) -> Bool { @faults.any(fault => fault.window.unt
 // Returns the window of a crash that the member is in, if any.
 pub fn Liar.crash(self, now: Ticks) -> Window? {
   claim if @is_sound() { result is none }
+  claim (result is not none) == @is_crashed(now)
 
   @faults.first_where(fault => fault.trick is :crash and fault.window.has(now))?.window
 }
@@ -59,6 +60,17 @@ pub fn Liar.lag(self, now: Ticks) -> Ticks {
   claim if @is_sound() { result == 0 }
 
   @tricks(now).sum(trick => if trick is :slow(ticks) { Int(ticks) } else { 0 })
+}
+
+// Returns when a message that the rules send now leaves the member, or none if it never does. What
+// a slow member is holding when it crashes waits until it recovers.
+pub fn Liar.departure(self, now: Ticks) -> Ticks? {
+  claim if @is_sound() { result == now }
+  claim if result is some(tick) { not @is_crashed(tick) }
+
+  var tick = now + @lag(now)
+  while @crash(tick) is some(window) { tick = try window.until }
+  tick
 }
 
 // Returns the false accusations that the member sends back when a result reaches it.

@@ -327,7 +327,8 @@ fn Simulation.perform(edit self, member: MemberId, action: Action) -> Deed? {
 
   match action {
     :send(to, message) => {
-      arrival = @network.arrival(member, to, @now + @liars[member].lag(@now))
+      departure = @liars[member].departure(@now) else return :sent(to, message, none)
+      arrival = @network.arrival(member, to, departure)
       if arrival is some(tick) { @schedule(tick, to, :message(member, message)) }
       :sent(to, message, arrival)
     }
