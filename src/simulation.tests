@@ -182,6 +182,22 @@ test "a faulty head holds results up, but commits none twice" {
   expect outcome.texts == if trick is "crash" | "drop" { ["a"] } else { ["a", "b"] }
 }
 
+// All that the members are seen to do in a run.
+fn observations(text: Str, seed: Int = 1) -> List<Observation> {
+  var simulation = Simulation(script.parse(text), seed), all_seen = List<Observation>()
+  simulation.run(seen => all_seen.push(seen))
+  all_seen
+}
+
+test "a member that renumbers in two spells at once still uses the next number" {
+  faults = "fault m0 renumber until 10\nfault m0 renumber from 5\n"
+  numbers = observations("{members(4)}{faults}submit 7 a").filter_map(seen => {
+    if seen.deed is :reported(:committed(tally)) { tally.entry.number } else { none }
+  })
+
+  expect numbers == [2]
+}
+
 fn some_followers(count: Int, how_many: Int, seed: Int) -> List<Int> {
   var rng = random.new(seed)
   rng.sample(List.filled_by(count - 1, id => id + 1), Size(how_many))
