@@ -217,6 +217,13 @@ test "whatever one liar does, it takes at most two rearrangements" (
   expect outcome.chains.size <= 2
 }
 
+test "scripting a fault twice changes nothing, unless it's a slowness" (spells: Spells, seed: Int) {
+  liars = [each(0..4)]
+  once = "{members(4)}delay 1 3\n{steady_results}{fault_lines(spells, liars)}"
+  again = fault_lines(spells.filter(spell => spell.kind is not :slow), liars)
+  expect observations(once + again, seed) == observations(once, seed)
+}
+
 test "every result gets through while fewer than a third are faulty" (
   count: MemberCount,
   most: MostDelay,
