@@ -34,6 +34,8 @@
 - A commit is printed once, for the first member that makes it.
 - The plant's results wait for a crashed head, and a crashed member's timers wait until it recovers.
   So do the messages that a `slow` member is holding when it crashes.
+- A fault that several lines give a member at once counts once. But `slow` lines add up, and each
+  `lose` line takes its share of what the others let through.
 - A script can't have the head `withhold` or `frame`, since it sends nothing back. Nor can it hold a
   control character other than a tab, outside its comments.
 - With no `stop` line, a run gives up after 2 × members × (spares + 1) rearrangements with no commit,

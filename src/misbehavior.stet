@@ -145,6 +145,16 @@ fn Liar.renumber_own(self, endorsements: [Endorsement]) -> List<Endorsement> {
 
 fn renumbered(entry: Entry) -> Entry { Entry { ..entry, number: entry.number + 1 } }
 
+// A trick that several faults name at once is played once, but each slowness adds to the lag.
 fn Liar.tricks(self, now: Ticks) -> List<Trick> {
-  @faults.filter(fault => fault.window.has(now)).map(fault => fault.trick)
+  claim if @is_sound() { result.is_empty() }
+
+  var tricks = List<Trick>()
+  for fault in @faults {
+    if fault.window.has(now) and (fault.trick is :slow(_) or not tricks.has(fault.trick)) {
+      tricks.push(fault.trick)
+    }
+  }
+
+  tricks
 }

@@ -114,6 +114,12 @@ test "what a slow member is holding when it crashes waits until it recovers" {
   expect outcome_of("{holding}fault m1 crash from 4\nstop 4").texts == ["a"]
 }
 
+test "slow faults add up" {
+  // The tail would commit at tick 2.
+  slow = "{members(4)}fault m1 slow 1\nfault m1 slow 1\nsubmit 0 a\n"
+  expect outcome_of("{slow}stop 3").texts == [] and outcome_of("{slow}stop 4").texts == ["a"]
+}
+
 test "a member that is cut off from the head stays behind, and the run isn't finished" {
   outcome = outcome_of("{members(4)}cut m0 m3\n{three_results}")
   expect not outcome.is_finished and outcome.heights == [3, 3, 3, 0]
