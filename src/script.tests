@@ -47,6 +47,9 @@ test complaint {
   "\u{feff}members A B C D\r\nstop 1" => "none"
 }
 
+expect complaint("members A B C D # four servers")
+  == "a name can't begin with `#`, and a comment needs its own line"
+
 fn line_complaint(line: Str) -> Text { complaint("members A B C D\n{line}") }
 
 test line_complaint {
