@@ -80,3 +80,20 @@ test line_complaint {
 }
 
 expect parse("\nmembers A B C D\n\ndance") fails ScriptError { line: 4, .. }
+
+// A `submit` line is left out, since all the rest of it is the result's text.
+test "a comment after a line is refused, and never read as part of it" {
+  line = each(
+    "",
+    "\ndelay 1 2",
+    "\nfault B drop",
+    "\nfault B frame C",
+    "\nfault B slow 1 from 2",
+    "\ncut A B until 3",
+    "\nlose 1 from 2 until 3",
+    "\nstop 1",
+  )
+  text = "members A B C D{line}"
+  expect complaint(text) == "none"
+  expect parse(text + each(" #", " # a note", "\t#note", " ## 5")) fails ScriptError { .. }
+}
