@@ -49,8 +49,8 @@ Each line is one of these, or is blank, or begins with `#`. Time is in ticks, fr
 
 | Line | Meaning |
 |-|-|
-| `members A B C D` | Comes first, and names at least four members in their first order, from the head. |
-| `submit TICK TEXT` | The plant hands the head a result. |
+| `members A B C D` | Comes first, and names at least four members in their first order, from the head. No name may begin with `#`. |
+| `submit TICK TEXT` | The plant hands the head a result, which is all the rest of the line. |
 | `delay LEAST MOST` | The ticks that a message takes, 1 and 1 by default. Timeouts follow from MOST. |
 | `fault MEMBER KIND` | The member misbehaves. It may have several faults at once. |
 | `cut MEMBER MEMBER` | The network loses all that the two send each other. |

@@ -70,6 +70,10 @@ fn parse_members(line: Str) -> List<Text> {
 
   var names = Set<Text>()
   for name in words[1..] {
+    if name.starts_with("#") {
+      fail Mistake { message: "a name can't begin with `#`, and a comment needs its own line" }
+    }
+
     if names.has(name) { fail Mistake { message: "two members are named `{name}`" } }
     names.add(name)
   }
