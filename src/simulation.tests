@@ -176,6 +176,29 @@ test "a member that comes back from a crash catches up" {
     == [3, 3, 3, 3]
 }
 
+// Runs a script to its end, and expects it never to work for long with nothing to report.
+fn finishes_without_idling(text: Str, seed: Int = 1) -> Bool {
+  var simulation = Simulation(script.parse(text), seed), messages_since_report = 0
+  simulation.run(seen => {
+    messages_since_report = if seen.deed is :reported(_) { 0 } else { messages_since_report + 1 }
+    expect messages_since_report < 5000
+  })
+
+  simulation.is_finished()
+}
+
+fn after_one_result(lines: Str) -> Bool {
+  finishes_without_idling("{members(4)}submit 0 a\n{lines}")
+}
+
+test after_one_result {
+  "fault m3 crash until 4294967295"     => true
+  "fault m3 crash\nsubmit 4294967295 b" => true
+  "cut m0 m3 until 4294967295"          => true
+  "cut m0 m3\nstop 4294967295"          => false
+  "lose 100 from 4 until 4294967295"    => true
+}
+
 test "two crashes among four leave too few to commit" {
   outcome = outcome_of("{members(4)}fault m1 crash\nfault m3 crash\n{three_results}")
   expect not outcome.is_finished and outcome.texts == []
