@@ -45,13 +45,19 @@ pub table Kind | words: Str {
 pub data Spell { liar: u8, kind: Kind, from: u8, length: u8? }
 pub type Spells = List<Spell> where it.size <= 12
 
-pub fn fault_lines(spells: [Spell], liars: [Int]) -> Text {
+// Each unit of the spell's times takes `stretch` ticks.
+pub fn Spell.window(self, stretch: Int = 1) -> Text {
+  from = "from {Int(@from) * stretch}"
+  length = @length else return from
+  "{from} until {(Int(@from) + length + 1) * stretch}"
+}
+
+pub fn fault_lines(spells: [Spell], liars: [Int], stretch: Int = 1) -> Text {
   var lines = ""
   for spell in spells {
     liar = liars[Int(spell.liar) % liars.size]
     if liar == 0 and spell.kind is :withhold | :frame { continue }  // A script can't say these.
-    until = if spell.length is some(length) { " until {Int(spell.from) + length + 1}" } else { "" }
-    lines.add("fault m{liar} {spell.kind.words} from {spell.from}{until}\n")
+    lines.add("fault m{liar} {spell.kind.words} {spell.window(stretch)}\n")
   }
 
   lines

@@ -266,6 +266,24 @@ test "every result gets through while fewer than a third are faulty" (
   expect outcome.is_finished and outcome.texts == ["a", "b", "c", "d", "e"]
 }
 
+test "the work doesn't grow with the length of faults, cuts or gaps between results" (
+  count: MemberCount,
+  faults: Spells,
+  cuts: Spells,
+  seed: Int,
+) {
+  stretch = 8_000_000  // The script's times then reach nearly to their limit.
+  unlucky = some_followers(count, (count - 1) / 3, seed)
+  var text = "{members(count)}delay 1 3\n{fault_lines(faults, unlucky, stretch)}"
+  for cut in cuts {
+    text.add("cut m0 m{unlucky[Int(cut.liar) % unlucky.size]} {cut.window(stretch)}\n")
+  }
+
+  for time in [0, 0, 30, 100, 260] { text.add("submit {time * stretch} x\n") }
+  is_finished = finishes_without_idling(text, seed)
+  expect is_finished or cuts.any(cut => cut.length is none)
+}
+
 test "liars that take turns to spoil every chain can't hold a result up" {
   count = each(7, 10, 13)
   liars = some_followers(count, (count - 1) / 3, each(0..12))
