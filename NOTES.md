@@ -31,6 +31,8 @@
   dismissed, and other bad messages are ignored.
 - Spares, and members that have fallen behind, get committed results only from the head, which sends
   them again until they're confirmed. So a member that's cut off from the head may stay behind.
+- Once the head has resent 100 times with no member that's behind able to hear it, the simulator
+  skips such resends up to the next thing that happens, and `--trace` doesn't show them.
 - A commit is printed once, for the first member that makes it.
 - The plant's results wait for a crashed head, and a crashed member's timers wait until it recovers.
   So do the messages that a `slow` member is holding when it crashes.

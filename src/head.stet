@@ -266,7 +266,7 @@ fn Head.plan_resend(edit self) -> List<Action> {
   [:set_timer(:resend, @timeout())]
 }
 
-fn Head.members_behind(self) -> List<MemberId> {
+pub fn Head.members_behind(self) -> List<MemberId> {
   (@chain.active[1..] + @chain.spares).filter(member => @confirmed[member] < @ledger.height)
 }
 

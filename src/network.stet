@@ -13,6 +13,12 @@ pub fn Window.has(self, tick: Ticks) -> Bool {
 
 pub fn Window.last_change(self) -> Ticks { @until else @from }
 
+// The first tick after `now` at which the window opens or closes.
+pub fn Window.next_change(self, now: Ticks) -> Ticks? {
+  if now < @from { return Int(@from) }
+  if @until is some(until) and now < until { Int(until) } else { none }
+}
+
 pub data Delay { least: u32 = 1, most: u32 = 1 } where 1 <= least <= most
 
 pub type Percent = Int where 0 <= it <= 100
@@ -20,6 +26,14 @@ pub type Percent = Int where 0 <= it <= 100
 // A cut loses all that two members send each other, and a loss takes a share of everyone's
 // messages.
 pub type Trouble = cut(MemberId, MemberId) | loss(Percent)
+
+// True if it loses every message between these two.
+fn Trouble.separates(self, from: MemberId, to: MemberId) -> Bool {
+  match self {
+    :cut(a, b) => (a, b) == (from, to) or (a, b) == (to, from)
+    :loss(percent) => percent == 100
+  }
+}
 
 pub data Outage { trouble: Trouble, window: Window }
 
@@ -29,11 +43,16 @@ pub fn Network.new(delay: Delay, outages: [Outage], seed: Int) -> Network {
   Network { delay, outages: copy outages, rng: random.new(seed) }
 }
 
+// True if a message that's sent now is sure to be lost.
+pub fn Network.separates(self, from: MemberId, to: MemberId, now: Ticks) -> Bool {
+  @outages.any(outage => outage.window.has(now) and outage.trouble.separates(from, to))
+}
+
 // Returns when a message that's sent now will arrive, or none if it's lost.
 pub fn Network.arrival(edit self, from: MemberId, to: MemberId, now: Ticks) -> Ticks? {
   for outage in @outages {
     is_lost = outage.window.has(now) and match outage.trouble {
-      :cut(a, b) => (a, b) == (from, to) or (a, b) == (to, from)
+      :cut(_, _) => outage.trouble.separates(from, to)
       :loss(percent) => @rng.below(100) < percent
     }
 

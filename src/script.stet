@@ -38,6 +38,12 @@ pub fn Script.last_change(self) -> Ticks {
   last
 }
 
+// The first tick after `now` at which a fault or an outage begins or ends.
+pub fn Script.next_change(self, now: Ticks) -> Ticks? {
+  windows = @faults.map(fault => fault.window) + @outages.map(outage => outage.window)
+  windows.filter_map(window => window.next_change(now)).min()
+}
+
 pub fn parse(text: Str) -> Script {
   var script: Script? = none
   for index, whole_line in text.trim_prefix("\u{feff}").lines() {

@@ -43,6 +43,8 @@ pub type Simulation {
   // later.
   quiet_since: Ticks,
   quiet_rearrangements: Int = 0,
+  // How many more times the head resends in vain, for a trace to show, before that's skipped.
+  futile_resends_left: Size = 100,
 }
   // Each member has its own key, and the script's faults for it. All count the same members.
   claim @liars.size == @script.names.size and @head.ledger.member_count == @liars.size
@@ -244,6 +246,22 @@ fn Simulation.should_stop(self, tick: Ticks) -> Bool {
   @quiet_rearrangements >= patience or (tick - @quiet_since) / @head.timeout() > patience
 }
 
+// True if some members are behind, and none of them can hear the head.
+fn Simulation.is_resend_futile(self) -> Bool {
+  behind = @head.members_behind()
+  not behind.is_empty() and behind.all(member => {
+    @liars[member].crash(@now) is not none or @network.separates(head_id, member, @now)
+  })
+}
+
+// Resends stay futile until something else happens. Returns the tick of the last one that leaves
+// the head before then, which may be the one that's due now, or none if nothing else ever happens.
+fn Simulation.next_resend_to_play(self) -> Ticks? {
+  change = try [@agenda.peek()?.tick, @script.next_change(@now)].filter_map(tick => tick).min()
+  idle = max(change - 1 - @liars[head_id].lag(@now) - @now, 0)
+  @now + idle - idle % @head.timeout()
+}
+
 // Returns what a member does with an input, once its faults have had their say.
 fn Simulation.attend(edit self, appointment: Appointment) -> List<Action> {
   proved require @is_genuine_input(appointment.input),
@@ -263,6 +281,19 @@ fn Simulation.attend(edit self, appointment: Appointment) -> List<Action> {
     }
 
     return []
+  }
+
+  // An outage can last for billions of ticks, which is too long to play every resend.
+  if input is :timer(:resend) and @is_resend_futile() {
+    if @futile_resends_left > 0 {
+      @futile_resends_left -= 1
+    } else {
+      tick = @next_resend_to_play() else return []
+      if tick > @now {
+        @agenda.push(Appointment { ..appointment, tick }, is_earlier)
+        return []
+      }
+    }
   }
 
   var actions = List<Action>()

@@ -284,6 +284,57 @@ test "the work doesn't grow with the length of faults, cuts or gaps between resu
   expect is_finished or cuts.any(cut => cut.length is none)
 }
 
+// The reports of a run, and what each member holds at its end.
+fn history(text: Str, futile_resends: Size) -> (List<Observation>, List<Ledger>) {
+  parsed = script.parse(text)
+  var simulation = Simulation(parsed, 1), reports = List<Observation>()
+  simulation.futile_resends_left = futile_resends
+  simulation.run(seen => if seen.deed is :reported(_) { reports.push(seen) })
+  (reports, List.filled_by(parsed.names.size, member => simulation.ledger(member)))
+}
+
+// These scripts leave nothing to chance, since a skipped resend draws no random numbers.
+test "skipping futile resends changes no report, and nothing that a member holds" (
+  faults: Spells,
+  outages: Spells,
+  stop: u8?,
+) {
+  var text = "{members(4)}{steady_results}{fault_lines(faults, [3, 0, 1, 2])}"
+  for outage in outages {
+    trouble = ["cut m0 m3", "cut m0 m1", "cut m2 m0", "cut m1 m2", "lose 100"][outage.liar % 5]
+    text.add("{trouble} {outage.window()}\n")
+  }
+
+  if stop is some(tick) { text.add("stop {2 * Int(tick)}") }
+  expect history(text, futile_resends: 0) == history(text, futile_resends: 1_000_000)
+}
+
+test "a member catches up on the same tick, whether or not resends are skipped" {
+  outage = each("fault m3 crash", "cut m0 m3")
+  head = each(
+    "",
+    "fault m0 slow 2 from 5",
+    "fault m0 slow 20 from 30",
+    "fault m0 crash from 20 until 31",
+  )
+  text = "{members(4)}submit 0 a\n{head}\n{outage} until {each(60..66)}\nstop {each(60..72)}"
+  expect history(text, futile_resends: 0) == history(text, futile_resends: 1_000_000)
+}
+
+test "a member that's down for good doesn't stop the resends to another" (seed: Int) {
+  down = "{members(7)}fault m6 crash\nsubmit 0 a\n"
+  expect outcome_of("{down}fault m5 crash until 9000").is_finished
+
+  // Here the other member falls behind later, by chance.
+  later = "lose 20 from 1\nstop 4294967295\n" + "submit 9000 b\n".repeat(5)
+  expect outcome_of(down + later, seed).is_finished
+}
+
+test "a resend that has a chance is never skipped" {
+  loss = "lose 99 from 4\nstop 4294967295"
+  expect history("{members(4)}submit 0 a\n{loss}", futile_resends: 0).1[3].height == 1
+}
+
 test "liars that take turns to spoil every chain can't hold a result up" {
   count = each(7, 10, 13)
   liars = some_followers(count, (count - 1) / 3, each(0..12))

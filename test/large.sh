@@ -20,3 +20,7 @@ check() {
 check 4 100000
 check 100 300
 check 1000 3
+
+# An outage that lasts until the last tick takes no longer than a short one.
+printf 'members A B C D\nfault D crash until 4294967295\nsubmit 0 x\n' > script
+timeout 30 "$PROGRAM" script > out
