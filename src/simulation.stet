@@ -201,9 +201,7 @@ pub fn Simulation.run<E>(edit self, observe: fn(Observation) fails E) {
         }
       }
 
-      if @perform(next.member, action) is some(deed) {
-        observe(Observation { tick: @now, member: next.member, deed })
-      }
+      if @perform(next.member, action) is some(seen) { observe(seen) }
     }
   }
 }
@@ -334,7 +332,7 @@ fn Simulation.deliver(edit self, member: MemberId, input: Input) -> List<Action>
   }
 }
 
-fn Simulation.perform(edit self, member: MemberId, action: Action) -> Deed? {
+fn Simulation.perform(edit self, member: MemberId, action: Action) -> Observation? {
   proved require @sends_genuine([action])
   proved require @are_true_reports(member, [action])
   claim has_same_members(old self, self) and keeps_list(old self, self)
@@ -345,30 +343,36 @@ fn Simulation.perform(edit self, member: MemberId, action: Action) -> Deed? {
     from == member and not (old self).liars[member].is_crashed(departure)
   }
 
-  // Every report is seen as it was made, apart from a commit that has been seen before.
+  // Every report is seen as it was made, and as this member's, apart from a commit that has been
+  // seen before.
   claim match action {
     :report(event) => if event is :committed(tally)
         and (old @committed).get(tally.entry.number) == tally.entry.result {
       result is none
     } else {
-      result == :reported(event)
+      result == Observation { tick: old @now, member, deed: :reported(event) }
     }
-    :send(_, _) | :set_timer(_, _) => result is not some(:reported(_))
+    :send(_, _) | :set_timer(_, _) => result?.deed is not some(:reported(_))
   }
 
-  match action {
+  deed: Deed = match action {
     :send(to, message) => {
-      departure = @liars[member].departure(@now) else return :sent(to, message, none)
-      arrival = @network.arrival(member, to, departure)
+      departure = @liars[member].departure(@now)
+      arrival = if departure is some(tick) { @network.arrival(member, to, tick) } else { none }
       if arrival is some(tick) { @schedule(tick, to, :message(member, message)) }
       :sent(to, message, arrival)
     }
     :set_timer(timer, after) => {
       @schedule(@now + after, member, :timer(timer))
-      none
+      return none
     }
-    :report(event) => if @note(event) { :reported(event) } else { none }
+    :report(event) => {
+      if not @note(event) { return none }
+      :reported(event)
+    }
   }
+
+  Observation { tick: @now, member, deed }
 }
 
 // Returns true if the event is news.
