@@ -4,7 +4,12 @@
 - **Who replaces a faulty head?** SPEC.md has the head answer accusations, and gives nobody a way to
   accuse it, since it's no member's successor. So the head is never replaced. A faulty head can stop
   new results from committing, and the run then says so, but it can't break rules 1 to 4. When the
-  head is itself the accuser, it stays where it is, and only the accused moves.
+  head is itself the accuser, it stays where it is, and only the accused moves. Even a brief fault can
+  stop the chain for good: after `fault A renumber until 1`, the first result commits as #2, and
+  nothing commits again. The alternative is to let the members vote a head out.
+- **Should a member that's cut off from the head still follow along?** It gets committed results only
+  from the head, so with `cut A D`, a sound spare D gets none, and the run is unfinished. The
+  alternative is for other members to pass results on too.
 - **What are the "key positions"?** Taken to be those from which a member can do the same harm
   again. The accused becomes the last spare, where no result waits for it. The accuser becomes the
   tail, where it has nobody to accuse.
@@ -30,7 +35,8 @@
   the accuser and of everyone before it. One that names the wrong member or chain is printed as
   dismissed, and other bad messages are ignored.
 - Spares, and members that have fallen behind, get committed results only from the head, which sends
-  them again until they're confirmed. So a member that's cut off from the head may stay behind.
+  them again until they're confirmed, or the run is finished. A run doesn't wait for a member with a
+  fault that never ends, even one that hasn't begun yet, so that member may be left behind.
 - Once the head has resent 100 times with no member that's behind able to hear it, the simulator
   skips such resends up to the next thing that happens, and `--trace` doesn't show them.
 - A commit is printed once, for the first member that makes it.

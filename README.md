@@ -24,7 +24,7 @@ other delays and losses. The same script and seed always give the same run.
 
 | Exit code | Meaning |
 |-|-|
-| 0 | Every result is committed, and held by every member apart from those whose faults never end. |
+| 0 | Every result is committed, numbered from 1 with no gap, and held by every member apart from those whose faults never end. |
 | 1 | The run stopped before that. |
 | 2 | The script or the command line can't be used. |
 | 3 | The output couldn't be written. |
@@ -106,6 +106,7 @@ both, as in `fault B crash from 10 until 50`.
   hides a report or makes one up.
 - The list of committed results has only what some member holds. It has all of that, unless a conflict
   ended the run, and a conflict is always between two commits that members really hold.
+- No message leaves a member while it's crashed.
 
 These start from the script once it's been read, and stop at the events and the list that the simulator
 has ready to print. They cover the seven kinds of fault above, and a new kind would have to be proved
@@ -119,6 +120,9 @@ With any number of liars, the simulator also compares each commit with the earli
   sound member. On a timely network, one liar costs at most two rearrangements.
 - How long each member waits, that the head adds up endorsements from one chain to the next, and that
   it sends results to the spares and to members that are behind.
-- Reading scripts, the network's delays and losses, what each fault does, and when a run stops.
-- Turning events into printed lines, and choosing the exit code. A test reads the output of generated
-  scripts, and checks it against the spec's rules and the members' ledgers.
+- Reading scripts, the network's delays and losses, the rest of what each fault does, and when a run
+  stops.
+- That a long crash, cut or total loss takes no longer to simulate than a short one, apart from the
+  rearrangements that it causes, and that skipping resends for that (NOTES.md) changes no result.
+- Handing each event on to be printed, wording it, and choosing the exit code. A test reads the output
+  of generated scripts, and checks it against the spec's rules and the members' ledgers.

@@ -106,6 +106,14 @@ test "a run that doesn't finish says so, and exits with 1" with scenarios {
   })
 }
 
+test "a run isn't finished if its results are held under the wrong numbers" with scenarios {
+  with_tool(() => {
+    ran = run_command("", input: "members A B C D\nfault A renumber\nsubmit 0 x")
+    expect ran.exit_code == 1 and ran.stdout.contains("Committed results\n  #2 x\n")
+    expect ran.stdout.count("holds 1 of 1") == 3
+  })
+}
+
 test "two liars among four can cause a conflict, which exits with 4" with scenarios {
   input = "members A B C D\nfault A renumber until 1\nfault B blame\nsubmit 0 x"
   with_tool(() => {
