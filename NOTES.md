@@ -1,30 +1,24 @@
 # Notes
 
 ## Open questions
-- **Who replaces a faulty head?** SPEC.md has the head answer accusations, and gives nobody a way to
-  accuse it, since it's no member's successor. So the head is never replaced. A faulty head can stop
-  new results from committing, and the run then says so, but it can't break rules 1 to 4. When the
-  head is itself the accuser, it stays where it is, and only the accused moves. Even a brief fault can
-  stop the chain for good: after `fault A renumber until 1`, the first result commits as #2, and
-  nothing commits again. The alternative is to let the members vote a head out.
-- **Should a member that's cut off from the head still follow along?** It gets committed results only
-  from the head, so with `cut A D`, a sound spare D gets none, and the run is unfinished. The
-  alternative is for other members to pass results on too.
-- **What are the "key positions"?** Taken to be those from which a member can do the same harm
-  again. The accused becomes the last spare, where no result waits for it. The accuser becomes the
-  tail, where it has nobody to accuse.
+None.
 
 ## Rules that must always hold
 1. A member can accuse only its immediate successor in the current chain.
 2. A result commits only with matching endorsements from more than two thirds of all members.
-3. Rearranging the chain never changes a committed result or its number.
+3. Neither rearranging the chain nor replacing a head ever changes a committed result or its number.
 4. While at most a third of the members lie, no two members hold different results under one number,
    or one result under two numbers.
 5. A rearrangement moves the accuser and the accused out of key positions, draws in a spare, and
-   loses or repeats no member.
-6. If the head is sound, fewer than a third of the members are faulty and the network delivers on
-   time, every result reaches every sound member, spares included.
-7. The commits and rearrangements that are printed are just those that the members made.
+   loses or repeats no member. The accused becomes the last spare, and the accuser the tail, unless
+   it's the head.
+6. Without `patience`, if the head is sound, fewer than a third of the members are faulty and the
+   network delivers on time, every result reaches every sound member, spares included.
+7. The commits, rearrangements and new terms that are printed are just those that the members made.
+8. No sound member enters a new term unless more than two thirds of all members cast matching votes
+   for it.
+9. With enough `patience`, a network that recovers and fewer than a third faulty, the head perhaps
+   among them, every result reaches every sound member, numbered in the plant's order.
 
 ## Other rules
 - The head has one result in the chain at a time. It numbers results from 1 in the order that they're
@@ -34,18 +28,40 @@
 - An accusation counts only if it's about the result that's under way, and shows the endorsements of
   the accuser and of everyone before it. One that names the wrong member or chain is printed as
   dismissed, and other bad messages are ignored.
-- Spares, and members that have fallen behind, get committed results only from the head, which sends
-  them again until they're confirmed, or the run is finished. A run doesn't wait for a member with a
-  fault that never ends, even one that hasn't begun yet, so that member may be left behind.
+- The head sends committed results to spares, and to members that have fallen behind, again and again
+  until they're confirmed, or the run is finished. A run doesn't wait for a member with a fault that
+  never ends, even one that hasn't begun yet, so that member may be left behind.
 - Once the head has resent 100 times with no member that's behind able to hear it, the simulator
   skips such resends up to the next thing that happens, and `--trace` doesn't show them.
 - A commit is printed once, for the first member that makes it.
-- The plant's results wait for a crashed head, and a crashed member's timers wait until it recovers.
-  So do the messages that a `slow` member is holding when it crashes.
+- The plant's results wait for a crashed member, and so do its timers, until it recovers. So do the
+  messages that a `slow` member is holding when it crashes.
 - A fault that several lines give a member at once counts once. But `slow` lines add up, and each
   `lose` line takes its share of what the others let through.
-- A script can't have the head `withhold` or `frame`, since it sends nothing back. Nor can it hold a
-  control character other than a tab, outside its comments.
+- A script can't hold a control character other than a tab, outside its comments.
 - With no `stop` line, a run gives up after 2 × members × (spares + 1) rearrangements with no commit,
   or after that many of the head's timeouts. It counts from the script's last change.
 - A run ends at the first conflict.
+
+### Without `patience`
+- The head is never replaced, so even a brief fault of its can stop the chain for good. Only it sends
+  on committed results, so a spare that's cut off from it gets none.
+- A script can't have the head `withhold` or `frame`, since it sends nothing back.
+
+### With `patience`
+- Every member is handed each result, and ignores one that's passed under a number other than its
+  place in the plant's order, or down an earlier term's chain.
+- A member that has waited TICKS for a result votes against its term's head, and again every TICKS.
+  Matching votes from more than two thirds of all members begin the next term, under the next member.
+- A member answers a vote with whichever of that result and the later ones it holds, and with news of
+  any later term. It counts the vote first, so the answer tells of a term that this vote began.
+- A vote counts until its term is over, even at a member that holds the result. Votes against a later
+  term's head count too, and enough of them take a member straight to the term after that.
+- News of a term, and each result that's sent in it, carry the votes that began it. Such a result
+  brings a member into the term even if it's then ignored for its number.
+- A replaced head goes on until it hears of the new term. Its rearrangements until then are printed and
+  counted, and the others still take committed results from it.
+- `blame` and `frame` accuse nobody over a result from an earlier term's chain.
+- Once a run is finished, only a head still votes, since it may have no other way to learn that its
+  result has committed.
+- A run that's stuck also waits until every member could have had a term before it gives up.
