@@ -1,7 +1,8 @@
 // The order of the members, who may accuse whom, and how an accusation changes that order.
 import ./signing { MemberId, Signed }
 
-pub const head_id: MemberId = 0
+// The member that heads term 1.
+pub const first_head: MemberId = 0
 
 // With fewer members, a quorum takes all of them and leaves no spare.
 pub const min_members = 4
@@ -13,34 +14,46 @@ pub fn quorum(member_count: Size) -> Size {
   2 * member_count / 3 + 1
 }
 
+// Names a chain. Each term has one head. Its step is 1 at first, and goes up with each
+// rearrangement.
+pub data Epoch { term: Int, step: Int }
+
 pub type Chain {
-  pub readonly epoch: Int,              // This is 1 at first, and goes up with each rearrangement.
+  pub readonly epoch: Epoch,
   pub readonly active: List<MemberId>,  // Results pass through these, from the head to the tail.
   pub readonly spares: List<MemberId>,  // The one that has waited longest is first.
 }
   // The head leads a chain that is just long enough to commit a result, and there is a spare.
-  claim @active.size >= 3 and @spares.size >= 1 and @active[0] == head_id
+  claim @active.size >= 3 and @spares.size >= 1
   claim @active.size == 2 * (@active.size + @spares.size) / 3 + 1
   // Every member has exactly one place.
   claim is_permutation(@active + @spares, range_list(0, @active.size + @spares.size))
 
 // Says that `accused` didn't answer in time for the result with this number.
-pub data Charge { epoch: Int, number: Int, accused: MemberId }
+pub data Charge { epoch: Epoch, number: Int, accused: MemberId }
 
 // The accuser is whoever signed it.
 pub type Accusation = Signed<Charge>
 
 pub type Dismissal = other_chain | not_its_successor
 
-pub fn Chain.new(member_count: Size) -> Chain {
-  require member_count >= min_members
-  claim result.epoch == 1 and result.member_count() == member_count
-  claim result.active + result.spares == range_list(0, member_count)
+// The first chain of a term. The members head terms in turn, and follow the head in their own
+// order.
+pub fn Chain.new(member_count: Size, term: Int = 1) -> Chain {
+  require member_count >= min_members, term >= 1
+  claim result.epoch == Epoch { term, step: 1 } and result.member_count() == member_count
+  claim result.head() == (term - 1) % member_count
+  claim result.active + result.spares
+    == range_list(result.head(), member_count) + range_list(0, result.head())
 
+  head = (term - 1) % member_count
   members = List.filled_by(member_count, member => MemberId(member))
+  turned = members[head..] + members[..head]
   length = quorum(member_count)
-  Chain { epoch: 1, active: members[..length], spares: members[length..] }
+  Chain { epoch: Epoch { term, step: 1 }, active: turned[..length], spares: turned[length..] }
 }
+
+pub fn Chain.head(self) -> MemberId { @active[0] }
 
 pub fn Chain.member_count(self) -> Size { @active.size + @spares.size }
 
@@ -85,12 +98,13 @@ pub spec fn is_rearrangement(before: Chain, accusation: Accusation, now: Chain) 
   accuser = accusation.signer
   accused = accusation.statement.accused
   accuses_successor(before, accusation)
-    and now.epoch == before.epoch + 1
+    and now.epoch.term == before.epoch.term
+    and now.epoch.step == before.epoch.step + 1
     and now.spares == before.spares[1..] + [accused]
     and every at in 1..before.active.size {
       if before.active[at] == accused {
         now.active
-          == [head_id, before.spares[0]]
+          == [before.active[0], before.spares[0]]
             + if at == 1 {
               before.active[2..]
             } else {
@@ -105,8 +119,9 @@ pub fn Chain.rearranged(self, accusation: Accusation) -> Chain {
   require @dismissal(accusation) is none
   claim is_rearrangement(self, accusation, result)
 
-  // Earlier accusations no longer count, and the members are the same.
-  claim result.epoch == @epoch + 1 and result.member_count() == @member_count()
+  // Earlier accusations no longer count, and the term, the head and the members are the same.
+  claim result.epoch.step == @epoch.step + 1 and result.epoch.term == @epoch.term
+  claim result.head() == @head() and result.member_count() == @member_count()
 
   // The spare that has waited longest is drawn in behind the head, and the accused is the last
   // spare.
@@ -114,29 +129,29 @@ pub fn Chain.rearranged(self, accusation: Accusation) -> Chain {
   claim result.spares == @spares[1..] + [accusation.statement.accused]
 
   // An accuser other than the head becomes the tail.
-  claim accusation.signer == head_id or result.active.last() == accusation.signer
+  claim accusation.signer == @head() or result.active.last() == accusation.signer
 
   // No result waits for the accused. Neither of the two can accuse anyone, unless it's the head.
   claim not result.active.has(accusation.statement.accused)
   claim every next: Accusation {
     if accuses_successor(result, next) {
       next.signer != accusation.statement.accused
-        and (next.signer != accusation.signer or next.signer == head_id)
+        and (next.signer != accusation.signer or next.signer == @head())
     }
   }
 
   accuser = accusation.signer
   at = @position(accuser) else panic("an accuser is in the chain")
-  var active: List<MemberId> = [head_id, @spares[0]]
-  if accuser == head_id {
+  var active: List<MemberId> = [@head(), @spares[0]]
+  if accuser == @head() {
     active.extend(@active[2..])
-    prove @active == [head_id, accusation.statement.accused] + @active[2..]
+    prove @active == [@head(), accusation.statement.accused] + @active[2..]
   } else {
     active.extend(@active[1..at])
     active.extend(@active[at + 2..])
     active.push(accuser)
     prove @active
-      == [head_id] + @active[1..at] + [accuser, accusation.statement.accused] + @active[at + 2..]
+      == [@head()] + @active[1..at] + [accuser, accusation.statement.accused] + @active[at + 2..]
   }
 
   var spares = copy @spares[1..]
@@ -145,5 +160,5 @@ pub fn Chain.rearranged(self, accusation: Accusation) -> Chain {
 
   // Members only change places.
   prove is_permutation(active + spares, @active + @spares)
-  Chain { epoch: @epoch + 1, active, spares }
+  Chain { epoch: Epoch { ..@epoch, step: @epoch.step + 1 }, active, spares }
 }

@@ -25,7 +25,7 @@ test "of all pairs of members, only neighbors in the chain make an accusation" {
 
 test "the accuser becomes the tail, the accused a spare, and a spare is drawn in" {
   chain = Chain(7).rearranged(accuse(2, 3))
-  expect chain.epoch == 2 and chain.active == [0, 5, 1, 4, 2] and chain.spares == [6, 3]
+  expect chain.epoch.step == 2 and chain.active == [0, 5, 1, 4, 2] and chain.spares == [6, 3]
 }
 
 test "a head that accuses stays the head" {
@@ -35,6 +35,22 @@ test "a head that accuses stays the head" {
 
 test "an accusation from an earlier chain doesn't count, even if the two are still neighbors" {
   chain = Chain(7).rearranged(accuse(0, 1))
-  expect chain.dismissal(accuse(2, 3, epoch: 1)) == :other_chain
-  expect chain.dismissal(accuse(2, 3, epoch: 2)) is none
+  expect chain.dismissal(accuse(2, 3, step: 1)) == :other_chain
+  expect chain.dismissal(accuse(2, 3, step: 2)) is none
+}
+
+fn first_order(term: Int) -> List<MemberId> { Chain(4, term).active + Chain(4, term).spares }
+
+test first_order {
+  1 => [0, 1, 2, 3]
+  2 => [1, 2, 3, 0]
+  4 => [3, 0, 1, 2]
+  5 => [0, 1, 2, 3]
+}
+
+test "a later term's chain is rearranged around its own head, and only by that term's accusations" {
+  expect Chain(7, 2).dismissal(accuse(2, 3)) == :other_chain
+  chain = Chain(7, 2).rearranged(accuse(2, 3, term: 2))
+  expect chain.epoch == Epoch { term: 2, step: 2 }
+  expect chain.active == [1, 6, 4, 5, 2] and chain.spares == [0, 3]
 }

@@ -1,6 +1,6 @@
 // The rules for every member but the head, whether it's in the chain or a spare.
 import ./answer { MaxDelay, all_acknowledge, all_endorse, endorses, is_good_accusation }
-import ./chain { Accusation, Chain, Charge, accuses_successor, are_neighbors, head_id }
+import ./chain { Accusation, Chain, Charge, accuses_successor, are_neighbors }
 import ./endorser { Endorser, has_endorsed, has_endorsed_rival, remembers }
 import ./ledger { Endorsement, Entry, Ledger, Tally, keeps_results }
 import ./message {
@@ -19,7 +19,7 @@ pub type Follower {
   waiting: Tally? = none,  // That result, until the successor answers.
 }
   // It only waits while it has a neighbor on each side.
-  claim @key.owner != head_id
+  claim @key.owner != @chain.active[0]
   claim @waiting is none or any at in 1..@chain.active.size - 1 { @chain.active[at] == @key.owner }
 
   // Its ledger counts two thirds of all the members, spares included.
@@ -32,7 +32,7 @@ pub type Follower {
   claim every method { remembers(old @endorser, @endorser) and @key == old @key }
 
 pub fn Follower.new(key: Key, chain: Chain, max_delay: MaxDelay) -> Follower {
-  require key.owner != head_id
+  require key.owner != chain.head()
   claim result.chain == chain and result.ledger.committed.is_empty()
   claim result.id() == key.owner and every signed: Endorsement { not result.has(signed) }
 
@@ -49,12 +49,13 @@ pub fn Follower.receive(edit self, from: MemberId, message: Message) -> List<Act
   claim accuses_fairly(@chain, result)
   claim @vouches_truly(result)
 
-  // It only moves to a later chain, and only to one that the head has signed.
+  // It only moves to a later chain of its term, and only to one that the head has signed.
+  claim @chain.epoch.term == (old @chain).epoch.term and @chain.head() == (old @chain).head()
   claim @chain == old @chain
     or (message is :pass(parcel) | :follow(parcel)
-      and parcel.announced.signer == head_id
+      and parcel.announced.signer == @chain.head()
       and @chain == parcel.announced.statement
-      and @chain.epoch > (old @chain).epoch)
+      and @chain.epoch.step > (old @chain).epoch.step)
 
   // It does its part for every good message, and nothing for a bad one.
   claim match message {
@@ -63,7 +64,7 @@ pub fn Follower.receive(edit self, from: MemberId, message: Message) -> List<Act
       answers_acknowledgments(result, endorsements, acknowledgments, old self, self)
     :accuse(accusation, endorsements) =>
       answers_accusation(result, accusation, endorsements, old self, self)
-    :follow(parcel) => answers_follow(result, parcel, old self, self)
+    :follow(parcel) => answers_follow(result, from, parcel, old self, self)
     :confirm(_) => result.is_empty() and identical(self, old self)
   }
 
@@ -77,7 +78,7 @@ pub fn Follower.receive(edit self, from: MemberId, message: Message) -> List<Act
     :acknowledge(endorsements, acknowledgments) =>
       @take_acknowledgments(endorsements, acknowledgments)
     :accuse(accusation, endorsements) => @relay_accusation(accusation, endorsements)
-    :follow(parcel) => @follow(parcel)
+    :follow(parcel) => @follow(from, parcel)
     :confirm(_) => []
   }
 }
@@ -106,11 +107,12 @@ pub fn Follower.time_out(edit self, timer: Timer) -> List<Action> {
   [@answer(:accuse(accusation, tally.endorsements()))]
 }
 
-// Moves to a newer chain, if the head announced it.
+// Moves to a newer chain of this term, if the head announced it.
 fn Follower.adopt(edit self, announced: Signed<Chain>) {
   newer = announced.statement
-  if announced.signer != head_id or newer.member_count() != @chain.member_count() { return }
-  if newer.epoch <= @chain.epoch { return }
+  if announced.signer != @chain.head() or newer.head() != @chain.head() { return }
+  if newer.member_count() != @chain.member_count() { return }
+  if newer.epoch.term != @chain.epoch.term or newer.epoch.step <= @chain.epoch.step { return }
   @chain = newer
   @last_number = 0
   @waiting = none
@@ -123,7 +125,7 @@ fn Follower.take_result(edit self, from: MemberId, parcel: Parcel) -> List<Actio
   claim reports_truly(result, old self, self) and @vouches_truly(result) and accuses_nobody(result)
 
   @adopt(parcel.announced)
-  if parcel.announced.signer != head_id or parcel.announced.statement != @chain { return [] }
+  if parcel.announced.signer != @chain.head() or parcel.announced.statement != @chain { return [] }
   entry = parcel.entry
   if @chain.predecessor(@key.owner) != from or entry.number <= @last_number { return [] }
 
@@ -184,8 +186,8 @@ fn Follower.acknowledge(edit self, tally: Tally, earlier: [Acknowledgment]) -> L
 }
 
 // The endorsements speak for themselves, so a spare needn't trust whoever sent them.
-fn Follower.follow(edit self, parcel: Parcel) -> List<Action> {
-  claim answers_follow(result, parcel, old self, self)
+fn Follower.follow(edit self, from: MemberId, parcel: Parcel) -> List<Action> {
+  claim answers_follow(result, from, parcel, old self, self)
   claim signs_truly(result, parcel.endorsements, old self, self)
   claim reports_truly(result, old self, self) and @vouches_truly(result) and accuses_nobody(result)
 
@@ -199,7 +201,7 @@ fn Follower.follow(edit self, parcel: Parcel) -> List<Action> {
   prove tally.slots.count(slot => slot is not none) == range_list(0, @ledger.member_count)
     .count(member => endorses(member, parcel.entry, parcel.endorsements))
   var actions = @commit(tally)
-  actions.push(:send(head_id, :confirm(@ledger.height)))
+  actions.push(:send(from, :confirm(@ledger.height)))
   actions
 }
 
@@ -289,7 +291,7 @@ spec fn Follower.sends_back(self, actions: [Action], accusation: Accusation) -> 
 // True if the parcel comes from the member's predecessor in the head's chain, is new to it there,
 // and has the endorsements of everyone before it.
 spec fn is_due(from: MemberId, parcel: Parcel, before: Follower, chain: Chain) -> Bool {
-  parcel.announced.signer == head_id
+  parcel.announced.signer == chain.active[0]
     and parcel.announced.statement == chain
     and parcel.entry.number > (if chain == before.chain { before.last_number } else { 0 })
     and any at in 1..chain.active.size {
@@ -302,7 +304,7 @@ spec fn is_due(from: MemberId, parcel: Parcel, before: Follower, chain: Chain) -
 // True if the actions pass the entry on with the endorsements so far, and wait for an answer.
 spec fn Follower.passes_on(self, actions: [Action], entry: Entry) -> Bool {
   actions is [:send(to, :pass(parcel)), :set_timer(timer, _)]
-    and parcel.announced.signer == head_id
+    and parcel.announced.signer == @chain.head()
     and parcel.announced.statement == @chain
     and parcel.entry == entry
     and @waiting?.entry == entry
@@ -347,9 +349,11 @@ spec fn Follower.vouches_truly(self, actions: [Action]) -> Bool {
 // in the chain that it was in.
 spec fn adopts(announced: Signed<Chain>, before: Follower, now: Follower) -> Bool {
   offered = announced.statement
-  is_newer = announced.signer == head_id
+  is_newer = announced.signer == before.chain.active[0]
+    and offered.active[0] == announced.signer
     and offered.active.size + offered.spares.size == before.ledger.member_count
-    and offered.epoch > before.chain.epoch
+    and offered.epoch.term == before.chain.epoch.term
+    and offered.epoch.step > before.chain.epoch.step
   now.chain == if is_newer { offered } else { before.chain }
 }
 
@@ -419,13 +423,19 @@ spec fn answers_accusation(
 }
 
 // A spare, or a member that has fallen behind, commits whatever a quorum has endorsed, and tells
-// the head how far it has got.
-spec fn answers_follow(actions: [Action], parcel: Parcel, before: Follower, now: Follower) -> Bool {
+// the sender how far it has got. That's the head, or an earlier term's.
+spec fn answers_follow(
+  actions: [Action],
+  from: MemberId,
+  parcel: Parcel,
+  before: Follower,
+  now: Follower,
+) -> Bool {
   members = range_list(0, now.ledger.member_count)
   endorsers = members.count(member => endorses(member, parcel.entry, parcel.endorsements))
   adopts(parcel.announced, before, now)
     and (now.chain != before.chain or now.waiting == before.waiting)
-    and actions.last() == :send(head_id, :confirm(now.ledger.height))
+    and actions.last() == :send(from, :confirm(now.ledger.height))
     and if 3 * endorsers > 2 * members.size
         and not before.ledger.committed.has(parcel.entry.number) {
           now.ledger.holds(parcel.entry)

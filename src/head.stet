@@ -1,7 +1,7 @@
 // The rules for the head, which numbers the plant's results, sends them down the chain one at a
 // time, and answers accusations.
 import ./answer { MaxDelay, all_acknowledge, all_endorse, is_good_accusation }
-import ./chain { Accusation, Chain, Charge, accuses_successor, head_id, is_rearrangement }
+import ./chain { Accusation, Chain, Charge, Epoch, accuses_successor, is_rearrangement }
 import ./endorser { Endorser, has_endorsed, remembers }
 import ./ledger { Endorsement, Entry, Ledger, Tally, has_over_two_thirds, keeps_results }
 import ./message {
@@ -22,7 +22,7 @@ pub type Head {
   confirmed: List<Size>,  // For each member, the height that it's known to have reached.
   is_resend_due: Bool = false,
 }
-  claim @key.owner == head_id and @confirmed.size == @ledger.member_count
+  claim @key.owner == @chain.active[0] and @confirmed.size == @ledger.member_count
 
   // Its ledger counts two thirds of all the members, spares included.
   claim @ledger.member_count == @chain.active.size + @chain.spares.size
@@ -52,7 +52,7 @@ pub type Head {
   }
 
 pub fn Head.new(key: Key, chain: Chain, max_delay: MaxDelay) -> Head {
-  require key.owner == head_id
+  require key.owner == chain.head()
   claim result.chain == chain and result.ledger.committed.is_empty()
   claim every signed: Endorsement { not result.has(signed) }
   claim result.is_working() and result.backlog().size == 0
@@ -142,7 +142,7 @@ pub fn Head.time_out(edit self, timer: Timer) -> List<Action> {
 // How long the head waits for its successor. No member waits longer.
 pub fn Head.timeout(self) -> Ticks { answer.timeout(@chain.active.size - 1, @max_delay) }
 
-fn Head.accuse_successor(edit self, epoch: Int, number: Int) -> List<Action> {
+fn Head.accuse_successor(edit self, epoch: Epoch, number: Int) -> List<Action> {
   tally = @current else return []
   if epoch != @chain.epoch or number != tally.entry.number { return [] }
   @rearrange(@key.sign(Charge { epoch, number, accused: @chain.active[1] }), tally)
@@ -303,7 +303,7 @@ spec fn signs_truly(actions: [Action], heard: [Endorsement], before: Head, now: 
     if now.has(signed) or sends(actions, signed) {
       before.has(signed)
         or heard.has(signed)
-        or (signed.signer == head_id and has_endorsed(now.endorser, signed.statement))
+        or (signed.signer == now.key.owner and has_endorsed(now.endorser, signed.statement))
     }
   }
 }
@@ -346,10 +346,10 @@ spec fn Head.sends_down(self, actions: [Action]) -> Bool {
   if @current is some(tally) {
     actions is [.., :send(to, :pass(parcel)), :set_timer(timer, _)]
       and to == @chain.active[1]
-      and parcel.announced.signer == head_id
+      and parcel.announced.signer == @key.owner
       and parcel.announced.statement == @chain
       and parcel.entry == tally.entry
-      and all_endorse([head_id], tally.entry, parcel.endorsements)
+      and all_endorse([@key.owner], tally.entry, parcel.endorsements)
       and @awaits(timer)
   }
 }

@@ -1,12 +1,12 @@
 // These use four members, so the first chain is 0 1 2, and the spare is 3.
-import ./helpers { accuse, acknowledged_by, endorsed_by, entry, parcel }
+import ./helpers { accuse, acknowledged_by, answer_timer, endorsed_by, entry, parcel }
 import ./signing
 
 // A head with one result under way, and another in its queue.
 fn busy_head() -> Head {
   var head = Head(signing.issue_key(0), Chain(4), 1)
   expect head.submit(entry(1, 1).result)
-    == [:send(1, :pass(parcel(Chain(4), entry(1, 1), [0]))), :set_timer(:answer(1, 1), 6)]
+    == [:send(1, :pass(parcel(Chain(4), entry(1, 1), [0]))), :set_timer(answer_timer(1, 1), 6)]
   expect head.submit(entry(2, 2).result) == []
   head
 }
@@ -21,7 +21,7 @@ test "the head commits on the chain's acknowledgments, and starts the next resul
   expect head.receive(1, acknowledgments([2, 1]))
     .has(:send(1, :pass(parcel(Chain(4), entry(2, 2), [0]))))
   expect head.ledger.holds(entry(1, 1)) and head.ledger.height == 1
-  expect head.receive(1, acknowledgments([2, 1])) == [] and head.time_out(:answer(1, 1)) == []
+  expect head.receive(1, acknowledgments([2, 1])) == [] and head.time_out(answer_timer(1, 1)) == []
 }
 
 test "the head answers an accusation once, and sends the same entry down the new chain" {
@@ -31,10 +31,10 @@ test "the head answers an accusation once, and sends the same entry down the new
   expect head.receive(1, accusation) == [
     :report(:rearranged(accuse(1, 2), next)),
     :send(3, :pass(parcel(next, entry(1, 1), [0]))),
-    :set_timer(:answer(2, 1), 6),
+    :set_timer(answer_timer(2, 1), 6),
   ]
   expect head.receive(1, accusation) == [:report(:dismissed(accuse(1, 2), :other_chain))]
-  expect head.time_out(:answer(1, 1)) == [] and head.chain == next
+  expect head.time_out(answer_timer(1, 1)) == [] and head.chain == next
 }
 
 test "the head ignores an accusation of a stranger, or one with no evidence" {
@@ -47,7 +47,7 @@ test "the head ignores an accusation of a stranger, or one with no evidence" {
 
 test "a head that hears nothing replaces its successor" {
   var head = busy_head()
-  expect head.time_out(:answer(1, 1))[0] is :report(:rearranged(accusation, _))
+  expect head.time_out(answer_timer(1, 1))[0] is :report(:rearranged(accusation, _))
     and accusation == accuse(0, 1)
   expect head.chain.active == [0, 3, 2] and head.chain.spares == [1]
 }
@@ -56,8 +56,8 @@ test "endorsements from two spoiled chains add up to a quorum" {
   var head = busy_head()
   _ = head.receive(1, :accuse(accuse(1, 2), endorsed_by([0, 1], entry(1, 1))))
   expect head.ledger.height == 0
-  _ = head.receive(1, :accuse(accuse(3, 1, epoch: 2), endorsed_by([0, 3], entry(1, 1))))
-  expect head.ledger.holds(entry(1, 1)) and head.chain.epoch == 3
+  _ = head.receive(1, :accuse(accuse(3, 1, step: 2), endorsed_by([0, 3], entry(1, 1))))
+  expect head.ledger.holds(entry(1, 1)) and head.chain.epoch.step == 3
 }
 
 fn shared(number: Size) -> Message { :follow(parcel(Chain(4), entry(number, number), [0, 1, 2])) }
@@ -106,9 +106,9 @@ fn longest_holdup(head: Head, liars: [MemberId], edit known: Map<Text, Int>, lim
   for at in 0..active.size - 1 {
     if not liars.has(active[at]) and not liars.has(active[at + 1]) { continue }
     var next = copy head
-    accusation = accuse(active[at], active[at + 1], head.chain.epoch)
+    accusation = accuse(active[at], active[at + 1], head.chain.epoch.step)
     _ = if at == 0 {
-      next.time_out(:answer(head.chain.epoch, 1))
+      next.time_out(answer_timer(head.chain.epoch.step, 1))
     } else {
       next.receive(active[1], :accuse(accusation, endorsed_by(active[..at + 1], entry(1, 1))))
     }

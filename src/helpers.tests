@@ -1,7 +1,7 @@
 // Values that several modules' tests need.
-import ./chain { Accusation, Chain, Charge }
+import ./chain { Accusation, Chain, Charge, Epoch }
 import ./ledger { Endorsement, Entry }
-import ./message { Acknowledgment, Parcel, Receipt }
+import ./message { Acknowledgment, Parcel, Receipt, Timer }
 import ./plant
 import ./signing { MemberId }
 
@@ -13,17 +13,33 @@ pub fn endorsed_by(members: [MemberId], endorsed: Entry) -> List<Endorsement> {
   members.map(member => signing.issue_key(member).sign(endorsed))
 }
 
-pub fn accuse(accuser: MemberId, accused: MemberId, epoch: Int = 1, number: Int = 1) -> Accusation {
-  signing.issue_key(accuser).sign(Charge { epoch, number, accused })
+pub fn accuse(
+  accuser: MemberId,
+  accused: MemberId,
+  step: Int = 1,
+  number: Int = 1,
+  term: Int = 1,
+) -> Accusation {
+  signing.issue_key(accuser).sign(Charge { epoch: Epoch { term, step }, number, accused })
 }
 
-pub fn acknowledged_by(members: [MemberId], held: Entry, epoch: Int = 1) -> List<Acknowledgment> {
-  members.map(member => signing.issue_key(member).sign(Receipt { epoch, entry: held }))
+pub fn acknowledged_by(
+  members: [MemberId],
+  held: Entry,
+  step: Int = 1,
+  term: Int = 1,
+) -> List<Acknowledgment> {
+  members.map(member => signing.issue_key(member)
+    .sign(Receipt { epoch: Epoch { term, step }, entry: held }))
+}
+
+pub fn answer_timer(step: Int, number: Int, term: Int = 1) -> Timer {
+  :answer(Epoch { term, step }, number)
 }
 
 pub fn parcel(announced: Chain, carried: Entry, endorsers: [MemberId]) -> Parcel {
   Parcel {
-    announced: signing.issue_key(0).sign(announced),
+    announced: signing.issue_key(announced.head()).sign(announced),
     entry: carried,
     endorsements: endorsed_by(endorsers, carried),
   }

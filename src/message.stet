@@ -1,13 +1,13 @@
 // What members say to each other, and what they ask of the world around them. A member's rules take
 // one input and return a list of actions, so they know nothing of the network or the clock.
-import ./chain { Accusation, Chain, Dismissal, accuses_successor, is_rearrangement }
+import ./chain { Accusation, Chain, Dismissal, Epoch, accuses_successor, is_rearrangement }
 import ./ledger { Endorsement, Entry, Ledger, Tally }
 import ./signing { MemberId, Signed }
 
 pub type Ticks = Int
 
 // Says that the signer has committed the entry that came down the chain of this epoch.
-pub data Receipt { epoch: Int, entry: Entry }
+pub data Receipt { epoch: Epoch, entry: Entry }
 
 pub type Acknowledgment = Signed<Receipt>
 
@@ -28,7 +28,7 @@ pub type Message =
   | confirm(height: Size)
 
 // Timers are never canceled. A member ignores one that it no longer needs.
-pub type Timer = answer(epoch: Int, number: Int) | resend
+pub type Timer = answer(epoch: Epoch, number: Int) | resend
 
 pub type Event = committed(Tally) | rearranged(Accusation, Chain) | dismissed(Accusation, Dismissal)
 

@@ -1,6 +1,6 @@
 // Scripted faults. A faulty member runs the same rules as a sound one, behind a Liar that keeps
 // messages from them, and changes what they send. It can sign anything, but only with its own key.
-import ./chain { Charge, head_id }
+import ./chain { Charge, first_head }
 import ./ledger { Endorsement, Entry }
 import ./message { Action, Event, Message, Parcel, Ticks, endorsements_in, sends }
 import ./network { Window }
@@ -124,7 +124,7 @@ fn Liar.apply(self, trick: Trick, action: Action) -> Action? {
     (:drop, :send(_, :pass(_))) | (:withhold, :send(_, :acknowledge(_, _))) => none
     // The head has nobody to send an accusation to. It blames by giving up on its successor at
     // once.
-    (:blame, :set_timer(:answer(epoch, number), _)) if @key.owner == head_id =>
+    (:blame, :set_timer(:answer(epoch, number), _)) if @key.owner == first_head =>
       :set_timer(:answer(epoch, number), 1)
     (:renumber, :send(to, :pass(parcel))) => {
       endorsements = @renumber_own(parcel.endorsements)

@@ -1,5 +1,5 @@
 // Puts a run into words.
-import ./chain { Accusation, Chain, head_id }
+import ./chain { Accusation, Chain, Epoch }
 import ./ledger { Endorsement, Entry }
 import ./message { Event, Message }
 import ./script { Script }
@@ -57,14 +57,19 @@ fn Report.verdict(self, simulation: Simulation) -> Text {
   verdict = if simulation.is_finished() { "Finished" } else { "Unfinished" }
   results =
     "{simulation.committed.size.with_commas()} of {total.with_noun("result", "results")} committed"
-  rearrangements = (simulation.head.chain.epoch - 1).with_noun("rearrangement", "rearrangements")
+  rearrangements =
+    (simulation.head.chain.epoch.step - 1).with_noun("rearrangement", "rearrangements")
   "{verdict}: {results}, {rearrangements}."
 }
 
 fn quoted(entry: Entry) -> Text { "#{entry.number} \"{entry.result.text.value}\"" }
 
+fn label(epoch: Epoch) -> Text {
+  if epoch.term == 1 { "{epoch.step}" } else { "{epoch.term}.{epoch.step}" }
+}
+
 fn role(chain: Chain, member: MemberId) -> Str {
-  if member == head_id { return "head" }
+  if member == chain.head() { return "head" }
   if chain.active.last() == member { return "tail" }
   if chain.spares.has(member) { "spare" } else { "middle" }
 }
@@ -76,7 +81,7 @@ fn Report.event(self, who: Str, event: Event) -> Text {
     :rearranged(accusation, chain) => "{@accusation(accusation)}, so {@chain(chain)}"
     :dismissed(accusation, reason) => {
       why = match reason {
-        :other_chain => "that was in chain {accusation.statement.epoch}"
+        :other_chain => "that was in chain {label(accusation.statement.epoch)}"
         :not_its_successor => "not its successor"
       }
 
@@ -102,7 +107,7 @@ fn Report.accusation(self, accusation: Accusation) -> Text {
 }
 
 fn Report.chain(self, chain: Chain) -> Text {
-  "chain {chain.epoch} is {@names(chain.active)} | {@names(chain.spares)}"
+  "chain {label(chain.epoch)} is {@names(chain.active)} | {@names(chain.spares)}"
 }
 
 fn Report.signers(self, endorsements: [Endorsement]) -> Text {

@@ -1,5 +1,5 @@
 // Reads the script for a run. README.md describes the format.
-import ./chain { head_id, min_members }
+import ./chain { first_head, min_members }
 import ./message { Ticks }
 import ./misbehavior { Fault, Trick }
 import ./network { Delay, Outage, Percent, Trouble, Window }
@@ -145,7 +145,7 @@ fn Script.parse_fault(self, words: [Str]) -> Fault {
     else => fail Mistake { message: "no fault is named `{kind}`" }
   }
 
-  if member == head_id and trick is :withhold | :frame(_) {
+  if member == first_head and trick is :withhold | :frame(_) {
     fail Mistake { message: "the head sends nothing back, so it can't {kind}" }
   }
 

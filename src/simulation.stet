@@ -1,5 +1,5 @@
 // Runs the members of a script over the simulated network, one input at a time.
-import ./chain { Chain, head_id, is_rearrangement }
+import ./chain { Chain, first_head, is_rearrangement }
 import ./endorser { Endorser, are_rivals, has_endorsed, is_unforged }
 import ./follower { Follower }
 import ./head { Head }
@@ -112,7 +112,7 @@ pub proof fn members_agree(simulation: Simulation, a: Entry, b: Entry) {
     }
   }
 
-  prove identical(simulation.ledger_of(head_id), simulation.head.ledger)
+  prove identical(simulation.ledger_of(first_head), simulation.head.ledger)
   prove every member, follower in simulation.followers {
     identical(simulation.ledger_of(member), follower.ledger)
   }
@@ -158,7 +158,7 @@ pub fn Simulation.new(script: Script, seed: Int) -> Simulation {
   var simulation = Simulation {
     script,
     network: Network(delay, script.outages, seed),
-    head: Head(signing.issue_key(head_id), chain, delay.most),
+    head: Head(signing.issue_key(first_head), chain, delay.most),
     followers,
     liars: List.filled_by(
       script.names.size,
@@ -173,7 +173,7 @@ pub fn Simulation.new(script: Script, seed: Int) -> Simulation {
 
     simulation.schedule(
       submission.tick,
-      head_id,
+      first_head,
       :submission(plant.record(serial, submission.text)),
     )
   }
@@ -207,7 +207,7 @@ pub fn Simulation.run<E>(edit self, observe: fn(Observation) fails E) {
 }
 
 pub fn Simulation.ledger(self, member: MemberId) -> read Ledger {
-  if member == head_id { @head.ledger } else { @followers[member].ledger }
+  if member == first_head { @head.ledger } else { @followers[member].ledger }
 }
 
 // True if every result in the script is committed, and held by every member that's sound in the
@@ -248,7 +248,7 @@ fn Simulation.should_stop(self, tick: Ticks) -> Bool {
 fn Simulation.is_resend_futile(self) -> Bool {
   behind = @head.members_behind()
   not behind.is_empty() and behind.all(member => {
-    @liars[member].crash(@now) is not none or @network.separates(head_id, member, @now)
+    @liars[member].crash(@now) is not none or @network.separates(first_head, member, @now)
   })
 }
 
@@ -256,7 +256,7 @@ fn Simulation.is_resend_futile(self) -> Bool {
 // the head before then, which may be the one that's due now, or none if nothing else ever happens.
 fn Simulation.next_resend_to_play(self) -> Ticks? {
   change = try [@agenda.peek()?.tick, @script.next_change(@now)].filter_map(tick => tick).min()
-  idle = max(change - 1 - @liars[head_id].lag(@now) - @now, 0)
+  idle = max(change - 1 - @liars[first_head].lag(@now) - @now, 0)
   @now + idle - idle % @head.timeout()
 }
 
@@ -325,9 +325,9 @@ fn Simulation.deliver(edit self, member: MemberId, input: Input) -> List<Action>
 
   match input {
     :submission(submitted) => @head.submit(submitted)
-    :message(from, message) if member == head_id => @head.receive(from, message)
+    :message(from, message) if member == first_head => @head.receive(from, message)
     :message(from, message) => @followers[member].receive(from, message)
-    :timer(timer) if member == head_id => @head.time_out(timer)
+    :timer(timer) if member == first_head => @head.time_out(timer)
     :timer(timer) => @followers[member].time_out(timer)
   }
 }
@@ -414,7 +414,7 @@ fn Simulation.audit(edit self, entry: Entry) -> Bool {
 spec fn Simulation.is_genuine(self, signed: Endorsement) -> Bool {
   member = signed.signer
   if member >= @liars.size or not @liars[member].is_sound() { return true }
-  if member == head_id { return has_endorsed(@head.endorser, signed.statement) }
+  if member == first_head { return has_endorsed(@head.endorser, signed.statement) }
   @followers.get(member) is some(follower) and has_endorsed(follower.endorser, signed.statement)
 }
 
@@ -454,7 +454,7 @@ spec fn Simulation.sound_endorser(self, member: Int) -> Endorser? {
 }
 
 spec fn is_addressed(member: MemberId, input: Input) -> Bool {
-  member == head_id or input is not :submission(_)
+  member == first_head or input is not :submission(_)
 }
 
 // True if the entry is among the committed results that get printed, or a conflict has ended the
@@ -482,7 +482,7 @@ spec fn Simulation.are_true_reports(self, member: MemberId, actions: [Action]) -
     match action {
       :report(:committed(tally)) =>
         member < @liars.size and @ledger_of(member).committed.get(tally.entry.number) == tally
-      :report(:rearranged(_, chain)) => member == head_id and chain == @head.chain
+      :report(:rearranged(_, chain)) => member == first_head and chain == @head.chain
       else => true
     }
   }
