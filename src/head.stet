@@ -42,8 +42,8 @@ pub type Head {
   // Neither a rearrangement nor anything else changes a committed result.
   claim every method { keeps_results(old @ledger, @ledger) }
 
-  // Nor does anything make it forget what it has endorsed.
-  claim every method { remembers(old @endorser, @endorser) }
+  // Nor does anything make it forget what it has endorsed, or change the name that it signs with.
+  claim every method { remembers(old @endorser, @endorser) and @key == old @key }
 
   // The tail may have committed the result that's under way, so the head never renumbers or drops
   // it.
@@ -54,7 +54,7 @@ pub type Head {
 pub fn Head.new(key: Key, chain: Chain, max_delay: MaxDelay) -> Head {
   require key.owner == chain.head()
   claim result.chain == chain and result.ledger.committed.is_empty()
-  claim every signed: Endorsement { not result.has(signed) }
+  claim result.id() == key.owner and every signed: Endorsement { not result.has(signed) }
   claim result.is_working() and result.backlog().size == 0
 
   member_count = chain.member_count()
@@ -140,7 +140,7 @@ pub fn Head.time_out(edit self, timer: Timer) -> List<Action> {
 }
 
 // How long the head waits for its successor. No member waits longer.
-pub fn Head.timeout(self) -> Ticks { answer.timeout(@chain.active.size - 1, @max_delay) }
+fn Head.timeout(self) -> Ticks { answer.timeout(@chain.active.size - 1, @max_delay) }
 
 fn Head.accuse_successor(edit self, epoch: Epoch, number: Int) -> List<Action> {
   tally = @current else return []
@@ -291,6 +291,8 @@ spec fn reports_truly(actions: [Action], before: Head, now: Head) -> Bool {
     and reports_rearrangements(actions, before.chain, now.chain)
     and dismisses_fairly(actions, before.chain)
 }
+
+pub spec fn Head.id(self) -> MemberId { @key.owner }
 
 pub spec fn Head.has(self, endorsement: Endorsement) -> Bool {
   @ledger.has(endorsement) or (@current is some(tally) and tally.has(endorsement))

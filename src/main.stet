@@ -41,7 +41,7 @@ fn run(options: Options) -> u8 {
   report = Report { script, shows_messages: options.trace }
   var simulation = Simulation(script, options.seed)
   io.with_stdout(print => {
-    print(report.opening(simulation.head.chain))
+    print(report.opening(simulation.chain))
     simulation.run(seen => if report.line(seen) is some(line) { print(line) })
     print(report.closing(simulation))
   }) catch e {

@@ -222,7 +222,7 @@ test "what's printed keeps the rules, and is what the members hold" (
     [events, listed, roles, verdict] =
       ran.stdout.split_text("\n\n").list() else panic("a report has four parts")
     reading = read_events(events, count)
-    expect reading.rearrangements + 1 == simulation.head.chain.epoch.step
+    expect reading.rearrangements + 1 == simulation.chain.epoch.step
 
     // Each printed commit is in that member's ledger, with those endorsements.
     for commit in reading.commits {

@@ -34,7 +34,7 @@ pub fn Report.closing(self, simulation: Simulation) -> Text {
   if simulation.committed.is_empty() { text.add("  none\n") }
 
   total = @script.submissions.size
-  chain = simulation.head.chain
+  chain = simulation.chain
   text.add("\nMembers\n")
   for member in chain.active + chain.spares {
     held = simulation.ledger(member).committed.size
@@ -57,8 +57,7 @@ fn Report.verdict(self, simulation: Simulation) -> Text {
   verdict = if simulation.is_finished() { "Finished" } else { "Unfinished" }
   results =
     "{simulation.committed.size.with_commas()} of {total.with_noun("result", "results")} committed"
-  rearrangements =
-    (simulation.head.chain.epoch.step - 1).with_noun("rearrangement", "rearrangements")
+  rearrangements = simulation.rearrangements.with_noun("rearrangement", "rearrangements")
   "{verdict}: {results}, {rearrangements}."
 }
 

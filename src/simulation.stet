@@ -1,9 +1,9 @@
 // Runs the members of a script over the simulated network, one input at a time.
+import ./answer
 import ./chain { Chain, first_head, is_rearrangement }
 import ./endorser { Endorser, are_rivals, has_endorsed, is_unforged }
-import ./follower { Follower }
-import ./head { Head }
 import ./ledger { Endorsement, Entry, Ledger }
+import ./member { Member }
 import ./message { Action, Event, Message, Ticks, Timer, endorsements_in, sends }
 import ./misbehavior { Liar }
 import ./network { Delay, Network }
@@ -29,9 +29,11 @@ data Appointment { tick: Ticks, sequence: Int, member: MemberId, input: Input }
 pub type Simulation {
   script: Script,
   network: Network,
-  pub readonly head: Head,
-  followers: Map<MemberId, Follower>,
-  liars: List<Liar>,  // By MemberId.
+  members: List<Member>,  // By MemberId.
+  liars: List<Liar>,      // By MemberId.
+  // The latest chain, and how many rearrangements there have been.
+  pub readonly chain: Chain,
+  pub readonly rearrangements: Int = 0,
   agenda: Heap<Appointment> = Heap(),
   scheduled_count: Int = 0,
   now: Ticks = 0,
@@ -47,26 +49,19 @@ pub type Simulation {
   futile_resends_left: Size = 100,
 }
   // Each member has its own key, and the script's faults for it. All count the same members.
-  claim @liars.size == @script.names.size and @head.ledger.member_count == @liars.size
+  claim @liars.size == @script.names.size and @members.size == @liars.size
   claim every member, liar in @liars {
     liar.id() == member and liar.is_sound() == not @script.is_faulty(member)
   }
 
-  claim every member in 1..@liars.size { @followers.has(member) }
-  claim every member, follower in @followers {
-    1 <= member < @liars.size
-      and follower.id() == member
-      and follower.ledger.member_count == @liars.size
+  claim every id, member in @members {
+    member.id() == id and member.ledger().member_count == @liars.size
   }
 
   // No member has a forged endorsement, and none is on its way.
-  claim every signed: Endorsement {
-    if @head.has(signed) { @is_genuine(signed) }
-  }
-
-  claim every _, follower in @followers {
+  claim every member in @members {
     every signed: Endorsement {
-      if follower.has(signed) { @is_genuine(signed) }
+      if member.has(signed) { @is_genuine(signed) }
     }
   }
 
@@ -103,28 +98,28 @@ pub proof fn members_agree(simulation: Simulation, a: Entry, b: Entry) {
   prove members.count(member => member is none)
     == ids.count(member => simulation.script.is_faulty(member))
   prove every member in 0..ids.size {
-    every _, tally in simulation.ledger_of(member).committed { is_unforged(tally, members) }
+    every _, tally in simulation.members[member].ledger().committed { is_unforged(tally, members) }
   } by {
     prove every slot in tally.slots {
       if slot is some(signed) {
-        simulation.ledger_of(member).has(signed) and simulation.is_genuine(signed)
+        simulation.members[member].ledger().has(signed) and simulation.is_genuine(signed)
       }
     }
-  }
-
-  prove identical(simulation.ledger_of(first_head), simulation.head.ledger)
-  prove every member, follower in simulation.followers {
-    identical(simulation.ledger_of(member), follower.ledger)
   }
 
   prove every first in 0..ids.size {
     every second in 0..ids.size {
-      if simulation.ledger_of(first).holds(a) and simulation.ledger_of(second).holds(b) {
+      if simulation.members[first].ledger().holds(a)
+          and simulation.members[second].ledger().holds(b) {
         not are_rivals(a, b)
       }
     }
   } by {
-    endorser.ledgers_agree(simulation.ledger_of(first), simulation.ledger_of(second), members)
+    endorser.ledgers_agree(
+      simulation.members[first].ledger(),
+      simulation.members[second].ledger(),
+      members,
+    )
   }
 }
 
@@ -141,29 +136,13 @@ pub fn Simulation.new(script: Script, seed: Int) -> Simulation {
   claim result.lists_every_commit()
 
   delay = script.delay else Delay {}
-  chain = Chain(script.names.size)
-  var followers = Map<MemberId, Follower>()
-  for member in 1..script.names.size {
-    invariant every earlier in 1..member { followers.has(earlier) }
-    invariant every id, follower in followers {
-      1 <= id < member
-        and follower.id() == id
-        and follower.ledger.member_count == script.names.size
-        and every signed: Endorsement { not follower.has(signed) }
-    }
-
-    followers[member] = Follower(signing.issue_key(member), chain, delay.most)
-  }
-
+  count = script.names.size
   var simulation = Simulation {
     script,
     network: Network(delay, script.outages, seed),
-    head: Head(signing.issue_key(first_head), chain, delay.most),
-    followers,
-    liars: List.filled_by(
-      script.names.size,
-      member => Liar(signing.issue_key(member), script.faults),
-    ),
+    members: List.filled_by(count, member => Member(signing.issue_key(member), count, delay.most)),
+    liars: List.filled_by(count, member => Liar(signing.issue_key(member), script.faults)),
+    chain: Chain(count),
     quiet_since: script.last_change(),
   }
 
@@ -206,9 +185,7 @@ pub fn Simulation.run<E>(edit self, observe: fn(Observation) fails E) {
   }
 }
 
-pub fn Simulation.ledger(self, member: MemberId) -> read Ledger {
-  if member == first_head { @head.ledger } else { @followers[member].ledger }
-}
+pub fn Simulation.ledger(self, member: MemberId) -> read Ledger { @members[member].ledger() }
 
 // True if every result in the script is committed, and held by every member that's sound in the
 // end.
@@ -240,24 +217,28 @@ fn Simulation.schedule(edit self, tick: Ticks, member: MemberId, take input: Inp
 // take.
 fn Simulation.should_stop(self, tick: Ticks) -> Bool {
   if @script.stop is some(stop) { return tick > stop }
-  patience = 2 * @head.chain.member_count() * (@head.chain.spares.size + 1)
-  @quiet_rearrangements >= patience or (tick - @quiet_since) / @head.timeout() > patience
+  limit = 2 * @chain.member_count() * (@chain.spares.size + 1)
+  @quiet_rearrangements >= limit or (tick - @quiet_since) / @head_timeout() > limit
+}
+
+fn Simulation.head_timeout(self) -> Ticks {
+  answer.timeout(@chain.active.size - 1, (@script.delay else Delay {}).most)
 }
 
 // True if some members are behind, and none of them can hear the head.
-fn Simulation.is_resend_futile(self) -> Bool {
-  behind = @head.members_behind()
+fn Simulation.is_resend_futile(self, head: MemberId) -> Bool {
+  behind = @members[head].members_behind()
   not behind.is_empty() and behind.all(member => {
-    @liars[member].crash(@now) is not none or @network.separates(first_head, member, @now)
+    @liars[member].crash(@now) is not none or @network.separates(head, member, @now)
   })
 }
 
 // Resends stay futile until something else happens. Returns the tick of the last one that leaves
 // the head before then, which may be the one that's due now, or none if nothing else ever happens.
-fn Simulation.next_resend_to_play(self) -> Ticks? {
+fn Simulation.next_resend_to_play(self, head: MemberId) -> Ticks? {
   change = try [@agenda.peek()?.tick, @script.next_change(@now)].filter_map(tick => tick).min()
-  idle = max(change - 1 - @liars[first_head].lag(@now) - @now, 0)
-  @now + idle - idle % @head.timeout()
+  idle = max(change - 1 - @liars[head].lag(@now) - @now, 0)
+  @now + idle - idle % @head_timeout()
 }
 
 // Returns what a member does with an input, once its faults have had their say.
@@ -282,11 +263,11 @@ fn Simulation.attend(edit self, appointment: Appointment) -> List<Action> {
   }
 
   // An outage can last for billions of ticks, which is too long to play every resend.
-  if input is :timer(:resend) and @is_resend_futile() {
+  if input is :timer(:resend) and @is_resend_futile(member) {
     if @futile_resends_left > 0 {
       @futile_resends_left -= 1
     } else {
-      tick = @next_resend_to_play() else return []
+      tick = @next_resend_to_play(member) else return []
       if tick > @now {
         @agenda.push(Appointment { ..appointment, tick }, is_earlier)
         return []
@@ -321,14 +302,12 @@ fn Simulation.deliver(edit self, member: MemberId, input: Input) -> List<Action>
     if (old self).is_genuine(signed) { @is_genuine(signed) }
   }
 
-  claim identical(self, Simulation { ..old self, head: @head, followers: @followers })
+  claim identical(self, Simulation { ..old self, members: @members })
 
   match input {
-    :submission(submitted) => @head.submit(submitted)
-    :message(from, message) if member == first_head => @head.receive(from, message)
-    :message(from, message) => @followers[member].receive(from, message)
-    :timer(timer) if member == first_head => @head.time_out(timer)
-    :timer(timer) => @followers[member].time_out(timer)
+    :submission(submitted) => @members[member].submit(submitted)
+    :message(from, message) => @members[member].receive(from, message)
+    :timer(timer) => @members[member].time_out(timer)
   }
 }
 
@@ -384,7 +363,11 @@ fn Simulation.note(edit self, event: Event) -> Bool {
       if @now >= @quiet_since { (@quiet_since, @quiet_rearrangements) = (@now, 0) }
       return @audit(tally.entry)
     }
-    :rearranged(_, _) => if @now > @quiet_since { @quiet_rearrangements += 1 }
+    :rearranged(_, chain) => {
+      @chain = chain
+      @rearrangements += 1
+      if @now > @quiet_since { @quiet_rearrangements += 1 }
+    }
     :dismissed(_, _) => {}
   }
 
@@ -414,8 +397,7 @@ fn Simulation.audit(edit self, entry: Entry) -> Bool {
 spec fn Simulation.is_genuine(self, signed: Endorsement) -> Bool {
   member = signed.signer
   if member >= @liars.size or not @liars[member].is_sound() { return true }
-  if member == first_head { return has_endorsed(@head.endorser, signed.statement) }
-  @followers.get(member) is some(follower) and has_endorsed(follower.endorser, signed.statement)
+  member < @members.size and has_endorsed(@members[member].endorser(), signed.statement)
 }
 
 spec fn Simulation.is_genuine_input(self, input: Input) -> Bool {
@@ -431,26 +413,20 @@ spec fn Simulation.sends_genuine(self, actions: [Action]) -> Bool {
 }
 
 spec fn has_same_members(before: Simulation, now: Simulation) -> Bool {
-  identical(now.head, before.head)
-    and identical(now.followers, before.followers)
-    and identical(now.liars, before.liars)
+  identical(now.members, before.members) and identical(now.liars, before.liars)
 }
 
 pub spec fn Simulation.tolerates_faults(self) -> Bool { @script.has_at_most_a_third_faulty() }
 
-spec fn Simulation.ledger_of(self, member: Int) -> Ledger {
-  if @followers.get(member) is some(follower) { follower.ledger } else { @head.ledger }
-}
-
 // True if the entry is in some member's ledger.
 pub spec fn Simulation.holds(self, entry: Entry) -> Bool {
-  @head.ledger.holds(entry) or any _, follower in @followers { follower.ledger.holds(entry) }
+  any member in @members { member.ledger().holds(entry) }
 }
 
 // A faulty member has none, since it can sign without one.
 spec fn Simulation.sound_endorser(self, member: Int) -> Endorser? {
   if @script.is_faulty(member) { return none }
-  if @followers.get(member) is some(follower) { follower.endorser } else { @head.endorser }
+  (try @members.get(member)).endorser()
 }
 
 spec fn is_addressed(member: MemberId, input: Input) -> Bool {
@@ -481,8 +457,9 @@ spec fn Simulation.are_true_reports(self, member: MemberId, actions: [Action]) -
   every action in actions {
     match action {
       :report(:committed(tally)) =>
-        member < @liars.size and @ledger_of(member).committed.get(tally.entry.number) == tally
-      :report(:rearranged(_, chain)) => member == first_head and chain == @head.chain
+        member < @members.size and @ledger(member).committed.get(tally.entry.number) == tally
+      :report(:rearranged(_, chain)) =>
+        member < @members.size and @members[member].is_head() and chain == @members[member].chain()
       else => true
     }
   }
@@ -506,8 +483,15 @@ spec fn reports_step(
     and (every entry: Entry {
       now.holds(entry) == (before.holds(entry) or reports_commit(actions, entry))
     })
-    and (now.head.chain == before.head.chain or any action in actions {
-      action is :report(:rearranged(accusation, _))
-        and is_rearrangement(before.head.chain, accusation, now.head.chain)
-    })
+    and member < now.members.size
+    and now.members.size == before.members.size
+    and reports_chain(actions, before.members[member], now.members[member])
+}
+
+// True unless a head has changed its chain without reporting a rearrangement that does so.
+spec fn reports_chain(actions: [Action], before: Member, now: Member) -> Bool {
+  not before.is_head() or now.chain() == before.chain() or any action in actions {
+    action is :report(:rearranged(accusation, _))
+      and is_rearrangement(before.chain(), accusation, now.chain())
+  }
 }
