@@ -3,10 +3,12 @@ import ./answer { MaxDelay, all_acknowledge, all_endorse, endorses, is_good_accu
 import ./chain { Accusation, Chain, Charge, accuses_successor, are_neighbors }
 import ./endorser { Endorser, has_endorsed, has_endorsed_rival, remembers }
 import ./ledger { Endorsement, Entry, Ledger, Tally, keeps_results }
+import ./memory { Memory }
 import ./message {
   Acknowledgment, Action, Message, Parcel, Receipt, Timer, dismisses_fairly, endorsements_in, sends,
   reports_commits,
 }
+import ./plant { TestResult }
 import ./signing { Key, MemberId, Signed }
 
 pub type Follower {
@@ -14,8 +16,9 @@ pub type Follower {
   max_delay: MaxDelay,
   pub readonly chain: Chain,  // The latest that it has heard of.
   pub readonly ledger: Ledger,
-  pub readonly endorser: Endorser = Endorser(),
-  last_number: Int = 0,    // The last result that it took from its predecessor in this chain.
+  pub readonly endorser: Endorser,
+  pub readonly results: List<TestResult>,  // All that the plant has handed it, in order.
+  last_number: Int = 0,  // The last result that it took from its predecessor in this chain.
   waiting: Tally? = none,  // That result, until the successor answers.
 }
   // It only waits while it has a neighbor on each side.
@@ -31,13 +34,21 @@ pub type Follower {
   // Nor does anything make it forget what it has endorsed, or change the name that it signs with.
   claim every method { remembers(old @endorser, @endorser) and @key == old @key }
 
-pub fn Follower.new(key: Key, chain: Chain, max_delay: MaxDelay) -> Follower {
-  require key.owner != chain.head()
-  claim result.chain == chain and result.ledger.committed.is_empty()
-  claim result.id() == key.owner and every signed: Endorsement { not result.has(signed) }
+pub fn Follower.new(key: Key, chain: Chain, max_delay: MaxDelay, take memory: Memory) -> Follower {
+  require key.owner != chain.head(), memory.ledger.member_count == chain.member_count()
+  claim result.chain == chain and identical(result.memory(), old memory)
+  claim result.id() == key.owner and result.waiting is none
 
-  Follower { key, max_delay, chain, ledger: Ledger(chain.member_count()) }
+  Memory { results, ledger, endorser } = take memory
+  Follower { key, max_delay, chain, ledger, endorser, results }
 }
+
+pub fn Follower.memory(take self) -> Memory {
+  Memory { results: take @results, ledger: take @ledger, endorser: take @endorser }
+}
+
+// It keeps the plant's results in case it becomes the head.
+pub fn Follower.submit(edit self, take submitted: TestResult) { @results.push(submitted) }
 
 // The network vouches for `from`.
 pub fn Follower.receive(edit self, from: MemberId, message: Message) -> List<Action> {

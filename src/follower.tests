@@ -2,7 +2,7 @@
 import ./helpers { accuse, acknowledged_by, answer_timer, endorsed_by, entry, parcel }
 import ./signing
 
-fn member(id: MemberId) -> Follower { Follower(signing.issue_key(id), Chain(7), 1) }
+fn member(id: MemberId) -> Follower { Follower(signing.issue_key(id), Chain(7), 1, Memory(7)) }
 
 // Member 2, after it has passed on the first result.
 fn waiting_member() -> Follower {
@@ -114,7 +114,7 @@ test "a spare follows the chain, and commits only what a quorum has endorsed" {
 
 test "a member takes no result, timer or acknowledgment from another term's chain" {
   // The same member heads terms 1 and 8.
-  var follower = Follower(signing.issue_key(2), Chain(7, 8), 1)
+  var follower = Follower(signing.issue_key(2), Chain(7, 8), 1, Memory(7))
   earlier = Chain(7).rearranged(accuse(0, 1))
   expect follower.receive(1, :pass(parcel(Chain(7), entry(1, 1), [0, 1]))) == []
   expect follower.receive(5, :pass(parcel(earlier, entry(1, 1), [0, 5]))) == []

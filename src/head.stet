@@ -4,6 +4,7 @@ import ./answer { MaxDelay, all_acknowledge, all_endorse, is_good_accusation }
 import ./chain { Accusation, Chain, Charge, Epoch, accuses_successor, is_rearrangement }
 import ./endorser { Endorser, has_endorsed, remembers }
 import ./ledger { Endorsement, Entry, Ledger, Tally, has_over_two_thirds, keeps_results }
+import ./memory { Memory }
 import ./message {
   Acknowledgment, Action, Message, Parcel, Ticks, Timer, dismisses_fairly, endorsements_in, sends,
   reports_commits, reports_rearrangements,
@@ -16,8 +17,8 @@ pub type Head {
   max_delay: MaxDelay,
   pub readonly chain: Chain,
   pub readonly ledger: Ledger,
-  pub readonly endorser: Endorser = Endorser(),
-  queue: Deque<TestResult> = Deque(),  // Results that have no number yet.
+  pub readonly endorser: Endorser,
+  pub readonly results: List<TestResult>,  // All that the plant has handed it, in order.
   current: Tally? = none,  // The result that's under way. It keeps its number until it commits.
   confirmed: List<Size>,  // For each member, the height that it's known to have reached.
   is_resend_due: Bool = false,
@@ -27,14 +28,11 @@ pub type Head {
   // Its ledger counts two thirds of all the members, spares included.
   claim @ledger.member_count == @chain.active.size + @chain.spares.size
 
-  // Its ledger has no gaps, and the result that's under way has the next number.
-  claim @ledger.committed.size == @ledger.height
-  claim every number, _ in @ledger.committed { 1 <= number <= @ledger.height }
-  claim if @current is some(tally) {
-    tally.entry.number == @ledger.height + 1 and tally.slots.size == @ledger.member_count
-  }
+  // The result that's under way is the first that it doesn't hold, and its number is its place in
+  // the plant's order.
+  claim if @current is some(tally) { @is_next(tally) }
 
-  // No result waits in the queue while the chain is idle.
+  // No result waits while the chain is idle.
   claim every pub method {
     if (old self).is_working() { @is_working() }
   }
@@ -51,15 +49,29 @@ pub type Head {
     if old @current is some(tally) { @current?.entry == tally.entry or @ledger.holds(tally.entry) }
   }
 
-pub fn Head.new(key: Key, chain: Chain, max_delay: MaxDelay) -> Head {
-  require key.owner == chain.head()
-  claim result.chain == chain and result.ledger.committed.is_empty()
-  claim result.id() == key.owner and every signed: Endorsement { not result.has(signed) }
-  claim result.is_working() and result.backlog().size == 0
+// A head that remembers results which it doesn't hold has to be started, by `take_over`.
+pub fn Head.new(key: Key, chain: Chain, max_delay: MaxDelay, take memory: Memory) -> Head {
+  require key.owner == chain.head(), memory.ledger.member_count == chain.member_count()
+  claim result.chain == chain and identical(result.memory(), old memory)
+  claim result.id() == key.owner and result.current is none
 
-  member_count = chain.member_count()
-  confirmed = List<Size>.filled(member_count, 0)
-  Head { key, max_delay, chain, ledger: Ledger(member_count), confirmed }
+  Memory { results, ledger, endorser } = take memory
+  confirmed = List<Size>.filled(chain.member_count(), 0)
+  Head { key, max_delay, chain, ledger, endorser, results, confirmed }
+}
+
+pub fn Head.memory(take self) -> Memory {
+  Memory { results: take @results, ledger: take @ledger, endorser: take @endorser }
+}
+
+// Sends down the first result that it doesn't hold. It doesn't know yet who has the others.
+pub fn Head.take_over(edit self) -> List<Action> {
+  claim is_quiet(result, old self, self) and signs_truly(result, [], old self, self)
+  claim @is_working() and moves_on(result, old self, self)
+
+  var actions = @plan_resend()
+  if @current is none { actions.append(@start_next()) }
+  actions
 }
 
 // The plant submits each result once.
@@ -67,9 +79,10 @@ pub fn Head.submit(edit self, take submitted: TestResult) -> List<Action> {
   claim reports_truly(result, old self, self)
   claim signs_truly(result, [], old self, self)
   claim @chain == old @chain
-  claim @backlog() == (old self).backlog() + [submitted] and moves_on(result, old self, self)
+  claim identical(@ledger, old @ledger) and @results == old @results + [submitted]
+  claim @is_working() and moves_on(result, old self, self)
 
-  @queue.push_back(submitted)
+  @results.push(submitted)
   if @current is none { @start_next() } else { [] }
 }
 
@@ -152,15 +165,15 @@ fn Head.start_next(edit self) -> List<Action> {
   proved require @current is none
   claim is_quiet(result, old self, self)
   claim signs_truly(result, [], old self, self)
-  claim @backlog() == (old self).backlog() and @is_working() and @sends_down(result)
+  claim @is_working() and @sends_down(result)
 
-  next = @queue.pop_front() else return []
+  next = @results.get(@ledger.height) else return []
   @send_down(Tally(Entry { number: @ledger.height + 1, result: next }, @chain.member_count()))
 }
 
 fn Head.send_down(edit self, take tally: Tally) -> List<Action> {
-  proved require tally.entry.number == @ledger.height + 1, tally.slots.size == @ledger.member_count
-  claim is_quiet(result, old self, self) and identical(@queue, old @queue)
+  proved require @is_next(tally)
+  claim is_quiet(result, old self, self)
   claim signs_truly(result, tally.endorsements(), old self, self)
   claim @current?.entry == tally.entry and @sends_down(result)
 
@@ -310,10 +323,12 @@ spec fn signs_truly(actions: [Action], heard: [Endorsement], before: Head, now: 
   }
 }
 
-// True of a step that leaves the chain and the ledger alone, and has nothing to report.
+// True of a step that leaves the chain, the ledger and the results alone, and has nothing to
+// report.
 spec fn is_quiet(actions: [Action], before: Head, now: Head) -> Bool {
   identical(now.chain, before.chain)
     and identical(now.ledger, before.ledger)
+    and identical(now.results, before.results)
     and every action in actions { action is not :report(_) }
 }
 
@@ -325,21 +340,19 @@ spec fn Head.awaits(self, timer: Timer) -> Bool {
   timer is :answer(epoch, number) and epoch == @chain.epoch and @current?.entry.number == number
 }
 
-spec fn Head.is_working(self) -> Bool { @current is not none or @queue.size == 0 }
+spec fn Head.is_working(self) -> Bool { @current is not none or @results.size <= @ledger.height }
 
-// The results that it has been given and hasn't committed, in order.
-spec fn Head.backlog(self) -> [TestResult] {
-  if @current is some(tally) { [tally.entry.result] + @queue.items() } else { @queue.items() }
+// True if the tally is for the first result that it doesn't hold, under that result's own number.
+spec fn Head.is_next(self, tally: Tally) -> Bool {
+  tally.entry.number == @ledger.height + 1
+    and @results.get(@ledger.height) == tally.entry.result
+    and tally.slots.size == @ledger.member_count
 }
 
-// True if the backlog is as it was, or else its first result has committed under the next number.
+// True if it has dropped no result, and committed none but the one that was under way.
 spec fn keeps_order(before: Head, now: Head) -> Bool {
-  if now.ledger.height == before.ledger.height {
-    now.backlog() == before.backlog()
-  } else {
-    now.ledger.height == before.ledger.height + 1
-      and now.ledger.committed.get(now.ledger.height) is some(tally)
-      and [tally.entry.result] + now.backlog() == before.backlog()
+  identical(now.results, before.results) and every number, tally in now.ledger.committed {
+    before.ledger.committed.has(number) or before.current?.entry == tally.entry
   }
 }
 

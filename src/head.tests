@@ -1,10 +1,10 @@
 // These use four members, so the first chain is 0 1 2, and the spare is 3.
-import ./helpers { accuse, acknowledged_by, answer_timer, endorsed_by, entry, parcel }
+import ./helpers { accuse, acknowledged_by, answer_timer, certified, endorsed_by, entry, parcel }
 import ./signing
 
 // A head with one result under way, and another in its queue.
 fn busy_head() -> Head {
-  var head = Head(signing.issue_key(0), Chain(4), 1)
+  var head = Head(signing.issue_key(0), Chain(4), 1, Memory(4))
   expect head.submit(entry(1, 1).result)
     == [:send(1, :pass(parcel(Chain(4), entry(1, 1), [0]))), :set_timer(answer_timer(1, 1), 6)]
   expect head.submit(entry(2, 2).result) == []
@@ -92,6 +92,25 @@ test "a confirmation that arrives late sets nobody back, and one resend is due a
   expect head.time_out(:resend) == []
 }
 
+test "a new head sends down just the results that it doesn't hold, under their own numbers" {
+  var memory = Memory(4)
+  memory.results = [1, 2, 3, 4].map(number => entry(number, Size(number)).result)
+  expect memory.ledger.commit(certified(entry(1, 1)))
+    and memory.ledger.commit(certified(entry(3, 3)))
+  chain = Chain(4, 2)
+  var head = Head(signing.issue_key(1), chain, 1, memory)
+  second = entry(2, 2)
+  expect head.take_over() == [
+    :set_timer(:resend, 6),
+    :send(2, :pass(parcel(chain, second, [1]))),
+    :set_timer(answer_timer(1, 2, term: 2), 6),
+  ]
+  expect head.receive(
+    2,
+    :acknowledge(endorsed_by([1, 2, 3], second), acknowledged_by([3, 2], second, term: 2)),
+  ).has(:send(2, :pass(parcel(chain, entry(4, 4), [1]))))
+}
+
 // Plays every way in which the liars can spoil the head's chains while the network is timely, and
 // returns the most rearrangements that they can force before the result commits. It's written from
 // the rules: a liar can accuse its successor, or keep silent so that its predecessor accuses it.
@@ -126,7 +145,7 @@ fn Head.endorsers(self) -> List<MemberId> {
 }
 
 test "no two liars among seven can hold a result up for more than members * (spares + 1) chains" {
-  var head = Head(signing.issue_key(0), Chain(7), 1), known = Map<Text, Int>()
+  var head = Head(signing.issue_key(0), Chain(7), 1, Memory(7)), known = Map<Text, Int>()
   _ = head.submit(entry(1, 1).result)
   liars = [MemberId(each(1..7)), MemberId(each(1..7))]
   expect longest_holdup(head, liars, edit known, 21) <= 21

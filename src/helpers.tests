@@ -1,6 +1,6 @@
 // Values that several modules' tests need.
 import ./chain { Accusation, Chain, Charge, Epoch }
-import ./ledger { Endorsement, Entry }
+import ./ledger { Endorsement, Entry, Tally }
 import ./message { Acknowledgment, Parcel, Receipt, Timer }
 import ./plant
 import ./signing { MemberId }
@@ -11,6 +11,13 @@ pub fn entry(number: Int, serial: Size) -> Entry {
 
 pub fn endorsed_by(members: [MemberId], endorsed: Entry) -> List<Endorsement> {
   members.map(member => signing.issue_key(member).sign(endorsed))
+}
+
+// Among four members.
+pub fn certified(tallied: Entry) -> Tally {
+  var tally = Tally(tallied, 4)
+  tally.add(endorsed_by([0, 1, 2], tallied))
+  tally
 }
 
 pub fn accuse(

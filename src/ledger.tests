@@ -1,12 +1,10 @@
-import ./helpers { endorsed_by, entry }
+import ./helpers { certified, endorsed_by, entry }
 
 fn tally_of(tallied: Entry, endorsements: [Endorsement], member_count: Size = 4) -> Tally {
   var tally = Tally(tallied, member_count)
   tally.add(endorsements)
   tally
 }
-
-fn certified(tallied: Entry) -> Tally { tally_of(tallied, endorsed_by([0, 1, 2], tallied)) }
 
 test "exactly two thirds isn't enough" {
   var ledger = Ledger(6)

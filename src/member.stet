@@ -5,6 +5,7 @@ import ./endorser { Endorser, has_endorsed, remembers }
 import ./follower { Follower }
 import ./head { Head }
 import ./ledger { Endorsement, Ledger, keeps_results }
+import ./memory { Memory }
 import ./message {
   Action, Message, Timer, endorsements_in, reports_commits, reports_rearrangements, sends,
 }
@@ -32,9 +33,9 @@ pub fn Member.new(key: Key, member_count: Size, max_delay: MaxDelay) -> Member {
 
   first = Chain(member_count)
   role: Role = if key.owner == first.head() {
-    :head(Head(key, first, max_delay))
+    :head(Head(key, first, max_delay, Memory(member_count)))
   } else {
-    :follower(Follower(key, first, max_delay))
+    :follower(Follower(key, first, max_delay, Memory(member_count)))
   }
 
   Member { key, role }
@@ -46,7 +47,10 @@ pub fn Member.submit(edit self, take submitted: TestResult) -> List<Action> {
 
   match edit @role {
     :head(head) => head.submit(submitted)
-    :follower(_) => []
+    :follower(follower) => {
+      follower.submit(submitted)
+      []
+    }
   }
 }
 
