@@ -6,6 +6,9 @@ import ./signing { MemberId, Signed }
 // A result, and the number that the head gave it. Numbers start at 1.
 pub data Entry { number: Int, result: TestResult }
 
+// True if its number is the result's place in the plant's order.
+pub fn Entry.is_in_place(self) -> Bool { @number == @result.number() }
+
 // An endorsement names no chain, so it stays good when the chain is rearranged.
 pub type Endorsement = Signed<Entry>
 

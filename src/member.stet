@@ -14,7 +14,10 @@ import ./signing { Key, MemberId }
 
 type Role = head(Head) | follower(Follower)
 
-pub type Member { key: Key, role: Role }
+// How many ticks a member waits for a result.
+pub type Patience = u32 where it >= 1
+
+pub type Member { key: Key, patience: Patience?, role: Role }
   claim match @role {
     :head(head) => head.id() == @key.owner
     :follower(follower) => follower.id() == @key.owner
@@ -26,7 +29,12 @@ pub type Member { key: Key, role: Role }
     remembers((old self).endorser(), @endorser()) and @key == old @key
   }
 
-pub fn Member.new(key: Key, member_count: Size, max_delay: MaxDelay) -> Member {
+pub fn Member.new(
+  key: Key,
+  member_count: Size,
+  max_delay: MaxDelay,
+  patience: Patience?,
+) -> Member {
   claim result.id() == key.owner and result.ledger().member_count == member_count
   claim result.ledger().committed.is_empty()
     and every signed: Endorsement { not result.has(signed) }
@@ -38,7 +46,7 @@ pub fn Member.new(key: Key, member_count: Size, max_delay: MaxDelay) -> Member {
     :follower(Follower(key, first, max_delay, Memory(member_count)))
   }
 
-  Member { key, role }
+  Member { key, patience, role }
 }
 
 // The plant submits each result once.
@@ -58,6 +66,10 @@ pub fn Member.submit(edit self, take submitted: TestResult) -> List<Action> {
 pub fn Member.receive(edit self, from: MemberId, message: Message) -> List<Action> {
   require from < @ledger().member_count
   claim acts_truly(result, endorsements_in(message), old self, self)
+
+  if message is :pass(parcel) | :follow(parcel) and @patience is not none {
+    if not parcel.entry.is_in_place() { return [] }
+  }
 
   match edit @role {
     :head(head) => head.receive(from, message)

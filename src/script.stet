@@ -1,5 +1,6 @@
 // Reads the script for a run. README.md describes the format.
 import ./chain { first_head, min_members }
+import ./member { Patience }
 import ./message { Ticks }
 import ./misbehavior { Fault, Trick }
 import ./network { Delay, Outage, Percent, Trouble, Window }
@@ -14,6 +15,7 @@ pub data Script {
   faults: List<Fault> = [],
   outages: List<Outage> = [],
   stop: u32? = none,
+  patience: Patience? = none,
 }
 
 // The line is none for a mistake in the script as a whole.
@@ -46,7 +48,11 @@ pub fn Script.next_change(self, now: Ticks) -> Ticks? {
 
 pub fn parse(text: Str) -> Script {
   var script: Script? = none
-  for index, whole_line in text.trim_prefix("\u{feff}").lines() {
+  lines = text.trim_prefix("\u{feff}").lines()
+
+  // This decides which faults are allowed, and may come after them.
+  has_patience = lines.any(line => line.words().first() == "patience")
+  for index, whole_line in lines {
     line = whole_line.trim()
     if line.is_empty() or line.starts_with("#") { continue }
     {
@@ -56,7 +62,7 @@ pub fn parse(text: Str) -> Script {
       }
 
       if edit script is some(begun) {
-        begun.add(line)
+        begun.add(line, has_patience)
       } else {
         script = Script { names: parse_members(line) }
       }
@@ -91,7 +97,7 @@ fn parse_members(line: Str) -> List<Text> {
   names.keys()
 }
 
-fn Script.add(edit self, line: Str) {
+fn Script.add(edit self, line: Str, has_patience: Bool) {
   words = line.words().list()
   match words[0] {
     "members" => fail repeated("members")
@@ -105,7 +111,7 @@ fn Script.add(edit self, line: Str) {
       text = line.trim_prefix("submit").trim_start().trim_prefix(tick).trim_start()
       @submissions.push(Submission { tick: parse_number(tick), text })
     }
-    "fault" => @faults.push(@parse_fault(words[1..]))
+    "fault" => @faults.push(@parse_fault(words[1..], has_patience))
     "cut" => {
       [_, a, b, ..] = words else fail expected("cut MEMBER MEMBER")
       if a == b {
@@ -127,11 +133,17 @@ fn Script.add(edit self, line: Str) {
       [_, tick] = words else fail expected("stop TICK")
       @stop = parse_number(tick)
     }
+    "patience" => {
+      if @patience is not none { fail repeated("patience") }
+      [_, ticks] = words else fail expected("patience TICKS")
+      @patience = Patience.of(parse_number(ticks))
+        else fail Mistake { message: "patience has to be at least 1" }
+    }
     else => fail Mistake { message: "no line begins with `{words[0]}`" }
   }
 }
 
-fn Script.parse_fault(self, words: [Str]) -> Fault {
+fn Script.parse_fault(self, words: [Str], has_patience: Bool) -> Fault {
   [name, kind, ..] = words else fail expected("fault MEMBER KIND")
   member = @member(name)
   trick: Trick = match kind {
@@ -145,7 +157,7 @@ fn Script.parse_fault(self, words: [Str]) -> Fault {
     else => fail Mistake { message: "no fault is named `{kind}`" }
   }
 
-  if member == first_head and trick is :withhold | :frame(_) {
+  if not has_patience and member == first_head and trick is :withhold | :frame(_) {
     fail Mistake { message: "the head sends nothing back, so it can't {kind}" }
   }
 

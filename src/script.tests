@@ -12,6 +12,7 @@ test "every kind of line is read" {
     lose 10 until 4
     lose 1 from 20
     stop 500
+    patience 40
     """)
   expect script == Script {
     names: ["A", "B", "C", "D"],
@@ -28,6 +29,7 @@ test "every kind of line is read" {
       Outage { trouble: :loss(1), window: Window { from: 20 } },
     ],
     stop: 500,
+    patience: 40,
   }
 
   expect script.last_change() == 95
@@ -53,30 +55,36 @@ expect complaint("members A B C D # four servers")
 fn line_complaint(line: Str) -> Text { complaint("members A B C D\n{line}") }
 
 test line_complaint {
-  "members E F G H"        => "there is already a `members` line"
-  "dance"                  => "no line begins with `dance`"
-  "submit 4"               => "expected `submit TICK TEXT`"
-  "submit -1 x"            => "`-1` isn't a number from 0 to 4294967295"
-  "submit 4294967296 x"    => "`4294967296` isn't a number from 0 to 4294967295"
-  "submit 0 \u{1b}[2J"     => "the line has a control character"
-  "delay 0 1"              => "a delay needs 1 <= LEAST <= MOST"
-  "delay 3 2"              => "a delay needs 1 <= LEAST <= MOST"
-  "cut A E"                => "no member is named `E`"
-  "cut A A"                => "a cut needs two different members"
-  "cut A B from 5 until 5" => "`until` has to be later than `from`"
-  "cut A B at 5"           => "expected `[from TICK] [until TICK]`"
-  "fault B"                => "expected `fault MEMBER KIND`"
-  "fault B sulk"           => "no fault is named `sulk`"
-  "fault B slow"           => "expected `fault MEMBER slow TICKS`"
-  "fault A frame C"        => "the head sends nothing back, so it can't frame"
-  "delay 1 2\ndelay 1 2"   => "there is already a `delay` line"
-  "delay 1"                => "expected `delay LEAST MOST`"
-  "cut A"                  => "expected `cut MEMBER MEMBER`"
-  "fault B frame"          => "expected `fault MEMBER frame MEMBER`"
-  "stop"                   => "expected `stop TICK`"
-  "lose"                   => "expected `lose PERCENT`"
-  "lose half"              => "expected `lose PERCENT`"
-  "lose 101"               => "a percentage is from 0 to 100"
+  "members E F G H"                       => "there is already a `members` line"
+  "dance"                                 => "no line begins with `dance`"
+  "submit 4"                              => "expected `submit TICK TEXT`"
+  "submit -1 x"                           => "`-1` isn't a number from 0 to 4294967295"
+  "submit 4294967296 x"                   => "`4294967296` isn't a number from 0 to 4294967295"
+  "submit 0 \u{1b}[2J"                    => "the line has a control character"
+  "delay 0 1"                             => "a delay needs 1 <= LEAST <= MOST"
+  "delay 3 2"                             => "a delay needs 1 <= LEAST <= MOST"
+  "cut A E"                               => "no member is named `E`"
+  "cut A A"                               => "a cut needs two different members"
+  "cut A B from 5 until 5"                => "`until` has to be later than `from`"
+  "cut A B at 5"                          => "expected `[from TICK] [until TICK]`"
+  "fault B"                               => "expected `fault MEMBER KIND`"
+  "fault B sulk"                          => "no fault is named `sulk`"
+  "fault B slow"                          => "expected `fault MEMBER slow TICKS`"
+  "fault A frame C"                       => "the head sends nothing back, so it can't frame"
+  "delay 1 2\ndelay 1 2"                  => "there is already a `delay` line"
+  "delay 1"                               => "expected `delay LEAST MOST`"
+  "cut A"                                 => "expected `cut MEMBER MEMBER`"
+  "fault B frame"                         => "expected `fault MEMBER frame MEMBER`"
+  "stop"                                  => "expected `stop TICK`"
+  "lose"                                  => "expected `lose PERCENT`"
+  "lose half"                             => "expected `lose PERCENT`"
+  "patience"                              => "expected `patience TICKS`"
+  "patience 0"                            => "patience has to be at least 1"
+  "patience 1\npatience 1"                => "there is already a `patience` line"
+  "patience 1\nfault A frame C"           => "none"
+  "fault A withhold\n  patience 1"        => "none"
+  "fault A withhold\n# patience 1\ndance" => "the head sends nothing back, so it can't withhold"
+  "lose 101"                              => "a percentage is from 0 to 100"
 }
 
 expect parse("\nmembers A B C D\n\ndance") fails ScriptError { line: 4, .. }
@@ -92,6 +100,7 @@ test "a comment after a line is refused, and never read as part of it" {
     "\ncut A B until 3",
     "\nlose 1 from 2 until 3",
     "\nstop 1",
+    "\npatience 1",
   )
   text = "members A B C D{line}"
   expect complaint(text) == "none"

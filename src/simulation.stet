@@ -67,9 +67,6 @@ pub type Simulation {
 
   claim every appointment in @agenda.items() { @is_genuine_input(appointment.input) }
 
-  // The plant's results all go to the head.
-  claim every appointment in @agenda.items() { is_addressed(appointment.member, appointment.input) }
-
   // Each result that it lists as committed is in a member's ledger, and is listed once.
   claim every number, listed in @committed {
     @holds(Entry { number, result: listed }) and @numbers.get(listed.serial) == number
@@ -140,21 +137,32 @@ pub fn Simulation.new(script: Script, seed: Int) -> Simulation {
   var simulation = Simulation {
     script,
     network: Network(delay, script.outages, seed),
-    members: List.filled_by(count, member => Member(signing.issue_key(member), count, delay.most)),
+    members: List.filled_by(
+      count,
+      member => Member(signing.issue_key(member), count, delay.most, script.patience),
+    ),
     liars: List.filled_by(count, member => Liar(signing.issue_key(member), script.faults)),
     chain: Chain(count),
     quiet_since: script.last_change(),
+  }
+
+  recipients: List<MemberId> = if script.patience is none {
+    [first_head]
+  } else {
+    List.filled_by(count, id => MemberId(id))
   }
 
   for serial, submission in script.submissions.sorted_by(submission => submission.tick) {
     invariant identical(simulation.script, script)
       and every entry: Entry { not simulation.holds(entry) }
 
-    simulation.schedule(
-      submission.tick,
-      first_head,
-      :submission(plant.record(serial, submission.text)),
-    )
+    submitted = plant.record(serial, submission.text)
+    for member in recipients {
+      invariant identical(simulation.script, script)
+        and every entry: Entry { not simulation.holds(entry) }
+
+      simulation.schedule(submission.tick, member, :submission(submitted))
+    }
   }
 
   simulation
@@ -201,7 +209,7 @@ fn is_earlier(a: Appointment, b: Appointment) -> Bool {
 }
 
 fn Simulation.schedule(edit self, tick: Ticks, member: MemberId, take input: Input) {
-  proved require @is_genuine_input(input), is_addressed(member, input)
+  proved require @is_genuine_input(input)
   claim identical(self, Simulation {
     ..old self,
     agenda: @agenda,
@@ -243,8 +251,7 @@ fn Simulation.next_resend_to_play(self, head: MemberId) -> Ticks? {
 
 // Returns what a member does with an input, once its faults have had their say.
 fn Simulation.attend(edit self, appointment: Appointment) -> List<Action> {
-  proved require @is_genuine_input(appointment.input),
-    is_addressed(appointment.member, appointment.input)
+  proved require @is_genuine_input(appointment.input)
   claim @sends_genuine(result) and reports_step(result, appointment.member, old self, self)
 
   member = appointment.member
@@ -296,7 +303,7 @@ fn Simulation.attend(edit self, appointment: Appointment) -> List<Action> {
 }
 
 fn Simulation.deliver(edit self, member: MemberId, input: Input) -> List<Action> {
-  proved require @is_genuine_input(input), is_addressed(member, input)
+  proved require @is_genuine_input(input)
   claim @sends_genuine(result) and reports_step(result, member, old self, self)
   claim every signed: Endorsement {
     if (old self).is_genuine(signed) { @is_genuine(signed) }
@@ -427,10 +434,6 @@ pub spec fn Simulation.holds(self, entry: Entry) -> Bool {
 spec fn Simulation.sound_endorser(self, member: Int) -> Endorser? {
   if @script.is_faulty(member) { return none }
   (try @members.get(member)).endorser()
-}
-
-spec fn is_addressed(member: MemberId, input: Input) -> Bool {
-  member == first_head or input is not :submission(_)
 }
 
 // True if the entry is among the committed results that get printed, or a conflict has ended the

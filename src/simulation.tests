@@ -378,3 +378,10 @@ test "the audit notices two results under one number" {
   expect simulation.conflict is none and simulation.audit(entry(1, 2))
   expect simulation.conflict == Conflict { earlier: entry(1, 1), later: entry(1, 2) }
 }
+
+test "with patience, a result that's passed under another number doesn't commit" {
+  renumbering = "{members(4)}fault m0 renumber until 1\nsubmit 0 a\n"
+  expect outcome_of(renumbering).heights == [0, 0, 0, 0]
+  expect outcome_of("{renumbering}patience 50\nstop 5").texts == []
+  expect outcome_of("{renumbering}patience 50").heights == [1, 1, 1, 1]
+}
