@@ -151,7 +151,13 @@ fn Follower.take_result(edit self, from: MemberId, parcel: Parcel) -> List<Actio
   proof answer.lists_endorsers(tally, @chain.active[..position + 1])
   successor = @chain.successor(@key.owner) else return @acknowledge(tally, [])
   timeout = answer.timeout(@chain.active.size - 1 - position, @max_delay)
-  endorsed = Parcel { announced: parcel.announced, entry, endorsements: tally.endorsements() }
+  endorsed = Parcel {
+    term: parcel.term,
+    announced: parcel.announced,
+    entry,
+    endorsements: tally.endorsements(),
+  }
+
   @waiting = tally
   [:send(successor, :pass(endorsed)), :set_timer(:answer(@chain.epoch, entry.number), timeout)]
 }

@@ -11,10 +11,12 @@ import ./message {
 }
 import ./plant { TestResult }
 import ./signing { Key, MemberId }
+import ./term { Term }
 
 pub type Head {
   key: Key,
   max_delay: MaxDelay,
+  term: Term,
   pub readonly chain: Chain,
   pub readonly ledger: Ledger,
   pub readonly endorser: Endorser,
@@ -50,14 +52,20 @@ pub type Head {
   }
 
 // A head that remembers results which it doesn't hold has to be started, by `take_over`.
-pub fn Head.new(key: Key, chain: Chain, max_delay: MaxDelay, take memory: Memory) -> Head {
+pub fn Head.new(
+  key: Key,
+  term: Term,
+  chain: Chain,
+  max_delay: MaxDelay,
+  take memory: Memory,
+) -> Head {
   require key.owner == chain.head(), memory.ledger.member_count == chain.member_count()
   claim result.chain == chain and identical(result.memory(), old memory)
   claim result.id() == key.owner and result.current is none
 
   Memory { results, ledger, endorser } = take memory
   confirmed = List<Size>.filled(chain.member_count(), 0)
-  Head { key, max_delay, chain, ledger, endorser, results, confirmed }
+  Head { key, max_delay, term, chain, ledger, endorser, results, confirmed }
 }
 
 pub fn Head.memory(take self) -> Memory {
@@ -181,7 +189,7 @@ fn Head.send_down(edit self, take tally: Tally) -> List<Action> {
   own = @endorser.endorse(@key, entry) else panic("the head gives each result one number")
   tally.add([own])
   @current = tally
-  parcel = Parcel { announced: @key.sign(@chain), entry, endorsements: [own] }
+  parcel = Parcel { term: @term, announced: @key.sign(@chain), entry, endorsements: [own] }
   timer = Timer.answer(@chain.epoch, entry.number)
   [:send(@chain.active[1], :pass(parcel)), :set_timer(timer, @timeout())]
 }
@@ -291,6 +299,7 @@ fn Head.share(self, member: MemberId, number: Int) -> Action {
   tally = @ledger.committed.get(number) else panic("the head shares only what it has committed")
   announced = @key.sign(@chain)
   :send(member, :follow(Parcel {
+    term: @term,
     announced,
     entry: tally.entry,
     endorsements: tally.endorsements(),

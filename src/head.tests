@@ -1,10 +1,12 @@
 // These use four members, so the first chain is 0 1 2, and the spare is 3.
-import ./helpers { accuse, acknowledged_by, answer_timer, certified, endorsed_by, entry, parcel }
+import ./helpers {
+  accuse, acknowledged_by, answer_timer, certified, endorsed_by, entry, nth_term, parcel,
+}
 import ./signing
 
 // A head with one result under way, and another in its queue.
 fn busy_head() -> Head {
-  var head = Head(signing.issue_key(0), Chain(4), 1, Memory(4))
+  var head = Head(signing.issue_key(0), Term.first(), Chain(4), 1, Memory(4))
   expect head.submit(entry(1, 1).result)
     == [:send(1, :pass(parcel(Chain(4), entry(1, 1), [0]))), :set_timer(answer_timer(1, 1), 6)]
   expect head.submit(entry(2, 2).result) == []
@@ -98,7 +100,7 @@ test "a new head sends down just the results that it doesn't hold, under their o
   expect memory.ledger.commit(certified(entry(1, 1)))
     and memory.ledger.commit(certified(entry(3, 3)))
   chain = Chain(4, 2)
-  var head = Head(signing.issue_key(1), chain, 1, memory)
+  var head = Head(signing.issue_key(1), nth_term(2), chain, 1, memory)
   second = entry(2, 2)
   expect head.take_over() == [
     :set_timer(:resend, 6),
@@ -145,7 +147,8 @@ fn Head.endorsers(self) -> List<MemberId> {
 }
 
 test "no two liars among seven can hold a result up for more than members * (spares + 1) chains" {
-  var head = Head(signing.issue_key(0), Chain(7), 1, Memory(7)), known = Map<Text, Int>()
+  var head = Head(signing.issue_key(0), Term.first(), Chain(7), 1, Memory(7))
+  var known = Map<Text, Int>()
   _ = head.submit(entry(1, 1).result)
   liars = [MemberId(each(1..7)), MemberId(each(1..7))]
   expect longest_holdup(head, liars, edit known, 21) <= 21

@@ -4,6 +4,7 @@ import ./ledger { Endorsement, Entry, Tally }
 import ./message { Acknowledgment, Parcel, Receipt, Timer }
 import ./plant
 import ./signing { MemberId }
+import ./term { Ballot, BallotBox, Term, Vote }
 
 pub fn entry(number: Int, serial: Size) -> Entry {
   Entry { number, result: plant.record(serial, "washer {serial} pass") }
@@ -44,8 +45,24 @@ pub fn answer_timer(step: Int, number: Int, term: Int = 1) -> Timer {
   :answer(Epoch { term, step }, number)
 }
 
+pub fn vote(voter: MemberId, term: Int = 1, number: Int = 1) -> Vote {
+  signing.issue_key(voter).sign(Ballot { term, number })
+}
+
+// The first members have voted for it, over the first result.
+pub fn nth_term(number: Int, member_count: Size = 4) -> Term {
+  if number == 1 { return Term.first() }
+  var box = BallotBox(member_count)
+  for voter in 0..member_count {
+    if box.add(vote(voter, term: number - 1)) is some(begun) { return begun }
+  }
+
+  panic("all the members are enough")
+}
+
 pub fn parcel(announced: Chain, carried: Entry, endorsers: [MemberId]) -> Parcel {
   Parcel {
+    term: nth_term(announced.epoch.term, announced.member_count()),
     announced: signing.issue_key(announced.head()).sign(announced),
     entry: carried,
     endorsements: endorsed_by(endorsers, carried),

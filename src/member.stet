@@ -11,6 +11,7 @@ import ./message {
 }
 import ./plant { TestResult }
 import ./signing { Key, MemberId }
+import ./term { Term }
 
 type Role = head(Head) | follower(Follower)
 
@@ -41,7 +42,7 @@ pub fn Member.new(
 
   first = Chain(member_count)
   role: Role = if key.owner == first.head() {
-    :head(Head(key, first, max_delay, Memory(member_count)))
+    :head(Head(key, Term.first(), first, max_delay, Memory(member_count)))
   } else {
     :follower(Follower(key, first, max_delay, Memory(member_count)))
   }

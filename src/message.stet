@@ -3,6 +3,7 @@
 import ./chain { Accusation, Chain, Dismissal, Epoch, accuses_successor, is_rearrangement }
 import ./ledger { Endorsement, Entry, Ledger, Tally }
 import ./signing { MemberId, Signed }
+import ./term { Term }
 
 pub type Ticks = Int
 
@@ -11,8 +12,13 @@ pub data Receipt { epoch: Epoch, entry: Entry }
 
 pub type Acknowledgment = Signed<Receipt>
 
-// An entry with its endorsements, and the chain as the head last announced it.
-pub data Parcel { announced: Signed<Chain>, entry: Entry, endorsements: List<Endorsement> }
+// An entry with its endorsements, the head's term, and the chain as the head last announced it.
+pub data Parcel {
+  term: Term,
+  announced: Signed<Chain>,
+  entry: Entry,
+  endorsements: List<Endorsement>,
+}
 
 // Any of these may come from a liar, so its receiver checks every part.
 pub type Message =
