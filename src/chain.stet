@@ -37,8 +37,10 @@ pub type Accusation = Signed<Charge>
 
 pub type Dismissal = other_chain | not_its_successor
 
-// The first chain of a term. The members head terms in turn, and follow the head in their own
-// order.
+// The members head terms in turn.
+pub fn head_of(term: Int, member_count: Size) -> MemberId { (term - 1) % member_count }
+
+// The first chain of a term has the members in their own order, turned to begin at its head.
 pub fn Chain.new(member_count: Size, term: Int = 1) -> Chain {
   require member_count >= min_members, term >= 1
   claim result.epoch == Epoch { term, step: 1 } and result.member_count() == member_count
@@ -46,7 +48,7 @@ pub fn Chain.new(member_count: Size, term: Int = 1) -> Chain {
   claim result.active + result.spares
     == range_list(result.head(), member_count) + range_list(0, result.head())
 
-  head = (term - 1) % member_count
+  head = head_of(term, member_count)
   members = List.filled_by(member_count, member => MemberId(member))
   turned = members[head..] + members[..head]
   length = quorum(member_count)

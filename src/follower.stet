@@ -76,7 +76,7 @@ pub fn Follower.receive(edit self, from: MemberId, message: Message) -> List<Act
     :accuse(accusation, endorsements) =>
       answers_accusation(result, accusation, endorsements, old self, self)
     :follow(parcel) => answers_follow(result, from, parcel, old self, self)
-    :confirm(_) => result.is_empty() and identical(self, old self)
+    :confirm(_) | :vote(_) => result.is_empty() and identical(self, old self)
   }
 
   // No message makes it accuse anyone itself.
@@ -90,7 +90,7 @@ pub fn Follower.receive(edit self, from: MemberId, message: Message) -> List<Act
       @take_acknowledgments(endorsements, acknowledgments)
     :accuse(accusation, endorsements) => @relay_accusation(accusation, endorsements)
     :follow(parcel) => @follow(from, parcel)
-    :confirm(_) => []
+    :confirm(_) | :vote(_) => []
   }
 }
 

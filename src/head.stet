@@ -133,7 +133,7 @@ pub fn Head.receive(edit self, from: MemberId, message: Message) -> List<Action>
       @take_acknowledgments(endorsements, acknowledgments)
     :accuse(accusation, endorsements) => @take_accusation(accusation, endorsements)
     :confirm(height) => @take_confirmation(from, height)
-    :pass(_) | :follow(_) => []
+    :pass(_) | :follow(_) | :vote(_) => []
   }
 }
 
@@ -157,6 +157,7 @@ pub fn Head.time_out(edit self, timer: Timer) -> List<Action> {
   match timer {
     :answer(epoch, number) => @accuse_successor(epoch, number)
     :resend => @resend()
+    :patience(_) => []
   }
 }
 

@@ -1,4 +1,5 @@
-// One member, which is either the head or a follower.
+// One member, which is the head or a follower by turns. If it has patience, it also waits for each
+// result, votes against a head that lets one wait, and moves from term to term.
 import ./answer { MaxDelay }
 import ./chain { Chain }
 import ./endorser { Endorser, has_endorsed, remembers }
@@ -7,18 +8,29 @@ import ./head { Head }
 import ./ledger { Endorsement, Ledger, keeps_results }
 import ./memory { Memory }
 import ./message {
-  Action, Message, Timer, endorsements_in, reports_commits, reports_rearrangements, sends,
+  Action, Message, Parcel, Timer, endorsements_in, reports_commits, reports_rearrangements, sends,
 }
 import ./plant { TestResult }
 import ./signing { Key, MemberId }
-import ./term { Term }
+import ./term { Ballot, BallotBox, Term, Vote }
 
 type Role = head(Head) | follower(Follower)
 
 // How many ticks a member waits for a result.
 pub type Patience = u32 where it >= 1
 
-pub type Member { key: Key, patience: Patience?, role: Role }
+// A member's wait starts afresh whenever any of this changes.
+data Progress { term: Int, commits: Size, awaited: Int? }
+
+pub type Member {
+  key: Key,
+  max_delay: MaxDelay,
+  patience: Patience?,
+  pub readonly term: Term = Term.first(),
+  role: Role,
+  ballots: BallotBox,
+  wait: Int = 0,  // Counts its waits, so that it can tell the latest timer from the others.
+}
   claim match @role {
     :head(head) => head.id() == @key.owner
     :follower(follower) => follower.id() == @key.owner
@@ -40,27 +52,24 @@ pub fn Member.new(
   claim result.ledger().committed.is_empty()
     and every signed: Endorsement { not result.has(signed) }
 
-  first = Chain(member_count)
-  role: Role = if key.owner == first.head() {
-    :head(Head(key, Term.first(), first, max_delay, Memory(member_count)))
-  } else {
-    :follower(Follower(key, first, max_delay, Memory(member_count)))
-  }
-
-  Member { key, patience, role }
+  role = Role(key, Term.first(), max_delay, Memory(member_count))
+  Member { key, max_delay, patience, role, ballots: BallotBox(member_count) }
 }
 
-// The plant submits each result once.
+// The plant submits each result once, in order.
 pub fn Member.submit(edit self, take submitted: TestResult) -> List<Action> {
   claim acts_truly(result, [], old self, self)
 
-  match edit @role {
+  before = @progress()
+  actions: List<Action> = match edit @role {
     :head(head) => head.submit(submitted)
     :follower(follower) => {
       follower.submit(submitted)
       []
     }
   }
+
+  @wait_afresh(before, actions)
 }
 
 // The network vouches for `from`.
@@ -68,23 +77,116 @@ pub fn Member.receive(edit self, from: MemberId, message: Message) -> List<Actio
   require from < @ledger().member_count
   claim acts_truly(result, endorsements_in(message), old self, self)
 
-  if message is :pass(parcel) | :follow(parcel) and @patience is not none {
-    if not parcel.entry.is_in_place() { return [] }
+  if @patience is none { return @play_role(from, message) }
+  before = @progress()
+  actions = match message {
+    :pass(parcel) | :follow(parcel) => @take_parcel(from, parcel, message)
+    :acknowledge(_, _) | :accuse(_, _) | :confirm(_) => @play_role(from, message)
+    :vote(vote) => @count(vote)
   }
 
+  @wait_afresh(before, actions)
+}
+
+pub fn Member.time_out(edit self, timer: Timer) -> List<Action> {
+  claim acts_truly(result, [], old self, self)
+
+  if @due_vote(timer) is some(number) { return @cast(number) + @start_wait() }
+  before = @progress()
+  actions = match edit @role {
+    :head(head) => head.time_out(timer)
+    :follower(follower) => follower.time_out(timer)
+  }
+
+  @wait_afresh(before, actions)
+}
+
+// The number of the result that it votes over when this timer runs out, if any.
+pub fn Member.due_vote(self, timer: Timer) -> Int? {
+  if timer == :patience(@wait) { @awaited() } else { none }
+}
+
+// The number of the first result that it has been handed and doesn't hold.
+fn Member.awaited(self) -> Int? {
+  handed = match @role {
+    :head(head) => head.results.size
+    :follower(follower) => follower.results.size
+  }
+
+  if @ledger().height < handed { @ledger().height + 1 } else { none }
+}
+
+fn Member.progress(self) -> Progress {
+  Progress { term: @term.number, commits: @ledger().committed.size, awaited: @awaited() }
+}
+
+// Adds a new timer to a step's actions, if the member has got anywhere in that step.
+fn Member.wait_afresh(edit self, before: Progress, take actions: List<Action>) -> List<Action> {
+  if @progress() != before { actions.append(@start_wait()) }
+  actions
+}
+
+fn Member.start_wait(edit self) -> List<Action> {
+  patience = @patience else return []
+  @wait += 1
+  if @awaited() is none { [] } else { [:set_timer(:patience(@wait), patience)] }
+}
+
+fn Member.cast(edit self, number: Int) -> List<Action> {
+  vote = @key.sign(Ballot { term: @term.number, number })
+  var actions = List<Action>()
+  for other in 0..@ballots.member_count {
+    if other != @key.owner { actions.push(:send(other, :vote(vote))) }
+  }
+
+  actions + @count(vote)
+}
+
+fn Member.count(edit self, vote: Vote) -> List<Action> {
+  if vote.statement.term < @term.number or vote.signer >= @ballots.member_count { return [] }
+  @enter(@ballots.add(vote) else return [])
+}
+
+// Moves to the term, if it's a later one, and takes up its role in the first chain.
+fn Member.enter(edit self, term: Term) -> List<Action> {
+  if term.number <= @term.number or term.poll?.member_count != @ballots.member_count { return [] }
+  @term = term
+  @ballots.open(term.number)
+  @role = @role.changed(@key, term, @max_delay)
+  var actions: List<Action> = [:report(:entered(term, @chain()))]
+  if edit @role is :head(head) { actions.append(head.take_over()) }
+  actions
+}
+
+fn Member.take_parcel(edit self, from: MemberId, parcel: Parcel, message: Message) -> List<Action> {
+  var actions = @enter(parcel.term)
+  if parcel.entry.is_in_place() { actions.append(@play_role(from, message)) }
+  actions
+}
+
+fn Member.play_role(edit self, from: MemberId, message: Message) -> List<Action> {
   match edit @role {
     :head(head) => head.receive(from, message)
     :follower(follower) => follower.receive(from, message)
   }
 }
 
-pub fn Member.time_out(edit self, timer: Timer) -> List<Action> {
-  claim acts_truly(result, [], old self, self)
-
-  match edit @role {
-    :head(head) => head.time_out(timer)
-    :follower(follower) => follower.time_out(timer)
+fn Role.new(key: Key, term: Term, max_delay: MaxDelay, take memory: Memory) -> Role {
+  first = Chain(memory.ledger.member_count, term.number)
+  if key.owner == first.head() {
+    :head(Head(key, term, first, max_delay, memory))
+  } else {
+    :follower(Follower(key, first, max_delay, memory))
   }
+}
+
+fn Role.changed(take self, key: Key, term: Term, max_delay: MaxDelay) -> Role {
+  memory = match take self {
+    :head(head) => head.memory()
+    :follower(follower) => follower.memory()
+  }
+
+  Role(key, term, max_delay, memory)
 }
 
 pub fn Member.is_head(self) -> Bool { @role is :head(_) }

@@ -3,7 +3,7 @@
 import ./chain { Accusation, Chain, Dismissal, Epoch, accuses_successor, is_rearrangement }
 import ./ledger { Endorsement, Entry, Ledger, Tally }
 import ./signing { MemberId, Signed }
-import ./term { Term }
+import ./term { Term, Vote }
 
 pub type Ticks = Int
 
@@ -32,11 +32,17 @@ pub type Message =
   | follow(Parcel)
   // Tells the head that the sender has every result up to this number.
   | confirm(height: Size)
+  // Goes to all the others from a member that has waited too long for a result.
+  | vote(Vote)
 
 // Timers are never canceled. A member ignores one that it no longer needs.
-pub type Timer = answer(epoch: Epoch, number: Int) | resend
+pub type Timer = answer(epoch: Epoch, number: Int) | resend | patience(wait: Int)
 
-pub type Event = committed(Tally) | rearranged(Accusation, Chain) | dismissed(Accusation, Dismissal)
+pub type Event =
+  | committed(Tally)
+  | rearranged(Accusation, Chain)
+  | dismissed(Accusation, Dismissal)
+  | entered(Term, first: Chain)
 
 pub type Action = send(to: MemberId, Message) | set_timer(Timer, after: Ticks) | report(Event)
 
@@ -75,7 +81,7 @@ pub spec fn endorsements_in(message: Message) -> [Endorsement] {
   match message {
     :pass(parcel) | :follow(parcel) => parcel.endorsements
     :acknowledge(endorsements, _) | :accuse(_, endorsements) => endorsements
-    :confirm(_) => []
+    :confirm(_) | :vote(_) => []
   }
 }
 

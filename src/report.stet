@@ -1,10 +1,11 @@
 // Puts a run into words.
-import ./chain { Accusation, Chain, Epoch }
+import ./chain { Accusation, Chain, Epoch, head_of }
 import ./ledger { Endorsement, Entry }
 import ./message { Event, Message }
 import ./script { Script }
 import ./signing { MemberId }
 import ./simulation { Observation, Simulation }
+import ./term { Ballot }
 
 pub data Report { script: read Script, shows_messages: Bool }
 
@@ -58,7 +59,9 @@ fn Report.verdict(self, simulation: Simulation) -> Text {
   results =
     "{simulation.committed.size.with_commas()} of {total.with_noun("result", "results")} committed"
   rearrangements = simulation.rearrangements.with_noun("rearrangement", "rearrangements")
-  "{verdict}: {results}, {rearrangements}."
+  if @script.patience is none { return "{verdict}: {results}, {rearrangements}." }
+  heads = (simulation.chain.epoch.term - 1).with_noun("head", "heads")
+  "{verdict}: {results}, {rearrangements}, {heads} voted out."
 }
 
 fn quoted(entry: Entry) -> Text { "#{entry.number} \"{entry.result.text.value}\"" }
@@ -86,6 +89,10 @@ fn Report.event(self, who: Str, event: Event) -> Text {
 
       "{@accusation(accusation)}, and {who} dismisses it: {why}"
     }
+    :entered(term, first) => {
+      poll = term.poll else panic("nobody enters the first term")
+      "{@names(poll.votes.keys().sorted())} vote out {@ballot(poll.ballot)}, so {@chain(first)}"
+    }
   }
 }
 
@@ -97,7 +104,12 @@ fn Report.message(self, message: Message) -> Text {
     :accuse(accusation, _) => @accusation(accusation)
     :follow(parcel) => "follow #{parcel.entry.number}"
     :confirm(height) => "confirm up to #{height}"
+    :vote(vote) => "vote in term {vote.statement.term} against {@ballot(vote.statement)}"
   }
+}
+
+fn Report.ballot(self, ballot: Ballot) -> Text {
+  "{@name(head_of(ballot.term, @script.names.size))} over #{ballot.number}"
 }
 
 fn Report.accusation(self, accusation: Accusation) -> Text {

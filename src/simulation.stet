@@ -11,7 +11,8 @@ import ./plant { TestResult }
 import ./script { Script }
 import ./signing { MemberId }
 
-// Something that a member did. Only the first member to commit a result is seen to.
+// Something that a member did. Only the first member to commit a result, or to enter a term, is
+// seen to.
 pub data Observation { tick: Ticks, member: MemberId, deed: Deed }
 
 // A message with no arrival is lost.
@@ -31,7 +32,7 @@ pub type Simulation {
   network: Network,
   members: List<Member>,  // By MemberId.
   liars: List<Liar>,      // By MemberId.
-  // The latest chain, and how many rearrangements there have been.
+  // The latest term's last chain, and the number of rearrangements in all terms.
   pub readonly chain: Chain,
   pub readonly rearrangements: Int = 0,
   agenda: Heap<Appointment> = Heap(),
@@ -41,10 +42,11 @@ pub type Simulation {
   pub readonly committed: Map<Int, TestResult> = Map(),
   numbers: Map<Size, Int> = Map(),
   pub readonly conflict: Conflict? = none,
-  // When a member last committed a result, or when the script makes its last change if that's
-  // later.
+  // When a member last committed a result or a term last began, or when the script makes its last
+  // change if that's later.
   quiet_since: Ticks,
   quiet_rearrangements: Int = 0,
+  quiet_terms: Int = 0,  // Since the last commit.
   // How many more times the head resends in vain, for a trace to show, before that's skipped.
   futile_resends_left: Size = 100,
 }
@@ -226,12 +228,18 @@ fn Simulation.schedule(edit self, tick: Ticks, member: MemberId, take input: Inp
 fn Simulation.should_stop(self, tick: Ticks) -> Bool {
   if @script.stop is some(stop) { return tick > stop }
   limit = 2 * @chain.member_count() * (@chain.spares.size + 1)
-  @quiet_rearrangements >= limit or (tick - @quiet_since) / @head_timeout() > limit
+  quiet = tick - @quiet_since
+  is_stuck = @quiet_rearrangements >= limit or quiet / @head_timeout() > limit
+  patience = @script.patience else return is_stuck
+
+  // Each member has had two terms, or could have.
+  terms = 2 * @chain.member_count()
+  @quiet_terms >= terms or (is_stuck and quiet / (Int(patience) + @max_delay()) > terms)
 }
 
-fn Simulation.head_timeout(self) -> Ticks {
-  answer.timeout(@chain.active.size - 1, (@script.delay else Delay {}).most)
-}
+fn Simulation.max_delay(self) -> u32 { (@script.delay else Delay {}).most }
+
+fn Simulation.head_timeout(self) -> Ticks { answer.timeout(@chain.active.size - 1, @max_delay()) }
 
 // True if some members are behind, and none of them can hear the head.
 fn Simulation.is_resend_futile(self, head: MemberId) -> Bool {
@@ -259,6 +267,12 @@ fn Simulation.attend(edit self, appointment: Appointment) -> List<Action> {
 
   // Otherwise the head would go on for ever, for a member that will never confirm.
   if input is :timer(:resend) and @is_finished() { return [] }
+
+  // Nor does the run wait for such a member's votes. But a head needs the answers, or it would go
+  // on rearranging for a result that has committed.
+  if input is :timer(:patience(_)) and not @members[member].is_head() and @is_finished() {
+    return []
+  }
 
   // A crashed member misses its messages, but its timers and the plant's results wait for it.
   if @liars[member].crash(@now) is some(window) {
@@ -329,11 +343,10 @@ fn Simulation.perform(edit self, member: MemberId, action: Action) -> Observatio
     from == member and not (old self).liars[member].is_crashed(departure)
   }
 
-  // Every report is seen as it was made, and as this member's, apart from a commit that has been
-  // seen before.
+  // Every report is seen as it was made, and as this member's, apart from a commit or a term that
+  // has been seen before.
   claim match action {
-    :report(event) => if event is :committed(tally)
-        and (old @committed).get(tally.entry.number) == tally.entry.result {
+    :report(event) => if (old self).has_seen(event) {
       result is none
     } else {
       result == Observation { tick: old @now, member, deed: :reported(event) }
@@ -367,15 +380,25 @@ fn Simulation.note(edit self, event: Event) -> Bool {
 
   match event {
     :committed(tally) => {
-      if @now >= @quiet_since { (@quiet_since, @quiet_rearrangements) = (@now, 0) }
+      if @now >= @quiet_since {
+        (@quiet_since, @quiet_rearrangements, @quiet_terms) = (@now, 0, 0)
+      }
+
       return @audit(tally.entry)
     }
     :rearranged(_, chain) => {
-      @chain = chain
+      if chain.epoch.term == @chain.epoch.term { @chain = chain }
       @rearrangements += 1
       if @now > @quiet_since { @quiet_rearrangements += 1 }
     }
     :dismissed(_, _) => {}
+    :entered(_, first) => {
+      if first.epoch.term <= @chain.epoch.term { return false }
+      @chain = first
+      if @now > @quiet_since {
+        (@quiet_since, @quiet_rearrangements, @quiet_terms) = (@now, 0, @quiet_terms + 1)
+      }
+    }
   }
 
   true
@@ -445,6 +468,14 @@ spec fn Simulation.lists(self, entry: Entry) -> Bool {
 pub spec fn Simulation.lists_every_commit(self) -> Bool {
   every entry: Entry {
     if @holds(entry) { @lists(entry) }
+  }
+}
+
+spec fn Simulation.has_seen(self, event: Event) -> Bool {
+  match event {
+    :committed(tally) => @committed.get(tally.entry.number) == tally.entry.result
+    :entered(_, first) => first.epoch.term <= @chain.epoch.term
+    :rearranged(_, _) | :dismissed(_, _) => false
   }
 }
 
