@@ -5,8 +5,8 @@ import ./endorser { Endorser, has_endorsed, has_endorsed_rival, remembers }
 import ./ledger { Endorsement, Entry, Ledger, Tally, keeps_results }
 import ./memory { Memory }
 import ./message {
-  Acknowledgment, Action, Message, Parcel, Receipt, Timer, dismisses_fairly, endorsements_in, sends,
-  reports_commits,
+  Acknowledgment, Action, Message, Parcel, Receipt, Timer, commit_all, dismisses_fairly,
+  endorsements_of, endorsements_in, sends, reports_commits,
 }
 import ./plant { TestResult }
 import ./signing { Key, MemberId, Signed }
@@ -50,6 +50,14 @@ pub fn Follower.memory(take self) -> Memory {
 // It keeps the plant's results in case it becomes the head.
 pub fn Follower.submit(edit self, take submitted: TestResult) { @results.push(submitted) }
 
+// Commits what other members have.
+pub fn Follower.catch_up(edit self, tallies: [Tally]) -> List<Action> {
+  claim reports_truly(result, old self, self)
+  claim signs_truly(result, endorsements_of(tallies), old self, self)
+
+  commit_all(edit @ledger, tallies)
+}
+
 // The network vouches for `from`.
 pub fn Follower.receive(edit self, from: MemberId, message: Message) -> List<Action> {
   // No message can crash it. The exceptions take billions of members or of results.
@@ -76,7 +84,7 @@ pub fn Follower.receive(edit self, from: MemberId, message: Message) -> List<Act
     :accuse(accusation, endorsements) =>
       answers_accusation(result, accusation, endorsements, old self, self)
     :follow(parcel) => answers_follow(result, from, parcel, old self, self)
-    :confirm(_) | :vote(_) => result.is_empty() and identical(self, old self)
+    :confirm(_) | :vote(_) | :catch_up(_, _) => result.is_empty() and identical(self, old self)
   }
 
   // No message makes it accuse anyone itself.
@@ -90,7 +98,7 @@ pub fn Follower.receive(edit self, from: MemberId, message: Message) -> List<Act
       @take_acknowledgments(endorsements, acknowledgments)
     :accuse(accusation, endorsements) => @relay_accusation(accusation, endorsements)
     :follow(parcel) => @follow(from, parcel)
-    :confirm(_) | :vote(_) => []
+    :confirm(_) | :vote(_) | :catch_up(_, _) => []
   }
 }
 

@@ -6,8 +6,8 @@ import ./endorser { Endorser, has_endorsed, remembers }
 import ./ledger { Endorsement, Entry, Ledger, Tally, has_over_two_thirds, keeps_results }
 import ./memory { Memory }
 import ./message {
-  Acknowledgment, Action, Message, Parcel, Ticks, Timer, dismisses_fairly, endorsements_in, sends,
-  reports_commits, reports_rearrangements,
+  Acknowledgment, Action, Message, Parcel, Ticks, Timer, commit_all, dismisses_fairly,
+  endorsements_of, endorsements_in, sends, reports_commits, reports_rearrangements,
 }
 import ./plant { TestResult }
 import ./signing { Key, MemberId }
@@ -51,7 +51,7 @@ pub type Head {
     if old @current is some(tally) { @current?.entry == tally.entry or @ledger.holds(tally.entry) }
   }
 
-// A head that remembers results which it doesn't hold has to be started, by `take_over`.
+// A head that remembers results which it doesn't hold has to be started, by `catch_up`.
 pub fn Head.new(
   key: Key,
   term: Term,
@@ -72,12 +72,20 @@ pub fn Head.memory(take self) -> Memory {
   Memory { results: take @results, ledger: take @ledger, endorser: take @endorser }
 }
 
-// Sends down the first result that it doesn't hold. It doesn't know yet who has the others.
-pub fn Head.take_over(edit self) -> List<Action> {
-  claim is_quiet(result, old self, self) and signs_truly(result, [], old self, self)
+// Commits what other members have, and sends down the first result that it still doesn't hold.
+pub fn Head.catch_up(edit self, tallies: [Tally]) -> List<Action> {
+  claim reports_truly(result, old self, self) and identical(@chain, old @chain)
+  claim signs_truly(result, endorsements_of(tallies), old self, self)
   claim @is_working() and moves_on(result, old self, self)
 
-  var actions = @plan_resend()
+  next = @ledger.height + 1
+  var actions = commit_all(edit @ledger, tallies)
+  if @ledger.height >= next {
+    @current = none
+    actions.append(@share_with_all(next))
+  }
+
+  actions.append(@plan_resend())
   if @current is none { actions.append(@start_next()) }
   actions
 }
@@ -133,7 +141,7 @@ pub fn Head.receive(edit self, from: MemberId, message: Message) -> List<Action>
       @take_acknowledgments(endorsements, acknowledgments)
     :accuse(accusation, endorsements) => @take_accusation(accusation, endorsements)
     :confirm(height) => @take_confirmation(from, height)
-    :pass(_) | :follow(_) | :vote(_) => []
+    :pass(_) | :follow(_) | :vote(_) | :catch_up(_, _) => []
   }
 }
 
@@ -256,7 +264,7 @@ fn Head.commit_or_retry(edit self, take tally: Tally) -> List<Action> {
   if not @ledger.commit(tally) { return @send_down(tally) }
   @current = none
   var actions: List<Action> = [:report(:committed(tally))]
-  for member in @members_behind() { actions.push(@share(member, tally.entry.number)) }
+  actions.append(@share_with_all(tally.entry.number))
   actions.append(@plan_resend())
   actions.append(@start_next())
   actions
@@ -290,6 +298,12 @@ fn Head.plan_resend(edit self) -> List<Action> {
 
 pub fn Head.members_behind(self) -> List<MemberId> {
   (@chain.active[1..] + @chain.spares).filter(member => @confirmed[member] < @ledger.height)
+}
+
+fn Head.share_with_all(self, number: Int) -> List<Action> {
+  proved require @ledger.committed.has(number)
+
+  @members_behind().map(member => @share(member, number))
 }
 
 fn Head.share(self, member: MemberId, number: Int) -> Action {

@@ -102,7 +102,7 @@ test "a new head sends down just the results that it doesn't hold, under their o
   chain = Chain(4, 2)
   var head = Head(signing.issue_key(1), nth_term(2), chain, 1, memory)
   second = entry(2, 2)
-  expect head.take_over() == [
+  expect head.catch_up([]) == [
     :set_timer(:resend, 6),
     :send(2, :pass(parcel(chain, second, [1]))),
     :set_timer(answer_timer(1, 2, term: 2), 6),
@@ -111,6 +111,16 @@ test "a new head sends down just the results that it doesn't hold, under their o
     2,
     :acknowledge(endorsed_by([1, 2, 3], second), acknowledged_by([3, 2], second, term: 2)),
   ).has(:send(2, :pass(parcel(chain, entry(4, 4), [1]))))
+}
+
+test "a head that's told that its result has committed passes that on, and starts the next" {
+  var head = Head(signing.issue_key(0), Term.first(), Chain(4), 1, Memory(4))
+  for serial in 0..4 { _ = head.submit(entry(1, serial).result) }
+  expect head.catch_up([certified(entry(2, 1))]) == [:report(:committed(certified(entry(2, 1))))]
+  actions = head.catch_up([certified(entry(1, 0))])
+  expect actions.has(:send(3, :follow(parcel(Chain(4), entry(1, 0), [0, 1, 2]))))
+  expect actions.has(:send(1, :pass(parcel(Chain(4), entry(3, 2), [0]))))
+  expect head.time_out(answer_timer(1, 1)) == []
 }
 
 // Plays every way in which the liars can spoil the head's chains while the network is timely, and

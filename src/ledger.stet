@@ -72,6 +72,7 @@ pub type Ledger {
   pub readonly member_count: Size,
   pub readonly committed: Map<Int, Tally> = Map(),  // The key is the result's number.
   pub readonly height: Size = 0,                    // There is no gap up to this number.
+  highest: Int = 0,
 }
   // Every committed result has matching endorsements from more than two thirds of all members.
   claim every number, tally in @committed {
@@ -81,6 +82,7 @@ pub type Ledger {
   // The height is as far as the results go without a gap.
   claim every number in 1..=@height { @committed.has(number) }
   claim not @committed.has(@height + 1)
+  claim every number, _ in @committed { number <= @highest }
 
 // True if `now` has every result that `before` had, under the same number.
 pub spec fn keeps_results(before: Ledger, now: Ledger) -> Bool {
@@ -103,6 +105,21 @@ pub fn Ledger.holds(self, entry: Entry) -> Bool {
   @committed.get(entry.number) is some(tally) and tally.entry == entry
 }
 
+// What it holds under this number and all later ones.
+pub fn Ledger.tallies_from(self, first: Int) -> List<Tally> {
+  claim every tally: Tally {
+    result.has(tally)
+      == (tally.entry.number >= max(first, 1) and @committed.get(tally.entry.number) == tally)
+  }
+
+  var tallies = List<Tally>()
+  for number in max(first, 1)..=@highest {
+    if @committed.get(number) is some(tally) { tallies.push(tally) }
+  }
+
+  tallies
+}
+
 // Returns true if this call committed the tally's entry.
 pub fn Ledger.commit(edit self, tally: Tally) -> Bool {
   // It commits exactly when the number is free and there are enough endorsements.
@@ -121,6 +138,7 @@ pub fn Ledger.commit(edit self, tally: Tally) -> Bool {
   if @committed.has(tally.entry.number) or tally.slots.size != @member_count { return false }
   if tally.slots.count(slot => slot is not none) < quorum(@member_count) { return false }
   @committed[tally.entry.number] = tally
+  @highest = max(@highest, tally.entry.number)
   while @committed.has(@height + 1) { @height += 1 }
   true
 }

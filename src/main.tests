@@ -316,6 +316,54 @@ test "a hopeless run with patience gives up" with scenarios {
   })
 }
 
+test "a spare that is cut off from the head catches up from the answers to its vote"
+    with scenarios {
+  input = """
+    members A B C D
+    patience 20
+    cut A D
+    submit 0 washer 1001 pass
+    submit 0 dryer 2001 fail
+    submit 0 oven 3001 pass
+    stop 25
+    """
+  expected = """
+    tick 0: chain 1 is A B C | D
+    tick 2: C commits #1, endorsed by A B C
+    tick 6: C commits #2, endorsed by A B C
+    tick 10: C commits #3, endorsed by A B C
+
+    Committed results
+      #1 washer 1001 pass
+      #2 dryer 2001 fail
+      #3 oven 3001 pass
+
+    Members
+      A: head, holds 3 of 3
+      B: middle, holds 3 of 3
+      C: tail, holds 3 of 3
+      D: spare, holds 3 of 3
+
+    Finished: 3 of 3 results committed, 0 rearrangements, 0 heads voted out.
+
+    """
+  with_tool(() => {
+    expect run_command("", input: input) == CommandResult { stdout: expected }
+  })
+}
+
+test "a trace shows votes, and their answers" with scenarios {
+  input = "members A B C D\npatience 20\ncut A D\nsubmit 0 x\nsubmit 0 y"
+  with_tool(() => {
+    expect run_command("--trace", input: input).stdout.contains("""
+      tick 20:   D -> A: vote in term 1 against A over #1 (lost)
+      tick 20:   D -> B: vote in term 1 against A over #1 (arrives at 21)
+      tick 20:   D -> C: vote in term 1 against A over #1 (arrives at 21)
+      tick 21:   B -> D: news of term 1, with #1 #2 (arrives at 22)
+      """)
+  })
+}
+
 // What a reader can work out from the printed lines alone. It's written from README.md, and shares
 // no code with the program.
 data Reading {

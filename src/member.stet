@@ -5,7 +5,7 @@ import ./chain { Chain }
 import ./endorser { Endorser, has_endorsed, remembers }
 import ./follower { Follower }
 import ./head { Head }
-import ./ledger { Endorsement, Ledger, keeps_results }
+import ./ledger { Endorsement, Ledger, Tally, keeps_results }
 import ./memory { Memory }
 import ./message {
   Action, Message, Parcel, Timer, endorsements_in, reports_commits, reports_rearrangements, sends,
@@ -82,7 +82,8 @@ pub fn Member.receive(edit self, from: MemberId, message: Message) -> List<Actio
   actions = match message {
     :pass(parcel) | :follow(parcel) => @take_parcel(from, parcel, message)
     :acknowledge(_, _) | :accuse(_, _) | :confirm(_) => @play_role(from, message)
-    :vote(vote) => @count(vote)
+    :vote(vote) => @count(vote) + @answer(from, vote.statement)
+    :catch_up(term, tallies) => @catch_up(term, tallies)
   }
 
   @wait_afresh(before, actions)
@@ -144,7 +145,22 @@ fn Member.cast(edit self, number: Int) -> List<Action> {
 
 fn Member.count(edit self, vote: Vote) -> List<Action> {
   if vote.statement.term < @term.number or vote.signer >= @ballots.member_count { return [] }
-  @enter(@ballots.add(vote) else return [])
+  @catch_up(@ballots.add(vote) else return [], [])
+}
+
+fn Member.answer(self, voter: MemberId, ballot: Ballot) -> List<Action> {
+  tallies = @ledger().tallies_from(ballot.number)
+  if tallies.is_empty() and @term.number <= ballot.term { return [] }
+  [:send(voter, :catch_up(@term, tallies))]
+}
+
+// The results go in before a new head starts, so that it doesn't send down one of them.
+fn Member.catch_up(edit self, term: Term, tallies: [Tally]) -> List<Action> {
+  actions = @enter(term)
+  actions + match edit @role {
+    :head(head) => head.catch_up(tallies)
+    :follower(follower) => follower.catch_up(tallies)
+  }
 }
 
 // Moves to the term, if it's a later one, and takes up its role in the first chain.
@@ -153,13 +169,11 @@ fn Member.enter(edit self, term: Term) -> List<Action> {
   @term = term
   @ballots.open(term.number)
   @role = @role.changed(@key, term, @max_delay)
-  var actions: List<Action> = [:report(:entered(term, @chain()))]
-  if edit @role is :head(head) { actions.append(head.take_over()) }
-  actions
+  [:report(:entered(term, @chain()))]
 }
 
 fn Member.take_parcel(edit self, from: MemberId, parcel: Parcel, message: Message) -> List<Action> {
-  var actions = @enter(parcel.term)
+  var actions = @catch_up(parcel.term, [])
   if parcel.entry.is_in_place() { actions.append(@play_role(from, message)) }
   actions
 }

@@ -1,5 +1,5 @@
 // These use four members, so chain 1 is 0 1 2 | 3, and chain 2.1 is 1 2 3 | 0.
-import ./helpers { entry, nth_term, parcel, vote }
+import ./helpers { certified, entry, nth_term, parcel, vote }
 import ./ledger { Entry }
 import ./signing
 
@@ -77,4 +77,32 @@ test "neither a stranger's vote nor a term that fewer members voted for counts" 
   for voter in [0, 1, 4] { _ = wary.receive(0, :vote(vote(MemberId(voter)))) }
   _ = wary.receive(1, :follow(Parcel { ..parcel(Chain(4, 2), nth(1), [1]), term: nth_term(2, 1) }))
   expect wary.term.number == 1
+}
+
+test "a vote is answered with what the member holds from that result on, and with a later term" {
+  var holder = member(3)
+  _ = holder.receive(0, committed(1))
+  expect holder.receive(2, :vote(vote(2, number: 2))) == []
+  _ = holder.receive(0, committed(3))
+  expect holder.receive(2, :vote(vote(2)))
+    == [:send(2, :catch_up(Term.first(), [certified(nth(1)), certified(nth(3))]))]
+  expect holder.receive(2, :vote(vote(2, number: 2)))
+    == [:send(2, :catch_up(Term.first(), [certified(nth(3))]))]
+  _ = holder.receive(1, :catch_up(nth_term(2), []))
+  expect holder.receive(2, :vote(vote(2, number: 4))) == [:send(2, :catch_up(nth_term(2), []))]
+  expect holder.receive(2, :vote(vote(2, term: 2, number: 4))) == []
+}
+
+test "a member that learns from an answer that it's the head sends down what the answer lacks" {
+  var next = member(1)
+  passed = next.receive(2, :catch_up(nth_term(2), [certified(nth(1))])).filter_map(action => {
+    if action is :send(_, :pass(sent)) { sent.entry } else { none }
+  })
+
+  expect passed == [nth(2)]
+}
+
+test "a result in an answer needs a quorum, and its own number" {
+  var wary = member(3)
+  expect wary.receive(1, :catch_up(Term.first(), [Tally(nth(1), 4), certified(entry(2, 0))])) == []
 }

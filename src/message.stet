@@ -34,6 +34,8 @@ pub type Message =
   | confirm(height: Size)
   // Goes to all the others from a member that has waited too long for a result.
   | vote(Vote)
+  // Answers a vote, with the sender's term and the results that the voter may be missing.
+  | catch_up(Term, List<Tally>)
 
 // Timers are never canceled. A member ignores one that it no longer needs.
 pub type Timer = answer(epoch: Epoch, number: Int) | resend | patience(wait: Int)
@@ -45,6 +47,18 @@ pub type Event =
   | entered(Term, first: Chain)
 
 pub type Action = send(to: MemberId, Message) | set_timer(Timer, after: Ticks) | report(Event)
+
+// Commits each of another member's results that has a quorum, and the right number.
+pub fn commit_all(edit ledger: Ledger, tallies: [Tally]) -> List<Action> {
+  var actions = List<Action>()
+  for tally in tallies {
+    if tally.entry.is_in_place() and ledger.commit(tally) {
+      actions.push(:report(:committed(tally)))
+    }
+  }
+
+  actions
+}
 
 // True if the actions report each tally that went into the ledger, and no other.
 pub spec fn reports_commits(actions: [Action], before: Ledger, now: Ledger) -> Bool {
@@ -77,10 +91,15 @@ pub spec fn reports_rearrangements(actions: [Action], before: Chain, now: Chain)
     }
 }
 
+pub spec fn endorsements_of(tallies: [Tally]) -> [Endorsement] {
+  tallies.flat_map(tally => tally.endorsements())
+}
+
 pub spec fn endorsements_in(message: Message) -> [Endorsement] {
   match message {
     :pass(parcel) | :follow(parcel) => parcel.endorsements
     :acknowledge(endorsements, _) | :accuse(_, endorsements) => endorsements
+    :catch_up(_, tallies) => endorsements_of(tallies)
     :confirm(_) | :vote(_) => []
   }
 }

@@ -105,6 +105,10 @@ fn Report.message(self, message: Message) -> Text {
     :follow(parcel) => "follow #{parcel.entry.number}"
     :confirm(height) => "confirm up to #{height}"
     :vote(vote) => "vote in term {vote.statement.term} against {@ballot(vote.statement)}"
+    :catch_up(term, tallies) => {
+      numbers = tallies.map(tally => "#{tally.entry.number}").join(" ")
+      "news of term {term.number}" + if tallies.is_empty() { "" } else { ", with {numbers}" }
+    }
   }
 }
 
