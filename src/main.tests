@@ -364,6 +364,56 @@ test "a trace shows votes, and their answers" with scenarios {
   })
 }
 
+test "mutineers replace a head only with enough votes over one result" with scenarios {
+  input = """
+    members A B C D E F
+    patience 50
+    fault B mutiny until 20
+    fault B mutiny from 40
+    fault C mutiny
+    fault D mutiny
+    fault E mutiny
+    fault F mutiny from 20
+    submit 0 washer 1001 pass
+    submit 20 dryer 2001 fail
+    submit 40 oven 3001 pass
+    """
+  expected = """
+    tick 0: chain 1 is A B C D E | F
+    tick 4: E commits #1, endorsed by A B C D E
+    tick 24: E commits #2, endorsed by A B C D E
+    tick 41: B C D E F vote out A over #3, so chain 2.1 is B C D E F | A
+    tick 45: F commits #3, endorsed by B C D E F
+
+    Committed results
+      #1 washer 1001 pass
+      #2 dryer 2001 fail
+      #3 oven 3001 pass
+
+    Members
+      B: head, holds 3 of 3
+      C: middle, holds 3 of 3
+      D: middle, holds 3 of 3
+      E: middle, holds 3 of 3
+      F: tail, holds 3 of 3
+      A: spare, holds 3 of 3
+
+    Finished: 3 of 3 results committed, 0 rearrangements, 1 head voted out.
+
+    """
+  with_tool(() => {
+    expect run_command("", input: input) == CommandResult { stdout: expected }
+  })
+}
+
+test "mutiny is refused without patience" with scenarios {
+  input = "members A B C D\nfault B mutiny\nsubmit 0 washer 1001 pass\n"
+  stderr = "suspects: line 2: `mutiny` needs a `patience` line\n"
+  with_tool(() => {
+    expect run_command("", input: input) == CommandResult { exit_code: 2, stderr }
+  })
+}
+
 // What a reader can work out from the printed lines alone. It's written from README.md, and shares
 // no code with the program.
 data Reading {

@@ -102,6 +102,15 @@ pub fn Member.time_out(edit self, timer: Timer) -> List<Action> {
   @wait_afresh(before, actions)
 }
 
+// Votes without having waited, which only a mutineer does.
+pub fn Member.mutiny(edit self, number: Int) -> List<Action> {
+  claim acts_truly(result, [], old self, self)
+
+  before = @progress()
+  actions = @cast(number)
+  @wait_afresh(before, actions)
+}
+
 // The number of the result that it votes over when this timer runs out, if any.
 pub fn Member.due_vote(self, timer: Timer) -> Int? {
   if timer == :patience(@wait) { @awaited() } else { none }

@@ -1,6 +1,6 @@
 // Scripted faults. A faulty member runs the same rules as a sound one, behind a Liar that keeps
 // messages from them, and changes what they send. It can sign anything, but only with its own key.
-import ./chain { Charge, first_head }
+import ./chain { Charge }
 import ./ledger { Endorsement, Entry }
 import ./message { Action, Event, Message, Parcel, Ticks, endorsements_in, sends }
 import ./network { Window }
@@ -14,6 +14,7 @@ pub type Trick =
   | frame(MemberId)  // Accuses this member over every result, wherever that member is.
   | renumber         // Endorses each result under the next number.
   | slow(u32)        // Holds each message for this many ticks before it sends it.
+  | mutiny           // Also votes over each result as soon as it's handed it.
 
 pub data Fault { member: MemberId, trick: Trick, window: Window }
 
@@ -56,6 +57,12 @@ pub fn Liar.hears(self, now: Ticks, message: Message) -> Bool {
   not (message is :pass(_) and @tricks(now).has(:drop))
 }
 
+pub fn Liar.mutinies(self, now: Ticks) -> Bool {
+  claim if @is_sound() { not result }
+
+  @tricks(now).has(:mutiny)
+}
+
 pub fn Liar.lag(self, now: Ticks) -> Ticks {
   claim if @is_sound() { result == 0 }
 
@@ -85,7 +92,7 @@ pub fn Liar.slander(self, now: Ticks, from: MemberId, parcel: Parcel) -> List<Ac
   victims = @tricks(now).filter_map(trick => match trick {
     :blame => chain.successor(@key.owner)
     :frame(victim) => victim
-    :crash | :drop | :withhold | :renumber | :slow(_) => none
+    :crash | :drop | :withhold | :renumber | :slow(_) | :mutiny => none
   })
 
   victims.map(accused => {
@@ -95,7 +102,7 @@ pub fn Liar.slander(self, now: Ticks, from: MemberId, parcel: Parcel) -> List<Ac
 }
 
 // Returns what the member does in place of the actions that the rules asked for.
-pub fn Liar.distort(self, now: Ticks, take asked: List<Action>) -> List<Action> {
+pub fn Liar.distort(self, now: Ticks, is_head: Bool, take asked: List<Action>) -> List<Action> {
   claim if @is_sound() { result == asked }
   claim every signed: Endorsement {
     if sends(result, signed) { sends(asked, signed) or @may_have_signed(signed) }
@@ -106,13 +113,13 @@ pub fn Liar.distort(self, now: Ticks, take asked: List<Action>) -> List<Action> 
 
   var actions = asked
   for trick in @tricks(now) {
-    actions = actions.filter_map(action => @apply(trick, action))
+    actions = actions.filter_map(action => @apply(trick, is_head, action))
   }
 
   actions
 }
 
-fn Liar.apply(self, trick: Trick, action: Action) -> Action? {
+fn Liar.apply(self, trick: Trick, is_head: Bool, action: Action) -> Action? {
   claim if action is :report(_) or result is some(:report(_)) { result == action }
   claim if result is some(:send(_, sent)) {
     action is :send(_, asked) and every signed in endorsements_in(sent) {
@@ -124,7 +131,7 @@ fn Liar.apply(self, trick: Trick, action: Action) -> Action? {
     (:drop, :send(_, :pass(_))) | (:withhold, :send(_, :acknowledge(_, _))) => none
     // The head has nobody to send an accusation to. It blames by giving up on its successor at
     // once.
-    (:blame, :set_timer(:answer(epoch, number), _)) if @key.owner == first_head =>
+    (:blame, :set_timer(:answer(epoch, number), _)) if is_head =>
       :set_timer(:answer(epoch, number), 1)
     (:renumber, :send(to, :pass(parcel))) => {
       endorsements = @renumber_own(parcel.endorsements)

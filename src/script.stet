@@ -152,6 +152,8 @@ fn Script.parse_fault(self, words: [Str], has_patience: Bool) -> Fault {
     "withhold" => :withhold
     "blame" => :blame
     "renumber" => :renumber
+    "mutiny" if has_patience => :mutiny
+    "mutiny" => fail Mistake { message: "`mutiny` needs a `patience` line" }
     "frame" => :frame(@member(words.get(2) else fail expected("fault MEMBER frame MEMBER")))
     "slow" => :slow(parse_number(words.get(2) else fail expected("fault MEMBER slow TICKS")))
     else => fail Mistake { message: "no fault is named `{kind}`" }

@@ -8,6 +8,7 @@ test "every kind of line is read" {
     fault B frame D from 2
     fault C slow 9 until 95
     fault A blame
+    fault D mutiny from 4
     cut B D from 3 until 90
     lose 10 until 4
     lose 1 from 20
@@ -22,6 +23,7 @@ test "every kind of line is read" {
       Fault { member: 1, trick: :frame(3), window: Window { from: 2 } },
       Fault { member: 2, trick: :slow(9), window: Window { until: 95 } },
       Fault { member: 0, trick: :blame, window: Window {} },
+      Fault { member: 3, trick: :mutiny, window: Window { from: 4 } },
     ],
     outages: [
       Outage { trouble: :cut(1, 3), window: Window { from: 3, until: 90 } },

@@ -22,7 +22,12 @@ pub type Deed = reported(Event) | sent(to: MemberId, Message, arrival: Ticks?)
 // members to bring that about.
 pub data Conflict { earlier: Entry, later: Entry }
 
-type Input = submission(TestResult) | message(from: MemberId, Message) | timer(Timer)
+type Input =
+  | submission(TestResult)
+  | message(from: MemberId, Message)
+  | timer(Timer)
+  // Comes right after a submission, and counts only if the member is mutinous then.
+  | mutiny(number: Int)
 
 // Inputs for the same tick are taken in the order that they were scheduled.
 data Appointment { tick: Ticks, sequence: Int, member: MemberId, input: Input }
@@ -154,6 +159,8 @@ pub fn Simulation.new(script: Script, seed: Int) -> Simulation {
     List.filled_by(count, id => MemberId(id))
   }
 
+  mutineers =
+    Set.of(script.faults.filter(fault => fault.trick is :mutiny).map(fault => fault.member))
   for serial, submission in script.submissions.sorted_by(submission => submission.tick) {
     invariant identical(simulation.script, script)
       and every entry: Entry { not simulation.holds(entry) }
@@ -164,6 +171,9 @@ pub fn Simulation.new(script: Script, seed: Int) -> Simulation {
         and every entry: Entry { not simulation.holds(entry) }
 
       simulation.schedule(submission.tick, member, :submission(submitted))
+      if mutineers.has(member) {
+        simulation.schedule(submission.tick, member, :mutiny(submitted.number()))
+      }
     }
   }
 
@@ -296,15 +306,21 @@ fn Simulation.attend(edit self, appointment: Appointment) -> List<Action> {
     }
   }
 
+  if input is :mutiny(_) and not @liars[member].mutinies(@now) { return [] }
+
   var actions = List<Action>()
   if input is :message(from, message) {
-    if message is :pass(parcel) { actions = @liars[member].slander(@now, from, parcel) }
+    // Even a liar ignores an earlier term's chain, and no other chain passes a result to a head.
+    if message is :pass(parcel) and parcel.term.number >= @members[member].term.number {
+      actions = @liars[member].slander(@now, from, parcel)
+    }
+
     if not @liars[member].hears(@now, message) { return actions }
   }
 
   asked = @deliver(member, input)
   spec undistorted = asked
-  done = @liars[member].distort(@now, asked)
+  done = @liars[member].distort(@now, @members[member].is_head(), asked)
   prove every action in undistorted {
     if action is :report(event) {
       undistorted.has(:report(event))
@@ -329,6 +345,7 @@ fn Simulation.deliver(edit self, member: MemberId, input: Input) -> List<Action>
     :submission(submitted) => @members[member].submit(submitted)
     :message(from, message) => @members[member].receive(from, message)
     :timer(timer) => @members[member].time_out(timer)
+    :mutiny(number) => @members[member].mutiny(number)
   }
 }
 

@@ -385,3 +385,36 @@ test "with patience, a result that's passed under another number doesn't commit"
   expect outcome_of("{renumbering}patience 50\nstop 5").texts == []
   expect outcome_of("{renumbering}patience 50").heights == [1, 1, 1, 1]
 }
+
+// The ticks at which the terms after the first begin.
+fn term_ticks(text: Str) -> List<Ticks> {
+  observations(text).filter(seen => seen.deed is :reported(:entered(_, _))).map(seen => seen.tick)
+}
+
+test "a mutineer that was crashed votes when it's handed the result, on recovering" {
+  mutineers = "fault m1 mutiny\nfault m2 mutiny\nfault m3 crash until 9\nfault m3 mutiny"
+  text = "{members(4)}patience 50\nsubmit 0 a\n{mutineers}"
+  expect term_ticks("{text} from 9") == [10] and term_ticks("{text} until 9") == []
+}
+
+test "withhold and frame do nothing while their member is the head" {
+  // m0 comes back as a head, and passes m1 a result after m1 has replaced it.
+  text = "{members(4)}patience 20\nfault m0 crash until 27\nsubmit 0 a\nsubmit 40 b\n"
+  trick = each("withhold", "frame m2", "frame m3")
+  expect observations("{text}fault m1 {trick} until 1000") == observations(text)
+}
+
+test "a member blames as a head while it's the head, and as a follower afterward" {
+  text = "{members(4)}patience 20\nsubmit 0 a\n"
+  accusers = observations("{text}fault m0 crash\nfault m1 blame").filter_map(seen => {
+    if seen.deed is :reported(:rearranged(made, _)) { (seen.tick, made.signer) } else { none }
+  })
+
+  expect accusers[0] == (22, 1)
+
+  // In term 2, m0 is drawn in when m2 stops, and accuses its successor at once.
+  later = "fault m0 crash until 30\nfault m0 blame from 50\nfault m2 drop from 50\nsubmit 50 b"
+  expect observations(text + later).any(seen => {
+    seen.tick == 57 and seen.member == 0 and seen.deed is :sent(1, :accuse(_, _), _)
+  })
+}
