@@ -79,6 +79,7 @@ pub table Kind | words: Str {
   frame        | "frame m2"
   renumber     | "renumber"
   slow         | "slow 7"
+  mutiny       | "mutiny"
 }
 
 // A fault of one of the liars. It lasts for good if it has no length.
@@ -92,11 +93,13 @@ pub fn Spell.window(self, stretch: Int = 1) -> Text {
   "{from} until {(Int(@from) + length + 1) * stretch}"
 }
 
-pub fn fault_lines(spells: [Spell], liars: [Int], stretch: Int = 1) -> Text {
-  var lines = ""
+// With a patience, the lines begin with that.
+pub fn fault_lines(spells: [Spell], liars: [Int], stretch: Int = 1, patience: Int? = none) -> Text {
+  var lines = if patience is some(ticks) { "patience {ticks}\n" } else { "" }
   for spell in spells {
     liar = liars[Int(spell.liar) % liars.size]
-    if liar == 0 and spell.kind is :withhold | :frame { continue }  // A script can't say these.
+    needs_patience = spell.kind is :mutiny or (liar == 0 and spell.kind is :withhold | :frame)
+    if needs_patience and patience is none { continue }
     lines.add("fault m{liar} {spell.kind.words} {spell.window(stretch)}\n")
   }
 

@@ -105,6 +105,15 @@ pub fn Ledger.holds(self, entry: Entry) -> Bool {
   @committed.get(entry.number) is some(tally) and tally.entry == entry
 }
 
+// True if it holds a result that the other is missing.
+pub fn Ledger.is_ahead_of(self, other: Ledger) -> Bool {
+  for number in other.height + 1..=@highest {
+    if @committed.has(number) and not other.committed.has(number) { return true }
+  }
+
+  false
+}
+
 // What it holds under this number and all later ones.
 pub fn Ledger.tallies_from(self, first: Int) -> List<Tally> {
   claim every tally: Tally {

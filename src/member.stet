@@ -212,6 +212,13 @@ fn Role.changed(take self, key: Key, term: Term, max_delay: MaxDelay) -> Role {
   Role(key, term, max_delay, memory)
 }
 
+// True if this vote from that member would change nothing here, and nor would the answer there.
+pub fn Member.gains_nothing(self, voter: Member, ballot: Ballot) -> Bool {
+  (ballot.term < @term.number or @ballots.has_vote(voter.key.owner, ballot))
+    and @term.number <= voter.term.number
+    and not @ledger().is_ahead_of(voter.ledger())
+}
+
 pub fn Member.is_head(self) -> Bool { @role is :head(_) }
 
 // The latest that it knows of.

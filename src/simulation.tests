@@ -285,10 +285,10 @@ test "the work doesn't grow with the length of faults, cuts or gaps between resu
 }
 
 // The reports of a run, and what each member holds at its end.
-fn history(text: Str, futile_resends: Size) -> (List<Observation>, List<Ledger>) {
+fn history(text: Str, futile_turns: Size) -> (List<Observation>, List<Ledger>) {
   parsed = script.parse(text)
   var simulation = Simulation(parsed, 1), reports = List<Observation>()
-  simulation.futile_resends_left = futile_resends
+  simulation.futile_turns_left = futile_turns
   simulation.run(seen => if seen.deed is :reported(_) { reports.push(seen) })
   (reports, List.filled_by(parsed.names.size, member => simulation.ledger(member)))
 }
@@ -306,7 +306,7 @@ test "skipping futile resends changes no report, and nothing that a member holds
   }
 
   if stop is some(tick) { text.add("stop {2 * Int(tick)}") }
-  expect history(text, futile_resends: 0) == history(text, futile_resends: 1_000_000)
+  expect history(text, futile_turns: 0) == history(text, futile_turns: 1_000_000)
 }
 
 test "a member catches up on the same tick, whether or not resends are skipped" {
@@ -318,7 +318,7 @@ test "a member catches up on the same tick, whether or not resends are skipped" 
     "fault m0 crash from 20 until 31",
   )
   text = "{members(4)}submit 0 a\n{head}\n{outage} until {each(60..66)}\nstop {each(60..72)}"
-  expect history(text, futile_resends: 0) == history(text, futile_resends: 1_000_000)
+  expect history(text, futile_turns: 0) == history(text, futile_turns: 1_000_000)
 }
 
 test "a member that's down for good doesn't stop the resends to another" (seed: Int) {
@@ -332,7 +332,7 @@ test "a member that's down for good doesn't stop the resends to another" (seed: 
 
 test "a resend that has a chance is never skipped" {
   loss = "lose 99 from 4\nstop 4294967295"
-  expect history("{members(4)}submit 0 a\n{loss}", futile_resends: 0).1[3].height == 1
+  expect history("{members(4)}submit 0 a\n{loss}", futile_turns: 0).1[3].height == 1
 }
 
 test "liars that take turns to spoil every chain can't hold a result up" {
@@ -417,4 +417,44 @@ test "a member blames as a head while it's the head, and as a follower afterward
   expect observations(text + later).any(seen => {
     seen.tick == 57 and seen.member == 0 and seen.deed is :sent(1, :accuse(_, _), _)
   })
+}
+
+fn with_patience(lines: Str) -> Bool { after_one_result("patience 20\n{lines}") }
+
+test with_patience {
+  "fault m0 crash until 4294967295\nfault m1 crash until 4294967295"        => true
+  "fault m0 crash\nfault m1 crash\nstop 4294967295"                         => false
+  "fault m0 crash\nsubmit 4294967295 b"                                     => true
+  "fault m0 crash\ndelay 30 50\nlose 100 until 4294967295\nstop 4294967295" => false
+  "fault m3 crash\nfault m0 slow 20 from 50\nstop 4294967295\nsubmit 4294967295 b" => false
+  "cut m0 m3 until 4294967295\ncut m1 m3\ncut m2 m3"                        => true
+}
+
+// These scripts leave nothing to chance either.
+test "skipping futile votes changes no report, and nothing that a member holds" (
+  faults: Spells,
+  outages: Spells,
+  patience: u8,
+  delay: MostDelay,
+  stop: u8?,
+) {
+  var text = "{members(4)}delay {delay} {delay}\n{steady_results}"
+    + fault_lines(faults, [3, 0, 1, 2], patience: patience % 30 + 1)
+  for outage in outages {
+    troubles = [
+      "cut m0 m3", "cut m0 m1", "cut m2 m0", "cut m1 m2", "cut m1 m3", "cut m2 m3", "lose 100",
+    ]
+    text.add("{troubles[outage.liar % 7]} {outage.window()}\n")
+  }
+
+  if stop is some(tick) { text.add("stop {2 * Int(tick)}") }
+  expect history(text, futile_turns: 0) == history(text, futile_turns: 1_000_000)
+}
+
+test "a head is voted out on the same tick, whether or not votes are skipped" {
+  outage = each("fault m3 crash", "cut m1 m3", "lose 100")
+  others = each("", "fault m1 slow 9", "delay 9 9", "fault m2 crash from 1 until 11")
+  text = "{members(4)}patience {each(1, 6, 25)}\nfault m0 crash\nsubmit 0 a\n{others}\n"
+    + "{outage} until {each(100..106)}\nstop 300"
+  expect history(text, futile_turns: 0) == history(text, futile_turns: 1_000_000)
 }

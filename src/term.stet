@@ -40,9 +40,11 @@ pub fn BallotBox.new(member_count: Size) -> BallotBox {
   BallotBox { member_count }
 }
 
-pub fn BallotBox.has(self, vote: Vote) -> Bool {
-  @polls.get(vote.statement) is some(poll) and poll.votes.has(vote.signer)
+pub fn BallotBox.has_vote(self, voter: MemberId, ballot: Ballot) -> Bool {
+  @polls.get(ballot) is some(poll) and poll.votes.has(voter)
 }
+
+pub spec fn BallotBox.has(self, vote: Vote) -> Bool { @has_vote(vote.signer, vote.statement) }
 
 pub spec fn BallotBox.votes_for(self, ballot: Ballot) -> Int {
   if @polls.get(ballot) is some(poll) { poll.votes.size } else { 0 }

@@ -17,5 +17,5 @@ test "a new term keeps the votes against its own head, and later ones" {
   var box = BallotBox(4)
   for term in 1..=3 { expect box.add(vote(0, term: term)) is none }
   box.open(2)
-  expect [1, 2, 3].map(term => box.has(vote(0, term: term))) == [false, true, true]
+  expect [1, 2, 3].map(term => box.has_vote(0, Ballot { term, number: 1 })) == [false, true, true]
 }
