@@ -417,41 +417,63 @@ test "mutiny is refused without patience" with scenarios {
 // What a reader can work out from the printed lines alone. It's written from README.md, and shares
 // no code with the program.
 data Reading {
-  active: List<Text>,
-  spares: List<Text>,
+  names: List<Text>,
+  chains: List<PrintedChain> = [],  // The latest of each term.
   rearrangements: Int = 0,
   commits: List<PrintedCommit> = [],
 }
+
+data PrintedChain { step: Int = 1, active: List<Text>, spares: List<Text> }
 
 data PrintedCommit { member: Text, number: Int, endorsers: List<Text> }
 
 fn names_in(text: Str) -> List<Text> { text.words().map(word => copy word) }
 
-fn Reading.chain(self) -> Text {
-  "chain {@rearrangements + 1} is {@active.join(" ")} | {@spares.join(" ")}"
+fn Reading.chain(self, term: Int) -> Text {
+  chain = @chains[term - 1]
+  label = if term == 1 { "{chain.step}" } else { "{term}.{chain.step}" }
+  "chain {label} is {chain.active.join(" ")} | {chain.spares.join(" ")}"
 }
 
-fn Reading.rearrange(edit self, accuser: Str, accused: Str) {
+fn Reading.begin_term(edit self) {
+  head = @chains.size % @names.size
+  turned = @names[head..] + @names[..head]
+  length = 2 * turned.size / 3 + 1
+  @chains.push(PrintedChain { active: turned[..length], spares: turned[length..] })
+}
+
+fn PrintedChain.rearrange(edit self, accuser: Str, accused: Str) {
   at = @active.find_where(name => name == accuser) else panic("a spare has accused")
   expect @active[at + 1] == accused
   @spares.push(@active.remove(at + 1))
   if at > 0 { @active.push(@active.remove(at)) }
   @active.insert(1, @spares.remove(0))
-  @rearrangements += 1
+  @step += 1
 }
 
 // Follows a run's lines, and expects each to keep the spec's rules.
 fn read_events(text: Str, count: Int) -> Reading {
-  names = names_in(members(count).trim_prefix("members"))
-  length = 2 * count / 3 + 1
-  var reading = Reading { active: names[..length], spares: names[length..] }
+  var reading = Reading { names: names_in(members(count).trim_prefix("members")) }
+  reading.begin_term()
   lines = text.lines()
-  expect lines[0] == "tick 0: {reading.chain()}"
+  expect lines[0] == "tick 0: {reading.chain(1)}"
   for line in lines[1..] {
+    if line.cut_text(" vote out ") is (before, some(rest)) {
+      voters = names_in(before)[2..]
+      expect 3 * voters.size > 2 * count
+        and voters == reading.names.filter(name => voters.has(name))
+      expect rest.starts_with("{reading.chains[reading.chains.size - 1].active[0]} over #")
+      reading.begin_term()
+      expect rest.ends_with(", so {reading.chain(reading.chains.size)}")
+      continue
+    }
+
     match line.words().list()[2..] {
-      [accuser, "accuses", accused, "over", _, "so", ..] => {
-        reading.rearrange(accuser, accused)
-        expect line.ends_with(", so {reading.chain()}")
+      [accuser, "accuses", accused, "over", _, "so", "chain", label, ..] => {
+        term = if label.has('.') { label.cut('.').0.to_int() else panic("no term") } else { 1 }
+        reading.chains[term - 1].rearrange(accuser, accused)
+        reading.rearrangements += 1
+        expect line.ends_with(", so {reading.chain(term)}")
       }
       [member, "commits", number, "endorsed", "by", ..] => {
         endorsers = names_in(line.cut_text("endorsed by").1 else "")
@@ -476,9 +498,11 @@ test "what's printed keeps the rules, and is what the members hold" (
   spells: Spells,
   percent: u8,
   seed: u16,
+  wait: u8,
 ) with scenarios {
+  patience: Int? = each(none, Int(wait % 40) + 1)
   input = members(count)
-    + fault_lines(spells, List.filled_by(count, id => id))
+    + fault_lines(spells, List.filled_by(count, id => id), patience: patience)
     + "delay 1 3\nlose {percent % 50} until 100\nsubmit 0 a\nsubmit 0 b\nsubmit 90 c\n"
   parsed = script.parse(input)
   var simulation = Simulation(parsed, seed)
@@ -489,7 +513,9 @@ test "what's printed keeps the rules, and is what the members hold" (
     [events, listed, roles, verdict] =
       ran.stdout.split_text("\n\n").list() else panic("a report has four parts")
     reading = read_events(events, count)
-    expect reading.rearrangements + 1 == simulation.chain.epoch.step
+    last = reading.chains[reading.chains.size - 1]
+    expect (reading.chains.size, last.step)
+      == (simulation.chain.epoch.term, simulation.chain.epoch.step)
 
     // Each printed commit is in that member's ledger, with those endorsements.
     for commit in reading.commits {
@@ -499,11 +525,11 @@ test "what's printed keeps the rules, and is what the members hold" (
     }
 
     var held = Set<(Int, Text)>(), expected_roles = "Members", is_everywhere = true
-    for at, name in reading.active + reading.spares {
+    for at, name in last.active + last.spares {
       member = name.trim_prefix("m").to_int() else panic("no such member")
       committed = simulation.ledger(MemberId(member)).committed
       for number, tally in committed { held.add((number, tally.entry.result.text.value)) }
-      tail_at = reading.active.size - 1
+      tail_at = last.active.size - 1
       role = if at == 0 {
         "head"
       } else if at < tail_at {
@@ -543,5 +569,7 @@ test "what's printed keeps the rules, and is what the members hold" (
     expect verdict.starts_with(
       "{if is_done { "Finished" } else { "Unfinished" }}: {results.size} of 3 results committed, {reading.rearrangements} rearrangement"
     )
+    heads = (reading.chains.size - 1).with_noun("head", "heads")
+    expect verdict.ends_with(", {heads} voted out.\n") == (patience is not none)
   })
 }

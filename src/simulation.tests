@@ -387,8 +387,10 @@ test "with patience, a result that's passed under another number doesn't commit"
 }
 
 // The ticks at which the terms after the first begin.
-fn term_ticks(text: Str) -> List<Ticks> {
-  observations(text).filter(seen => seen.deed is :reported(:entered(_, _))).map(seen => seen.tick)
+fn term_ticks(text: Str, seed: Int = 1) -> List<Ticks> {
+  observations(text, seed)
+    .filter(seen => seen.deed is :reported(:entered(_, _)))
+    .map(seen => seen.tick)
 }
 
 test "a mutineer that was crashed votes when it's handed the result, on recovering" {
@@ -457,4 +459,89 @@ test "a head is voted out on the same tick, whether or not votes are skipped" {
   text = "{members(4)}patience {each(1, 6, 25)}\nfault m0 crash\nsubmit 0 a\n{others}\n"
     + "{outage} until {each(100..106)}\nstop 300"
   expect history(text, futile_turns: 0) == history(text, futile_turns: 1_000_000)
+}
+
+// README.md's figure.
+fn enough_patience(count: Int, most: Int) -> Int {
+  chain_length = 2 * count / 3 + 1
+  (count * (count - chain_length + 1) + 2) * (chain_length - 1) * (2 * most + 1)
+}
+
+// Up to a third of the members, less one. The first is the head, and the others head later terms.
+fn some_heads(count: Int, seed: Int) -> List<Int> {
+  if seed % 2 == 0 { return List.filled_by((count - 1) / 3, id => id) }
+  [0] + some_followers(count, (count - 1) / 3 - 1, seed)
+}
+
+test "with enough patience, every result gets through in order, though the head is faulty" (
+  count: MemberCount,
+  most: MostDelay,
+  spells: Spells,
+  percent: network.Percent,
+  seed: Int,
+) {
+  faults = fault_lines(spells, some_heads(count, seed), patience: enough_patience(count, most))
+  loss = "lose {percent} until 200\n"
+  outcome = outcome_of("{members(count)}delay 1 {most}\n{loss}{faults}{steady_results}", seed)
+  expect outcome.is_finished and outcome.texts == ["a", "b", "c", "d", "e"]
+}
+
+test "with enough patience, a sound head on a timely network is never voted out" (
+  count: MemberCount,
+  most: MostDelay,
+  spells: Spells,
+  seed: Int,
+) {
+  liars = some_followers(count, (count - 1) / 3, seed)
+  faults = fault_lines(spells, liars, patience: enough_patience(count, most))
+  expect term_ticks("{members(count)}delay 1 {most}\n{faults}{steady_results}", seed) == []
+}
+
+test "whatever the faults, a term takes a quorum's votes, and each result keeps its number" (
+  spells: Spells,
+  patience: u8,
+  percent: u8,
+  seed: Int,
+) {
+  count = each(4, 7)
+  faults = fault_lines(spells, List.filled_by(count, id => id), patience: patience % 40 + 1)
+  text = "{members(count)}delay 1 3\nlose {percent % 50} until 200\n{faults}{steady_results}"
+  var simulation = Simulation(script.parse(text), seed), term = 1
+  var voters = Map<Ballot, Set<MemberId>>()
+  simulation.run(seen => {
+    if seen.deed is :sent(_, :vote(vote), _) {
+      voters.get_or_insert(vote.statement, Set()).add(seen.member)
+    }
+
+    if seen.deed is :reported(:entered(begun, _)) {
+      poll = begun.poll else panic("a term has begun with no votes")
+      expect poll.ballot.term == term and begun.number == term + 1
+      expect 3 * poll.votes.size > 2 * count
+        and voters[poll.ballot].has_all(Set.of(poll.votes.keys()))
+      term += 1
+    }
+  })
+
+  expect simulation.conflict is none
+  for member in simulation.members {
+    expect member.term.number <= term
+    for number, tally in member.ledger().committed {
+      expect tally.entry.result.text.value == ["a", "b", "c", "d", "e"][number - 1]
+    }
+  }
+}
+
+test "a hopeless run gives up when each member has had two terms, or could have" {
+  expect term_ticks("{members(4)}patience 1\ndelay 9 9\nsubmit 0 a").size == 8
+
+  // The head rearranges every 6 ticks, and the run lasts for over 2 * 4 * (100 + 1).
+  stuck = observations("{members(4)}patience 100\nlose 100\nsubmit 0 a")
+  expect stuck.last()?.tick == 906
+}
+
+test "a finished run doesn't wait for a faulty spare, but does for a head that keeps rearranging" {
+  text = "{members(4)}patience 50\nsubmit 0 a\n"
+  expect outcome_of("{text}cut m0 m3\nfault m3 drop").heights == [1, 1, 1, 0]
+  blamed = outcome_of("{text}fault m0 blame")
+  expect blamed.heights == [1, 1, 1, 1] and blamed.chains.size <= 52
 }
