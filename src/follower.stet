@@ -55,7 +55,7 @@ pub fn Follower.catch_up(edit self, tallies: [Tally]) -> List<Action> {
   claim reports_truly(result, old self, self)
   claim signs_truly(result, endorsements_of(tallies), old self, self)
 
-  commit_all(edit @ledger, tallies)
+  commit_all(edit @ledger, @results, tallies)
 }
 
 // The network vouches for `from`.

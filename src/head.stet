@@ -79,7 +79,7 @@ pub fn Head.catch_up(edit self, tallies: [Tally]) -> List<Action> {
   claim @is_working() and moves_on(result, old self, self)
 
   next = @ledger.height + 1
-  var actions = commit_all(edit @ledger, tallies)
+  var actions = commit_all(edit @ledger, @results, tallies)
   if @ledger.height >= next {
     @current = none
     actions.append(@share_with_all(next))

@@ -6,8 +6,10 @@ import ./signing { MemberId, Signed }
 // A result, and the number that the head gave it. Numbers start at 1.
 pub data Entry { number: Int, result: TestResult }
 
-// True if its number is the result's place in the plant's order.
-pub fn Entry.is_in_place(self) -> Bool { @number == @result.number() }
+// True if its number is the result's place among those that the plant has handed out.
+pub fn Entry.is_in_place(self, results: [TestResult]) -> Bool {
+  1 <= @number <= results.size and results[@number - 1] == @result
+}
 
 // An endorsement names no chain, so it stays good when the chain is rearranged.
 pub type Endorsement = Signed<Entry>

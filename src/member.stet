@@ -118,12 +118,7 @@ pub fn Member.due_vote(self, timer: Timer) -> Int? {
 
 // The number of the first result that it has been handed and doesn't hold.
 fn Member.awaited(self) -> Int? {
-  handed = match @role {
-    :head(head) => head.results.size
-    :follower(follower) => follower.results.size
-  }
-
-  if @ledger().height < handed { @ledger().height + 1 } else { none }
+  if @ledger().height < @results().size { @ledger().height + 1 } else { none }
 }
 
 fn Member.progress(self) -> Progress {
@@ -183,7 +178,7 @@ fn Member.enter(edit self, term: Term) -> List<Action> {
 
 fn Member.take_parcel(edit self, from: MemberId, parcel: Parcel, message: Message) -> List<Action> {
   var actions = @catch_up(parcel.term, [])
-  if parcel.entry.is_in_place() { actions.append(@play_role(from, message)) }
+  if parcel.entry.is_in_place(@results()) { actions.append(@play_role(from, message)) }
   actions
 }
 
@@ -233,6 +228,13 @@ pub fn Member.ledger(self) -> read Ledger {
   match @role {
     :head(head) => head.ledger
     :follower(follower) => follower.ledger
+  }
+}
+
+fn Member.results(self) -> [TestResult] {
+  match @role {
+    :head(head) => head.results
+    :follower(follower) => follower.results
   }
 }
 

@@ -66,6 +66,7 @@ test "a result from a later term makes a head a follower, which keeps what it ho
 test "a result is ignored under another number, or down an earlier term's chain" {
   var middle = member(1)
   expect middle.receive(0, :pass(parcel(Chain(4), entry(2, 0), [0]))) == []
+  expect middle.receive(0, :pass(parcel(Chain(4), nth(4), [0]))) == []
   expect middle.receive(0, :follow(parcel(Chain(4), entry(2, 0), [0, 2, 3]))) == []
   _ = middle.receive(0, committed(1, term: 5))
   expect middle.receive(0, :pass(parcel(Chain(4), nth(2), [0]))) == []

@@ -2,6 +2,7 @@
 // one input and return a list of actions, so they know nothing of the network or the clock.
 import ./chain { Accusation, Chain, Dismissal, Epoch, accuses_successor, is_rearrangement }
 import ./ledger { Endorsement, Entry, Ledger, Tally }
+import ./plant { TestResult }
 import ./signing { MemberId, Signed }
 import ./term { Term, Vote }
 
@@ -49,10 +50,10 @@ pub type Event =
 pub type Action = send(to: MemberId, Message) | set_timer(Timer, after: Ticks) | report(Event)
 
 // Commits each of another member's results that has a quorum, and the right number.
-pub fn commit_all(edit ledger: Ledger, tallies: [Tally]) -> List<Action> {
+pub fn commit_all(edit ledger: Ledger, results: [TestResult], tallies: [Tally]) -> List<Action> {
   var actions = List<Action>()
   for tally in tallies {
-    if tally.entry.is_in_place() and ledger.commit(tally) {
+    if tally.entry.is_in_place(results) and ledger.commit(tally) {
       actions.push(:report(:committed(tally)))
     }
   }

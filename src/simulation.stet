@@ -174,7 +174,7 @@ pub fn Simulation.new(script: Script, seed: Int) -> Simulation {
 
       simulation.schedule(submission.tick, member, :submission(submitted))
       if mutineers.has(member) {
-        simulation.schedule(submission.tick, member, :mutiny(submitted.number()))
+        simulation.schedule(submission.tick, member, :mutiny(serial + 1))
       }
     }
   }
