@@ -2,11 +2,11 @@
 import ./answer { MaxDelay, all_acknowledge, all_endorse, endorses, is_good_accusation }
 import ./chain { Accusation, Chain, Charge, accuses_successor, are_neighbors }
 import ./endorser { Endorser, has_endorsed, has_endorsed_rival, remembers }
-import ./ledger { Endorsement, Entry, Ledger, Tally, keeps_results }
+import ./ledger { Endorsement, Entry, Ledger, Tally, gains_only, keeps_results }
 import ./memory { Memory }
 import ./message {
   Acknowledgment, Action, Message, Parcel, Receipt, Timer, commit_all, dismisses_fairly,
-  endorsements_of, endorsements_in, sends, reports_commits,
+  endorsements_of, leaves_terms_alone, endorsements_in, sends, reports_commits,
 }
 import ./plant { TestResult }
 import ./signing { Key, MemberId, Signed }
@@ -54,6 +54,8 @@ pub fn Follower.submit(edit self, take submitted: TestResult) { @results.push(su
 pub fn Follower.catch_up(edit self, tallies: [Tally]) -> List<Action> {
   claim reports_truly(result, old self, self)
   claim signs_truly(result, endorsements_of(tallies), old self, self)
+  claim identical(self, Follower { ..old self, ledger: @ledger })
+  claim gains_only(old @ledger, @ledger, tallies, @results)
 
   commit_all(edit @ledger, @results, tallies)
 }
@@ -108,6 +110,7 @@ pub fn Follower.time_out(edit self, timer: Timer) -> List<Action> {
   claim reports_truly(result, old self, self)
   claim signs_truly(result, [], old self, self)
   claim accuses_fairly(@chain, result)
+  claim identical(self, Follower { ..old self, waiting: @waiting })
 
   // Only the timer that it's waiting for makes it accuse, and that one always does, once.
   claim if (old self).awaits(timer) and timer is :answer(epoch, number) {
@@ -298,6 +301,7 @@ spec fn accuses_fairly(chain: Chain, actions: [Action]) -> Bool {
 spec fn reports_truly(actions: [Action], before: Follower, now: Follower) -> Bool {
   reports_commits(actions, before.ledger, now.ledger)
     and dismisses_fairly(actions, before.chain)
+    and leaves_terms_alone(actions)
     and every action in actions { action is not :report(:rearranged(_, _)) }
 }
 

@@ -3,11 +3,14 @@
 import ./answer { MaxDelay, all_acknowledge, all_endorse, is_good_accusation }
 import ./chain { Accusation, Chain, Charge, Epoch, accuses_successor, is_rearrangement }
 import ./endorser { Endorser, has_endorsed, remembers }
-import ./ledger { Endorsement, Entry, Ledger, Tally, has_over_two_thirds, keeps_results }
+import ./ledger {
+  Endorsement, Entry, Ledger, Tally, gains_only, has_over_two_thirds, keeps_results,
+}
 import ./memory { Memory }
 import ./message {
   Acknowledgment, Action, Message, Parcel, Ticks, Timer, commit_all, dismisses_fairly,
-  endorsements_of, endorsements_in, sends, reports_commits, reports_rearrangements,
+  endorsements_of, leaves_terms_alone, endorsements_in, sends, reports_commits,
+  reports_rearrangements,
 }
 import ./plant { TestResult }
 import ./signing { Key, MemberId }
@@ -41,6 +44,9 @@ pub type Head {
 
   // Neither a rearrangement nor anything else changes a committed result.
   claim every method { keeps_results(old @ledger, @ledger) }
+
+  // It stays in its term.
+  claim every method { @chain.epoch.term == (old @chain).epoch.term }
 
   // Nor does anything make it forget what it has endorsed, or change the name that it signs with.
   claim every method { remembers(old @endorser, @endorser) and @key == old @key }
@@ -77,6 +83,8 @@ pub fn Head.catch_up(edit self, tallies: [Tally]) -> List<Action> {
   claim reports_truly(result, old self, self) and identical(@chain, old @chain)
   claim signs_truly(result, endorsements_of(tallies), old self, self)
   claim @is_working() and moves_on(result, old self, self)
+  claim if tallies.size == 0 { is_quiet(result, old self, self) }
+  claim identical(@results, old @results) and gains_only(old @ledger, @ledger, tallies, @results)
 
   next = @ledger.height + 1
   var actions = commit_all(edit @ledger, @results, tallies)
@@ -113,6 +121,8 @@ pub fn Head.receive(edit self, from: MemberId, message: Message) -> List<Action>
   claim reports_truly(result, old self, self)
   claim signs_truly(result, endorsements_in(message), old self, self)
   claim keeps_order(old self, self) and moves_on(result, old self, self)
+
+  claim if message is :pass(_) | :follow(_) { result.is_empty() and identical(self, old self) }
 
   // It commits when the whole chain has endorsed and acknowledged the result that's under way.
   claim if message is :acknowledge(endorsements, acknowledgments) and old @current is some(tally) {
@@ -258,7 +268,7 @@ fn Head.commit_or_retry(edit self, take tally: Tally) -> List<Action> {
   claim keeps_order(old self, self) and @is_working() and @sends_down(result)
   claim identical(@chain, old @chain) and @keeps(tally.entry)
   claim signs_truly(result, tally.endorsements(), old self, self)
-  claim reports_commits(result, old @ledger, @ledger)
+  claim reports_commits(result, old @ledger, @ledger) and leaves_terms_alone(result)
   claim every action in result { action is not :report(:rearranged(_, _) | :dismissed(_, _)) }
 
   if not @ledger.commit(tally) { return @send_down(tally) }
@@ -302,6 +312,10 @@ pub fn Head.members_behind(self) -> List<MemberId> {
 
 fn Head.share_with_all(self, number: Int) -> List<Action> {
   proved require @ledger.committed.has(number)
+  claim every action in result { action is :send(_, :follow(_)) }
+  claim every signed: Endorsement {
+    if sends(result, signed) { @ledger.has(signed) }
+  }
 
   @members_behind().map(member => @share(member, number))
 }
@@ -327,6 +341,7 @@ spec fn reports_truly(actions: [Action], before: Head, now: Head) -> Bool {
   reports_commits(actions, before.ledger, now.ledger)
     and reports_rearrangements(actions, before.chain, now.chain)
     and dismisses_fairly(actions, before.chain)
+    and leaves_terms_alone(actions)
 }
 
 pub spec fn Head.id(self) -> MemberId { @key.owner }
@@ -353,7 +368,7 @@ spec fn is_quiet(actions: [Action], before: Head, now: Head) -> Bool {
   identical(now.chain, before.chain)
     and identical(now.ledger, before.ledger)
     and identical(now.results, before.results)
-    and every action in actions { action is not :report(_) }
+    and every action in actions { action is not :report(_) | :send(_, :vote(_)) }
 }
 
 // True if the entry is still under way, or has committed.

@@ -93,6 +93,20 @@ pub spec fn keeps_results(before: Ledger, now: Ledger) -> Bool {
   }
 }
 
+// True if `now` has just the tallies that `before` had, and some that were offered under their own
+// numbers.
+pub spec fn gains_only(
+  before: Ledger,
+  now: Ledger,
+  offered: [Tally],
+  results: [TestResult],
+) -> Bool {
+  (every number, tally in before.committed { now.committed.get(number) == tally })
+    and every number, tally in now.committed {
+      before.committed.has(number) or (offered.has(tally) and tally.entry.is_in_place(results))
+    }
+}
+
 pub spec fn Ledger.has(self, endorsement: Endorsement) -> Bool {
   @committed.get(endorsement.statement.number) is some(tally) and tally.has(endorsement)
 }
@@ -124,7 +138,13 @@ pub fn Ledger.tallies_from(self, first: Int) -> List<Tally> {
   }
 
   var tallies = List<Tally>()
-  for number in max(first, 1)..=@highest {
+  for number in max(first, 1)..@highest + 1 {
+    invariant every tally: Tally {
+      tallies.has(tally)
+        == (max(first, 1) <= tally.entry.number < number
+          and @committed.get(tally.entry.number) == tally)
+    }
+
     if @committed.get(number) is some(tally) { tallies.push(tally) }
   }
 

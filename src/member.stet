@@ -8,7 +8,8 @@ import ./head { Head }
 import ./ledger { Endorsement, Ledger, Tally, keeps_results }
 import ./memory { Memory }
 import ./message {
-  Action, Message, Parcel, Timer, endorsements_in, reports_commits, reports_rearrangements, sends,
+  Action, Message, Parcel, Timer, endorsements_in, endorsements_of, reports_commits,
+  reports_rearrangements, sends,
 }
 import ./plant { TestResult }
 import ./signing { Key, MemberId }
@@ -36,10 +37,26 @@ pub type Member {
     :follower(follower) => follower.id() == @key.owner
   }
 
+  claim @ballots.member_count == @ledger().member_count and @key.owner < @ballots.member_count
+
+  // It's in no term but the first unless more than two thirds of all members have signed matching
+  // votes against the last term's head.
+  claim @chain().epoch.term == @term.number >= 1
+  claim @term.number == 1
+    or (@term.poll is some(poll)
+      and poll.ballot.term == @term.number - 1
+      and poll.member_count == @ledger().member_count
+      and 3 * poll.votes.size > 2 * @ledger().member_count)
+
+  // It never goes back to an earlier term.
+  claim every method { @term.number >= (old @term).number }
+
   // Nothing changes a committed result, or makes it forget what it has endorsed.
   claim every method { keeps_results((old self).ledger(), @ledger()) }
   claim every method {
-    remembers((old self).endorser(), @endorser()) and @key == old @key
+    remembers((old self).endorser(), @endorser())
+      and @key == old @key
+      and @patience == old @patience
   }
 
 pub fn Member.new(
@@ -48,6 +65,8 @@ pub fn Member.new(
   max_delay: MaxDelay,
   patience: Patience?,
 ) -> Member {
+  require key.owner < member_count
+  claim result.term.number == 1
   claim result.id() == key.owner and result.ledger().member_count == member_count
   claim result.ledger().committed.is_empty()
     and every signed: Endorsement { not result.has(signed) }
@@ -79,13 +98,7 @@ pub fn Member.receive(edit self, from: MemberId, message: Message) -> List<Actio
 
   if @patience is none { return @play_role(from, message) }
   before = @progress()
-  actions = match message {
-    :pass(parcel) | :follow(parcel) => @take_parcel(from, parcel, message)
-    :acknowledge(_, _) | :accuse(_, _) | :confirm(_) => @play_role(from, message)
-    :vote(vote) => @count(vote) + @answer(from, vote.statement)
-    :catch_up(term, tallies) => @catch_up(term, tallies)
-  }
-
+  actions = @take_message(from, message)
   @wait_afresh(before, actions)
 }
 
@@ -127,6 +140,10 @@ fn Member.progress(self) -> Progress {
 
 // Adds a new timer to a step's actions, if the member has got anywhere in that step.
 fn Member.wait_afresh(edit self, before: Progress, take actions: List<Action>) -> List<Action> {
+  claim identical(self, Member { ..old self, wait: @wait })
+  claim result == old actions
+    or (result is [.., :set_timer(_, _)] and result[..result.size - 1] == old actions)
+
   if @progress() != before { actions.append(@start_wait()) }
   actions
 }
@@ -137,10 +154,33 @@ fn Member.start_wait(edit self) -> List<Action> {
   if @awaited() is none { [] } else { [:set_timer(:patience(@wait), patience)] }
 }
 
+fn Member.take_message(edit self, from: MemberId, message: Message) -> List<Action> {
+  proved require from < @ledger().member_count
+  claim acts_truly(result, endorsements_in(message), old self, self)
+
+  match message {
+    :pass(parcel) | :follow(parcel) => @take_parcel(from, parcel, message)
+    :acknowledge(_, _) | :accuse(_, _) | :confirm(_) => @play_role(from, message)
+    :vote(vote) => @take_vote(from, vote)
+    :catch_up(term, tallies) => @catch_up(term, tallies)
+  }
+}
+
+// It counts the vote first, so that the answer tells of a term that this vote begins.
+fn Member.take_vote(edit self, from: MemberId, vote: Vote) -> List<Action> {
+  claim is_quiet(result, old self, self)
+
+  @count(vote) + @answer(from, vote.statement)
+}
+
 fn Member.cast(edit self, number: Int) -> List<Action> {
+  claim is_quiet(result, old self, self)
+
   vote = @key.sign(Ballot { term: @term.number, number })
   var actions = List<Action>()
   for other in 0..@ballots.member_count {
+    invariant every action in actions { action is :send(_, :vote(sent)) and sent == vote }
+
     if other != @key.owner { actions.push(:send(other, :vote(vote))) }
   }
 
@@ -148,11 +188,18 @@ fn Member.cast(edit self, number: Int) -> List<Action> {
 }
 
 fn Member.count(edit self, vote: Vote) -> List<Action> {
+  claim is_quiet(result, old self, self)
+
   if vote.statement.term < @term.number or vote.signer >= @ballots.member_count { return [] }
   @catch_up(@ballots.add(vote) else return [], [])
 }
 
 fn Member.answer(self, voter: MemberId, ballot: Ballot) -> List<Action> {
+  claim every action in result { action is :send(_, :catch_up(_, _)) }
+  claim every signed: Endorsement {
+    if sends(result, signed) { @ledger().has(signed) }
+  }
+
   tallies = @ledger().tallies_from(ballot.number)
   if tallies.is_empty() and @term.number <= ballot.term { return [] }
   [:send(voter, :catch_up(@term, tallies))]
@@ -160,6 +207,9 @@ fn Member.answer(self, voter: MemberId, ballot: Ballot) -> List<Action> {
 
 // The results go in before a new head starts, so that it doesn't send down one of them.
 fn Member.catch_up(edit self, term: Term, tallies: [Tally]) -> List<Action> {
+  claim acts_truly(result, endorsements_of(tallies), old self, self)
+  claim if tallies.size == 0 { is_quiet(result, old self, self) }
+
   actions = @enter(term)
   actions + match edit @role {
     :head(head) => head.catch_up(tallies)
@@ -169,6 +219,8 @@ fn Member.catch_up(edit self, term: Term, tallies: [Tally]) -> List<Action> {
 
 // Moves to the term, if it's a later one, and takes up its role in the first chain.
 fn Member.enter(edit self, term: Term) -> List<Action> {
+  claim is_quiet(result, old self, self)
+
   if term.number <= @term.number or term.poll?.member_count != @ballots.member_count { return [] }
   @term = term
   @ballots.open(term.number)
@@ -177,12 +229,21 @@ fn Member.enter(edit self, term: Term) -> List<Action> {
 }
 
 fn Member.take_parcel(edit self, from: MemberId, parcel: Parcel, message: Message) -> List<Action> {
+  proved require from < @ledger().member_count
+  proved require message is :pass(carried) | :follow(carried) and identical(carried, parcel)
+  claim acts_truly(result, parcel.endorsements, old self, self)
+
   var actions = @catch_up(parcel.term, [])
   if parcel.entry.is_in_place(@results()) { actions.append(@play_role(from, message)) }
   actions
 }
 
 fn Member.play_role(edit self, from: MemberId, message: Message) -> List<Action> {
+  proved require from < @ledger().member_count
+  claim acts_truly(result, endorsements_in(message), old self, self)
+  claim identical(self, Member { ..old self, role: @role })
+  claim if (old self).is_head() and message is :pass(_) | :follow(_) { result.is_empty() }
+
   match edit @role {
     :head(head) => head.receive(from, message)
     :follower(follower) => follower.receive(from, message)
@@ -273,16 +334,41 @@ spec fn signs_truly(actions: [Action], heard: [Endorsement], before: Member, now
   }
 }
 
-// It's for the head to report rearrangements.
+// It's for a head to report rearrangements, and it makes none in the step that ends its term.
 spec fn reports_truly(actions: [Action], before: Member, now: Member) -> Bool {
   reports_commits(actions, before.ledger(), now.ledger())
-    and if before.is_head() {
+    and reports_term(actions, before, now)
+    and if before.is_head() and now.term.number == before.term.number {
       now.is_head() and reports_rearrangements(actions, before.chain(), now.chain())
     } else {
       every action in actions { action is not :report(:rearranged(_, _)) }
     }
 }
 
+// True if the actions report the term that the member has entered, if any, and no other.
+spec fn reports_term(actions: [Action], before: Member, now: Member) -> Bool {
+  (every action in actions {
+    if action is :report(:entered(term, first)) {
+      now.term.number > before.term.number
+        and identical(term, now.term)
+        and first.epoch.term == term.number
+        and first.epoch.step == 1
+    }
+  })
+    and (now.term.number == before.term.number
+      or any action in actions { action is :report(:entered(_, _)) })
+}
+
 spec fn acts_truly(actions: [Action], heard: [Endorsement], before: Member, now: Member) -> Bool {
   signs_truly(actions, heard, before, now) and reports_truly(actions, before, now)
+}
+
+// True of a step that may enter a term, but leaves the ledger alone and rearranges nothing.
+spec fn is_quiet(actions: [Action], before: Member, now: Member) -> Bool {
+  identical(now.ledger(), before.ledger())
+    and signs_truly(actions, [], before, now)
+    and reports_term(actions, before, now)
+    and (now.term.number != before.term.number
+      or (now.is_head() == before.is_head() and now.chain() == before.chain()))
+    and every action in actions { action is not :report(:committed(_) | :rearranged(_, _)) }
 }

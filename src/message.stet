@@ -1,7 +1,9 @@
 // What members say to each other, and what they ask of the world around them. A member's rules take
 // one input and return a list of actions, so they know nothing of the network or the clock.
 import ./chain { Accusation, Chain, Dismissal, Epoch, accuses_successor, is_rearrangement }
-import ./ledger { Endorsement, Entry, Ledger, Tally }
+import ./ledger {
+  Endorsement, Entry, Ledger, Tally, gains_only, has_over_two_thirds, keeps_results,
+}
 import ./plant { TestResult }
 import ./signing { MemberId, Signed }
 import ./term { Term, Vote }
@@ -51,8 +53,29 @@ pub type Action = send(to: MemberId, Message) | set_timer(Timer, after: Ticks) |
 
 // Commits each of another member's results that has a quorum, and the right number.
 pub fn commit_all(edit ledger: Ledger, results: [TestResult], tallies: [Tally]) -> List<Action> {
+  claim keeps_results(old ledger, ledger) and gains_only(old ledger, ledger, tallies, results)
+  claim if tallies.size == 0 { identical(ledger, old ledger) }
+  claim ledger.height >= (old ledger).height
+  claim reports_commits(result, old ledger, ledger)
+  claim every action in result { action is :report(:committed(_)) }
+  claim every tally in tallies {
+    if tally.entry.is_in_place(results) and has_over_two_thirds(tally, ledger.member_count) {
+      ledger.committed.has(tally.entry.number)
+    }
+  }
+
   var actions = List<Action>()
-  for tally in tallies {
+  for at, tally in tallies {
+    invariant keeps_results(old ledger, ledger) and gains_only(old ledger, ledger, tallies, results)
+    invariant at > 0 or identical(ledger, old ledger)
+    invariant reports_commits(actions, old ledger, ledger)
+    invariant every action in actions { action is :report(:committed(_)) }
+    invariant every done in tallies[..at] {
+      if done.entry.is_in_place(results) and has_over_two_thirds(done, ledger.member_count) {
+        ledger.committed.has(done.entry.number)
+      }
+    }
+
     if tally.entry.is_in_place(results) and ledger.commit(tally) {
       actions.push(:report(:committed(tally)))
     }
@@ -93,6 +116,10 @@ pub spec fn reports_rearrangements(actions: [Action], before: Chain, now: Chain)
 }
 
 pub spec fn endorsements_of(tallies: [Tally]) -> [Endorsement] {
+  claim every signed: Endorsement {
+    result.has(signed) == any tally in tallies { tally.has(signed) }
+  }
+
   tallies.flat_map(tally => tally.endorsements())
 }
 
@@ -103,6 +130,11 @@ pub spec fn endorsements_in(message: Message) -> [Endorsement] {
     :catch_up(_, tallies) => endorsements_of(tallies)
     :confirm(_) | :vote(_) => []
   }
+}
+
+// Terms are a Member's business, and not its role's.
+pub spec fn leaves_terms_alone(actions: [Action]) -> Bool {
+  every action in actions { action is not :report(:entered(_, _)) | :send(_, :vote(_)) }
 }
 
 pub spec fn sends(actions: [Action], endorsement: Endorsement) -> Bool {

@@ -294,9 +294,14 @@ fn Simulation.is_futile(self, appointment: Appointment) -> Bool {
 // and puts each timer back at its last turn whose messages can't be affected, which may be the one
 // that's due now. Timers with the same period move together, so that they keep their order.
 fn Simulation.skip_futile(edit self, due: Appointment) {
+  proved require due.input is :timer(_)
+  claim identical(self, Simulation { ..old self, agenda: @agenda, skipped_until: @skipped_until })
+
   var timers: List<Appointment> = [due]
   var change = @script.next_change(@now)
   while @agenda.peek() is some(next) and not (change is some(tick) and tick <= next.tick) {
+    invariant every timer in timers { timer.input is :timer(_) }
+
     if not @is_futile(next) {
       change = next.tick
     } else if @agenda.pop(is_earlier) is some(futile) and futile.input is :timer(_) {
@@ -560,7 +565,8 @@ spec fn keeps_list(before: Simulation, now: Simulation) -> Bool {
 }
 
 // True if each reported commit is in this member's ledger, with the same endorsements, and each
-// reported rearrangement is the head's, and gave the chain that it has now.
+// reported rearrangement is the head's, and gave the chain that it has now. A reported term is the
+// one that the member is in.
 spec fn Simulation.are_true_reports(self, member: MemberId, actions: [Action]) -> Bool {
   every action in actions {
     match action {
@@ -568,6 +574,8 @@ spec fn Simulation.are_true_reports(self, member: MemberId, actions: [Action]) -
         member < @members.size and @ledger(member).committed.get(tally.entry.number) == tally
       :report(:rearranged(_, chain)) =>
         member < @members.size and @members[member].is_head() and chain == @members[member].chain()
+      :report(:entered(term, first)) =>
+        member < @members.size and term == @members[member].term and first.epoch.term == term.number
       else => true
     }
   }
@@ -591,13 +599,18 @@ spec fn reports_step(
     and (every entry: Entry {
       now.holds(entry) == (before.holds(entry) or reports_commit(actions, entry))
     })
-    and member < now.members.size
     and now.members.size == before.members.size
-    and reports_chain(actions, before.members[member], now.members[member])
+    and every id, earlier in before.members { reports_chain(actions, earlier, now.members[id]) }
 }
 
-// True unless a head has changed its chain without reporting a rearrangement that does so.
+// True unless a member has entered a term, or a head has changed its chain, without reporting that.
 spec fn reports_chain(actions: [Action], before: Member, now: Member) -> Bool {
+  if now.term.number != before.term.number {
+    return any action in actions {
+      action is :report(:entered(term, _)) and term.number == now.term.number
+    }
+  }
+
   not before.is_head() or now.chain() == before.chain() or any action in actions {
     action is :report(:rearranged(accusation, _))
       and is_rearrangement(before.chain(), accusation, now.chain())
