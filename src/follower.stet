@@ -6,7 +6,7 @@ import ./ledger { Endorsement, Entry, Ledger, Tally, gains_only, keeps_results }
 import ./memory { Memory }
 import ./message {
   Acknowledgment, Action, Message, Parcel, Receipt, Timer, commit_all, dismisses_fairly,
-  endorsements_of, leaves_terms_alone, endorsements_in, sends, reports_commits,
+  endorsements_of, is_in_place, leaves_terms_alone, endorsements_in, sends, reports_commits,
 }
 import ./plant { TestResult }
 import ./signing { Key, MemberId, Signed }
@@ -48,7 +48,12 @@ pub fn Follower.memory(take self) -> Memory {
 }
 
 // It keeps the plant's results in case it becomes the head.
-pub fn Follower.submit(edit self, take submitted: TestResult) { @results.push(submitted) }
+pub fn Follower.submit(edit self, take submitted: TestResult) {
+  claim identical(self, Follower { ..old self, results: @results })
+  claim @results == old @results + [submitted]
+
+  @results.push(submitted)
+}
 
 // Commits what other members have.
 pub fn Follower.catch_up(edit self, tallies: [Tally]) -> List<Action> {
@@ -77,6 +82,8 @@ pub fn Follower.receive(edit self, from: MemberId, message: Message) -> List<Act
       and parcel.announced.signer == @chain.head()
       and @chain == parcel.announced.statement
       and @chain.epoch.step > (old @chain).epoch.step)
+
+  claim keeps_order(message, old self, self)
 
   // It does its part for every good message, and nothing for a bad one.
   claim match message {
@@ -143,6 +150,7 @@ fn Follower.adopt(edit self, announced: Signed<Chain>) {
 fn Follower.take_result(edit self, from: MemberId, parcel: Parcel) -> List<Action> {
   claim never panics except [answer.timeout, Ledger.commit]
   claim answers_pass(result, from, parcel, old self, self)
+  claim takes_only(parcel.entry, old self, self)
   claim signs_truly(result, parcel.endorsements, old self, self)
   claim reports_truly(result, old self, self) and @vouches_truly(result) and accuses_nobody(result)
 
@@ -179,6 +187,7 @@ fn Follower.take_acknowledgments(
   acknowledgments: [Acknowledgment],
 ) -> List<Action> {
   claim answers_acknowledgments(result, endorsements, acknowledgments, old self, self)
+  claim if old @waiting is some(tally) { takes_only(tally.entry, old self, self) }
   claim signs_truly(result, endorsements, old self, self)
   claim reports_truly(result, old self, self) and @vouches_truly(result) and accuses_nobody(result)
 
@@ -198,7 +207,7 @@ fn Follower.acknowledge(edit self, tally: Tally, earlier: [Acknowledgment]) -> L
   }
 
   claim never panics except [Ledger.commit]
-  claim @acknowledges(result, tally.entry)
+  claim @acknowledges(result, tally.entry) and takes_only(tally.entry, old self, self)
   claim signs_truly(result, tally.endorsements(), old self, self)
   claim reports_truly(result, old self, self) and @vouches_truly(result) and accuses_nobody(result)
   claim identical(self, Follower { ..old self, ledger: @ledger, waiting: @waiting })
@@ -216,6 +225,7 @@ fn Follower.acknowledge(edit self, tally: Tally, earlier: [Acknowledgment]) -> L
 // The endorsements speak for themselves, so a spare needn't trust whoever sent them.
 fn Follower.follow(edit self, from: MemberId, parcel: Parcel) -> List<Action> {
   claim answers_follow(result, from, parcel, old self, self)
+  claim takes_only(parcel.entry, old self, self)
   claim signs_truly(result, parcel.endorsements, old self, self)
   claim reports_truly(result, old self, self) and @vouches_truly(result) and accuses_nobody(result)
 
@@ -288,6 +298,26 @@ spec fn signs_truly(
         or (signed.signer == now.id() and has_endorsed(now.endorser, signed.statement))
     }
   }
+}
+
+// True if all that it holds or waits on has its place in the plant's order as its number.
+pub spec fn Follower.is_in_order(self) -> Bool {
+  @ledger.is_in_order(@results) and if @waiting is some(tally) { tally.entry.is_in_place(@results) }
+}
+
+// True if it's still in order, unless the message had a result under another number.
+spec fn keeps_order(message: Message, before: Follower, now: Follower) -> Bool {
+  identical(now.results, before.results)
+    and if before.is_in_order() and is_in_place(message, before.results) { now.is_in_order() }
+}
+
+// True if it has begun to hold, or to wait on, no entry but this one.
+spec fn takes_only(entry: Entry, before: Follower, now: Follower) -> Bool {
+  identical(now.results, before.results)
+    and (now.waiting is none or now.waiting == before.waiting or now.waiting?.entry == entry)
+    and every _, tally in now.ledger.committed {
+      tally.entry == entry or before.ledger.holds(tally.entry)
+    }
 }
 
 // True if every accusation that these actions send is against the accuser's successor.

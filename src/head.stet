@@ -45,6 +45,11 @@ pub type Head {
   // Neither a rearrangement nor anything else changes a committed result.
   claim every method { keeps_results(old @ledger, @ledger) }
 
+  // It commits no result under another number.
+  claim every pub method {
+    if (old @ledger).is_in_order(old @results) { @ledger.is_in_order(@results) }
+  }
+
   // It stays in its term.
   claim every method { @chain.epoch.term == (old @chain).epoch.term }
 

@@ -107,6 +107,11 @@ pub spec fn gains_only(
     }
 }
 
+// True if each result's number is its place in the plant's order.
+pub spec fn Ledger.is_in_order(self, results: [TestResult]) -> Bool {
+  every _, tally in @committed { tally.entry.is_in_place(results) }
+}
+
 pub spec fn Ledger.has(self, endorsement: Endorsement) -> Bool {
   @committed.get(endorsement.statement.number) is some(tally) and tally.has(endorsement)
 }

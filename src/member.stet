@@ -8,7 +8,7 @@ import ./head { Head }
 import ./ledger { Endorsement, Ledger, Tally, keeps_results }
 import ./memory { Memory }
 import ./message {
-  Action, Message, Parcel, Timer, endorsements_in, endorsements_of, reports_commits,
+  Action, Message, Parcel, Timer, endorsements_in, endorsements_of, is_in_place, reports_commits,
   reports_rearrangements, sends,
 }
 import ./plant { TestResult }
@@ -48,6 +48,12 @@ pub type Member {
       and poll.member_count == @ledger().member_count
       and 3 * poll.votes.size > 2 * @ledger().member_count)
 
+  // With patience, it holds each result under its place in the order that it was handed them.
+  claim @patience is none or match @role {
+    :head(head) => head.ledger.is_in_order(head.results)
+    :follower(follower) => follower.is_in_order()
+  }
+
   // It never goes back to an earlier term.
   claim every method { @term.number >= (old @term).number }
 
@@ -78,6 +84,7 @@ pub fn Member.new(
 // The plant submits each result once, in order.
 pub fn Member.submit(edit self, take submitted: TestResult) -> List<Action> {
   claim acts_truly(result, [], old self, self)
+  claim @results() == (old self).results() + [submitted]
 
   before = @progress()
   actions: List<Action> = match edit @role {
@@ -95,6 +102,7 @@ pub fn Member.submit(edit self, take submitted: TestResult) -> List<Action> {
 pub fn Member.receive(edit self, from: MemberId, message: Message) -> List<Action> {
   require from < @ledger().member_count
   claim acts_truly(result, endorsements_in(message), old self, self)
+  claim @results() == (old self).results()
 
   if @patience is none { return @play_role(from, message) }
   before = @progress()
@@ -104,6 +112,7 @@ pub fn Member.receive(edit self, from: MemberId, message: Message) -> List<Actio
 
 pub fn Member.time_out(edit self, timer: Timer) -> List<Action> {
   claim acts_truly(result, [], old self, self)
+  claim @results() == (old self).results()
 
   if @due_vote(timer) is some(number) { return @cast(number) + @start_wait() }
   before = @progress()
@@ -157,6 +166,7 @@ fn Member.start_wait(edit self) -> List<Action> {
 fn Member.take_message(edit self, from: MemberId, message: Message) -> List<Action> {
   proved require from < @ledger().member_count
   claim acts_truly(result, endorsements_in(message), old self, self)
+  claim @results() == (old self).results()
 
   match message {
     :pass(parcel) | :follow(parcel) => @take_parcel(from, parcel, message)
@@ -208,6 +218,7 @@ fn Member.answer(self, voter: MemberId, ballot: Ballot) -> List<Action> {
 // The results go in before a new head starts, so that it doesn't send down one of them.
 fn Member.catch_up(edit self, term: Term, tallies: [Tally]) -> List<Action> {
   claim acts_truly(result, endorsements_of(tallies), old self, self)
+  claim @results() == (old self).results()
   claim if tallies.size == 0 { is_quiet(result, old self, self) }
 
   actions = @enter(term)
@@ -232,6 +243,7 @@ fn Member.take_parcel(edit self, from: MemberId, parcel: Parcel, message: Messag
   proved require from < @ledger().member_count
   proved require message is :pass(carried) | :follow(carried) and identical(carried, parcel)
   claim acts_truly(result, parcel.endorsements, old self, self)
+  claim @results() == (old self).results()
 
   var actions = @catch_up(parcel.term, [])
   if parcel.entry.is_in_place(@results()) { actions.append(@play_role(from, message)) }
@@ -239,8 +251,10 @@ fn Member.take_parcel(edit self, from: MemberId, parcel: Parcel, message: Messag
 }
 
 fn Member.play_role(edit self, from: MemberId, message: Message) -> List<Action> {
+  proved require @patience is none or is_in_place(message, @results())
   proved require from < @ledger().member_count
   claim acts_truly(result, endorsements_in(message), old self, self)
+  claim @results() == (old self).results()
   claim identical(self, Member { ..old self, role: @role })
   claim if (old self).is_head() and message is :pass(_) | :follow(_) { result.is_empty() }
 
@@ -366,6 +380,7 @@ spec fn acts_truly(actions: [Action], heard: [Endorsement], before: Member, now:
 // True of a step that may enter a term, but leaves the ledger alone and rearranges nothing.
 spec fn is_quiet(actions: [Action], before: Member, now: Member) -> Bool {
   identical(now.ledger(), before.ledger())
+    and now.results() == before.results()
     and signs_truly(actions, [], before, now)
     and reports_term(actions, before, now)
     and (now.term.number != before.term.number

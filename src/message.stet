@@ -132,6 +132,10 @@ pub spec fn endorsements_in(message: Message) -> [Endorsement] {
   }
 }
 
+pub spec fn is_in_place(message: Message, results: [TestResult]) -> Bool {
+  if message is :pass(parcel) | :follow(parcel) { parcel.entry.is_in_place(results) }
+}
+
 // Terms are a Member's business, and not its role's.
 pub spec fn leaves_terms_alone(actions: [Action]) -> Bool {
   every action in actions { action is not :report(:entered(_, _)) | :send(_, :vote(_)) }
