@@ -85,6 +85,7 @@ pub fn Member.new(
 pub fn Member.submit(edit self, take submitted: TestResult) -> List<Action> {
   claim acts_truly(result, [], old self, self)
   claim @results() == (old self).results() + [submitted]
+  claim casts_no_vote(result) and @term.number == (old @term).number
 
   before = @progress()
   actions: List<Action> = match edit @role {
@@ -101,6 +102,27 @@ pub fn Member.submit(edit self, take submitted: TestResult) -> List<Action> {
 // The network vouches for `from`.
 pub fn Member.receive(edit self, from: MemberId, message: Message) -> List<Action> {
   require from < @ledger().member_count
+
+  // No message can crash it. The exceptions are the roles' own, or take billions of terms or waits.
+  claim never panics except [
+    Head.send_down,
+
+    answer.timeout,
+    Ledger.commit,
+    Ledger.tallies_from,
+    Chain.rearranged,
+    BallotBox.add,
+    Member.start_wait,
+  ]
+
+  // No message makes it vote, and only one that calls for it moves it to another term.
+  claim casts_no_vote(result)
+  claim if @patience is none {
+    @term.number == (old @term).number
+  } else {
+    takes_term(message, old self, self)
+  }
+
   claim acts_truly(result, endorsements_in(message), old self, self)
   claim @results() == (old self).results()
 
@@ -113,6 +135,15 @@ pub fn Member.receive(edit self, from: MemberId, message: Message) -> List<Actio
 pub fn Member.time_out(edit self, timer: Timer) -> List<Action> {
   claim acts_truly(result, [], old self, self)
   claim @results() == (old self).results()
+
+  // It votes when its latest wait runs out, over the first result that it's missing, and at no
+  // other time.
+  claim if timer == :patience(old @wait)
+      and (old self).ledger().height < (old self).results().size {
+    (old self).votes_over(result, (old self).ledger().height + 1)
+  } else {
+    casts_no_vote(result) and @term.number == (old @term).number
+  }
 
   if @due_vote(timer) is some(number) { return @cast(number) + @start_wait() }
   before = @progress()
@@ -167,6 +198,7 @@ fn Member.take_message(edit self, from: MemberId, message: Message) -> List<Acti
   proved require from < @ledger().member_count
   claim acts_truly(result, endorsements_in(message), old self, self)
   claim @results() == (old self).results()
+  claim casts_no_vote(result) and takes_term(message, old self, self)
 
   match message {
     :pass(parcel) | :follow(parcel) => @take_parcel(from, parcel, message)
@@ -179,17 +211,21 @@ fn Member.take_message(edit self, from: MemberId, message: Message) -> List<Acti
 // It counts the vote first, so that the answer tells of a term that this vote begins.
 fn Member.take_vote(edit self, from: MemberId, vote: Vote) -> List<Action> {
   claim is_quiet(result, old self, self)
+  claim casts_no_vote(result) and counts(vote, old self, self)
 
   @count(vote) + @answer(from, vote.statement)
 }
 
 fn Member.cast(edit self, number: Int) -> List<Action> {
-  claim is_quiet(result, old self, self)
+  claim is_quiet(result, old self, self) and (old self).votes_over(result, number)
 
   vote = @key.sign(Ballot { term: @term.number, number })
   var actions = List<Action>()
   for other in 0..@ballots.member_count {
     invariant every action in actions { action is :send(_, :vote(sent)) and sent == vote }
+    invariant every earlier in 0..other {
+      earlier == @key.owner or actions.has(:send(earlier, :vote(vote)))
+    }
 
     if other != @key.owner { actions.push(:send(other, :vote(vote))) }
   }
@@ -199,6 +235,7 @@ fn Member.cast(edit self, number: Int) -> List<Action> {
 
 fn Member.count(edit self, vote: Vote) -> List<Action> {
   claim is_quiet(result, old self, self)
+  claim casts_no_vote(result) and counts(vote, old self, self)
 
   if vote.statement.term < @term.number or vote.signer >= @ballots.member_count { return [] }
   @catch_up(@ballots.add(vote) else return [], [])
@@ -220,6 +257,7 @@ fn Member.catch_up(edit self, term: Term, tallies: [Tally]) -> List<Action> {
   claim acts_truly(result, endorsements_of(tallies), old self, self)
   claim @results() == (old self).results()
   claim if tallies.size == 0 { is_quiet(result, old self, self) }
+  claim casts_no_vote(result) and joins(term, old self, self)
 
   actions = @enter(term)
   actions + match edit @role {
@@ -231,6 +269,7 @@ fn Member.catch_up(edit self, term: Term, tallies: [Tally]) -> List<Action> {
 // Moves to the term, if it's a later one, and takes up its role in the first chain.
 fn Member.enter(edit self, term: Term) -> List<Action> {
   claim is_quiet(result, old self, self)
+  claim casts_no_vote(result) and joins(term, old self, self)
 
   if term.number <= @term.number or term.poll?.member_count != @ballots.member_count { return [] }
   @term = term
@@ -243,6 +282,7 @@ fn Member.take_parcel(edit self, from: MemberId, parcel: Parcel, message: Messag
   proved require from < @ledger().member_count
   proved require message is :pass(carried) | :follow(carried) and identical(carried, parcel)
   claim acts_truly(result, parcel.endorsements, old self, self)
+  claim casts_no_vote(result) and joins(parcel.term, old self, self)
   claim @results() == (old self).results()
 
   var actions = @catch_up(parcel.term, [])
@@ -255,7 +295,7 @@ fn Member.play_role(edit self, from: MemberId, message: Message) -> List<Action>
   proved require from < @ledger().member_count
   claim acts_truly(result, endorsements_in(message), old self, self)
   claim @results() == (old self).results()
-  claim identical(self, Member { ..old self, role: @role })
+  claim identical(self, Member { ..old self, role: @role }) and casts_no_vote(result)
   claim if (old self).is_head() and message is :pass(_) | :follow(_) { result.is_empty() }
 
   match edit @role {
@@ -386,4 +426,48 @@ spec fn is_quiet(actions: [Action], before: Member, now: Member) -> Bool {
     and (now.term.number != before.term.number
       or (now.is_head() == before.is_head() and now.chain() == before.chain()))
     and every action in actions { action is not :report(:committed(_) | :rearranged(_, _)) }
+}
+
+spec fn casts_no_vote(actions: [Action]) -> Bool {
+  every action in actions { action is not :send(_, :vote(_)) }
+}
+
+// True if the actions send all the others its vote against its term's head over this result, and no
+// other vote.
+spec fn Member.votes_over(self, actions: [Action], number: Int) -> Bool {
+  own = @key.sign(Ballot { term: @term.number, number })
+  (every action in actions {
+    if action is :send(_, :vote(sent)) { sent == own }
+  })
+    and every other in 0..@ballots.member_count {
+      other == @key.owner or actions.has(:send(other, :vote(own)))
+    }
+}
+
+// True if the member is in the term that the message calls for.
+spec fn takes_term(message: Message, before: Member, now: Member) -> Bool {
+  match message {
+    :pass(parcel) | :follow(parcel) => joins(parcel.term, before, now)
+    :catch_up(term, _) => joins(term, before, now)
+    :vote(vote) => counts(vote, before, now)
+    :acknowledge(_, _) | :accuse(_, _) | :confirm(_) => now.term.number == before.term.number
+  }
+}
+
+// True if it has joined the term, if that's a later one among these members, and otherwise stayed.
+spec fn joins(term: Term, before: Member, now: Member) -> Bool {
+  is_later = term.number > before.term.number
+    and term.poll is some(poll)
+    and poll.member_count == before.ledger().member_count
+  now.term.number == if is_later { term.number } else { before.term.number }
+}
+
+// True if it has entered the next term just if this vote makes more than two thirds that match.
+spec fn counts(vote: Vote, before: Member, now: Member) -> Bool {
+  ballot = vote.statement
+  members = before.ledger().member_count
+  matching = before.ballots.votes_for(ballot) + Int(not before.ballots.has(vote))
+  is_enough =
+    vote.signer < members and ballot.term >= before.term.number and 3 * matching > 2 * members
+  now.term.number == if is_enough { ballot.term + 1 } else { before.term.number }
 }
