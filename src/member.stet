@@ -413,7 +413,12 @@ spec fn reports_term(actions: [Action], before: Member, now: Member) -> Bool {
       or any action in actions { action is :report(:entered(_, _)) })
 }
 
-spec fn acts_truly(actions: [Action], heard: [Endorsement], before: Member, now: Member) -> Bool {
+pub spec fn acts_truly(
+  actions: [Action],
+  heard: [Endorsement],
+  before: Member,
+  now: Member,
+) -> Bool {
   signs_truly(actions, heard, before, now) and reports_truly(actions, before, now)
 }
 

@@ -1,9 +1,9 @@
 // Runs the members of a script over the simulated network, one input at a time.
 import ./answer
 import ./chain { Chain, first_head, is_rearrangement }
-import ./endorser { Endorser, are_rivals, has_endorsed, is_unforged }
-import ./ledger { Endorsement, Entry, Ledger }
-import ./member { Member }
+import ./endorser { Endorser, are_rivals, has_endorsed, is_unforged, remembers }
+import ./ledger { Endorsement, Entry, Ledger, keeps_results }
+import ./member { Member, acts_truly }
 import ./message { Action, Event, Message, Ticks, Timer, endorsements_in, sends }
 import ./misbehavior { Liar }
 import ./network { Delay, Network }
@@ -403,11 +403,19 @@ fn Simulation.deliver(edit self, member: MemberId, input: Input) -> List<Action>
 
   claim identical(self, Simulation { ..old self, members: @members })
 
+  react(edit @members[member], input)
+}
+
+fn react(edit member: Member, input: Input) -> List<Action> {
+  claim acts_truly(result, heard_in(input), old member, member)
+  claim keeps_results((old member).ledger(), member.ledger()) and member.id() == (old member).id()
+  claim remembers((old member).endorser(), member.endorser())
+
   match input {
-    :submission(submitted) => @members[member].submit(submitted)
-    :message(from, message) => @members[member].receive(from, message)
-    :timer(timer) => @members[member].time_out(timer)
-    :mutiny(number) => @members[member].mutiny(number)
+    :submission(submitted) => member.submit(submitted)
+    :message(from, message) => member.receive(from, message)
+    :timer(timer) => member.time_out(timer)
+    :mutiny(number) => member.mutiny(number)
   }
 }
 
@@ -513,6 +521,10 @@ spec fn Simulation.is_genuine_input(self, input: Input) -> Bool {
   input is not :message(_, _)
     or (input is :message(_, message)
       and every signed in endorsements_in(message) { @is_genuine(signed) })
+}
+
+spec fn heard_in(input: Input) -> [Endorsement] {
+  if input is :message(_, message) { endorsements_in(message) } else { [] }
 }
 
 spec fn Simulation.sends_genuine(self, actions: [Action]) -> Bool {
