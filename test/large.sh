@@ -2,8 +2,8 @@
 # Runs long and wide scripts through the built program, $PROGRAM.
 set -e
 
-# Takes the numbers of members and results. Every third member blames its successor and drops
-# results, and every result still has to commit, in order.
+# Takes the numbers of members and results, and any more lines for the script. Every third member
+# blames its successor and drops results, and every result still has to commit, in order.
 check() {
   awk -v members="$1" -v results="$2" 'BEGIN {
     printf "members"
@@ -12,6 +12,7 @@ check() {
     for (i = 1; i < members; i += 3) printf "fault m%d blame\nfault m%d drop\n", i, i
     for (i = 1; i <= results; i++) printf "submit %d unit %d pass\n", i, i
   }' > script
+  printf '%b\n' "$3" >> script
   awk -v results="$2" 'BEGIN { for (i = 1; i <= results; i++) printf "  #%d unit %d pass\n", i, i }' > expected
   "$PROGRAM" script > out
   grep '^  #' out | cmp - expected
@@ -20,6 +21,24 @@ check() {
 check 4 100000
 check 100 300
 check 1000 3
+check 4 100000 'patience 200'
+
+# Takes the numbers of members and results, more lines for the script, and how the output must end.
+check_patience() {
+  awk -v members="$1" -v results="$2" -v lines="$3" 'BEGIN {
+    printf "members"
+    for (i = 0; i < members; i++) printf " m%d", i
+    print "\n" lines
+    for (i = 1; i <= results; i++) printf "submit %d unit %d pass\n", i, i
+  }' > script
+  timeout 60 "$PROGRAM" script > out
+  tail -n 1 out | grep -q ", $4 voted out.\$" || { tail -n 1 out; exit 1; }
+}
+
+check_patience 4 100000 'patience 20\ncut m0 m3' '0 heads'
+check_patience 4 50000 'patience 3' '50,000 heads'
+check_patience 1000 3 'patience 5000\nfault m0 crash' '1 head'
+check_patience 4 1 'patience 20\nfault m0 crash\nfault m1 crash until 4294967295' '1 head'
 
 # An outage that lasts until the last tick takes no longer than a short one.
 printf 'members A B C D\nfault D crash until 4294967295\nsubmit 0 x\n' > script
