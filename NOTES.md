@@ -31,37 +31,36 @@ None.
 - The head sends committed results to spares, and to members that have fallen behind, again and again
   until they're confirmed, or the run is finished. A run doesn't wait for a member with a fault that
   never ends, even one that hasn't begun yet, so that member may be left behind.
-- Once the head has resent 100 times with no member that's behind able to hear it, the simulator
-  skips such resends up to the next thing that happens, and `--trace` doesn't show them.
+- After 100 resends or votes that can't reach any member that they'd make a difference to, the
+  simulator skips such ones up to the next thing that happens, and `--trace` doesn't show them.
 - A commit is printed once, for the first member that makes it.
 - The plant's results wait for a crashed member, and so do its timers, until it recovers. So do the
   messages that a `slow` member is holding when it crashes.
 - A fault that several lines give a member at once counts once. But `slow` lines add up, and each
   `lose` line takes its share of what the others let through.
 - A script can't hold a control character other than a tab, outside its comments.
-- With no `stop` line, a run gives up after 2 × members × (spares + 1) rearrangements with no commit,
-  or after that many of the head's timeouts. It counts from the script's last change.
 - A run ends at the first conflict.
 
 ### Without `patience`
 - The head is never replaced, so even a brief fault of its can stop the chain for good. Only it sends
   on committed results, so a spare that's cut off from it gets none.
-- A script can't have the head `withhold` or `frame`, since it sends nothing back.
+- With no `stop` line, a run gives up after 2 × members × (spares + 1) rearrangements with no commit,
+  or after that many of the head's timeouts. It counts from the script's last change.
 
 ### With `patience`
-- Every member is handed each result, and ignores one that's passed under a number other than its
-  place in the plant's order, or down an earlier term's chain.
-- A member that has waited TICKS for a result votes against its term's head, and again every TICKS.
-  Matching votes from more than two thirds of all members begin the next term, under the next member.
+- A member ignores a result that's passed under a number other than its place in the plant's order, or
+  down an earlier term's chain.
+- The closing list of members follows the latest term's last chain, even if some haven't heard of it.
 - A member answers a vote with whichever of that result and the later ones it holds, and with news of
   any later term. It counts the vote first, so the answer tells of a term that this vote began.
 - A vote counts until its term is over, even at a member that holds the result. Votes against a later
   term's head count too, and enough of them take a member straight to the term after that.
 - News of a term, and each result that's sent in it, carry the votes that began it. Such a result
   brings a member into the term even if it's then ignored for its number.
+- A new head doesn't know who holds which results, so it takes every member to be behind at first.
+- An accusation from an earlier term is printed as dismissed.
 - A replaced head goes on until it hears of the new term. Its rearrangements until then are printed and
   counted, and the others still take committed results from it.
 - `blame` and `frame` accuse nobody over a result from an earlier term's chain.
 - Once a run is finished, only a head still votes, since it may have no other way to learn that its
   result has committed.
-- A run that's stuck also waits until every member could have had a term before it gives up.

@@ -39,10 +39,47 @@ A member that gets no answer in time accuses its successor. Those nearer the tai
 accusation comes from next to the fault. The head makes the accused the last spare and the accuser
 the tail, draws the first spare in behind itself, and sends the same result again under the same
 number. It keeps the endorsements that come with accusations, and commits if they add up to a quorum,
-so that several liars can't stall it by taking turns. The head itself is never replaced (NOTES.md).
+so that several liars can't stall it by taking turns. Without `patience`, the head is never replaced.
 
 src/head.stet and src/follower.stet have the members' rules, src/chain.stet the rearrangement, and
-src/simulation.stet the simulator.
+src/simulation.stet the simulator. src/member.stet and src/term.stet have the rules for votes.
+
+## Voting out a head
+With a `patience TICKS` line, the plant hands each result to every member, and a result's number is
+its place in the plant's order. This is examples/crashed_head.txt, and how its output begins:
+
+    members A B C D
+    patience 20
+    fault A crash from 10
+    submit 0 washer 1001 pass
+    submit 30 dryer 2001 fail
+    submit 30 oven 3001 pass
+
+    tick 0: chain 1 is A B C | D
+    tick 2: C commits #1, endorsed by A B C
+    tick 51: B C D vote out A over #2, so chain 2.1 is B C D | A
+    tick 53: D commits #2, endorsed by B C D
+    tick 57: D commits #3, endorsed by B C D
+
+Each member waits for the first result that it's missing, afresh whenever it commits or enters a term.
+Every TICKS, it sends the others a vote against the head. Votes for the same term and result from more
+than two thirds of all members begin the next term, which the next of the `members` heads. Chain 2.1 is
+term 2's first. A vote is also answered with the results that the voter is missing, and with news of
+any later term, so a member that's cut off from the head still catches up.
+
+**How much patience is enough?** A sound head needs time to get a result past the liars, and
+(members × (spares + 1) + 2) of its timeouts are enough. Its timeout is (2 × MOST + 1) ticks for each
+member behind it in the chain. With the default delay, that's a patience of 60 for four members, and
+276 for seven. Less will often do. Too little loses no committed result, but can vote out one sound
+head after another, with nothing committed.
+
+**When does a run give up?** With no `stop` line, it counts from the last commit, or from the script's
+last change if that's later. It gives up once 2 × members heads have been voted out. It also gives up
+when, since then or since the last new term, over 2 × members × (TICKS + MOST) ticks have passed, and
+so have 2 × members × (spares + 1) rearrangements or head's timeouts.
+
+An answer carries every later result, so a mutineer that recovers from a crash, and votes over all
+that it missed at once, is costly to simulate: 3,000 results take over 2 GB.
 
 ## Scripts
 Each line is one of these, or is blank, or begins with `#`. Time is in ticks, from 0 to 4294967295.
@@ -50,11 +87,12 @@ Each line is one of these, or is blank, or begins with `#`. Time is in ticks, fr
 | Line | Meaning |
 |-|-|
 | `members A B C D` | Comes first, and names at least four members in their first order, from the head. No name may begin with `#`. |
-| `submit TICK TEXT` | The plant hands the head a result, which is all the rest of the line. |
+| `submit TICK TEXT` | The plant hands the head a result, which is all the rest of the line. With `patience`, it hands it to every member. |
 | `delay LEAST MOST` | The ticks that a message takes, 1 and 1 by default. Timeouts follow from MOST. |
 | `fault MEMBER KIND` | The member misbehaves. It may have several faults at once. |
 | `cut MEMBER MEMBER` | The network loses all that the two send each other. |
 | `lose PERCENT` | The network loses this share of all messages. |
+| `patience TICKS` | A member votes against the head after waiting this long for a result. It may appear once, and TICKS is at least 1. |
 | `stop TICK` | The run ends after this tick at the latest. Otherwise it gives up when nothing has committed for a long time. |
 
 A `fault`, `cut` or `lose` lasts for the whole run, unless it ends with `from TICK`, `until TICK` or
@@ -69,9 +107,15 @@ both, as in `fault B crash from 10 until 50`.
 | `frame MEMBER` | Accuses that member over every result, wherever it is. |
 | `renumber` | Endorses each result under the next number. |
 | `slow TICKS` | Holds each message that long before sending it. |
+| `mutiny` | Also votes over each result as soon as it's handed it. This needs `patience`. |
+
+`withhold` and `frame` do nothing while the member is the head, and without `patience` the head can't
+be given them.
 
 ## What's proved, and what's tested
 ### Proved of a sound member, whatever it's sent
+The claims on accusations and on doing its part are about the member's role in its term, as the head
+or a follower. That it hands each message and timer to that role is only tested.
 - **Accusations.** The head rearranges the chain in just two cases, and always does in those. One is an
   accusation of the accuser's immediate successor in the current chain, about the result that's under
   way, with the endorsements of everyone up to the accuser. The other is its own timer for that chain
@@ -81,20 +125,28 @@ both, as in `fault B crash from 10 until 50`.
 - **Rearranging** draws in the first spare behind the head, makes the accused the last spare, makes the
   accuser the tail unless it's the head, keeps the others in order, and loses or repeats no member.
 - **Commits.** Every result in a ledger has matching endorsements from more than two thirds of all
-  members. No message, timeout or rearrangement changes a committed result or its number.
+  members. No message, timeout, rearrangement or new head changes a committed result or its number.
 - **Endorsements.** A member signs one only through its `Endorser`, which forgets nothing in a
-  rearrangement. That refuses a second result for a number or a second number for a result, and
-  nothing else.
-- **Doing its part.** The head commits results in the order that it's given them, numbers them from 1,
-  and drops none. It sends each one down each new chain, and sets a timer. A member passes on a result
-  that's due, commits it once the chain has endorsed and acknowledged it, and acknowledges only what it
-  holds. A spare commits what a quorum has endorsed. Each of these is about one step, and doesn't say
-  that the next message comes.
-- **Reports.** A member reports each commit that it makes, and no other. The head reports each
-  rearrangement once, with the accusation that caused it and the chain that it made.
-- **Bad messages** can't crash a member, short of billions of members, results or rearrangements. This
-  leaves out the head's `send_down`, which checks as it runs that no result gets two numbers, and
-  `Chain.rearranged`, which checks that the accusation is allowed.
+  rearrangement or a new term. That refuses a second result for a number or a second number for a
+  result, and nothing else.
+- **Numbers.** With `patience`, each result that a member holds is numbered by its place among those
+  that the member was handed.
+- **Terms.** A member is in no term but the first unless it has matching signed votes against the last
+  term's head from more than two thirds of all members. It enters the next term as soon as a vote that
+  it's sent makes that many, joins a later term that an answer or a result tells it of, and never goes
+  back. A term's first chain is the `members` line, turned to begin at that term's head.
+- **Votes.** A member sends all the others a vote when the timer for its latest wait runs out, over the
+  first result that it's been handed and doesn't hold. No other timer, message or result makes it vote.
+- **Doing its part.** The head works on the first result that it doesn't hold, numbers it by the order
+  that it was given them in, and drops none. It sends each one down each new chain, and sets a timer.
+  A member passes on a result that's due, commits it once the chain has endorsed and acknowledged it,
+  and acknowledges only what it holds. A spare commits what a quorum has endorsed. Each of these is
+  about one step, and doesn't say that the next message comes.
+- **Reports.** A member reports each commit that it makes and each term that it enters, and no other.
+  The head reports each rearrangement once, with the accusation that caused it and the chain that it made.
+- **Bad messages** can't crash a member, short of billions of members, results, rearrangements or
+  terms. This leaves out the head's `send_down`, which checks as it runs that no result gets two
+  numbers, and `Chain.rearranged`, which checks that the accusation is allowed.
 
 ### Proved of every run, for any script and seed
 - No endorsement in a sound member's name is ever held or sent unless its `Endorser` gave it. A member
@@ -102,14 +154,14 @@ both, as in `fault B crash from 10 until 50`.
 - So while at most a third of the members are faulty, even if the head is one, no two members hold
   different results under one number, or one result under two, and the exit code is never 4.
 - Each commit that the simulator announces is in that member's ledger, with those endorsements. Each
-  rearrangement that it announces is the head's, and gave the chain that the head then has. No fault
-  hides a report or makes one up.
+  rearrangement that it announces is a head's, and gave the chain that this head then has. Each term
+  that it announces is the one that the member is then in. No fault hides a report or makes one up.
 - The list of committed results has only what some member holds. It has all of that, unless a conflict
   ended the run, and a conflict is always between two commits that members really hold.
 - No message leaves a member while it's crashed.
 
 These start from the script once it's been read, and stop at the events and the list that the simulator
-has ready to print. They cover the seven kinds of fault above, and a new kind would have to be proved
+has ready to print. They cover the eight kinds of fault above, and a new kind would have to be proved
 too. Signatures are stand-ins: the compiler checks that only the simulator hands out keys and makes
 results, and that a signature takes the signer's key.
 
@@ -118,11 +170,16 @@ With any number of liars, the simulator also compares each commit with the earli
 ### Only tested
 - With a sound head, fewer than a third faulty and a network that recovers, every result reaches every
   sound member. On a timely network, one liar costs at most two rearrangements.
+- With enough patience, the same holds though the head is faulty, and results are numbered in the
+  plant's order. On a timely network, a sound head then isn't voted out.
+- That the plant hands every member each result in order, when a wait starts afresh, what a vote is
+  answered with, that a new head starts at once, and that each voter in a printed term sent its vote.
 - How long each member waits, that the head adds up endorsements from one chain to the next, and that
   it sends results to the spares and to members that are behind.
 - Reading scripts, the network's delays and losses, the rest of what each fault does, and when a run
   stops.
 - That a long crash, cut or total loss takes no longer to simulate than a short one, apart from the
-  rearrangements that it causes, and that skipping resends for that (NOTES.md) changes no result.
-- Handing each event on to be printed, wording it, and choosing the exit code. A test reads the output
-  of generated scripts, and checks it against the spec's rules and the members' ledgers.
+  rearrangements that it causes, and that skipping resends and votes for that (NOTES.md) changes no result.
+- Handing each event on to be printed, wording it, the closing list of members and the counts, and
+  choosing the exit code. A test reads the output of generated scripts, and checks it against the
+  spec's rules and the members' ledgers.
