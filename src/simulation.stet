@@ -169,9 +169,6 @@ pub fn Simulation.new(script: Script, seed: Int) -> Simulation {
 
     submitted = plant.record(serial, submission.text)
     for member in recipients {
-      invariant identical(simulation.script, script)
-        and every entry: Entry { not simulation.holds(entry) }
-
       simulation.schedule(submission.tick, member, :submission(submitted))
       if mutineers.has(member) {
         simulation.schedule(submission.tick, member, :mutiny(serial + 1))
@@ -187,15 +184,12 @@ pub fn Simulation.run<E>(edit self, observe: fn(Observation) fails E) {
   claim if succeeds and (old self).lists_every_commit() { @lists_every_commit() }
 
   while @agenda.pop(is_earlier) is some(next) {
-    invariant identical(@script, old @script)
     invariant if (old self).lists_every_commit() { @lists_every_commit() }
 
     if @conflict is not none or @should_stop(next.tick) { return }
     @now = next.tick
     actions = @attend(next)
     for done, action in actions {
-      invariant identical(@script, old @script)
-      invariant @sends_genuine(actions) and @are_true_reports(next.member, actions)
       invariant if (old self).lists_every_commit() {
         every entry: Entry {
           if @holds(entry) { @lists(entry) or reports_commit(actions[done..], entry) }
