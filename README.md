@@ -132,9 +132,10 @@ or a follower. That it hands each message and timer to that role is only tested.
 - **Numbers.** With `patience`, each result that a member holds is numbered by its place among those
   that the member was handed.
 - **Terms.** A member is in no term but the first unless it has matching signed votes against the last
-  term's head from more than two thirds of all members. It enters the next term as soon as a vote that
-  it's sent makes that many, joins a later term that an answer or a result tells it of, and never goes
-  back. A term's first chain is the `members` line, turned to begin at that term's head.
+  term's head from more than two thirds of all members. With `patience`, it enters the next term as
+  soon as a vote that it's sent makes that many, and joins a later term that an answer or a result
+  tells it of. It never goes back. A term's first chain is the `members` line, turned to begin at that
+  term's head.
 - **Votes.** A member sends all the others a vote when the timer for its latest wait runs out, over the
   first result that it's been handed and doesn't hold. No other timer, message or result makes it vote.
 - **Doing its part.** The head works on the first result that it doesn't hold, numbers it by the order
@@ -172,8 +173,9 @@ With any number of liars, the simulator also compares each commit with the earli
   sound member. On a timely network, one liar costs at most two rearrangements.
 - With enough patience, the same holds though the head is faulty, and results are numbered in the
   plant's order. On a timely network, a sound head then isn't voted out.
-- That the plant hands every member each result in order, when a wait starts afresh, what a vote is
-  answered with, that a new head starts at once, and that each voter in a printed term sent its vote.
+- That the plant hands every member each result in order, when a wait starts afresh, that a member
+  keeps the votes that it's sent and counts its own, what a vote is answered with, that a new head
+  starts at once, and that each voter in a printed term sent its vote.
 - How long each member waits, that the head adds up endorsements from one chain to the next, and that
   it sends results to the spares and to members that are behind.
 - Reading scripts, the network's delays and losses, the rest of what each fault does, and when a run
