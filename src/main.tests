@@ -493,17 +493,9 @@ fn read_events(text: Str, count: Int) -> Reading {
 
 type MemberCount = Int where 4 <= it <= 8
 
-test "what's printed keeps the rules, and is what the members hold" (
-  count: MemberCount,
-  spells: Spells,
-  percent: u8,
-  seed: u16,
-  wait: u8,
-) with scenarios {
-  patience: Int? = each(none, Int(wait % 40) + 1)
-  input = members(count)
-    + fault_lines(spells, List.filled_by(count, id => id), patience: patience)
-    + "delay 1 3\nlose {percent % 50} until 100\nsubmit 0 a\nsubmit 0 b\nsubmit 90 c\n"
+// Runs a script of three results, and checks what's printed against the rules and the ledgers.
+fn check_printed(count: Int, lines: Str, seed: Int) {
+  input = members(count) + lines + "submit 0 a\nsubmit 0 b\nsubmit 90 c\n"
   parsed = script.parse(input)
   var simulation = Simulation(parsed, seed)
   simulation.run(_ => {})
@@ -570,6 +562,31 @@ test "what's printed keeps the rules, and is what the members hold" (
       "{if is_done { "Finished" } else { "Unfinished" }}: {results.size} of 3 results committed, {reading.rearrangements} rearrangement"
     )
     heads = (reading.chains.size - 1).with_noun("head", "heads")
-    expect verdict.ends_with(", {heads} voted out.\n") == (patience is not none)
+    expect verdict.ends_with(", {heads} voted out.\n") == (parsed.patience is not none)
   })
+}
+
+test "what's printed keeps the rules, and is what the members hold" (
+  count: MemberCount,
+  spells: Spells,
+  percent: u8,
+  seed: u16,
+) with scenarios {
+  faults = fault_lines(spells, List.filled_by(count, id => id))
+  check_printed(count, "{faults}delay 1 3\nlose {percent % 50} until 100\n", seed)
+}
+
+test "what's printed keeps the rules with patience too" (
+  count: MemberCount,
+  spells: Spells,
+  percent: u8,
+  seed: u16,
+  wait: u8,
+) with scenarios {
+  faults = fault_lines(spells, List.filled_by(count, id => id), patience: wait % 40 + 1)
+  check_printed(count, "{faults}delay 1 3\nlose {percent % 50} until 100\n", seed)
+}
+
+test "what's printed keeps the rules up to a conflict" with scenarios {
+  check_printed(4, "fault m0 renumber until 1\nfault m1 blame\n", 1)
 }
