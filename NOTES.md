@@ -1,7 +1,11 @@
 # Notes
 
 ## Open questions
-None.
+- **Who is drawn in when every spare is benched?** The ticket for `strikes` says that a benched member
+  isn't drawn in, but rules 5, 6 and 9 need a spare. So the head takes the one that has waited longest,
+  as it does without `strikes`. With one spare, `strikes` therefore changes nothing.
+- **Should a benched member that has recovered have a way back?** It has none unless every spare is
+  benched or a new term begins. Until then, faulty members can take turns in the chain while it waits.
 
 ## Rules that must always hold
 1. A member can accuse only its immediate successor in the current chain.
@@ -19,6 +23,8 @@ None.
    for it.
 9. With enough `patience`, a network that recovers and fewer than a third faulty, the head perhaps
    among them, every result reaches every sound member, numbered in the plant's order.
+10. Without `strikes`, nobody is benched, and the spare that has waited longest is always drawn in.
+11. A benched member is sent every committed result, like any spare.
 
 ## Other rules
 - The head has one result in the chain at a time. It numbers results from 1 in the order that they're
@@ -41,11 +47,22 @@ None.
 - A script can't hold a control character other than a tab, outside its comments.
 - A run ends at the first conflict.
 
+### With `strikes`
+- A member gets a strike each time a rearrangement moves it out as the accused, and in no other way.
+  With COUNT strikes it's benched.
+- The head draws in the spare that has waited longest of those that aren't benched, or of all if they
+  all are. The other spares keep their order.
+- When the head commits on a chain's acknowledgments, that chain's members lose all their strikes.
+  Being drawn in clears none, and nor does a commit on endorsements that came with accusations or in
+  the answer to a vote.
+- Each term starts with no strikes, even if its head has headed an earlier one.
+
 ### Without `patience`
 - The head is never replaced, so even a brief fault of its can stop the chain for good. Only it sends
   on committed results, so a spare that's cut off from it gets none.
 - With no `stop` line, a run gives up after 2 × members × (spares + 1) rearrangements with no commit,
-  or after that many of the head's timeouts. It counts from the script's last change.
+  or after that many of the head's timeouts. It counts from the script's last change. So that rule 6
+  holds with `strikes`, half that many must also have gone by since a benched spare was passed over.
 
 ### With `patience`
 - A member ignores a result that's passed under a number other than its place in the plant's order, or
