@@ -95,18 +95,22 @@ pub fn Chain.dismissal(self, accusation: Accusation) -> Dismissal? {
   none
 }
 
-// The whole rule for a rearrangement. The members that it doesn't move keep their order.
+// The whole rule for a rearrangement, apart from which spare it draws in. The members that it
+// doesn't move keep their order.
 pub spec fn is_rearrangement(before: Chain, accusation: Accusation, now: Chain) -> Bool {
   accuser = accusation.signer
   accused = accusation.statement.accused
+  drawn = now.active[1]
   accuses_successor(before, accusation)
     and now.epoch.term == before.epoch.term
     and now.epoch.step == before.epoch.step + 1
-    and now.spares == before.spares[1..] + [accused]
+    and (any at, spare in before.spares {
+      spare == drawn and now.spares == before.spares[..at] + before.spares[at + 1..] + [accused]
+    })
     and every at in 1..before.active.size {
       if before.active[at] == accused {
         now.active
-          == [before.active[0], before.spares[0]]
+          == [before.active[0], drawn]
             + if at == 1 {
               before.active[2..]
             } else {
@@ -116,19 +120,21 @@ pub spec fn is_rearrangement(before: Chain, accusation: Accusation, now: Chain) 
     }
 }
 
-// Returns the chain that answers an accusation.
-pub fn Chain.rearranged(self, accusation: Accusation) -> Chain {
-  require @dismissal(accusation) is none
+// Returns the chain that answers an accusation. By default, it draws in the spare that has waited
+// longest.
+pub fn Chain.rearranged(self, accusation: Accusation, spare_at: Size = 0) -> Chain {
+  require @dismissal(accusation) is none, spare_at < @spares.size
   claim is_rearrangement(self, accusation, result)
 
   // Earlier accusations no longer count, and the term, the head and the members are the same.
   claim result.epoch.step == @epoch.step + 1 and result.epoch.term == @epoch.term
   claim result.head() == @head() and result.member_count() == @member_count()
 
-  // The spare that has waited longest is drawn in behind the head, and the accused is the last
-  // spare.
-  claim result.active[1] == @spares[0]
-  claim result.spares == @spares[1..] + [accusation.statement.accused]
+  // The spare is drawn in behind the head, the others keep their order, and the accused is the
+  // last.
+  claim result.active[1] == @spares[spare_at]
+  claim result.spares
+    == @spares[..spare_at] + @spares[spare_at + 1..] + [accusation.statement.accused]
 
   // An accuser other than the head becomes the tail.
   claim accusation.signer == @head() or result.active.last() == accusation.signer
@@ -144,7 +150,7 @@ pub fn Chain.rearranged(self, accusation: Accusation) -> Chain {
 
   accuser = accusation.signer
   at = @position(accuser) else panic("an accuser is in the chain")
-  var active: List<MemberId> = [@head(), @spares[0]]
+  var active: List<MemberId> = [@head(), @spares[spare_at]]
   if accuser == @head() {
     active.extend(@active[2..])
     prove @active == [@head(), accusation.statement.accused] + @active[2..]
@@ -156,9 +162,10 @@ pub fn Chain.rearranged(self, accusation: Accusation) -> Chain {
       == [@head()] + @active[1..at] + [accuser, accusation.statement.accused] + @active[at + 2..]
   }
 
-  var spares = copy @spares[1..]
+  var spares = copy @spares[..spare_at]
+  spares.extend(@spares[spare_at + 1..])
   spares.push(accusation.statement.accused)
-  prove @spares == [@spares[0]] + @spares[1..]
+  prove @spares == @spares[..spare_at] + [@spares[spare_at]] + @spares[spare_at + 1..]
 
   // Members only change places.
   prove is_permutation(active + spares, @active + @spares)

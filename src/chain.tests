@@ -33,6 +33,18 @@ test "a head that accuses stays the head" {
   expect chain.active == [0, 5, 2, 3, 4] and chain.spares == [6, 1]
 }
 
+fn spares_after_drawing(spare_at: Size) -> List<MemberId> {
+  chain = Chain(10).rearranged(accuse(2, 3), spare_at)
+  expect chain.active == [0, 7 + spare_at, 1, 4, 5, 6, 2]
+  chain.spares
+}
+
+test spares_after_drawing {
+  0 => [8, 9, 3]
+  1 => [7, 9, 3]
+  2 => [7, 8, 3]
+}
+
 test "an accusation from an earlier chain doesn't count, even if the two are still neighbors" {
   chain = Chain(7).rearranged(accuse(0, 1))
   expect chain.dismissal(accuse(2, 3, step: 1)) == :other_chain
