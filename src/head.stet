@@ -1,6 +1,7 @@
 // The rules for the head, which numbers the plant's results, sends them down the chain one at a
 // time, and answers accusations.
 import ./answer { MaxDelay, all_acknowledge, all_endorse, is_good_accusation }
+import ./bench { Bench, StrikeLimit }
 import ./chain { Accusation, Chain, Charge, Epoch, accuses_successor, is_rearrangement }
 import ./endorser { Endorser, has_endorsed, remembers }
 import ./ledger {
@@ -27,6 +28,7 @@ pub type Head {
   current: Tally? = none,  // The result that's under way. It keeps its number until it commits.
   confirmed: List<Size>,  // For each member, the height that it's known to have reached.
   is_resend_due: Bool = false,
+  bench: Bench,  // It isn't part of a member's Memory, so each term starts with no strikes.
 }
   claim @key.owner == @chain.active[0] and @confirmed.size == @ledger.member_count
 
@@ -69,6 +71,7 @@ pub fn Head.new(
   chain: Chain,
   max_delay: MaxDelay,
   take memory: Memory,
+  strike_limit: StrikeLimit? = none,
 ) -> Head {
   require key.owner == chain.head(), memory.ledger.member_count == chain.member_count()
   claim result.chain == chain and identical(result.memory(), old memory)
@@ -76,7 +79,8 @@ pub fn Head.new(
 
   Memory { results, ledger, endorser } = take memory
   confirmed = List<Size>.filled(chain.member_count(), 0)
-  Head { key, max_delay, term, chain, ledger, endorser, results, confirmed }
+  bench = Bench(chain.member_count(), strike_limit)
+  Head { key, max_delay, term, chain, ledger, endorser, results, confirmed, bench }
 }
 
 pub fn Head.memory(take self) -> Memory {
@@ -140,7 +144,7 @@ pub fn Head.receive(edit self, from: MemberId, message: Message) -> List<Action>
   claim @chain == old @chain
     or (message is :accuse(accusation, _)
       and accuses_successor(old @chain, accusation)
-      and @chain == (old @chain).rearranged(accusation))
+      and @chain == (old self).next_chain(accusation))
 
   // It answers every good accusation about the result that's under way, and no other.
   claim (@chain != old @chain)
@@ -166,7 +170,7 @@ pub fn Head.time_out(edit self, timer: Timer) -> List<Action> {
   claim keeps_order(old self, self) and moves_on(result, old self, self)
 
   // The head can put out nobody but its successor.
-  claim @chain == old @chain or @chain.spares == (old @chain).spares[1..] + [(old @chain).active[1]]
+  claim @chain == old @chain or @chain.spares.last() == (old @chain).active[1]
 
   // Only the timer that it's waiting for changes the chain, and that one always does. The head is
   // then the accuser, and the usual rule applies.
@@ -174,6 +178,7 @@ pub fn Head.time_out(edit self, timer: Timer) -> List<Action> {
   claim if (old self).awaits(timer) and timer is :answer(epoch, number) {
     accusation = @key.sign(Charge { epoch, number, accused: (old @chain).active[1] })
     is_rearrangement(old @chain, accusation, @chain)
+      and @chain == (old self).next_chain(accusation)
       and result.has(:report(:rearranged(accusation, @chain)))
   }
 
@@ -230,6 +235,7 @@ fn Head.take_acknowledgments(
     if @confirmed[signed.signer] == entry.number - 1 { @confirmed[signed.signer] += 1 }
   }
 
+  @bench.clear(@chain.active)
   proof answer.chain_is_quorum(@chain, tally)
   @commit_or_retry(tally)
 }
@@ -256,15 +262,20 @@ fn Head.rearrange(edit self, accusation: Accusation, take tally: Tally) -> List<
   proved require accuses_successor(@chain, accusation)
   proved require @current?.entry == tally.entry, tally.slots.size == @ledger.member_count
   claim keeps_order(old self, self) and @is_working() and @sends_down(result)
-  claim @chain == (old @chain).rearranged(accusation) and @keeps(tally.entry)
+  claim @chain == (old self).next_chain(accusation) and @keeps(tally.entry)
   claim reports_truly(result, old self, self)
   claim signs_truly(result, tally.endorsements(), old self, self)
   claim result.first() == :report(:rearranged(accusation, @chain))
 
-  @chain = @chain.rearranged(accusation)
+  @chain = @next_chain(accusation)
+  @bench.strike(accusation.statement.accused)
   var actions: List<Action> = [:report(:rearranged(accusation, @chain))]
   actions.append(@commit_or_retry(tally))
   actions
+}
+
+fn Head.next_chain(self, accusation: Accusation) -> Chain {
+  @chain.rearranged(accusation, @bench.choose(@chain.spares))
 }
 
 fn Head.commit_or_retry(edit self, take tally: Tally) -> List<Action> {

@@ -123,6 +123,71 @@ test "a head that's told that its result has committed passes that on, and start
   expect head.time_out(answer_timer(1, 1)) == []
 }
 
+// A head of seven with two results, which has just put out 1 and 5, so the chain is 0 6 2 3 4 |
+// 1 5.
+fn striking_head(limit: StrikeLimit) -> Head {
+  var head = Head(signing.issue_key(0), Term.first(), Chain(7), 1, Memory(7), limit)
+  for number in 1..=2 { _ = head.submit(entry(number, number).result) }
+  for step in 1..=2 { _ = head.time_out(answer_timer(step, 1)) }
+  expect head.chain.spares == [1, 5] and head.bench.strikes == [0, 1, 0, 0, 0, 1, 0]
+  head
+}
+
+fn Head.hear_acknowledgments(edit self) -> List<Action> {
+  active = copy @chain.active
+  @receive(
+    active[1],
+    :acknowledge(
+      endorsed_by(active, entry(1, 1)),
+      acknowledged_by(active[1..].reversed(), entry(1, 1), @chain.epoch.step),
+    ),
+  )
+}
+
+test "only the accused gets a strike, and none if the accusation is dismissed or ignored" {
+  var head = striking_head(9)
+  shown = endorsed_by([0, 6], entry(1, 1))
+  _ = head.receive(6, :accuse(accuse(6, 3, step: 3), shown))
+  _ = head.receive(6, :accuse(accuse(6, 2, step: 2), shown))
+  _ = head.receive(6, :accuse(accuse(6, 2, step: 3, number: 2), shown))
+  _ = head.receive(6, :accuse(accuse(6, 2, step: 3), shown[..1]))
+  _ = head.time_out(answer_timer(2, 1))
+  expect head.bench.strikes == [0, 1, 0, 0, 0, 1, 0]
+  _ = head.receive(6, :accuse(accuse(6, 2, step: 3), shown))
+  expect head.bench.strikes == [0, 1, 1, 0, 0, 1, 0]
+}
+
+test "a commit on acknowledgments clears the chain's strikes, and no spare's" {
+  var head = striking_head(9)
+  _ = head.time_out(answer_timer(3, 1))
+  expect head.chain.active[1] == 1 and head.bench.strikes == [0, 1, 0, 0, 0, 1, 1]
+  _ = head.hear_acknowledgments()
+  _ = head.receive(5, :confirm(1))
+  expect head.bench.strikes == [0, 0, 0, 0, 0, 1, 1]
+}
+
+test "a commit on gathered endorsements, or on another member's word, clears no strikes" {
+  var head = striking_head(9)
+  _ = head.time_out(answer_timer(3, 1))
+  var told = copy head, tally = Tally(entry(1, 1), 7)
+  tally.add(endorsed_by([0, 1, 2, 3, 4], entry(1, 1)))
+  _ = told.catch_up([tally])
+  expect told.ledger.height == 1 and told.bench.strikes == [0, 1, 0, 0, 0, 1, 1]
+
+  _ = head.receive(1, :accuse(accuse(3, 4, step: 4), endorsed_by([0, 1, 2, 3], entry(1, 1))))
+  _ = head.receive(5, :accuse(accuse(5, 1, step: 5), endorsed_by([0, 5], entry(1, 1))))
+  expect head.ledger.height == 1 and head.bench.strikes == [0, 2, 0, 0, 1, 1, 1]
+}
+
+test "a benched member is sent a committed result, and again until it confirms it" {
+  var head = striking_head(1)
+  follow = Message.follow(parcel(head.chain, entry(1, 1), [0, 2, 3, 4, 6]))
+  expect head.hear_acknowledgments()[1..3] == [Action.send(1, follow), :send(5, follow)]
+  _ = head.receive(1, :confirm(1))
+  expect head.time_out(:resend) == [:send(5, follow), :set_timer(:resend, 12)]
+  expect head.bench.has(1) and head.bench.has(5)
+}
+
 // Plays every way in which the liars can spoil the head's chains while the network is timely, and
 // returns the most rearrangements that they can force before the result commits. It's written from
 // the rules: a liar can accuse its successor, or keep silent so that its predecessor accuses it.
