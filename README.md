@@ -93,6 +93,7 @@ Each line is one of these, or is blank, or begins with `#`. Time is in ticks, fr
 | `cut MEMBER MEMBER` | The network loses all that the two send each other. |
 | `lose PERCENT` | The network loses this share of all messages. |
 | `patience TICKS` | A member votes against the head after waiting this long for a result. It may appear once, and TICKS is at least 1. |
+| `strikes COUNT` | A member that's put out this many times, with no commit in its chain in between, is benched, and the head draws in other spares first. It may appear once, and COUNT is from 1 to 4294967295. |
 | `stop TICK` | The run ends after this tick at the latest. Otherwise it gives up when nothing has committed for a long time. |
 
 A `fault`, `cut` or `lose` lasts for the whole run, unless it ends with `from TICK`, `until TICK` or

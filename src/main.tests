@@ -414,6 +414,72 @@ test "mutiny is refused without patience" with scenarios {
   })
 }
 
+test "a dead member is benched at its second strike, and then passed over" with scenarios {
+  input = """
+    members A B C D E F G
+    strikes 2
+    fault B crash
+    lose 100 from 100 until 101
+    lose 100 from 200 until 201
+    lose 100 from 300 until 301
+    lose 100 from 400 until 401
+    lose 100 from 500 until 501
+    submit 0 washer 1001 pass
+    submit 100 dryer 2001 fail
+    submit 200 oven 3001 pass
+    submit 300 washer 1002 pass
+    submit 400 dryer 2002 pass
+    submit 500 oven 3002 fail
+    """
+  expected = """
+    tick 0: chain 1 is A B C D E | F G
+    tick 12: A accuses B over #1, so chain 2 is A F C D E | G B
+    tick 16: E commits #1, endorsed by A C D E F
+    tick 112: A accuses F over #2, so chain 3 is A G C D E | B F
+    tick 116: E commits #2, endorsed by A C D E G
+    tick 212: A accuses G over #3, so chain 4 is A B C D E | F G
+    tick 224: A accuses B over #3, so chain 5 is A F C D E | G B
+    tick 228: E commits #3, endorsed by A C D E F
+    tick 312: A accuses F over #4, so chain 6 is A G C D E | B F
+    tick 316: E commits #4, endorsed by A C D E G
+    tick 412: A accuses G over #5, so chain 7 is A F C D E | B G
+    tick 416: E commits #5, endorsed by A C D E F
+    tick 512: A accuses F over #6, so chain 8 is A G C D E | B F
+    tick 516: E commits #6, endorsed by A C D E G
+
+    Committed results
+      #1 washer 1001 pass
+      #2 dryer 2001 fail
+      #3 oven 3001 pass
+      #4 washer 1002 pass
+      #5 dryer 2002 pass
+      #6 oven 3002 fail
+
+    Members
+      A: head, holds 6 of 6
+      G: middle, holds 6 of 6
+      C: middle, holds 6 of 6
+      D: middle, holds 6 of 6
+      E: tail, holds 6 of 6
+      B: spare, holds 0 of 6
+      F: spare, holds 6 of 6
+
+    Finished: 6 of 6 results committed, 7 rearrangements.
+
+    """
+  with_tool(() => {
+    expect run_command("", input: input) == CommandResult { stdout: expected }
+  })
+}
+
+test "`strikes 0` is refused" with scenarios {
+  input = "members A B C D E F G\nstrikes 0\nsubmit 0 washer 1001 pass\n"
+  stderr = "suspects: line 2: strikes have to be from 1 to 4294967295\n"
+  with_tool(() => {
+    expect run_command("", input: input) == CommandResult { exit_code: 2, stderr }
+  })
+}
+
 // What a reader can work out from the printed lines alone. It's written from README.md, and shares
 // no code with the program.
 data Reading {

@@ -1,6 +1,7 @@
 // One member, which is the head or a follower by turns. If it has patience, it also waits for each
 // result, votes against a head that lets one wait, and moves from term to term.
 import ./answer { MaxDelay }
+import ./bench { StrikeLimit }
 import ./chain { Chain }
 import ./endorser { Endorser, has_endorsed, remembers }
 import ./follower { Follower }
@@ -27,6 +28,7 @@ pub type Member {
   key: Key,
   max_delay: MaxDelay,
   patience: Patience?,
+  strike_limit: StrikeLimit?,
   pub readonly term: Term = Term.first(),
   role: Role,
   ballots: BallotBox,
@@ -70,6 +72,7 @@ pub fn Member.new(
   member_count: Size,
   max_delay: MaxDelay,
   patience: Patience?,
+  strike_limit: StrikeLimit?,
 ) -> Member {
   require key.owner < member_count
   claim result.term.number == 1
@@ -77,8 +80,8 @@ pub fn Member.new(
   claim result.ledger().committed.is_empty()
     and every signed: Endorsement { not result.has(signed) }
 
-  role = Role(key, Term.first(), max_delay, Memory(member_count))
-  Member { key, max_delay, patience, role, ballots: BallotBox(member_count) }
+  role = Role(key, Term.first(), max_delay, Memory(member_count), strike_limit)
+  Member { key, max_delay, patience, strike_limit, role, ballots: BallotBox(member_count) }
 }
 
 // The plant submits each result once, in order.
@@ -274,7 +277,7 @@ fn Member.enter(edit self, term: Term) -> List<Action> {
   if term.number <= @term.number or term.poll?.member_count != @ballots.member_count { return [] }
   @term = term
   @ballots.open(term.number)
-  @role = @role.changed(@key, term, @max_delay)
+  @role = @role.changed(@key, term, @max_delay, @strike_limit)
   [:report(:entered(term, @chain()))]
 }
 
@@ -304,22 +307,34 @@ fn Member.play_role(edit self, from: MemberId, message: Message) -> List<Action>
   }
 }
 
-fn Role.new(key: Key, term: Term, max_delay: MaxDelay, take memory: Memory) -> Role {
+fn Role.new(
+  key: Key,
+  term: Term,
+  max_delay: MaxDelay,
+  take memory: Memory,
+  strike_limit: StrikeLimit?,
+) -> Role {
   first = Chain(memory.ledger.member_count, term.number)
   if key.owner == first.head() {
-    :head(Head(key, term, first, max_delay, memory))
+    :head(Head(key, term, first, max_delay, memory, strike_limit))
   } else {
     :follower(Follower(key, first, max_delay, memory))
   }
 }
 
-fn Role.changed(take self, key: Key, term: Term, max_delay: MaxDelay) -> Role {
+fn Role.changed(
+  take self,
+  key: Key,
+  term: Term,
+  max_delay: MaxDelay,
+  strike_limit: StrikeLimit?,
+) -> Role {
   memory = match take self {
     :head(head) => head.memory()
     :follower(follower) => follower.memory()
   }
 
-  Role(key, term, max_delay, memory)
+  Role(key, term, max_delay, memory, strike_limit)
 }
 
 // True if this vote from that member would change nothing here, and nor would the answer there.

@@ -7,7 +7,7 @@ fn nth(number: Size) -> Entry { entry(number, Size(number - 1)) }
 
 // A member with a patience of 20, which has been handed three results.
 fn member(id: MemberId) -> Member {
-  var handed = Member(signing.issue_key(id), 4, 1, 20)
+  var handed = Member(signing.issue_key(id), 4, 1, 20, none)
   expect handed.submit(nth(1).result).last() == :set_timer(:patience(1), 20)
   expect handed.submit(nth(2).result) == [] and handed.submit(nth(3).result) == []
   handed

@@ -1,4 +1,5 @@
 // Reads the script for a run. README.md describes the format.
+import ./bench { StrikeLimit }
 import ./chain { first_head, min_members }
 import ./member { Patience }
 import ./message { Ticks }
@@ -16,6 +17,7 @@ pub data Script {
   outages: List<Outage> = [],
   stop: u32? = none,
   patience: Patience? = none,
+  strike_limit: StrikeLimit? = none,
 }
 
 // The line is none for a mistake in the script as a whole.
@@ -139,6 +141,11 @@ fn Script.add(edit self, line: Str, has_patience: Bool) {
       @patience = Patience.of(parse_number(ticks))
         else fail Mistake { message: "patience has to be at least 1" }
     }
+    "strikes" => {
+      if @strike_limit is not none { fail repeated("strikes") }
+      [_, count] = words else fail expected("strikes COUNT")
+      @strike_limit = parse_strike_limit(count)
+    }
     else => fail Mistake { message: "no line begins with `{words[0]}`" }
   }
 }
@@ -176,6 +183,11 @@ fn parse_delay(least_word: Str, most_word: Str) -> Delay {
   (least, most) = (parse_number(least_word), parse_number(most_word))
   if not 1 <= least <= most { fail Mistake { message: "a delay needs 1 <= LEAST <= MOST" } }
   Delay { least, most }
+}
+
+fn parse_strike_limit(word: Str) -> StrikeLimit {
+  if word.to_u64() is some(number) and StrikeLimit.of(number) is some(limit) { return limit }
+  fail Mistake { message: "strikes have to be from 1 to {u32.max_value()}" }
 }
 
 fn parse_window(words: [Str]) -> Window {

@@ -14,6 +14,7 @@ test "every kind of line is read" {
     lose 1 from 20
     stop 500
     patience 40
+    strikes 3
     """)
   expect script == Script {
     names: ["A", "B", "C", "D"],
@@ -32,6 +33,7 @@ test "every kind of line is read" {
     ],
     stop: 500,
     patience: 40,
+    strike_limit: 3,
   }
 
   expect script.last_change() == 95
@@ -86,6 +88,14 @@ test line_complaint {
   "patience 1\nfault A frame C"           => "none"
   "fault A withhold\n  patience 1"        => "none"
   "fault A withhold\n# patience 1\ndance" => "the head sends nothing back, so it can't withhold"
+  "strikes"                               => "expected `strikes COUNT`"
+  "strikes 2 from 5"                      => "expected `strikes COUNT`"
+  "strikes 0"                             => "strikes have to be from 1 to 4294967295"
+  "strikes -1"                            => "strikes have to be from 1 to 4294967295"
+  "strikes two"                           => "strikes have to be from 1 to 4294967295"
+  "strikes 4294967296"                    => "strikes have to be from 1 to 4294967295"
+  "strikes 4294967295"                    => "none"
+  "strikes 1\nstrikes 1"                  => "there is already a `strikes` line"
   "lose 101"                              => "a percentage is from 0 to 100"
 }
 
@@ -103,6 +113,7 @@ test "a comment after a line is refused, and never read as part of it" {
     "\nlose 1 from 2 until 3",
     "\nstop 1",
     "\npatience 1",
+    "\nstrikes 1",
   )
   text = "members A B C D{line}"
   expect complaint(text) == "none"

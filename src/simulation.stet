@@ -148,7 +148,13 @@ pub fn Simulation.new(script: Script, seed: Int) -> Simulation {
     network: Network(delay, script.outages, seed),
     members: List.filled_by(
       count,
-      member => Member(signing.issue_key(member), count, delay.most, script.patience),
+      member => Member(
+        signing.issue_key(member),
+        count,
+        delay.most,
+        script.patience,
+        script.strike_limit,
+      ),
     ),
     liars: List.filled_by(count, member => Liar(signing.issue_key(member), script.faults)),
     chain: Chain(count),
