@@ -33,6 +33,9 @@ type Input =
 // Inputs for the same tick are taken in the order that they were scheduled.
 data Appointment { tick: Ticks, sequence: Int, member: MemberId, input: Input }
 
+// A point in a run.
+data Mark { tick: Ticks, rearrangements: Int }
+
 pub type Simulation {
   script: Script,
   network: Network,
@@ -52,7 +55,8 @@ pub type Simulation {
   // change if that's later.
   quiet_since: Ticks,
   quiet_rearrangements: Int = 0,
-  quiet_terms: Int = 0,  // Since the last commit.
+  quiet_terms: Int = 0,       // Since the last commit.
+  passed_over: Mark? = none,  // When the head last passed over a benched spare.
   // How many more resends and votes are made in vain, for a trace to show, before they're skipped.
   futile_turns_left: Size = 100,
   skipped_until: Ticks = 0,  // Nothing more can be skipped before this.
@@ -239,14 +243,24 @@ fn Simulation.schedule(edit self, tick: Ticks, member: MemberId, take input: Inp
 // take.
 fn Simulation.should_stop(self, tick: Ticks) -> Bool {
   if @script.stop is some(stop) { return tick > stop }
-  limit = 2 * @chain.member_count() * (@chain.spares.size + 1)
+  holdup = @chain.member_count() * (@chain.spares.size + 1)
+  limit = 2 * holdup
   quiet = tick - @quiet_since
   is_stuck = @quiet_rearrangements >= limit or quiet / @head_timeout() > limit
-  patience = @script.patience else return is_stuck
+  patience = @script.patience else return is_stuck and not @has_passed_over_within(holdup, tick)
 
   // Each member has had two terms, or could have.
   terms = 2 * @chain.member_count()
   @quiet_terms >= terms or (is_stuck and quiet / (Int(patience) + @max_delay()) > terms)
+}
+
+// Liars can hold a result up for longer while a sound member is benched, until they're benched too.
+// So their time counts from when the spares last missed a turn. With patience, a new term ends
+// that.
+fn Simulation.has_passed_over_within(self, turns: Int, tick: Ticks) -> Bool {
+  @passed_over is some(last)
+    and @rearrangements - last.rearrangements < turns
+    and (tick - last.tick) / @head_timeout() <= turns
 }
 
 fn Simulation.max_delay(self) -> u32 { (@script.delay else Delay {}).most }
@@ -474,8 +488,15 @@ fn Simulation.note(edit self, event: Event) -> Bool {
       return @audit(tally.entry)
     }
     :rearranged(_, chain) => {
-      if chain.epoch.term == @chain.epoch.term { @chain = chain }
       @rearrangements += 1
+      if chain.epoch.term == @chain.epoch.term {
+        if chain.active[1] != @chain.spares[0] {
+          @passed_over = Mark { tick: @now, rearrangements: @rearrangements }
+        }
+
+        @chain = chain
+      }
+
       if @now > @quiet_since { @quiet_rearrangements += 1 }
     }
     :dismissed(_, _) => {}

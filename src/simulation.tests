@@ -545,3 +545,38 @@ test "a finished run doesn't wait for a faulty spare, but does for a head that k
   blamed = outcome_of("{text}fault m0 blame")
   expect blamed.heights == [1, 1, 1, 1] and blamed.chains.size <= 52
 }
+
+// A loss benches m5 and m6. Then m1 and m2 crash, and the chain can't do without both m5 and m6.
+fn with_sound_members_benched(limit: Int) -> Text {
+  recovery = 3 * limit * 12  // m1, m5 and m6 are put out in turn, every 12 ticks.
+  later = recovery + 100
+  "{members(7)}strikes {limit}\nlose 100 until {recovery}\nsubmit 0 a\nsubmit {later} b\n"
+    + "fault m1 crash from {later}\nfault m2 crash from {later}\n"
+}
+
+test "a run doesn't give up while dead members take turns and a sound one waits on the bench" {
+  limit = each(1, 2, 20, 21, 22, 200)
+  outcome = outcome_of(with_sound_members_benched(limit))
+  expect outcome.is_finished and outcome.texts == ["a", "b"]
+}
+
+test "a hopeless run gives up with strikes too, however many they are" {
+  hopeless = "{members(7)}fault m1 crash\nfault m2 crash\nfault m3 crash\nsubmit 0 a\n"
+  expect outcome_of("{hopeless}strikes {each(1, 2, 30, 4294967295)}").chains.size == 42
+}
+
+// The rearrangements that it takes to give up, if the network dies while a member is benched.
+fn rearrangements_in_vain(limit: Int) -> Int {
+  text = "{with_sound_members_benched(limit)}lose 100 from {3 * limit * 12 + 100}"
+  outcome = outcome_of(text)
+  expect outcome.texts == ["a"]
+  outcome.chains.size - 3 * limit
+}
+
+// A spare is last passed over in rearrangement 2 * limit - 2, and 21 more are allowed after that.
+test rearrangements_in_vain {
+  1  => 42
+  11 => 42
+  12 => 43
+  50 => 119
+}
