@@ -195,7 +195,7 @@ fn longest_holdup(head: Head, liars: [MemberId], edit known: Map<Text, Int>, lim
   if head.ledger.height == 1 { return 0 }
   expect limit > 0
   active = head.chain.active
-  state = "{active} {head.chain.spares} {head.endorsers()}"
+  state = "{active} {head.chain.spares} {head.endorsers()} {head.bench.strikes}"
   if known.get(state) is some(longest) { return longest }
 
   var longest = 0
@@ -227,4 +227,19 @@ test "no two liars among seven can hold a result up for more than members * (spa
   _ = head.submit(entry(1, 1).result)
   liars = [MemberId(each(1..7)), MemberId(each(1..7))]
   expect longest_holdup(head, liars, edit known, 21) <= 21
+}
+
+test "strikes add at most members * COUNT chains to that, and none if the head has just begun" {
+  limit = StrikeLimit(each(1, 2, 15))
+  var head = Head(signing.issue_key(0), Term.first(), Chain(7), 1, Memory(7), limit)
+  var known = Map<Text, Int>()
+  _ = head.submit(entry(1, 1).result)
+  benched: List<MemberId> = each([], [5], [6], [5, 6])
+  for spare in benched {
+    for _ in 0..limit { head.bench.strike(spare) }
+  }
+
+  liars = [MemberId(each(1..7)), MemberId(each(1..7))]
+  most = if benched.is_empty() { 21 } else { 21 + 7 * Int(limit) }
+  expect longest_holdup(head, liars, edit known, most) <= most
 }

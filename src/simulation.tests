@@ -580,3 +580,99 @@ test rearrangements_in_vain {
   12 => 43
   50 => 119
 }
+
+// Follows a sound head's messages, and expects each chain to draw in the spare that the rules for
+// strikes call for. It shares no code with the head. Returns how often that wasn't the first spare.
+fn check_strikes(text: Str, limit: Int, seed: Int) -> Int {
+  parsed = script.parse("{text}strikes {limit}")
+  var simulation = Simulation(parsed, seed), strikes = Map<MemberId, Int>(), passed_over = 0
+  var chain = Chain(parsed.names.size), under_way: Int? = none
+  simulation.run(seen => {
+    // A second result goes down a chain only when that chain has acknowledged the first.
+    if seen.member == 0 and seen.deed is :sent(_, :pass(parcel), _) {
+      if under_way is not none { strikes.retain((member, _) => not chain.active.has(member)) }
+      under_way = parcel.entry.number
+    }
+
+    if seen.deed is :reported(:rearranged(accusation, next)) {
+      others = chain.spares.filter(spare => (strikes.get(spare) else 0) < limit)
+      drawn = if others.is_empty() { chain.spares[0] } else { others[0] }
+      accused = accusation.statement.accused
+      expect next.active[1] == drawn
+      expect next.spares == chain.spares.filter(spare => spare != drawn) + [accused]
+      if drawn != chain.spares[0] { passed_over += 1 }
+      strikes.increment(accused)
+      (chain, under_way) = (next, none)
+    }
+  })
+
+  expect simulation.is_finished()
+  passed_over
+}
+
+type SmallLimit = Int where 1 <= it <= 4
+
+test "strikes follow their rules, and every result gets through while fewer than a third are faulty" (
+  count: MemberCount,
+  limit: SmallLimit,
+  spells: Spells,
+  percent: u8,
+  seed: Int,
+) {
+  faults = fault_lines(spells, some_followers(count, (count - 1) / 3, seed), stretch: 4)
+  network = "delay 1 2\nlose {percent % 20} until 1000\n"
+  _ = check_strikes(members(count) + network + faults + "submit 0 x\n".repeat(20), limit, seed)
+}
+
+test "on a lossy network, a dead member is put out just until it's benched" {
+  text = "{members(7)}lose 1\nfault m3 crash\n" + "submit 0 x\n".repeat(300)
+  seed = each(1..=3)
+  expect check_strikes(text, 3, seed) > 0
+  put_out = outcome_of("{text}strikes 3", seed).chains.count(chain => chain.spares.last() == 3)
+  expect put_out == 3
+}
+
+test "strikes change nothing with one spare, or if nobody gets that many" (
+  spells: Spells,
+  patience: u8?,
+  seed: Int,
+) {
+  (count, limit) = each((4, 1), (7, 4294967295))
+  liars = List.filled_by(count, id => id)
+  faults = fault_lines(spells, liars, patience: patience.map(ticks => ticks % 40 + 1))
+  text = "{members(count)}delay 1 3\nlose 10 until 200\n{faults}{steady_results}"
+  expect observations("{text}strikes {limit}", seed) == observations(text, seed)
+}
+
+test "with strikes and enough patience, every result gets through, though the head is faulty" (
+  count: MemberCount,
+  limit: SmallLimit,
+  spells: Spells,
+  percent: network.Percent,
+  seed: Int,
+) {
+  faults = fault_lines(spells, some_heads(count, seed), patience: enough_patience(count, 1))
+  text = "{members(count)}strikes {limit}\nlose {percent} until 200\n{faults}{steady_results}"
+  outcome = outcome_of(text, seed)
+  expect outcome.is_finished and outcome.texts == ["a", "b", "c", "d", "e"]
+}
+
+test "a later term's head counts strikes too" {
+  var text = "{members(7)}patience 90\nstrikes 2\nfault m0 crash until 150\nfault m2 crash\n"
+  for tick in [0, 200, 300, 400, 500] {
+    text.add("submit {tick} x\nlose 100 from {tick} until {tick + 1}\n")
+  }
+
+  chains = outcome_of(text).chains
+  expect chains.all(chain => chain.epoch.term == 2)
+  expect chains.map(chain => chain.active[1]) == [6, 0, 2, 6, 0, 6]
+}
+
+// README.md's figure for strikes.
+test "a sound head that the bench holds up isn't voted out, given more patience for that" {
+  limit = each(1, 20, 200)
+  patience = enough_patience(7, 1) + 7 * limit * 12
+  outcome = outcome_of("{with_sound_members_benched(limit)}patience {patience}")
+  expect outcome.is_finished and outcome.chains.all(chain => chain.epoch.term == 1)
+  expect outcome.chains.size > 5 * limit - 2
+}
