@@ -40,20 +40,25 @@ pub fn Bench.clear(edit self, members: [MemberId]) {
 // it's the one that has waited longest.
 pub fn Bench.choose(self, spares: [MemberId]) -> Size {
   proved require spares.size >= 1, every spare in spares { spare < @strikes.size }
-  claim result < spares.size
-
-  // It passes over only benched spares, and takes a benched one only if there's no other.
-  claim every spare in spares[..result] { @has(spare) }
-  claim if @has(spares[result]) {
-    result == 0 and every spare in spares { @has(spare) }
-  }
-
+  claim result < spares.size and is_choice(self, spares, spares[result])
   claim if @limit is none { result == 0 }
 
   spares.find_where(spare => not @has(spare)) else 0
 }
 
 // The rest of this file defines the words that the claims use.
+
+spec fn is_benched(bench: Bench, member: MemberId) -> Bool {
+  bench.limit is some(limit) and bench.strikes.get(member) is some(count) and count >= limit
+}
+
+// True if this is the first of the spares that isn't benched, or the first of all if they all are.
+pub spec fn is_choice(bench: Bench, spares: [MemberId], drawn: MemberId) -> Bool {
+  if spares.all(spare => is_benched(bench, spare)) { return spares.first() == drawn }
+  not is_benched(bench, drawn) and any at, spare in spares {
+    spare == drawn and every earlier in spares[..at] { is_benched(bench, earlier) }
+  }
+}
 
 // True if the accused has one more strike, up to the limit, and nobody else's have changed.
 pub spec fn strikes_only(accused: MemberId, before: Bench, now: Bench) -> Bool {

@@ -1,7 +1,7 @@
 // The rules for the head, which numbers the plant's results, sends them down the chain one at a
 // time, and answers accusations.
 import ./answer { MaxDelay, all_acknowledge, all_endorse, is_good_accusation }
-import ./bench { Bench, StrikeLimit }
+import ./bench { Bench, StrikeLimit, clears_only, is_choice, strikes_only }
 import ./chain { Accusation, Chain, Charge, Epoch, accuses_successor, is_rearrangement }
 import ./endorser { Endorser, has_endorsed, remembers }
 import ./ledger {
@@ -31,6 +31,7 @@ pub type Head {
   bench: Bench,  // It isn't part of a member's Memory, so each term starts with no strikes.
 }
   claim @key.owner == @chain.active[0] and @confirmed.size == @ledger.member_count
+  claim @bench.strikes.size == @ledger.member_count
 
   // Its ledger counts two thirds of all the members, spares included.
   claim @ledger.member_count == @chain.active.size + @chain.spares.size
@@ -76,6 +77,7 @@ pub fn Head.new(
   require key.owner == chain.head(), memory.ledger.member_count == chain.member_count()
   claim result.chain == chain and identical(result.memory(), old memory)
   claim result.id() == key.owner and result.current is none
+  claim result.bench.limit == strike_limit and every count in result.bench.strikes { count == 0 }
 
   Memory { results, ledger, endorser } = take memory
   confirmed = List<Size>.filled(chain.member_count(), 0)
@@ -94,6 +96,7 @@ pub fn Head.catch_up(edit self, tallies: [Tally]) -> List<Action> {
   claim @is_working() and moves_on(result, old self, self)
   claim if tallies.size == 0 { is_quiet(result, old self, self) }
   claim identical(@results, old @results) and gains_only(old @ledger, @ledger, tallies, @results)
+  claim identical(@bench, old @bench)
 
   next = @ledger.height + 1
   var actions = commit_all(edit @ledger, @results, tallies)
@@ -111,7 +114,7 @@ pub fn Head.catch_up(edit self, tallies: [Tally]) -> List<Action> {
 pub fn Head.submit(edit self, take submitted: TestResult) -> List<Action> {
   claim reports_truly(result, old self, self)
   claim signs_truly(result, [], old self, self)
-  claim @chain == old @chain
+  claim @chain == old @chain and identical(@bench, old @bench)
   claim identical(@ledger, old @ledger) and @results == old @results + [submitted]
   claim @is_working() and moves_on(result, old self, self)
 
@@ -155,6 +158,16 @@ pub fn Head.receive(edit self, from: MemberId, message: Message) -> List<Action>
     result.has(:report(:rearranged(accusation, @chain)))
   }
 
+  // A commit on the chain's acknowledgments clears that chain's strikes, and nothing else clears
+  // any.
+  claim if message is :acknowledge(_, _)
+      and old @current is some(tally)
+      and @ledger.holds(tally.entry) {
+    clears_only(@chain.active, old @bench, @bench)
+  } else {
+    keeps_bench(old self, self)
+  }
+
   match message {
     :acknowledge(endorsements, acknowledgments) =>
       @take_acknowledgments(endorsements, acknowledgments)
@@ -181,6 +194,8 @@ pub fn Head.time_out(edit self, timer: Timer) -> List<Action> {
       and @chain == (old self).next_chain(accusation)
       and result.has(:report(:rearranged(accusation, @chain)))
   }
+
+  claim keeps_bench(old self, self)
 
   match timer {
     :answer(epoch, number) => @accuse_successor(epoch, number)
@@ -266,6 +281,7 @@ fn Head.rearrange(edit self, accusation: Accusation, take tally: Tally) -> List<
   claim reports_truly(result, old self, self)
   claim signs_truly(result, tally.endorsements(), old self, self)
   claim result.first() == :report(:rearranged(accusation, @chain))
+  claim keeps_bench(old self, self)
 
   @chain = @next_chain(accusation)
   @bench.strike(accusation.statement.accused)
@@ -282,7 +298,7 @@ fn Head.commit_or_retry(edit self, take tally: Tally) -> List<Action> {
   proved require @current?.entry == tally.entry, tally.slots.size == @ledger.member_count
   claim @ledger.holds(tally.entry) == has_over_two_thirds(tally, @ledger.member_count)
   claim keeps_order(old self, self) and @is_working() and @sends_down(result)
-  claim identical(@chain, old @chain) and @keeps(tally.entry)
+  claim identical(@chain, old @chain) and identical(@bench, old @bench) and @keeps(tally.entry)
   claim signs_truly(result, tally.endorsements(), old self, self)
   claim reports_commits(result, old @ledger, @ledger) and leaves_terms_alone(result)
   claim every action in result { action is not :report(:rearranged(_, _) | :dismissed(_, _)) }
@@ -378,13 +394,22 @@ spec fn signs_truly(actions: [Action], heard: [Endorsement], before: Head, now: 
   }
 }
 
-// True of a step that leaves the chain, the ledger and the results alone, and has nothing to
-// report.
+// True of a step that leaves the chain, the ledger, the results and the strikes alone, and has
+// nothing to report.
 spec fn is_quiet(actions: [Action], before: Head, now: Head) -> Bool {
   identical(now.chain, before.chain)
     and identical(now.ledger, before.ledger)
     and identical(now.results, before.results)
+    and identical(now.bench, before.bench)
     and every action in actions { action is not :report(_) | :send(_, :vote(_)) }
+}
+
+// True if the member that's put out, if any, gets the only strike, and the one that's drawn in was
+// a spare that isn't benched, unless they all are.
+spec fn keeps_bench(before: Head, now: Head) -> Bool {
+  if now.chain == before.chain { return identical(now.bench, before.bench) }
+  strikes_only(now.chain.spares[now.chain.spares.size - 1], before.bench, now.bench)
+    and is_choice(before.bench, before.chain.spares, now.chain.active[1])
 }
 
 // True if the entry is still under way, or has committed.
