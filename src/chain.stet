@@ -165,7 +165,6 @@ pub fn Chain.rearranged(self, accusation: Accusation, spare_at: Size = 0) -> Cha
   var spares = copy @spares[..spare_at]
   spares.extend(@spares[spare_at + 1..])
   spares.push(accusation.statement.accused)
-  prove @spares == @spares[..spare_at] + [@spares[spare_at]] + @spares[spare_at + 1..]
 
   // Members only change places.
   prove is_permutation(active + spares, @active + @spares)
