@@ -22,6 +22,8 @@ check 4 100000
 check 100 300
 check 1000 3
 check 4 100000 'patience 200'
+check 7 50000 'strikes 3\nlose 1'
+check 1000 3 'strikes 1'
 
 # Takes the numbers of members and results, more lines for the script, and how the output must end.
 check_patience() {
