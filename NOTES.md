@@ -62,7 +62,7 @@
   on committed results, so a spare that's cut off from it gets none.
 - With no `stop` line, a run gives up after 2 × members × (spares + 1) rearrangements with no commit,
   or after that many of the head's timeouts. It counts from the script's last change. So that rule 6
-  holds with `strikes`, half that many must also have gone by since a benched spare was passed over.
+  holds with `strikes`, half that many of either must have gone by since a spare was last passed over.
 
 ### With `patience`
 - A member ignores a result that's passed under a number other than its place in the plant's order, or

@@ -81,6 +81,25 @@ so have 2 × members × (spares + 1) rearrangements or head's timeouts.
 An answer carries every later result, so a mutineer that recovers from a crash, and votes over all
 that it missed at once, is costly to simulate: 3,000 results take over 2 GB.
 
+## Benching a dead server
+Spares are drawn in by turns, so a dead one keeps coming back, and costs a timeout and a rearrangement
+each time. With a `strikes COUNT` line, the head gives a member a strike each time it moves it out as
+the accused. When it commits on a chain's acknowledgments, that chain's members lose all their strikes.
+A member with COUNT strikes is benched. It keeps its place among the spares and is still sent every
+result, but the head draws in the first of the others. In examples/dead_server.txt, B is passed over:
+
+    tick 312: A accuses F over #4, so chain 6 is A G C D E | B F
+    tick 412: A accuses G over #5, so chain 7 is A F C D E | B G
+
+If every spare is benched, the head draws in the first all the same. So `strikes` changes nothing with
+one spare, and `strikes 1`, which benches every member that's put out, does little. Try 2 or 3. Each
+term starts with no strikes. src/bench.stet has the rules.
+
+While a sound member is benched, faulty ones can take turns in the chain until they're benched too. So
+without `patience`, a run doesn't give up within members × (spares + 1) rearrangements or head's
+timeouts of passing over a spare, whichever comes first. With `patience`, the head may be voted out in
+that time, which clears the bench. To avoid that, add members × COUNT timeouts to the patience.
+
 ## Scripts
 Each line is one of these, or is blank, or begins with `#`. Time is in ticks, from 0 to 4294967295.
 
@@ -93,7 +112,7 @@ Each line is one of these, or is blank, or begins with `#`. Time is in ticks, fr
 | `cut MEMBER MEMBER` | The network loses all that the two send each other. |
 | `lose PERCENT` | The network loses this share of all messages. |
 | `patience TICKS` | A member votes against the head after waiting this long for a result. It may appear once, and TICKS is at least 1. |
-| `strikes COUNT` | A member that's put out this many times, with no commit in its chain in between, is benched, and the head draws in other spares first. It may appear once, and COUNT is from 1 to 4294967295. |
+| `strikes COUNT` | A member with this many strikes is benched, and the head draws in the other spares instead. It may appear once, and COUNT is from 1 to 4294967295. |
 | `stop TICK` | The run ends after this tick at the latest. Otherwise it gives up when nothing has committed for a long time. |
 
 A `fault`, `cut` or `lose` lasts for the whole run, unless it ends with `from TICK`, `until TICK` or
@@ -123,8 +142,11 @@ or a follower. That it hands each message and timer to that role is only tested.
   and result, and then it's the accuser. Any other member accuses only its successor in the latest
   chain that it knows, and only on its timer for that chain and result. It relays good accusations,
   and no others.
-- **Rearranging** draws in the first spare behind the head, makes the accused the last spare, makes the
+- **Rearranging** draws in a spare behind the head, makes the accused the last spare, makes the
   accuser the tail unless it's the head, keeps the others in order, and loses or repeats no member.
+- **Strikes.** The head draws in the first spare that isn't benched, or the first of all if they all are
+  or it has no COUNT. It starts with no strikes. A rearrangement gives the accused one, up to COUNT, a
+  commit on a chain's acknowledgments clears that chain's, and nothing else changes any.
 - **Commits.** Every result in a ledger has matching endorsements from more than two thirds of all
   members. No message, timeout, rearrangement or new head changes a committed result or its number.
 - **Endorsements.** A member signs one only through its `Endorser`, which forgets nothing in a
@@ -174,6 +196,8 @@ With any number of liars, the simulator also compares each commit with the earli
   sound member. On a timely network, one liar costs at most two rearrangements.
 - With enough patience, the same holds though the head is faulty, and results are numbered in the
   plant's order. On a timely network, a sound head then isn't voted out.
+- In both of those cases, every result reaches every sound member with `strikes` too. Each term's
+  head starts afresh with the script's COUNT, and sends results to benched members like any others.
 - That the plant hands every member each result in order, when a wait starts afresh, that a member
   keeps the votes that it's sent and counts its own, what a vote is answered with, that a new head
   starts at once, and that each voter in a printed term sent its vote.
