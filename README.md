@@ -133,48 +133,51 @@ both, as in `fault B crash from 10 until 50`.
 be given them.
 
 ## What's proved, and what's tested
+The proofs say what may be committed, and how the chain may change. That results get through at all is
+only tested. A member is sound if no `fault` line names it.
+
 ### Proved of a sound member, whatever it's sent
-The claims on accusations and on doing its part are about the member's role in its term, as the head
-or a follower. That it hands each message and timer to that role is only tested.
-- **Accusations.** The head rearranges the chain in just two cases, and always does in those. One is an
-  accusation of the accuser's immediate successor in the current chain, about the result that's under
-  way, with the endorsements of everyone up to the accuser. The other is its own timer for that chain
-  and result, and then it's the accuser. Any other member accuses only its successor in the latest
-  chain that it knows, and only on its timer for that chain and result. It relays good accusations,
-  and no others.
+Each rule is about what one member does with one message, timer or result. That the member is given
+the script's `patience` and `strikes` is only tested. The rules on accusations, strikes and doing its
+part are proved of its role, as the head or a follower. That it hands each message and timer to that
+role is only tested too.
+- **Accusations.** A good one names the accuser's immediate successor in the current chain, is about the
+  result that's under way, and shows the endorsements of everyone up to the accuser. The head
+  rearranges the chain whenever it gets a good one or its own wait for an answer runs out, and at no
+  other time. Any other member accuses only its successor in the latest chain that it knows, and only
+  when its wait runs out. While it waits, it relays a good accusation, and no other. That it sends the
+  endorsements along with an accusation is only tested.
 - **Rearranging** draws in a spare behind the head, makes the accused the last spare, makes the
   accuser the tail unless it's the head, keeps the others in order, and loses or repeats no member.
-- **Strikes.** The head draws in the first spare that isn't benched, or the first of all if they all are
-  or it has no COUNT. It starts with no strikes. A rearrangement gives the accused one, up to COUNT, a
-  commit on a chain's acknowledgments clears that chain's, and nothing else changes any.
+- **Strikes.** The head draws in the first spare that isn't benched, or the first spare if they all are.
+  Without `strikes`, nobody is benched. A head starts with no strikes against anyone. A rearrangement
+  gives the accused a strike, up to COUNT. A commit on a chain's acknowledgments clears the strikes of
+  that chain's members. Nothing else changes them.
 - **Commits.** Every result in a ledger has matching endorsements from more than two thirds of all
   members. No message, timeout, rearrangement or new head changes a committed result or its number.
-- **Endorsements.** A member signs one only through its `Endorser`, which forgets nothing in a
-  rearrangement or a new term. That refuses a second result for a number or a second number for a
-  result, and nothing else.
+- **Endorsements.** A member never endorses two results under one number, or one result under two, even
+  after a rearrangement or in a new term.
 - **Numbers.** With `patience`, each result that a member holds is numbered by its place among those
   that the member was handed.
-- **Terms.** A member is in no term but the first unless it has matching signed votes against the last
-  term's head from more than two thirds of all members. With `patience`, it enters the next term as
-  soon as a vote that it's sent makes that many, and joins a later term that an answer or a result
-  tells it of. It never goes back. A term's first chain is the `members` line, turned to begin at that
-  term's head.
+- **Terms.** A member enters a new term only with matching signed votes against the previous term's
+  head from more than two thirds of all members. With `patience`, it enters the next term as soon as a
+  vote that it's sent makes that many, and joins a later term that an answer or a result tells it of.
+  It never goes back. A term's first chain is the `members` line, turned to begin at that term's head.
 - **Votes.** A member sends all the others a vote when the timer for its latest wait runs out, over the
   first result that it's been handed and doesn't hold. No other timer, message or result makes it vote.
 - **Doing its part.** The head works on the first result that it doesn't hold, numbers it by the order
   that it was given them in, and drops none. It sends each one down each new chain, and sets a timer.
-  A member passes on a result that's due, commits it once the chain has endorsed and acknowledged it,
-  and acknowledges only what it holds. A spare commits what a quorum has endorsed. Each of these is
-  about one step, and doesn't say that the next message comes.
+  A member passes on a new result from its predecessor if everyone before it has endorsed it, and it
+  can too. It commits the result once the chain has endorsed and acknowledged it, and acknowledges only
+  what it holds. A spare commits a result that it's sent with a quorum's endorsements.
 - **Reports.** A member reports each commit that it makes and each term that it enters, and no other.
   The head reports each rearrangement once, with the accusation that caused it and the chain that it made.
-- **Bad messages** can't crash a member, short of billions of members, results, rearrangements or
-  terms. This leaves out the head's `send_down`, which checks as it runs that no result gets two
-  numbers, and `Chain.rearranged`, which checks that the accusation is allowed.
+- **Bad messages** can't crash a member while it checks them. The proof leaves out some of what it does
+  next, which is only tested: storing a commit, sending a result down from the head, rearranging the
+  chain, counting a vote, finding the results to answer it with, and starting a wait.
 
 ### Proved of every run, for any script and seed
-- No endorsement in a sound member's name is ever held or sent unless its `Endorser` gave it. A member
-  is sound here if no `fault` line names it.
+- No endorsement in a sound member's name is ever held or sent unless that member gave it.
 - So while at most a third of the members are faulty, even if the head is one, no two members hold
   different results under one number, or one result under two, and the exit code is never 4.
 - Each commit that the simulator announces is in that member's ledger, with those endorsements. Each
@@ -182,12 +185,12 @@ or a follower. That it hands each message and timer to that role is only tested.
   that it announces is the one that the member is then in. No fault hides a report or makes one up.
 - The list of committed results has only what some member holds. It has all of that, unless a conflict
   ended the run, and a conflict is always between two commits that members really hold.
-- No message leaves a member while it's crashed.
+- No message leaves a member while the simulator has it crashed. That those are the ticks which its
+  `crash` lines name is only tested.
 
-These start from the script once it's been read, and stop at the events and the list that the simulator
-has ready to print. They cover the eight kinds of fault above, and a new kind would have to be proved
-too. Signatures are stand-ins: the compiler checks that only the simulator hands out keys and makes
-results, and that a signature takes the signer's key.
+These proofs leave out reading the script and printing the output. They cover the eight kinds of fault
+above, and a new kind would have to be proved too. Signatures are stand-ins: the compiler checks that
+only the simulator hands out keys and makes results, and that a signature takes the signer's key.
 
 With any number of liars, the simulator also compares each commit with the earlier ones as it runs.
 
