@@ -70,3 +70,75 @@ README.md or NOTES.md names each of these, so they aren't counted as bugs.
 - **A replaced head that's cut off floods the output.** On four members with `patience 60`, A cut from
   the rest from tick 50, and results at ticks 0, 100 and 1000000, the run prints and counts 166,742
   rearrangements, in 10 MB. With the last result at 100000000, it was killed at 500 MB.
+
+## 2027-01-09, a second look
+Three more bugs. None breaks the spec's three rules, or `strikes`. The code hasn't changed since the
+review above, so its findings still stand.
+
+### What was tried
+- 20,000 random scripts on 4 to 22 members. About 12,800 traces were checked against a separate count of
+  strikes, through later commits and terms, over 121,000 rearrangements. Runs were also compared with
+  and without `--trace`, cut short by `stop`, moved later by up to 4,000,000,000 ticks, and with each
+  window split in two. All agreed.
+- A search over 180,000 scripts for the liars that hold a result up longest, on 7 to 19 members. It
+  broke none of README.md's bounds on patience, on giving up, or on the cost of one liar.
+- 8,000 scripts with outages of billions of ticks, and 4,400 with 8,000 results each, for time and
+  memory. No run hung in silence, though 2,300 of the first kind were cut off at 300 KB of output.
+- What each kind of fault sends, against README.md's table.
+- Every Unicode space, control and format character in ten places in a script, odd numbers and seeds,
+  a script through a link or a pipe, the same script twice, and closed input and output.
+
+### Bugs, worst first
+**1. A member that renumbers still endorses the right number, so a run finishes that shouldn't.**
+
+    members A B C D
+    fault B renumber
+    fault C renumber
+    fault D renumber
+    submit 0 x
+
+README.md says that such a member "endorses each result under the next number". So only A endorses x
+as #1, and the run should commit nothing and exit 1. It prints `tick 10: A commits #1, endorsed by A B D`
+and `Finished: 1 of 1 result committed, 2 rearrangements.`, and exits 0. Someone trying out this fault
+would conclude that the chain survives it in three members of four. With `fault B renumber` alone, it
+prints `B commits #1, endorsed by A B D`. If the fault is meant to be this mild, the table is wrong.
+
+**2. A script with many `fault` lines takes minutes.** This is like bug 3 above, but has no `lose` or
+`cut` line, so mending that one could leave it. A spare goes down briefly for each result:
+
+    awk 'BEGIN {
+      print "members A B C D"
+      for (i = 0; i < 100000; i++) printf "fault D crash from %d until %d\n", 100 * i, 100 * i + 50
+      for (i = 0; i < 100000; i++) printf "submit %d r%d\n", 100 * i, i
+    }' | tmp/main
+
+It should take seconds, as there's no rearrangement, and one `fault D crash until 10000000` in place
+of those lines takes 2 s. It gives the right answer after 112 s.
+
+**3. With `patience`, a member that recovers from a crash while it's very slow takes minutes.**
+
+    awk 'BEGIN {
+      print "members A B C D\npatience 60"
+      print "fault D crash until 1000000\nfault D slow 100000 until 3000000"
+      for (i = 0; i < 100000; i++) printf "submit %d r%d\n", 10 * i, i
+    }' | tmp/main
+
+It should take seconds: without either `fault` line, or without `patience`, it takes 2 s. It gives the
+right answer after 117 s. README.md warns of such a cost only for a mutineer. With `slow 1000`, it
+takes 3.5 s.
+
+### For the owner to decide
+README.md or NOTES.md names the first four. Each is on four members unless it says otherwise.
+- **A stuck chain floods the output until the script's last line takes effect.** With B and C crashed,
+  and results at ticks 0 and 10000000, the run prints over 1.6 million rearrangements, in 107 MB.
+  `lose 100 until 10000000` does much the same, and so does `fault A drop` with `patience 10000000`.
+- **A run can give up on a chain that's still working.** With `lose 50` and 1,000 results, it ends
+  "Unfinished" after 234, and doesn't say that it gave up. With `stop 10000000`, it commits them all.
+- **Without `patience`, one bad tick or one cut link is for good.** With `fault A renumber until 1` and
+  results at ticks 0 and 100, the second never commits. With `cut A D`, the sound spare gets nothing.
+- **Too little patience draws no warning.** On seven sound members, `patience 3` votes out 14 heads
+  and commits nothing.
+- **Memory grows with members × members × results, and README.md gives no limit.** With no faults,
+  31 members and 100,000 results take 3.6 GB, 100 and 10,000 take 3.3 GB, and 1,000 and 100 take 3.1 GB.
+- **A no-break space joins two names.** With one between D and E, `members A B C D E` runs with four
+  members, and prints `chain 1 is A B C | D E`.
