@@ -834,6 +834,88 @@ test "`strikes 0` is refused" with scenarios {
   })
 }
 
+test "a run without #1 isn't finished, though every member is faulty for good" with scenarios {
+  input = """
+    members A B C D
+    fault A renumber
+    fault B crash from 10
+    fault C crash from 10
+    fault D crash from 10
+    submit 0 washer 1001 pass
+    """
+  expected = """
+    tick 0: chain 1 is A B C | D
+    tick 2: C commits #2, endorsed by A B C
+    tick 6: A accuses B over #1, so chain 2 is A D C | B
+    tick 12: A accuses D over #1, so chain 3 is A B C | D
+    tick 18: A accuses B over #1, so chain 4 is A D C | B
+    tick 24: A accuses D over #1, so chain 5 is A B C | D
+    tick 30: A accuses B over #1, so chain 6 is A D C | B
+    tick 36: A accuses D over #1, so chain 7 is A B C | D
+    tick 42: A accuses B over #1, so chain 8 is A D C | B
+    tick 48: A accuses D over #1, so chain 9 is A B C | D
+    tick 54: A accuses B over #1, so chain 10 is A D C | B
+    tick 60: A accuses D over #1, so chain 11 is A B C | D
+    tick 66: A accuses B over #1, so chain 12 is A D C | B
+    tick 72: A accuses D over #1, so chain 13 is A B C | D
+    tick 78: A accuses B over #1, so chain 14 is A D C | B
+    tick 84: A accuses D over #1, so chain 15 is A B C | D
+    tick 90: A accuses B over #1, so chain 16 is A D C | B
+    tick 96: A accuses D over #1, so chain 17 is A B C | D
+    tick 102: A accuses B over #1, so chain 18 is A D C | B
+
+    Committed results
+      #2 washer 1001 pass
+
+    Members
+      A: head, holds 0 of 1
+      D: middle, holds 1 of 1
+      C: tail, holds 1 of 1
+      B: spare, holds 1 of 1
+
+    Unfinished: 1 of 1 result committed, 17 rearrangements.
+
+    """
+  with_tool(() => {
+    expect run_command("", input: input) == CommandResult { exit_code: 1, stdout: expected }
+  })
+}
+
+test "a run that skips a later number isn't finished either" with scenarios {
+  input = """
+    members A B C D
+    fault A renumber from 10
+    fault B slow 0
+    fault C slow 0
+    fault D slow 0
+    submit 0 washer 1001 pass
+    submit 20 dryer 2001 fail
+    stop 30
+    """
+  expected = """
+    tick 0: chain 1 is A B C | D
+    tick 2: C commits #1, endorsed by A B C
+    tick 22: C commits #3, endorsed by A B C
+    tick 26: A accuses B over #2, so chain 2 is A D C | B
+
+    Committed results
+      #1 washer 1001 pass
+      #3 dryer 2001 fail
+
+    Members
+      A: head, holds 1 of 2
+      D: middle, holds 2 of 2
+      C: tail, holds 2 of 2
+      B: spare, holds 2 of 2
+
+    Unfinished: 2 of 2 results committed, 1 rearrangement.
+
+    """
+  with_tool(() => {
+    expect run_command("", input: input) == CommandResult { exit_code: 1, stdout: expected }
+  })
+}
+
 // What a reader can work out from the printed lines alone. It's written from README.md, and shares
 // no code with the program.
 data Reading {
