@@ -34,6 +34,13 @@ fn run(options: Options) -> u8 {
     last read_script returned parsed and not parsed.has_at_most_a_third_faulty()
   }
 
+  // It succeeds only if the closing list has as many results as the script, numbered from 1.
+  claim if succeeds and result == 0 {
+    last read_script returned parsed
+      and last Report.closing(_, ended) returned _
+      and ended.lists_up_to(parsed.submissions.size)
+  }
+
   // The closing list leaves out no member's commit, unless a conflict ended the run.
   claim before Report.closing(_, ended) { ended.lists_every_commit() }
 

@@ -1058,7 +1058,7 @@ fn check_printed(count: Int, lines: Str, seed: Int) {
         results.map(((number, text)) => "  #{number} {text}").join("\n")
       }
 
-    is_done = is_everywhere and results.size == 3
+    is_done = is_everywhere and results.map(held_result => held_result.0) == [1, 2, 3]
     expect ran.exit_code == if is_done { 0 } else { 1 }
     expect verdict.starts_with(
       "{if is_done { "Finished" } else { "Unfinished" }}: {results.size} of 3 results committed, {reading.rearrangements} rearrangement"

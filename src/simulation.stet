@@ -37,7 +37,7 @@ data Appointment { tick: Ticks, sequence: Int, member: MemberId, input: Input }
 data Mark { tick: Ticks, rearrangements: Int }
 
 pub type Simulation {
-  script: Script,
+  pub readonly script: Script,
   network: Network,
   members: List<Member>,  // By MemberId.
   liars: List<Liar>,      // By MemberId.
@@ -143,7 +143,7 @@ pub proof fn conflict_takes_more_than_a_third(simulation: Simulation) {
 
 pub fn Simulation.new(script: Script, seed: Int) -> Simulation {
   claim result.tolerates_faults() == script.has_at_most_a_third_faulty()
-  claim result.lists_every_commit()
+  claim result.lists_every_commit() and identical(result.script, script)
 
   delay = script.delay else Delay {}
   count = script.names.size
@@ -216,6 +216,8 @@ pub fn Simulation.ledger(self, member: MemberId) -> read Ledger { @members[membe
 // True if every result in the script is committed, and held by every member that's sound in the
 // end.
 pub fn Simulation.is_finished(self) -> Bool {
+  claim if result { @lists_up_to(@script.submissions.size) }
+
   total = @script.submissions.size
   @conflict is none
     and @committed.size == total
@@ -581,6 +583,11 @@ pub spec fn Simulation.lists_every_commit(self) -> Bool {
   every entry: Entry {
     if @holds(entry) { @lists(entry) }
   }
+}
+
+// True if it lists this many results as committed, and they're numbered from 1 with no gap.
+pub spec fn Simulation.lists_up_to(self, total: Int) -> Bool {
+  @committed.size == total and every number in 1..=total { @committed.has(number) }
 }
 
 spec fn Simulation.has_seen(self, event: Event) -> Bool {
