@@ -25,6 +25,7 @@
    among them, every result reaches every sound member, numbered in the plant's order.
 10. Without `strikes`, nobody is benched, and the spare that has waited longest is always drawn in.
 11. A benched member is sent every committed result, like any spare.
+12. A run exits 0 only if every result is committed, numbered from 1 with no gap.
 
 ## Other rules
 - The head has one result in the chain at a time. It numbers results from 1 in the order that they're

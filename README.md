@@ -185,6 +185,8 @@ role is only tested too.
   that it announces is the one that the member is then in. No fault hides a report or makes one up.
 - The list of committed results has only what some member holds. It has all of that, unless a conflict
   ended the run, and a conflict is always between two commits that members really hold.
+- The exit code is 0 only if that list has as many results as the script, numbered from 1 with no gap,
+  and none twice. That's so whichever members are faulty.
 - No message leaves a member while the simulator has it crashed. That those are the ticks which its
   `crash` lines name is only tested.
 
@@ -211,5 +213,5 @@ With any number of liars, the simulator also compares each commit with the earli
 - That a long crash, cut or total loss takes no longer to simulate than a short one, apart from the
   rearrangements that it causes, and that skipping resends and votes for that (NOTES.md) changes no result.
 - Handing each event on to be printed, wording it, the closing list of members and the counts, and
-  choosing the exit code. A test reads the output of generated scripts, and checks it against the
+  the rest of choosing the exit code. A test reads the output of generated scripts, and checks it against the
   spec's rules and the members' ledgers.

@@ -50,6 +50,7 @@ pub type Simulation {
   // What any member has committed, by number, and those results' numbers, by serial.
   pub readonly committed: Map<Int, TestResult> = Map(),
   numbers: Map<Size, Int> = Map(),
+  height: Size = 0,  // There is no gap in `committed` up to this number.
   pub readonly conflict: Conflict? = none,
   // When a member last committed a result or a term last began, or when the script makes its last
   // change if that's later.
@@ -86,6 +87,7 @@ pub type Simulation {
   }
 
   claim every serial, number in @numbers { @committed.get(number)?.serial == serial }
+  claim every number in 1..=@height { @committed.has(number) }
 
   // It reports no conflict that isn't there.
   claim if @conflict is some(conflict) {
@@ -213,14 +215,15 @@ pub fn Simulation.run<E>(edit self, observe: fn(Observation) fails E) {
 
 pub fn Simulation.ledger(self, member: MemberId) -> read Ledger { @members[member].ledger() }
 
-// True if every result in the script is committed, and held by every member that's sound in the
-// end.
+// True if every result in the script is committed, numbered from 1 with no gap, and held by every
+// member that's sound in the end.
 pub fn Simulation.is_finished(self) -> Bool {
   claim if result { @lists_up_to(@script.submissions.size) }
 
   total = @script.submissions.size
   @conflict is none
     and @committed.size == total
+    and @height == total
     and every member, liar in @liars { liar.never_recovers() or @ledger(member).height == total }
 }
 
@@ -526,6 +529,7 @@ fn Simulation.audit(edit self, entry: Entry) -> Bool {
   } else {
     @committed[entry.number] = entry.result
     @numbers[entry.result.serial] = entry.number
+    while @committed.has(@height + 1) { @height += 1 }
   }
 
   true
