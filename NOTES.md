@@ -1,11 +1,7 @@
 # Notes
 
 ## Open questions
-- **Who is drawn in when every spare is benched?** The ticket for `strikes` says that a benched member
-  isn't drawn in, but rules 5, 6 and 9 need a spare. So the head takes the one that has waited longest,
-  as it does without `strikes`. With one spare, `strikes` therefore changes nothing.
-- **Should a benched member that has recovered have a way back?** It has none unless every spare is
-  benched or a new term begins. Until then, faulty members can take turns in the chain while it waits.
+None.
 
 ## Rules that must always hold
 1. A member can accuse only its immediate successor in the current chain.
@@ -52,7 +48,7 @@
 - A member gets a strike each time a rearrangement moves it out as the accused, and in no other way.
   With COUNT strikes it's benched.
 - The head draws in the spare that has waited longest of those that aren't benched, or of all if they
-  all are. The other spares keep their order.
+  all are. The other spares keep their order. So a benched member has no other way back before a new term.
 - When the head commits on a chain's acknowledgments, that chain's members lose all their strikes.
   Being drawn in clears none, and nor does a commit on endorsements that came with accusations or in
   the answer to a vote.
