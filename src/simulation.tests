@@ -234,6 +234,41 @@ fn some_followers(count: Int, how_many: Int, seed: Int) -> List<Int> {
 
 const steady_results = "submit 0 a\nsubmit 0 b\nsubmit 30 c\nsubmit 100 d\nsubmit 260 e\n"
 
+fn endorsements_shown(deed: Deed) -> List<Endorsement> {
+  match deed {
+    :reported(:committed(tally)) => tally.endorsements()
+    :reported(_) => []
+    :sent(_, message, _) => match message {
+      :pass(parcel) | :follow(parcel) => parcel.endorsements
+      :acknowledge(endorsements, _) | :accuse(_, endorsements) => endorsements
+      :catch_up(_, tallies) => tallies.flat_map(tally => tally.endorsements())
+      :confirm(_) | :vote(_) => []
+    }
+  }
+}
+
+test "a member that always renumbers never endorses a result under its place in the order" (
+  spells: Spells,
+  liar: u8,
+  patience: u8?,
+  seed: Int,
+) {
+  count = each(4, 7)
+  renumberer = MemberId(liar) % count
+  everyone = List.filled_by(count, id => id)
+  faults = fault_lines(spells, everyone, patience: patience.map(ticks => ticks % 40 + 1))
+  text = "{members(count)}delay 1 3\nfault m{renumberer} renumber\n{faults}{steady_results}"
+  var simulation = Simulation(script.parse(text), seed), shown = List<Endorsement>()
+  simulation.run(seen => shown.append(endorsements_shown(seen.deed)))
+  for member in simulation.members {
+    for _, tally in member.ledger().committed { shown.append(tally.endorsements()) }
+  }
+
+  for signed in shown.filter(signed => signed.signer == renumberer) {
+    expect signed.statement.number != signed.statement.result.serial + 1
+  }
+}
+
 test "whatever one liar does, it takes at most two rearrangements" (
   count: MemberCount,
   most: MostDelay,
