@@ -1,7 +1,11 @@
 # Notes
 
 ## Open questions
-None.
+- **What if a `renumber` fault begins or ends while the member waits for its successor?** The ticket
+  says that its accusations lack its matching endorsement while the fault lasts, and that endorsements
+  from before or after it count as they did. So an accusation lacks it only if the member renumbers both
+  when it passes the result on and when it accuses. An acknowledgment that it sends back during the
+  fault has its endorsement under the next number, even if it passed the result on before.
 
 ## Rules that must always hold
 1. A member can accuse only its immediate successor in the current chain.
@@ -22,6 +26,8 @@ None.
 10. Without `strikes`, nobody is benched, and the spare that has waited longest is always drawn in.
 11. A benched member is sent every committed result, like any spare.
 12. A run exits 0 only if every result is committed, numbered from 1 with no gap.
+13. A member that renumbers for the whole run is never among the endorsers of a result that's committed
+    under its place in the plant's order.
 
 ## Other rules
 - The head has one result in the chain at a time. It numbers results from 1 in the order that they're
@@ -39,6 +45,8 @@ None.
 - A commit is printed once, for the first member that makes it.
 - The plant's results wait for a crashed member, and so do its timers, until it recovers. So do the
   messages that a `slow` member is holding when it crashes.
+- A member that renumbers still takes committed results, passes on others' accusations as they are,
+  and learns of a new chain or term from a result that it can't commit as the tail.
 - A fault that several lines give a member at once counts once. But `slow` lines add up, and each
   `lose` line takes its share of what the others let through.
 - A script can't hold a control character other than a tab, outside its comments.

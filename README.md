@@ -125,7 +125,7 @@ both, as in `fault B crash from 10 until 50`.
 | `withhold` | Sends no acknowledgment back. |
 | `blame` | Accuses its successor over every result, without waiting. |
 | `frame MEMBER` | Accuses that member over every result, wherever it is. |
-| `renumber` | Endorses each result under the next number. |
+| `renumber` | Endorses each result under the next number, and only that. So its accusations don't count, and as the tail it doesn't commit. |
 | `slow TICKS` | Holds each message that long before sending it. |
 | `mutiny` | Also votes over each result as soon as it's handed it. This needs `patience`. |
 
@@ -208,6 +208,7 @@ With any number of liars, the simulator also compares each commit with the earli
   starts at once, and that each voter in a printed term sent its vote.
 - How long each member waits, that the head adds up endorsements from one chain to the next, and that
   it sends results to the spares and to members that are behind.
+- That a member that always renumbers never endorses a result under its place in the plant's order.
 - Reading scripts, the network's delays and losses, the rest of what each fault does, and when a run
   stops.
 - That a long crash, cut or total loss takes no longer to simulate than a short one, apart from the

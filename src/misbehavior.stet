@@ -12,7 +12,7 @@ pub type Trick =
   | withhold         // Sends no acknowledgment back.
   | blame            // Accuses its successor over every result, without waiting.
   | frame(MemberId)  // Accuses this member over every result, wherever that member is.
-  | renumber         // Endorses each result under the next number.
+  | renumber         // Endorses each result under the next number, and only that.
   | slow(u32)        // Holds each message for this many ticks before it sends it.
   | mutiny           // Also votes over each result as soon as it's handed it.
 
@@ -57,6 +57,18 @@ pub fn Liar.hears(self, now: Ticks, message: Message) -> Bool {
   not (message is :pass(_) and @tricks(now).has(:drop))
 }
 
+// Returns what the rules get in place of a result that's passed to the member, if that differs. A
+// tail that renumbers has no quorum, so its rules get no endorsements, and just learn of the chain.
+pub fn Liar.spoil(self, now: Ticks, parcel: Parcel) -> Parcel? {
+  claim if @is_sound() { result is none }
+  claim if result is some(spoiled) { spoiled.endorsements.is_empty() }
+
+  is_tail = parcel.announced.statement.active.last() == @key.owner
+  if is_tail and @renumbers(now) { Parcel { ..parcel, endorsements: [] } } else { none }
+}
+
+fn Liar.renumbers(self, now: Ticks) -> Bool { @tricks(now).has(:renumber) }
+
 pub fn Liar.mutinies(self, now: Ticks) -> Bool {
   claim if @is_sound() { not result }
 
@@ -97,12 +109,20 @@ pub fn Liar.slander(self, now: Ticks, from: MemberId, parcel: Parcel) -> List<Ac
 
   victims.map(accused => {
     charge = Charge { epoch: chain.epoch, number: parcel.entry.number, accused }
-    Action.send(from, :accuse(@key.sign(charge), parcel.endorsements + [@key.sign(parcel.entry)]))
+    own = @key.sign(if @renumbers(now) { renumbered(parcel.entry) } else { parcel.entry })
+    Action.send(from, :accuse(@key.sign(charge), parcel.endorsements + [own]))
   })
 }
 
-// Returns what the member does in place of the actions that the rules asked for.
-pub fn Liar.distort(self, now: Ticks, is_head: Bool, take asked: List<Action>) -> List<Action> {
+// Returns what the member does in place of the actions that the rules asked for. If they're
+// answering a timer, `since` is when that was set.
+pub fn Liar.distort(
+  self,
+  now: Ticks,
+  since: Ticks,
+  is_head: Bool,
+  take asked: List<Action>,
+) -> List<Action> {
   claim if @is_sound() { result == asked }
   claim every signed: Endorsement {
     if sends(result, signed) { sends(asked, signed) or @may_have_signed(signed) }
@@ -113,13 +133,13 @@ pub fn Liar.distort(self, now: Ticks, is_head: Bool, take asked: List<Action>) -
 
   var actions = asked
   for trick in @tricks(now) {
-    actions = actions.filter_map(action => @apply(trick, is_head, action))
+    actions = actions.filter_map(action => @apply(trick, since, is_head, action))
   }
 
   actions
 }
 
-fn Liar.apply(self, trick: Trick, is_head: Bool, action: Action) -> Action? {
+fn Liar.apply(self, trick: Trick, since: Ticks, is_head: Bool, action: Action) -> Action? {
   claim if action is :report(_) or result is some(:report(_)) { result == action }
   claim if result is some(:send(_, sent)) {
     action is :send(_, asked) and every signed in endorsements_in(sent) {
@@ -139,6 +159,10 @@ fn Liar.apply(self, trick: Trick, is_head: Bool, action: Action) -> Action? {
     }
     (:renumber, :send(to, :acknowledge(endorsements, acknowledgments))) =>
       :send(to, :acknowledge(@renumber_own(endorsements), acknowledgments))
+    // It endorsed the result as it set the timer, and an endorsement from before the fault stands.
+    (:renumber, :send(to, :accuse(accusation, endorsements)))
+      if accusation.signer == @key.owner and @renumbers(since) =>
+        :send(to, :accuse(accusation, @renumber_own(endorsements)))
     else => action
   }
 }

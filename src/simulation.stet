@@ -30,8 +30,8 @@ type Input =
   // Comes right after a submission, and counts only if the member is mutinous then.
   | mutiny(number: Int)
 
-// Inputs for the same tick are taken in the order that they were scheduled.
-data Appointment { tick: Ticks, sequence: Int, member: MemberId, input: Input }
+// Inputs for the same tick are taken in the order that they were scheduled, which was at `since`.
+data Appointment { tick: Ticks, since: Ticks, sequence: Int, member: MemberId, input: Input }
 
 // A point in a run.
 data Mark { tick: Ticks, rearrangements: Int }
@@ -239,7 +239,10 @@ fn Simulation.schedule(edit self, tick: Ticks, member: MemberId, take input: Inp
     scheduled_count: @scheduled_count,
   })
 
-  @agenda.push(Appointment { tick, sequence: @scheduled_count, member, input }, is_earlier)
+  @agenda.push(
+    Appointment { tick, since: @now, sequence: @scheduled_count, member, input },
+    is_earlier,
+  )
   @scheduled_count += 1
 }
 
@@ -389,19 +392,20 @@ fn Simulation.attend(edit self, appointment: Appointment) -> List<Action> {
 
   if input is :mutiny(_) and not @liars[member].mutinies(@now) { return [] }
 
-  var actions = List<Action>()
+  var actions = List<Action>(), spoiled: Input? = none
   if input is :message(from, message) {
     // Even a liar ignores an earlier term's chain, and no other chain passes a result to a head.
     if message is :pass(parcel) and parcel.term.number >= @members[member].term.number {
       actions = @liars[member].slander(@now, from, parcel)
+      if @liars[member].spoil(@now, parcel) is some(bare) { spoiled = :message(from, :pass(bare)) }
     }
 
     if not @liars[member].hears(@now, message) { return actions }
   }
 
-  asked = @deliver(member, input)
+  asked = @deliver(member, spoiled else input)
   spec undistorted = asked
-  done = @liars[member].distort(@now, @members[member].is_head(), asked)
+  done = @liars[member].distort(@now, appointment.since, @members[member].is_head(), asked)
   prove every action in undistorted {
     if action is :report(event) {
       undistorted.has(:report(event))

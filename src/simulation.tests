@@ -153,7 +153,7 @@ test among_four {
   "fault m2 drop"                 => "0312"
   "fault m3 crash"                => ""
   "fault m2 withhold"             => "0312"
-  "fault m1 renumber"             => "0312 0231"
+  "fault m1 renumber"             => "0321"
   "fault m1 slow 1"               => "0321"  // It delays the result and the answer, which uses up the head's slack.
   "fault m3 slow 50"              => ""
   "fault m2 slow 2"               => "0312"
@@ -225,6 +225,25 @@ test "a member that renumbers in two spells at once still uses the next number" 
   })
 
   expect numbers == [2]
+}
+
+test "only the endorsements that a member gives while it renumbers are missing from its accusations" {
+  // m1 endorses the result at tick 1, and accuses m2 at tick 4.
+  silent = "fault m2 withhold until 3\nfault m1 renumber"
+  expect rearrangement_ticks("{silent} from 1 until 5")[0] == 6
+  expect rearrangement_ticks("{silent} from 2 until 5")[0] == 5
+  expect rearrangement_ticks("{silent} from 1 until 4")[0] == 5
+
+  // Here it relays m3's accusation, with an endorsement that it gave before the fault.
+  expect chains_with("fault m4 drop\nfault m1 renumber from 2 until 10", 7) == "0512364"
+}
+
+test "a tail that renumbers still learns of the chain, and endorses again afterward" {
+  text = "{members(4)}fault m1 crash\nfault m2 renumber until 9\nsubmit 0 a\n"
+  var simulation = Simulation(script.parse("{text}stop 8"), 1)
+  simulation.run(_ => {})
+  expect simulation.committed.is_empty() and simulation.members[2].chain().epoch.step == 2
+  expect outcome_of(text).is_finished
 }
 
 fn some_followers(count: Int, how_many: Int, seed: Int) -> List<Int> {
