@@ -213,6 +213,7 @@ With any number of liars, the simulator also compares each commit with the earli
   stops.
 - That a long crash, cut or total loss takes no longer to simulate than a short one, apart from the
   rearrangements that it causes, and that skipping resends and votes for that (NOTES.md) changes no result.
+- That a script with 100,000 `fault`, `cut` or `lose` lines takes seconds.
 - Handing each event on to be printed, wording it, the closing list of members and the counts, and
   the rest of choosing the exit code. A test reads the output of generated scripts, and checks it against the
   spec's rules and the members' ledgers.

@@ -3,8 +3,8 @@
 import ./chain { Charge }
 import ./ledger { Endorsement, Entry }
 import ./message { Action, Event, Message, Parcel, Ticks, endorsements_in, sends }
-import ./network { Window }
 import ./signing { Key, MemberId }
+import ./timetable { Timetable, Total, Union, Window }
 
 pub type Trick =
   | crash            // Does nothing at all, but keeps its memory.
@@ -19,7 +19,15 @@ pub type Trick =
 pub data Fault { member: MemberId, trick: Trick, window: Window }
 
 // For a sound member, this has no faults and changes nothing.
-pub type Liar { key: Key, faults: List<Fault> }
+pub type Liar {
+  key: Key,
+  faults: List<Fault>,
+  pub readonly never_recovers: Bool,
+  crashes: Union,
+  slowness: Total,
+  timetables: Map<Trick, Timetable>,  // For its other tricks. The lines are positions in `faults`.
+}
+  claim every tick: Int { @crashes.has(tick) == @is_crashed(tick) }
 
 pub spec fn Liar.id(self) -> MemberId { @key.owner }
 
@@ -38,17 +46,33 @@ pub fn Liar.new(key: Key, faults: [Fault]) -> Liar {
   claim result.id() == key.owner
   claim result.is_sound() == every fault in faults { fault.member != key.owner }
 
-  Liar { key, faults: faults.filter(fault => fault.member == key.owner) }
-}
+  own = faults.filter(fault => fault.member == key.owner)
+  var slow = List<(Window, u32)>(), by_trick = Map<Trick, List<Int>>()
+  for line, fault in own {
+    if fault.trick is :slow(ticks) {
+      slow.push((fault.window, ticks))
+    } else if fault.trick is not :crash {
+      by_trick.get_or_insert(fault.trick, []).push(line)
+    }
+  }
 
-pub fn Liar.never_recovers(self) -> Bool { @faults.any(fault => fault.window.until is none) }
+  windows = own.map(fault => fault.window)
+  Liar {
+    key,
+    faults: own,
+    never_recovers: windows.any(window => window.until is none),
+    crashes: Union(own.filter(fault => fault.trick is :crash).map(fault => fault.window)),
+    slowness: Total(slow),
+    timetables: Map.of_pairs(by_trick.map((trick, lines) => (trick, Timetable(windows, lines)))),
+  }
+}
 
 // Returns the window of a crash that the member is in, if any.
 pub fn Liar.crash(self, now: Ticks) -> Window? {
   claim if @is_sound() { result is none }
   claim (result is not none) == @is_crashed(now)
 
-  @faults.first_where(fault => fault.trick is :crash and fault.window.has(now))?.window
+  @crashes.window_at(now)
 }
 
 pub fn Liar.hears(self, now: Ticks, message: Message) -> Bool {
@@ -78,7 +102,7 @@ pub fn Liar.mutinies(self, now: Ticks) -> Bool {
 pub fn Liar.lag(self, now: Ticks) -> Ticks {
   claim if @is_sound() { result == 0 }
 
-  @tricks(now).sum(trick => if trick is :slow(ticks) { Int(ticks) } else { 0 })
+  if @faults.is_empty() { 0 } else { @slowness.at(now) }
 }
 
 // Returns when a message that the rules send now leaves the member, or none if it never does. What
@@ -176,16 +200,13 @@ fn Liar.renumber_own(self, endorsements: [Endorsement]) -> List<Endorsement> {
 
 fn renumbered(entry: Entry) -> Entry { Entry { ..entry, number: entry.number + 1 } }
 
-// A trick that several faults name at once is played once, but each slowness adds to the lag.
+// Those that it plays now, apart from crashing and being slow, in the script's order. A trick that
+// several faults name at once is played once.
 fn Liar.tricks(self, now: Ticks) -> List<Trick> {
   claim if @is_sound() { result.is_empty() }
 
-  var tricks = List<Trick>()
-  for fault in @faults {
-    if fault.window.has(now) and (fault.trick is :slow(_) or not tricks.has(fault.trick)) {
-      tricks.push(fault.trick)
-    }
-  }
-
-  tricks
+  if @faults.is_empty() { return [] }
+  var lines = @timetables.filter_map((_, timetable) => timetable.first(now))
+  lines.sort()
+  lines.map(line => @faults[line].trick)
 }

@@ -3,21 +3,7 @@
 import random
 import ./message { Ticks }
 import ./signing { MemberId }
-
-// The ticks from `from` up to, but not including, `until`. With no `until`, it never ends.
-pub data Window { from: u32 = 0, until: u32? = none }
-
-pub fn Window.has(self, tick: Ticks) -> Bool {
-  @from <= tick and not (@until is some(until) and until <= tick)
-}
-
-pub fn Window.last_change(self) -> Ticks { @until else @from }
-
-// The first tick after `now` at which the window opens or closes.
-pub fn Window.next_change(self, now: Ticks) -> Ticks? {
-  if now < @from { return Int(@from) }
-  if @until is some(until) and now < until { Int(until) } else { none }
-}
+import ./timetable { Timetable, Window }
 
 pub data Delay { least: u32 = 1, most: u32 = 1 } where 1 <= least <= most
 
@@ -27,38 +13,61 @@ pub type Percent = Int where 0 <= it <= 100
 // messages.
 pub type Trouble = cut(MemberId, MemberId) | loss(Percent)
 
-// True if it loses every message between these two.
-fn Trouble.separates(self, from: MemberId, to: MemberId) -> Bool {
-  match self {
-    :cut(a, b) => (a, b) == (from, to) or (a, b) == (to, from)
-    :loss(percent) => percent == 100
-  }
-}
+// The same for both directions.
+fn link(a: MemberId, b: MemberId) -> (MemberId, MemberId) { (min(a, b), max(a, b)) }
 
 pub data Outage { trouble: Trouble, window: Window }
 
-pub type Network { delay: Delay, outages: List<Outage>, rng: random.Rng }
+// Its timetables' lines are positions in `outages`.
+pub type Network {
+  delay: Delay,
+  outages: List<Outage>,
+  cuts: Map<(MemberId, MemberId), Timetable>,  // By link.
+  losses: Timetable,
+  total_losses: Timetable,
+  rng: random.Rng,
+}
 
 pub fn Network.new(delay: Delay, outages: [Outage], seed: Int) -> Network {
-  Network { delay, outages: copy outages, rng: random.new(seed) }
+  var by_link = Map<(MemberId, MemberId), List<Int>>(), losses = List<Int>()
+  for line, outage in outages {
+    match outage.trouble {
+      :cut(a, b) => by_link.get_or_insert(link(a, b), []).push(line)
+      :loss(_) => losses.push(line)
+    }
+  }
+
+  windows = outages.map(outage => outage.window)
+  Network {
+    delay,
+    outages: copy outages,
+    cuts: Map.of_pairs(by_link.map((ends, lines) => (ends, Timetable(windows, lines)))),
+    losses: Timetable(windows, losses),
+    total_losses: Timetable(windows, losses.filter(line => outages[line].trouble is :loss(100))),
+    rng: random.new(seed),
+  }
+}
+
+fn Network.first_cut(self, from: MemberId, to: MemberId, now: Ticks) -> Int? {
+  (try @cuts.get(link(from, to))).first(now)
 }
 
 // True if a message that's sent now is sure to be lost.
 pub fn Network.separates(self, from: MemberId, to: MemberId, now: Ticks) -> Bool {
-  @outages.any(outage => outage.window.has(now) and outage.trouble.separates(from, to))
+  @first_cut(from, to, now) is not none or @total_losses.first(now) is not none
 }
 
-// Returns when a message that's sent now will arrive, or none if it's lost.
+// Returns when a message that's sent now will arrive, or none if it's lost. The outages get their
+// chances in the script's order.
 pub fn Network.arrival(edit self, from: MemberId, to: MemberId, now: Ticks) -> Ticks? {
-  for outage in @outages {
-    is_lost = outage.window.has(now) and match outage.trouble {
-      :cut(_, _) => outage.trouble.separates(from, to)
-      :loss(percent) => @rng.below(100) < percent
-    }
-
-    if is_lost { return none }
+  cut = @first_cut(from, to, now)
+  var next_line = 0
+  while @losses.first(now, next_line) is some(line) and line < (cut else @outages.size) {
+    if @outages[line].trouble is :loss(percent) and @rng.below(100) < percent { return none }
+    next_line = line + 1
   }
 
+  if cut is not none { return none }
   now + @delay.least + @rng.below(Int(@delay.most) - @delay.least + 1)
 }
 
@@ -85,4 +94,26 @@ test "a loss takes about its share" {
   }
 
   expect least <= lost <= most
+}
+
+test "each outage in force gets its chance, in the script's order" (lines: List<(u8, u8, Bool)>) {
+  outages = lines.map(((from, percent, is_cut)) => Outage {
+    trouble: if is_cut { :cut(percent % 3, 3) } else { :loss(percent % 101) },
+    window: Window { from: from % 20, until: u32(from % 20) + 3 },
+  })
+
+  var network = Network(Delay { least: 1, most: 9 }, outages, 1), rng = random.new(1)
+  for now in 0..24 {
+    var is_lost = false, is_sure = false
+    for outage in outages.filter(outage => outage.window.has(now)) {
+      is_sure = is_sure or outage.trouble is :cut(1, 3) | :loss(100)
+      is_lost = is_lost or match outage.trouble {
+        :cut(end, _) => end == 1
+        :loss(percent) => rng.below(100) < percent
+      }
+    }
+
+    expect network.separates(3, 1, now) == is_sure
+    expect network.arrival(3, 1, now) == if is_lost { none } else { now + 1 + rng.below(9) }
+  }
 }

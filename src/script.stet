@@ -4,8 +4,9 @@ import ./chain { first_head, min_members }
 import ./member { Patience }
 import ./message { Ticks }
 import ./misbehavior { Fault, Trick }
-import ./network { Delay, Outage, Percent, Trouble, Window }
+import ./network { Delay, Outage, Percent, Trouble }
 import ./signing { MemberId }
+import ./timetable { Changes, Window }
 
 pub data Submission { tick: u32, text: Text }
 
@@ -42,10 +43,9 @@ pub fn Script.last_change(self) -> Ticks {
   last
 }
 
-// The first tick after `now` at which a fault or an outage begins or ends.
-pub fn Script.next_change(self, now: Ticks) -> Ticks? {
-  windows = @faults.map(fault => fault.window) + @outages.map(outage => outage.window)
-  windows.filter_map(window => window.next_change(now)).min()
+// The ticks at which a fault or an outage begins or ends.
+pub fn Script.changes(self) -> Changes {
+  Changes(@faults.map(fault => fault.window) + @outages.map(outage => outage.window))
 }
 
 pub fn parse(text: Str) -> Script {

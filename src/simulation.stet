@@ -11,6 +11,7 @@ import ./plant { TestResult }
 import ./script { Script }
 import ./signing { MemberId }
 import ./term { Ballot }
+import ./timetable { Changes }
 
 // Something that a member did. Only the first member to commit a result, or to enter a term, is
 // seen to.
@@ -38,6 +39,7 @@ data Mark { tick: Ticks, rearrangements: Int }
 
 pub type Simulation {
   pub readonly script: Script,
+  changes: Changes,  // The script's.
   network: Network,
   members: List<Member>,  // By MemberId.
   liars: List<Liar>,      // By MemberId.
@@ -151,6 +153,7 @@ pub fn Simulation.new(script: Script, seed: Int) -> Simulation {
   count = script.names.size
   var simulation = Simulation {
     script,
+    changes: script.changes(),
     network: Network(delay, script.outages, seed),
     members: List.filled_by(
       count,
@@ -224,7 +227,7 @@ pub fn Simulation.is_finished(self) -> Bool {
   @conflict is none
     and @committed.size == total
     and @height == total
-    and every member, liar in @liars { liar.never_recovers() or @ledger(member).height == total }
+    and every member, liar in @liars { liar.never_recovers or @ledger(member).height == total }
 }
 
 fn is_earlier(a: Appointment, b: Appointment) -> Bool {
@@ -320,7 +323,7 @@ fn Simulation.skip_futile(edit self, due: Appointment) {
   claim identical(self, Simulation { ..old self, agenda: @agenda, skipped_until: @skipped_until })
 
   var timers: List<Appointment> = [due]
-  var change = @script.next_change(@now)
+  var change = @changes.first_after(@now)
   while @agenda.peek() is some(next) and not (change is some(tick) and tick <= next.tick) {
     invariant every timer in timers { timer.input is :timer(_) }
 
