@@ -192,11 +192,12 @@ fn after_one_result(lines: Str) -> Bool {
 }
 
 test after_one_result {
-  "fault m3 crash until 4294967295"     => true
-  "fault m3 crash\nsubmit 4294967295 b" => true
-  "cut m0 m3 until 4294967295"          => true
-  "cut m0 m3\nstop 4294967295"          => false
-  "lose 100 from 4 until 4294967295"    => true
+  "fault m3 crash until 4294967295"               => true
+  "fault m3 crash\nsubmit 4294967295 b"           => true
+  "cut m0 m3 until 4294967295"                    => true
+  "cut m0 m3\nstop 4294967295"                    => false
+  "lose 100 from 4 until 4294967295"              => true
+  "fault m3 slow 4294967295\nsubmit 4294967295 b" => true
 }
 
 test "two crashes among four leave too few to commit" {
