@@ -1,5 +1,5 @@
 import random
-import ./helpers { Spells, entry, fault_lines, members }
+import ./helpers { Spell, Spells, entry, fault_lines, members }
 import ./script
 
 data Outcome {
@@ -337,6 +337,48 @@ test "the work doesn't grow with the length of faults, cuts or gaps between resu
   for time in [0, 0, 30, 100, 260] { text.add("submit {time * stretch} x\n") }
   is_finished = finishes_without_idling(text, seed)
   expect is_finished or cuts.any(cut => cut.length is none)
+}
+
+type Hitch = slow(u8) | crash | cut(other: u8) | outage
+data Setback { hitch: Hitch, spell: Spell }
+type Setbacks = List<Setback> where it.size <= 8
+
+// The last member is slow too. Each unit of the times and of the slowness takes `stretch` ticks.
+fn setback_lines(setbacks: [Setback], count: Int, stretch: Int, start: Int = 0) -> Text {
+  var lines = "fault m{count - 1} slow {100 * stretch} until {400 * stretch}\n"
+  for setback in setbacks {
+    spell = Spell { ..setback.spell, from: max(setback.spell.from, u8(start)) }
+    member = Int(spell.liar) % count
+    trouble = match setback.hitch {
+      :slow(units) => "fault m{member} slow {Int(units) * stretch}"
+      :crash => "fault m{member} crash"
+      :cut(other) => "cut m{member} m{(member + 1 + Int(other) % (count - 1)) % count}"
+      :outage => "lose 100"
+    }
+
+    lines.add("{trouble} {spell.window(stretch)}\n")
+  }
+
+  lines
+}
+
+test "the work in an idle stretch doesn't grow with how slow any member is" (
+  setbacks: Setbacks,
+  patience: u8?,
+  most: MostDelay,
+  seed: Int,
+) {
+  count = each(4, 7)
+  stretch = 8_000_000
+
+  // The chain has committed three results before anything befalls it, and the spares have none.
+  var text = "{members(count)}delay 1 {most}\n{three_results}submit 4294967295 d\nstop 4294967295\n"
+  if patience is some(ticks) { text.add("patience {Int(ticks) + 100}\n") }
+  for spare in chain.quorum(Size(count))..count {
+    text.add("fault m{spare} crash until {stretch}\n")
+  }
+
+  expect not finishes_without_idling(text + setback_lines(setbacks, count, stretch, start: 1), seed)
 }
 
 // The reports of a run, and what each member holds at its end.
