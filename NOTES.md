@@ -41,7 +41,9 @@
   until they're confirmed, or the run is finished. A run doesn't wait for a member with a fault that
   never ends, even one that hasn't begun yet, so that member may be left behind.
 - After 100 resends or votes that can't reach any member that they'd make a difference to, the
-  simulator skips such ones up to the next thing that happens, and `--trace` doesn't show them.
+  simulator skips such ones up to the next thing that happens, and `--trace` doesn't show them. It also
+  skips those that can't make one until a slow member lets go of a message. A held message from a
+  skipped turn may still be sent, and `--trace` then shows it at the tick that it leaves.
 - A commit is printed once, for the first member that makes it.
 - The plant's results wait for a crashed member, and so do its timers, until it recovers. So do the
   messages that a `slow` member is holding when it crashes.

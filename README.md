@@ -211,8 +211,9 @@ With any number of liars, the simulator also compares each commit with the earli
 - That a member that always renumbers never endorses a result under its place in the plant's order.
 - Reading scripts, the network's delays and losses, the rest of what each fault does, and when a run
   stops.
-- That a long crash, cut or total loss takes no longer to simulate than a short one, apart from the
-  rearrangements that it causes, and that skipping resends and votes for that (NOTES.md) changes no result.
+- That a long crash, cut, total loss or slowness takes no longer to simulate than a short one, apart
+  from the rearrangements that it causes, and that skipping resends and votes for that (NOTES.md)
+  changes no result.
 - That a script with 100,000 `fault`, `cut` or `lose` lines takes seconds.
 - Handing each event on to be printed, wording it, the closing list of members and the counts, and
   the rest of choosing the exit code. A test reads the output of generated scripts, and checks it against the

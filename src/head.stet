@@ -26,7 +26,8 @@ pub type Head {
   pub readonly endorser: Endorser,
   pub readonly results: List<TestResult>,  // All that the plant has handed it, in order.
   current: Tally? = none,  // The result that's under way. It keeps its number until it commits.
-  confirmed: List<Size>,  // For each member, the height that it's known to have reached.
+  // For each member, the height that it's known to have reached.
+  pub readonly confirmed: List<Size>,
   is_resend_due: Bool = false,
   bench: Bench,  // It isn't part of a member's Memory, so each term starts with no strikes.
 }
@@ -327,9 +328,18 @@ fn Head.resend(edit self) -> List<Action> {
   claim identical(self, Head { ..old self, is_resend_due: @is_resend_due })
 
   @is_resend_due = false
-  var actions = @members_behind().map(member => @share(member, @confirmed[member] + 1))
+  var actions = @resends()
   actions.append(@plan_resend())
   actions
+}
+
+pub fn Head.resends(self) -> List<Action> {
+  claim every action in result { action is :send(_, :follow(_)) }
+  claim every signed: Endorsement {
+    if sends(result, signed) { @ledger.has(signed) }
+  }
+
+  @members_behind().map(member => @share(member, @confirmed[member] + 1))
 }
 
 fn Head.plan_resend(edit self) -> List<Action> {
@@ -338,7 +348,7 @@ fn Head.plan_resend(edit self) -> List<Action> {
   [:set_timer(:resend, @timeout())]
 }
 
-pub fn Head.members_behind(self) -> List<MemberId> {
+fn Head.members_behind(self) -> List<MemberId> {
   (@chain.active[1..] + @chain.spares).filter(member => @confirmed[member] < @ledger.height)
 }
 

@@ -168,7 +168,7 @@ pub fn Member.mutiny(edit self, number: Int) -> List<Action> {
 }
 
 // The number of the result that it votes over when this timer runs out, if any.
-pub fn Member.due_vote(self, timer: Timer) -> Int? {
+fn Member.due_vote(self, timer: Timer) -> Int? {
   if timer == :patience(@wait) { @awaited() } else { none }
 }
 
@@ -223,6 +223,15 @@ fn Member.cast(edit self, number: Int) -> List<Action> {
   claim is_quiet(result, old self, self) and (old self).votes_over(result, number)
 
   vote = @key.sign(Ballot { term: @term.number, number })
+  @broadcast(vote) + @count(vote)
+}
+
+fn Member.broadcast(self, vote: Vote) -> List<Action> {
+  claim every action in result { action is :send(_, :vote(sent)) and sent == vote }
+  claim every other in 0..@ballots.member_count {
+    other == @key.owner or result.has(:send(other, :vote(vote)))
+  }
+
   var actions = List<Action>()
   for other in 0..@ballots.member_count {
     invariant every action in actions { action is :send(_, :vote(sent)) and sent == vote }
@@ -233,7 +242,7 @@ fn Member.cast(edit self, number: Int) -> List<Action> {
     if other != @key.owner { actions.push(:send(other, :vote(vote))) }
   }
 
-  actions + @count(vote)
+  actions
 }
 
 fn Member.count(edit self, vote: Vote) -> List<Action> {
@@ -337,9 +346,48 @@ fn Role.changed(
   Role(key, term, max_delay, memory, strike_limit)
 }
 
+// Returns what it sends when this timer runs out, if all else that it does is to set it again.
+pub fn Member.repeat(self, timer: Timer) -> List<Action>? {
+  claim if result is some(actions) { @sends_own(actions) }
+
+  if timer is :resend and @role is :head(head) {
+    resends = head.resends()
+    return if resends.is_empty() { none } else { resends }
+  }
+
+  ballot = Ballot { term: @term.number, number: try @due_vote(timer) }
+  if @has_counted(@key.owner, ballot) { @broadcast(@key.sign(ballot)) } else { none }
+}
+
+// Returns what it sends in reply to a message, if that's one which leaves it as it is.
+pub fn Member.reread(self, from: MemberId, message: Message) -> List<Action>? {
+  claim if result is some(actions) { @sends_own(actions) }
+
+  match message {
+    :follow(parcel) if parcel.term.number <= @term.number and @is_head() => []
+    :follow(parcel) if @knows(parcel) => [:send(from, :confirm(@ledger().height))]
+    :confirm(height) if not (@role is :head(head) and height > head.confirmed[from]) => []
+    :vote(vote) if @has_counted(vote.signer, vote.statement) => @answer(from, vote.statement)
+    :catch_up(term, tallies)
+      if term.number <= @term.number and tallies.all(tally => @ledger().holds(tally.entry)) => []
+    else => none
+  }
+}
+
+// True if it holds the parcel's result, and has heard of its chain or a later one.
+fn Member.knows(self, parcel: Parcel) -> Bool {
+  (announced, known) = (parcel.announced.statement.epoch, @chain().epoch)
+  @ledger().holds(parcel.entry) and (announced.term, announced.step) <= (known.term, known.step)
+}
+
+// A vote from an earlier term needs no counting.
+fn Member.has_counted(self, voter: MemberId, ballot: Ballot) -> Bool {
+  ballot.term < @term.number or @ballots.has_vote(voter, ballot)
+}
+
 // True if this vote from that member would change nothing here, and nor would the answer there.
 pub fn Member.gains_nothing(self, voter: Member, ballot: Ballot) -> Bool {
-  (ballot.term < @term.number or @ballots.has_vote(voter.key.owner, ballot))
+  @has_counted(voter.key.owner, ballot)
     and @term.number <= voter.term.number
     and not @ledger().is_ahead_of(voter.ledger())
 }
@@ -368,11 +416,6 @@ fn Member.results(self) -> [TestResult] {
   }
 }
 
-// Those that it resends committed results to.
-pub fn Member.members_behind(self) -> List<MemberId> {
-  if @role is :head(head) { head.members_behind() } else { [] }
-}
-
 // The rest of this file defines the words that the claims use.
 
 pub spec fn Member.id(self) -> MemberId { @key.owner }
@@ -388,6 +431,13 @@ pub spec fn Member.has(self, endorsement: Endorsement) -> Bool {
   match @role {
     :head(head) => head.has(endorsement)
     :follower(follower) => follower.has(endorsement)
+  }
+}
+
+// True if the actions send no endorsement but those in its ledger.
+spec fn Member.sends_own(self, actions: [Action]) -> Bool {
+  every signed: Endorsement {
+    if sends(actions, signed) { @ledger().has(signed) }
   }
 }
 

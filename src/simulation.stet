@@ -32,9 +32,25 @@ type Input =
   | timer(Timer)
   // Comes right after a submission, and counts only if the member is mutinous then.
   | mutiny(number: Int)
+  // Isn't for the member's rules. It's the turn of the next copy to leave.
+  | backlog(Frozen<Backlog>)
 
 // Inputs for the same tick are taken in the order that they were scheduled, which was at `since`.
-data Appointment { tick: Ticks, since: Ticks, sequence: Int, member: MemberId, input: Input }
+// A backlog's copies have no `sequence` of their own to say when that was, so they go by `causes`.
+data Appointment {
+  tick: Ticks,
+  since: Ticks,
+  causes: Causes,
+  sequence: Int,
+  member: MemberId,
+  input: Input,
+}
+
+// How long the appointment that led to this one had been on the agenda, and the one before that.
+type Causes = (Ticks, Ticks)
+
+// The causes of whatever it leads to.
+fn Appointment.lineage(self) -> Causes { (@tick - @since, @causes.0) }
 
 // A point in a run.
 data Mark { tick: Ticks, rearrangements: Int }
@@ -51,6 +67,7 @@ pub type Simulation {
   agenda: Heap<Appointment> = Heap(),
   scheduled_count: Int = 0,
   now: Ticks = 0,
+  causes: Causes = (0, 0),  // Of what's scheduled now.
   // What any member has committed, by number, and those results' numbers, by serial.
   pub readonly committed: Map<Int, TestResult> = Map(),
   numbers: Map<Size, Int> = Map(),
@@ -65,6 +82,7 @@ pub type Simulation {
   // How many more resends and votes are made in vain, for a trace to show, before they're skipped.
   futile_turns_left: Size = 100,
   skipped_until: Ticks = 0,  // Nothing more can be skipped before this.
+  has_slowness: Bool,        // Only then can there be backlogs.
 }
   // Each member has its own key, and the script's faults for it. All count the same members.
   claim @liars.size == @script.names.size and @members.size == @liars.size
@@ -170,6 +188,7 @@ pub fn Simulation.new(script: Script, seed: Int) -> Simulation {
     liars: List.filled_by(count, member => Liar(signing.issue_key(member), script.faults)),
     chain: Chain(count),
     quiet_since: script.last_change(),
+    has_slowness: script.faults.any(fault => fault.trick is :slow(_)),
   }
 
   recipients: List<MemberId> = if script.patience is none {
@@ -204,7 +223,12 @@ pub fn Simulation.run<E>(edit self, observe: fn(Observation) fails E) {
     invariant if (old self).lists_every_commit() { @lists_every_commit() }
 
     if @conflict is not none or @should_stop(next.tick) { return }
-    @now = next.tick
+    (@now, @causes) = (next.tick, next.lineage())
+    if next.input is :backlog(backlog) {
+      if @release(next, backlog) is some(seen) { observe(seen) }
+      continue
+    }
+
     actions = @attend(next)
     for done, action in actions {
       invariant if (old self).lists_every_commit() {
@@ -233,7 +257,8 @@ pub fn Simulation.is_finished(self) -> Bool {
 }
 
 fn is_earlier(a: Appointment, b: Appointment) -> Bool {
-  (a.tick, a.sequence) < (b.tick, b.sequence)
+  if a.tick != b.tick { return a.tick < b.tick }
+  (a.since, b.causes, a.sequence) < (b.since, a.causes, b.sequence)
 }
 
 fn Simulation.schedule(edit self, tick: Ticks, member: MemberId, take input: Input) {
@@ -245,7 +270,7 @@ fn Simulation.schedule(edit self, tick: Ticks, member: MemberId, take input: Inp
   })
 
   @agenda.push(
-    Appointment { tick, since: @now, sequence: @scheduled_count, member, input },
+    Appointment { tick, since: @now, causes: @causes, sequence: @scheduled_count, member, input },
     is_earlier,
   )
   @scheduled_count += 1
@@ -276,9 +301,37 @@ fn Simulation.has_passed_over_within(self, turns: Int, tick: Ticks) -> Bool {
     and (tick - last.tick) / @head_timeout() <= turns
 }
 
-fn Simulation.max_delay(self) -> u32 { (@script.delay else Delay {}).most }
+fn Simulation.delay(self) -> Delay { @script.delay else Delay {} }
+
+fn Simulation.max_delay(self) -> u32 { @delay().most }
 
 fn Simulation.head_timeout(self) -> Ticks { answer.timeout(@chain.active.size - 1, @max_delay()) }
+
+// True for a timer that a finished run has no use for.
+fn Simulation.is_spent(self, due: Appointment) -> Bool {
+  match due.input {
+    // Otherwise the head would go on for ever, for a member that will never confirm.
+    :timer(:resend) => @is_finished()
+    // Nor does the run wait for such a member's votes. But a head needs the answers, or it would go
+    // on rearranging for a result that has committed.
+    :timer(:patience(_)) => not @members[due.member].is_head() and @is_finished()
+    else => false
+  }
+}
+
+// Returns true if the member is crashed. It then misses its messages, but all else waits for it.
+fn Simulation.waits_out_crash(edit self, due: Appointment) -> Bool {
+  proved require @is_genuine_input(due.input)
+  claim identical(self, Simulation { ..old self, agenda: @agenda })
+  claim result == @liars[due.member].is_crashed(@now)
+
+  window = @liars[due.member].crash(@now) else return false
+  if window.until is some(tick) and due.input is not :message(_, _) {
+    @agenda.push(Appointment { ..due, tick }, is_earlier)
+  }
+
+  true
+}
 
 // Returns what a member does with an input, once its faults have had their say.
 fn Simulation.attend(edit self, appointment: Appointment) -> List<Action> {
@@ -287,25 +340,7 @@ fn Simulation.attend(edit self, appointment: Appointment) -> List<Action> {
 
   member = appointment.member
   input = appointment.input
-
-  // Otherwise the head would go on for ever, for a member that will never confirm.
-  if input is :timer(:resend) and @is_finished() { return [] }
-
-  // Nor does the run wait for such a member's votes. But a head needs the answers, or it would go
-  // on rearranging for a result that has committed.
-  if input is :timer(:patience(_)) and not @members[member].is_head() and @is_finished() {
-    return []
-  }
-
-  // A crashed member misses its messages, but its timers and the plant's results wait for it.
-  if @liars[member].crash(@now) is some(window) {
-    if window.until is some(tick) and input is not :message(_, _) {
-      @agenda.push(Appointment { ..appointment, tick }, is_earlier)
-    }
-
-    return []
-  }
-
+  if @is_spent(appointment) or @waits_out_crash(appointment) { return [] }
   if input is :timer(_) and @skips(appointment) { return [] }
   if input is :mutiny(_) and not @liars[member].mutinies(@now) { return [] }
 
@@ -356,6 +391,7 @@ fn react(edit member: Member, input: Input) -> List<Action> {
     :message(from, message) => member.receive(from, message)
     :timer(timer) => member.time_out(timer)
     :mutiny(number) => member.mutiny(number)
+    :backlog(_) => panic("a backlog is released, and not delivered")
   }
 }
 
@@ -466,13 +502,15 @@ spec fn Simulation.is_genuine(self, signed: Endorsement) -> Bool {
 }
 
 spec fn Simulation.is_genuine_input(self, input: Input) -> Bool {
-  input is not :message(_, _)
-    or (input is :message(_, message)
-      and every signed in endorsements_in(message) { @is_genuine(signed) })
+  every signed in heard_in(input) { @is_genuine(signed) }
 }
 
 spec fn heard_in(input: Input) -> [Endorsement] {
-  if input is :message(_, message) { endorsements_in(message) } else { [] }
+  match input {
+    :message(_, message) => endorsements_in(message)
+    :backlog(backlog) => endorsements_in(backlog.message)
+    :submission(_) | :timer(_) | :mutiny(_) => []
+  }
 }
 
 spec fn Simulation.sends_genuine(self, actions: [Action]) -> Bool {

@@ -550,6 +550,42 @@ test "skipping futile votes changes no report, and nothing that a member holds" 
   expect history(text, futile_turns: 0) == history(text, futile_turns: 1_000_000)
 }
 
+// Nor do these. The members are slow for long enough to be left with backlogs.
+test "skipping what slow members repeat changes no report, and nothing that a member holds" (
+  setbacks: Setbacks,
+  patience: u8?,
+  ticks: (u8, u8, u8),
+  stop: u8,
+) {
+  var text =
+    "{members(4)}submit 0 a\nstop {8 * Int(stop)}\n{setback_lines(setbacks, 4, stretch: 3)}"
+  if patience is some(wait) { text.add("patience {wait % 30 + 3}\n") }
+  for tick in [ticks.0, ticks.1, ticks.2] { text.add("submit {4 * Int(tick)} x\n") }
+  expect history(text, futile_turns: 0) == history(text, futile_turns: 1_000_000)
+}
+
+test "a slow spare's later confirmation does the work of the first, if the head misses that" {
+  missed = each("fault m0 crash", "cut m0 m3", "fault m3 crash")
+  text =
+    "{members(4)}fault m3 crash until 20\nfault m3 slow 300 until 9000\nsubmit 0 a\nsubmit 0 b\n"
+      + "{missed} from 310 until {each(400..406)}\nstop {each(400..412)}"
+  expect history(text, futile_turns: 0) == history(text, futile_turns: 1_000_000)
+}
+
+test "a vote and an answer that are held from the same tick keep their order" {
+  text = """
+    {members(4)}patience 12
+    fault m1 slow 103 until 5340
+    fault m2 slow 3854 from 6 until 7682
+    fault m3 slow 3854 from 5 until 988
+    fault m3 slow 103 from 5 until 6007
+    submit 0 a
+    submit 202 b
+    stop 1400
+    """
+  expect history(text, futile_turns: each(0, 100)) == history(text, futile_turns: 1_000_000)
+}
+
 test "a head is voted out on the same tick, whether or not votes are skipped" {
   outage = each("fault m3 crash", "cut m1 m3", "lose 100")
   others = each("", "fault m1 slow 9", "delay 9 9", "fault m2 crash from 1 until 11")

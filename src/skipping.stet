@@ -1,33 +1,115 @@
-// An outage can last for billions of ticks, which is too long to play every resend and vote. This
-// skips those that would change nothing.
+// An outage, or a slow member's wait, can last for billions of ticks, which is too long to play
+// every resend and vote. This skips those that would change nothing. What a slow member would be
+// left holding may still matter when it leaves, so that's kept, as one backlog for all the turns.
 part of simulation
+
+// Copies of a message that a slow member's rules sent, one every `period` ticks from its
+// appointment's `since`. Each leaves `lag` ticks later, or when the member recovers from a crash.
+data Backlog { to: MemberId, message: Message, lag: Ticks, period: Ticks = 1, count: Int = 1 }
+
+// It's quicker to play this many turns than to skip them.
+const few_turns = 10
 
 // Returns true if it has skipped the turn that's due, or has put it back on the agenda.
 fn Simulation.skips(edit self, due: Appointment) -> Bool {
-  proved require due.input is :timer(_)
+  proved require @is_genuine_input(due.input)
+  claim only_skips(old self, self)
 
-  if @now < @skipped_until or not @is_futile(due) { return false }
+  if @now < @skipped_until { return false }
+  effect = @first_effect(due)
+  if effect is some(tick) and tick <= @now + few_turns * @period(due.input) { return false }
   if @futile_turns_left > 0 {
     @futile_turns_left -= 1
     return false
   }
 
-  @skip_futile(due)
+  @skip_futile(due, earliest(effect, @changes.first_after(@now)))
   true
 }
 
-// True if some members are behind, and none of them can hear the head.
-fn Simulation.is_resend_futile(self, head: MemberId) -> Bool {
-  behind = @members[head].members_behind()
-  not behind.is_empty() and behind.all(member => not @can_hear(head, member))
+// The earliest that an appointment, or what it sets off, could change anything, as things stand.
+// It's futile unless that's its own tick, which it is if no slow member holds up the change.
+fn Simulation.first_effect(self, due: Appointment) -> Ticks? {
+  var first: Ticks? = none
+  for sequel in @sequels(due) else return due.tick {
+    effect = @first_effect(sequel)
+    if effect == sequel.tick and sequel.input is :message(_, _) { return due.tick }
+    first = earliest(first, effect)
+  }
+
+  first
 }
 
-// True if the member's vote over this result can't reach anyone that it would make a difference to.
-fn Simulation.is_vote_futile(self, member: MemberId, number: Int) -> Bool {
-  voter = @members[member]
-  ballot = Ballot { term: voter.term.number, number }
-  every other, receiver in @members {
-    (other != member and not @can_hear(member, other)) or receiver.gains_nothing(voter, ballot)
+fn earliest(a: Ticks?, b: Ticks?) -> Ticks? {
+  if a is some(first) and b is some(second) { min(first, second) } else { a else b }
+}
+
+// Returns what an appointment sets off as things stand, or none if it may change something itself.
+fn Simulation.sequels(self, due: Appointment) -> List<Appointment>? {
+  claim if @is_genuine_input(due.input) and result is some(next) {
+    every sequel in next { @is_genuine_input(sequel.input) }
+  }
+
+  id = due.member
+  if @liars[id].crash(@now) is not none {
+    is_missed = due.input is :message(_, _) and (@script.patience is not none or @has_slowness)
+    return if is_missed { [] } else { none }
+  }
+
+  if due.input is :backlog(backlog) {
+    if due.tick > due.since + backlog.lag { return none }
+    return if @can_hear(id, backlog.to) { [@in_flight(due, backlog)] } else { [] }
+  }
+
+  lag = @liars[id].lag(@now)
+  var sequels = List<Appointment>()
+  for action in take try @idle_sends(due, lag) {
+    :send(to, message) = take action else continue
+    if lag == 0 and not @can_hear(id, to) { continue }
+    backlog = Backlog { to, message, lag }
+    input = Input.backlog(Frozen.of(backlog))
+    held = Appointment {
+      ..due,
+      tick: due.tick + lag,
+      since: due.tick,
+      causes: due.lineage(),
+      input,
+    }
+
+    sequels.push(if lag > 0 { held } else { @in_flight(held, backlog) })
+  }
+
+  sequels
+}
+
+// The soonest that the copy which leaves now can arrive.
+fn Simulation.in_flight(self, leaving: Appointment, backlog: Backlog) -> Appointment {
+  input = Input.message(leaving.member, backlog.message)
+  Appointment { ..leaving, tick: leaving.tick + @delay().least, member: backlog.to, input }
+}
+
+// Returns what a member sends for an input that leaves it as it is, or none for any other input.
+// It's also none if `causes` couldn't keep a backlog of that in its order.
+fn Simulation.idle_sends(self, due: Appointment, lag: Ticks) -> List<Action>? {
+  claim if result is some(actions) { @sends_genuine(actions) }
+
+  member = @members[due.member]
+  if due.input is :timer(timer) {
+    period = @period(due.input)
+    if @has_slowness and due.lineage() != (period, period) { return none }
+    return member.repeat(timer)
+  }
+
+  :message(from, message) = due.input else return none
+  match message {
+    :vote(vote) if member.gains_nothing(@members[from], vote.statement) => []
+    :catch_up(_, _) => member.reread(from, message)
+    :confirm(_) if @has_slowness => member.reread(from, message)
+    // A reply to this would have the same causes as a timer's messages.
+    _ if lag > 0 and due.tick - due.since == due.causes.0 => none
+    :vote(_) if lag > 0 => member.reread(from, message)
+    :follow(_) if @has_slowness => member.reread(from, message)
+    else => none
   }
 }
 
@@ -35,62 +117,138 @@ fn Simulation.can_hear(self, from: MemberId, to: MemberId) -> Bool {
   @liars[to].crash(@now) is none and not @network.separates(from, to, @now)
 }
 
-// True for a resend, a vote or an answer that would change nothing, as things stand.
-fn Simulation.is_futile(self, appointment: Appointment) -> Bool {
-  id = appointment.member
-  member = @members[id]
-  if @liars[id].crash(@now) is not none {
-    return appointment.input is :message(_, _) and @script.patience is not none
-  }
+// What's futile stays so until something else happens, which is at `limit` or before. This skips
+// it up to then, and puts each timer back at its last turn whose messages can't be affected, which
+// may be the one that's due now. Timers with the same period move together, to keep their order.
+fn Simulation.skip_futile(edit self, due: Appointment, limit: Ticks?) {
+  proved require @is_genuine_input(due.input)
+  claim only_skips(old self, self)
 
-  match appointment.input {
-    :timer(:resend) => @is_resend_futile(id)
-    :timer(timer) => member.due_vote(timer) is some(number) and @is_vote_futile(id, number)
-    :message(from, :vote(vote)) => member.gains_nothing(@members[from], vote.statement)
-    :message(_, :catch_up(term, tallies)) =>
-      term.number <= member.term.number and tallies.all(tally => member.ledger().holds(tally.entry))
-    :message(_, _) | :submission(_) | :mutiny(_) => false
-  }
-}
-
-// What's futile stays so until something else happens. This takes it off the agenda up to then,
-// and puts each timer back at its last turn whose messages can't be affected, which may be the one
-// that's due now. Timers with the same period move together, so that they keep their order.
-fn Simulation.skip_futile(edit self, due: Appointment) {
-  proved require due.input is :timer(_)
-  claim identical(self, Simulation { ..old self, agenda: @agenda, skipped_until: @skipped_until })
-
-  var timers: List<Appointment> = [due]
-  var change = @changes.first_after(@now)
+  var futile: List<Appointment> = [due], change = limit
   while @agenda.peek() is some(next) and not (change is some(tick) and tick <= next.tick) {
-    invariant every timer in timers { timer.input is :timer(_) }
+    invariant every skipped in futile { @is_genuine_input(skipped.input) }
 
-    if not @is_futile(next) {
-      change = next.tick
-    } else if @agenda.pop(is_earlier) is some(futile) and futile.input is :timer(_) {
-      timers.push(futile)
-    }
+    change = earliest(change, @first_effect(next))
+    if change != next.tick and @agenda.pop(is_earlier) is some(skipped) { futile.push(skipped) }
   }
 
-  // If nothing else ever happens, the timers stay off.
+  // If nothing else ever happens, it all stays off.
   until = change else return
   @skipped_until = max(until, @now + 1)
 
-  // A vote can still be on its way at the next turn, but a lone resend can't.
-  flight = if @script.patience is none { 0 } else { Int(@max_delay()) }
-  lag = timers.map(timer => @liars[timer.member].lag(@now)).max() else panic("one is due now")
-  for period, group in timers.group_by(timer => @period(timer.input)) {
-    idle = max(until - 1 - lag - flight - group[group.size - 1].tick, 0)
-    for timer in group {
-      @agenda.push(Appointment { ..timer, tick: timer.tick + idle - idle % period }, is_earlier)
+  // Backlogs are made in the order that their causes come in, where those share a tick.
+  var timers = futile.filter(skipped => skipped.input is :timer(_))
+  futile.retain(skipped => skipped.input is not :timer(_))
+  futile.sort_by_int(skipped => skipped.sequence)
+  for skipped in futile {
+    if skipped.input is :backlog(backlog) {
+      @skip_backlog(skipped, backlog, until)
+    } else if @has_slowness and skipped.tick + @max_delay() >= until {
+      @agenda.push(skipped, is_earlier)
+    } else {
+      @skip_turns(skipped, 1, 1, until)
+    }
+  }
+
+  last_ticks = Map.of(timers, timer => (@period(timer.input), timer.tick))
+  timers.sort_by_int(timer => -timer.tick)
+  for timer in timers {
+    period = @period(timer.input)
+    turns = max(until - 1 - @flight() - last_ticks[period], 0) / period
+    if not @is_spent(timer) { @skip_turns(timer, turns, period, until) }
+    since = if @has_slowness { timer.since + turns * period } else { timer.since }
+    @agenda.push(Appointment { ..timer, tick: timer.tick + turns * period, since }, is_earlier)
+  }
+}
+
+// How long before a change the turns are played again. A vote can still be on its way at the next
+// turn, but a lone resend can't. With backlogs, the reply has to have arrived too.
+fn Simulation.flight(self) -> Ticks {
+  hops = if @has_slowness { 2 } else if @script.patience is not none { 1 } else { 0 }
+  hops * Int(@max_delay())
+}
+
+// Leaves slow members holding what they'd have after these turns of something futile.
+fn Simulation.skip_turns(edit self, first: Appointment, turns: Int, period: Ticks, until: Ticks) {
+  proved require @is_genuine_input(first.input)
+  claim only_skips(old self, self)
+
+  if turns == 0 or not @has_slowness { return }
+  for sequel in @sequels(first) else panic("only what's futile is skipped") {
+    if sequel.input is :backlog(one) {
+      backlog = Backlog { ..one.value, period, count: turns }
+      @scheduled_count += 1
+      @skip_backlog(Appointment { ..sequel, sequence: @scheduled_count - 1 }, backlog, until)
+    } else {
+      @skip_turns(sequel, turns, period, until)
     }
   }
 }
 
-fn Simulation.period(self, timer: Input) -> Ticks {
-  if timer is :timer(:patience(_)) and @script.patience is some(ticks) {
-    ticks
-  } else {
-    @head_timeout()
+// Skips the copies that would have arrived, and been answered, before `until`.
+fn Simulation.skip_backlog(edit self, due: Appointment, backlog: Backlog, until: Ticks) {
+  proved require @is_genuine_input(due.input), @is_genuine_input(:message(0, backlog.message))
+  claim only_skips(old self, self)
+
+  idle = max(until - @flight() - due.tick, 0)
+  turns = min(idle.ceil_div(backlog.period), backlog.count)
+  @skip_turns(due, turns, backlog.period, until)
+  @put_back(due, backlog, turns)
+}
+
+// Puts what's left of a backlog on the agenda, once this many copies have gone.
+fn Simulation.put_back(edit self, due: Appointment, backlog: Backlog, gone: Int) {
+  proved require @is_genuine_input(:message(0, backlog.message))
+  claim only_skips(old self, self)
+
+  if gone == backlog.count { return }
+  since = due.since + gone * backlog.period
+  input = Input.backlog(Frozen.of(Backlog { ..backlog, count: backlog.count - gone }))
+  @agenda.push(
+    Appointment { ..due, tick: max(since + backlog.lag, @now), since, input },
+    is_earlier,
+  )
+}
+
+// Sends a backlog's next copy, which takes the place on the agenda that it always would have had.
+fn Simulation.release(edit self, due: Appointment, backlog: Backlog) -> Observation? {
+  proved require @is_genuine_input(due.input), @is_genuine_input(:message(0, backlog.message))
+  claim has_same_members(old self, self) and keeps_list(old self, self)
+  claim result?.deed is not some(:reported(_))
+
+  // No message leaves a member while it's crashed.
+  claim before Network.arrival(_, from, _, departure) {
+    from == due.member and not (old self).liars[from].is_crashed(departure)
   }
+
+  if @waits_out_crash(due) or @skips(due) { return none }
+  (from, to) = (due.member, backlog.to)
+  arrival = @network.arrival(from, to, @now)
+  if arrival is some(tick) {
+    @agenda.push(Appointment { ..@in_flight(due, backlog), tick }, is_earlier)
+  }
+
+  // After a crash, many leave at once. Those between this and the last could do no more than they.
+  overdue = min((@now - due.since - backlog.lag) / backlog.period, backlog.count - 1)
+  is_unlucky = arrival is none and not @network.separates(from, to, @now)
+  @put_back(due, backlog, gone: if is_unlucky { 1 } else { max(overdue, 1) })
+  Observation { tick: @now, member: from, deed: :sent(to, backlog.message, arrival) }
+}
+
+fn Simulation.period(self, input: Input) -> Ticks {
+  match input {
+    :timer(:patience(_)) if @script.patience is some(ticks) => ticks
+    :backlog(backlog) => backlog.period
+    else => @head_timeout()
+  }
+}
+
+spec fn only_skips(before: Simulation, now: Simulation) -> Bool {
+  identical(now, Simulation {
+    ..before,
+    agenda: now.agenda,
+    scheduled_count: now.scheduled_count,
+    futile_turns_left: now.futile_turns_left,
+    skipped_until: now.skipped_until,
+  })
 }
