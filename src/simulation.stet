@@ -33,7 +33,7 @@ type Input =
   // Comes right after a submission, and counts only if the member is mutinous then.
   | mutiny(number: Int)
   // Isn't for the member's rules. It's the turn of the next copy to leave.
-  | backlog(Frozen<Backlog>)
+  | backlog(Backlog)
 
 // Inputs for the same tick are taken in the order that they were scheduled, which was at `since`.
 // A backlog's copies have no `sequence` of their own to say when that was, so they go by `causes`.
@@ -43,7 +43,7 @@ data Appointment {
   causes: Causes,
   sequence: Int,
   member: MemberId,
-  input: Input,
+  input: Frozen<Input>,  // The agenda moves appointments about, so they're kept small.
 }
 
 // How long the appointment that led to this one had been on the agenda, and the one before that.
@@ -270,7 +270,14 @@ fn Simulation.schedule(edit self, tick: Ticks, member: MemberId, take input: Inp
   })
 
   @agenda.push(
-    Appointment { tick, since: @now, causes: @causes, sequence: @scheduled_count, member, input },
+    Appointment {
+      tick,
+      since: @now,
+      causes: @causes,
+      sequence: @scheduled_count,
+      member,
+      input: Frozen.of(input),
+    },
     is_earlier,
   )
   @scheduled_count += 1

@@ -67,7 +67,7 @@ fn Simulation.sequels(self, due: Appointment) -> List<Appointment>? {
     :send(to, message) = take action else continue
     if lag == 0 and not @can_hear(id, to) { continue }
     backlog = Backlog { to, message, lag }
-    input = Input.backlog(Frozen.of(backlog))
+    input = Frozen.of(Input.backlog(backlog))
     held = Appointment {
       ..due,
       tick: due.tick + lag,
@@ -84,7 +84,7 @@ fn Simulation.sequels(self, due: Appointment) -> List<Appointment>? {
 
 // The soonest that the copy which leaves now can arrive.
 fn Simulation.in_flight(self, leaving: Appointment, backlog: Backlog) -> Appointment {
-  input = Input.message(leaving.member, backlog.message)
+  input = Frozen.of(Input.message(leaving.member, backlog.message))
   Appointment { ..leaving, tick: leaving.tick + @delay().least, member: backlog.to, input }
 }
 
@@ -176,7 +176,7 @@ fn Simulation.skip_turns(edit self, first: Appointment, turns: Int, period: Tick
   if turns == 0 or not @has_slowness { return }
   for sequel in @sequels(first) else panic("only what's futile is skipped") {
     if sequel.input is :backlog(one) {
-      backlog = Backlog { ..one.value, period, count: turns }
+      backlog = Backlog { ..one, period, count: turns }
       @scheduled_count += 1
       @skip_backlog(Appointment { ..sequel, sequence: @scheduled_count - 1 }, backlog, until)
     } else {
@@ -203,7 +203,7 @@ fn Simulation.put_back(edit self, due: Appointment, backlog: Backlog, gone: Int)
 
   if gone == backlog.count { return }
   since = due.since + gone * backlog.period
-  input = Input.backlog(Frozen.of(Backlog { ..backlog, count: backlog.count - gone }))
+  input = Frozen.of(Input.backlog(Backlog { ..backlog, count: backlog.count - gone }))
   @agenda.push(
     Appointment { ..due, tick: max(since + backlog.lag, @now), since, input },
     is_earlier,
