@@ -45,3 +45,17 @@ check_patience 4 1 'patience 20\nfault m0 crash\nfault m1 crash until 4294967295
 # An outage that lasts until the last tick takes no longer than a short one.
 printf 'members A B C D\nfault D crash until 4294967295\nsubmit 0 x\n' > script
 timeout 30 "$PROGRAM" script > out
+
+# Takes the ticks between 100,000 results, and the faults of a spare that's very slow.
+check_slow_spare() {
+  awk -v gap="$1" -v faults="$2" 'BEGIN {
+    print "members A B C D\npatience 60\n" faults
+    for (i = 0; i < 100000; i++) printf "submit %d unit %d pass\n", gap * i, i
+  }' > script
+  timeout 45 "$PROGRAM" script > out || { echo "$2: exit code $?"; exit 1; }
+}
+
+check_slow_spare 10 'fault D crash until 1000000\nfault D slow 100000 until 3000000'
+
+# Here its votes arrive while a result is in the chain, so they can't be skipped.
+check_slow_spare 100 'fault D crash until 5000000\nfault D slow 1000036'
