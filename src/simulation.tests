@@ -381,6 +381,28 @@ test "the work in an idle stretch doesn't grow with how slow any member is" (
   expect not finishes_without_idling(text + setback_lines(setbacks, count, stretch, start: 1), seed)
 }
 
+type Gap = Int where 20 <= it <= 150
+
+test "a slow member's held votes aren't each answered with all that it once missed" (
+  gap: Gap,
+  lag: u8,
+  is_mutinous: Bool,
+  seed: Int,
+) {
+  results = 150
+  var text = "{members(4)}patience 15\nfault m3 slow {40 * gap + lag}\n"
+  text.add(if is_mutinous { "fault m3 mutiny\n" } else { "fault m3 crash until {50 * gap}\n" })
+  for serial in 0..results { text.add("submit {serial * gap} x\n") }
+  var simulation = Simulation(script.parse(text), seed), carried = 0, answers = 0
+  simulation.futile_turns_left = 0
+  simulation.run(seen => if seen.deed is :sent(_, :catch_up(_, tallies), _) {
+    (carried, answers) = (carried + tallies.size, answers + 1)
+  })
+
+  // Each of the other three may send it each result once, and one that's still on its way.
+  expect simulation.is_finished() and carried <= 3 * results + answers
+}
+
 // The reports of a run, and what each member holds at its end.
 fn history(text: Str, futile_turns: Size) -> (List<Observation>, List<Ledger>) {
   parsed = script.parse(text)
