@@ -214,6 +214,7 @@ With any number of liars, the simulator also compares each commit with the earli
 - That a long crash, cut, total loss or slowness takes no longer to simulate than a short one, apart
   from the rearrangements that it causes, and that skipping resends and votes for that (NOTES.md)
   changes no result.
+- That a slow member's held votes aren't each answered with all that it once missed.
 - That a script with 100,000 `fault`, `cut` or `lose` lines takes seconds.
 - Handing each event on to be printed, wording it, the closing list of members and the counts, and
   the rest of choosing the exit code. A test reads the output of generated scripts, and checks it against the

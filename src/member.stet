@@ -102,8 +102,13 @@ pub fn Member.submit(edit self, take submitted: TestResult) -> List<Action> {
   @wait_afresh(before, actions)
 }
 
-// The network vouches for `from`.
-pub fn Member.receive(edit self, from: MemberId, message: Message) -> List<Action> {
+// The network vouches for `from`. An answer to a vote leaves out the results up to `omitted`.
+pub fn Member.receive(
+  edit self,
+  from: MemberId,
+  message: Message,
+  omitted: Size = 0,
+) -> List<Action> {
   require from < @ledger().member_count
 
   // No message can crash it. The exceptions are the roles' own, or take billions of terms or waits.
@@ -131,7 +136,7 @@ pub fn Member.receive(edit self, from: MemberId, message: Message) -> List<Actio
 
   if @patience is none { return @play_role(from, message) }
   before = @progress()
-  actions = @take_message(from, message)
+  actions = @take_message(from, message, omitted)
   @wait_afresh(before, actions)
 }
 
@@ -197,7 +202,7 @@ fn Member.start_wait(edit self) -> List<Action> {
   if @awaited() is none { [] } else { [:set_timer(:patience(@wait), patience)] }
 }
 
-fn Member.take_message(edit self, from: MemberId, message: Message) -> List<Action> {
+fn Member.take_message(edit self, from: MemberId, message: Message, omitted: Size) -> List<Action> {
   proved require from < @ledger().member_count
   claim acts_truly(result, endorsements_in(message), old self, self)
   claim @results() == (old self).results()
@@ -206,17 +211,17 @@ fn Member.take_message(edit self, from: MemberId, message: Message) -> List<Acti
   match message {
     :pass(parcel) | :follow(parcel) => @take_parcel(from, parcel, message)
     :acknowledge(_, _) | :accuse(_, _) | :confirm(_) => @play_role(from, message)
-    :vote(vote) => @take_vote(from, vote)
+    :vote(vote) => @take_vote(from, vote, omitted)
     :catch_up(term, tallies) => @catch_up(term, tallies)
   }
 }
 
 // It counts the vote first, so that the answer tells of a term that this vote begins.
-fn Member.take_vote(edit self, from: MemberId, vote: Vote) -> List<Action> {
+fn Member.take_vote(edit self, from: MemberId, vote: Vote, omitted: Size) -> List<Action> {
   claim is_quiet(result, old self, self)
   claim casts_no_vote(result) and counts(vote, old self, self)
 
-  @count(vote) + @answer(from, vote.statement)
+  @count(vote) + @answer(from, vote.statement, omitted)
 }
 
 fn Member.cast(edit self, number: Int) -> List<Action> {
@@ -253,13 +258,13 @@ fn Member.count(edit self, vote: Vote) -> List<Action> {
   @catch_up(@ballots.add(vote) else return [], [])
 }
 
-fn Member.answer(self, voter: MemberId, ballot: Ballot) -> List<Action> {
+fn Member.answer(self, voter: MemberId, ballot: Ballot, omitted: Size) -> List<Action> {
   claim every action in result { action is :send(_, :catch_up(_, _)) }
   claim every signed: Endorsement {
     if sends(result, signed) { @ledger().has(signed) }
   }
 
-  tallies = @ledger().tallies_from(ballot.number)
+  tallies = @ledger().tallies_from(max(ballot.number, omitted + 1))
   if tallies.is_empty() and @term.number <= ballot.term { return [] }
   [:send(voter, :catch_up(@term, tallies))]
 }
@@ -360,14 +365,15 @@ pub fn Member.repeat(self, timer: Timer) -> List<Action>? {
 }
 
 // Returns what it sends in reply to a message, if that's one which leaves it as it is.
-pub fn Member.reread(self, from: MemberId, message: Message) -> List<Action>? {
+pub fn Member.reread(self, from: MemberId, message: Message, omitted: Size = 0) -> List<Action>? {
   claim if result is some(actions) { @sends_own(actions) }
 
   match message {
     :follow(parcel) if parcel.term.number <= @term.number and @is_head() => []
     :follow(parcel) if @knows(parcel) => [:send(from, :confirm(@ledger().height))]
     :confirm(height) if not (@role is :head(head) and height > head.confirmed[from]) => []
-    :vote(vote) if @has_counted(vote.signer, vote.statement) => @answer(from, vote.statement)
+    :vote(vote) if @has_counted(vote.signer, vote.statement) =>
+      @answer(from, vote.statement, omitted)
     :catch_up(term, tallies)
       if term.number <= @term.number and tallies.all(tally => @ledger().holds(tally.entry)) => []
     else => none

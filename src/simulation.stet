@@ -362,7 +362,8 @@ fn Simulation.attend(edit self, appointment: Appointment) -> List<Action> {
     if not @liars[member].hears(@now, message) { return actions }
   }
 
-  asked = @deliver(member, spoiled else input)
+  omitted = @omissible(input)
+  asked = @deliver(member, spoiled else input, omitted)
   spec undistorted = asked
   done = @liars[member].distort(@now, appointment.since, @members[member].is_head(), asked)
   prove every action in undistorted {
@@ -376,7 +377,7 @@ fn Simulation.attend(edit self, appointment: Appointment) -> List<Action> {
   actions + done
 }
 
-fn Simulation.deliver(edit self, member: MemberId, input: Input) -> List<Action> {
+fn Simulation.deliver(edit self, member: MemberId, input: Input, omitted: Size) -> List<Action> {
   proved require @is_genuine_input(input)
   claim @sends_genuine(result) and reports_step(result, member, old self, self)
   claim every signed: Endorsement {
@@ -385,17 +386,17 @@ fn Simulation.deliver(edit self, member: MemberId, input: Input) -> List<Action>
 
   claim identical(self, Simulation { ..old self, members: @members })
 
-  react(edit @members[member], input)
+  react(edit @members[member], input, omitted)
 }
 
-fn react(edit member: Member, input: Input) -> List<Action> {
+fn react(edit member: Member, input: Input, omitted: Size) -> List<Action> {
   claim acts_truly(result, heard_in(input), old member, member)
   claim keeps_results((old member).ledger(), member.ledger()) and member.id() == (old member).id()
   claim remembers((old member).endorser(), member.endorser())
 
   match input {
     :submission(submitted) => member.submit(submitted)
-    :message(from, message) => member.receive(from, message)
+    :message(from, message) => member.receive(from, message, omitted)
     :timer(timer) => member.time_out(timer)
     :mutiny(number) => member.mutiny(number)
     :backlog(_) => panic("a backlog is released, and not delivered")

@@ -18,12 +18,25 @@ fn Simulation.skips(edit self, due: Appointment) -> Bool {
   if @now < @skipped_until { return false }
   effect = @first_effect(due)
   if effect is some(tick) and tick <= @now + few_turns * @period(due.input) { return false }
-  if @futile_turns_left > 0 {
-    @futile_turns_left -= 1
-    return false
-  }
-
+  if @shows_repeat() { return false }
   @skip_futile(due, earliest(effect, @changes.first_after(@now)))
+  true
+}
+
+// Returns the number up to which an answer to this input can leave results out. By the time that a
+// slow member's vote arrives, it may hold thousands that it was missing.
+fn Simulation.omissible(edit self, input: Input) -> Size {
+  claim only_skips(old self, self)
+
+  :message(from, :vote(vote)) = input else return 0
+  height = @ledger(from).height
+  if @has_slowness and height >= vote.statement.number and not @shows_repeat() { height } else { 0 }
+}
+
+// Returns true for the first few, which are played in full.
+fn Simulation.shows_repeat(edit self) -> Bool {
+  if @futile_turns_left == 0 { return false }
+  @futile_turns_left -= 1
   true
 }
 
@@ -107,7 +120,7 @@ fn Simulation.idle_sends(self, due: Appointment, lag: Ticks) -> List<Action>? {
     :confirm(_) if @has_slowness => member.reread(from, message)
     // A reply to this would have the same causes as a timer's messages.
     _ if lag > 0 and due.tick - due.since == due.causes.0 => none
-    :vote(_) if lag > 0 => member.reread(from, message)
+    :vote(_) if lag > 0 => member.reread(from, message, omitted: @ledger(from).height)
     :follow(_) if @has_slowness => member.reread(from, message)
     else => none
   }
