@@ -44,8 +44,9 @@
   simulator skips such ones up to the next thing that happens, and `--trace` doesn't show them. It also
   skips those that can't make one until a slow member lets go of a message. A held message from a
   skipped turn may still be sent, and `--trace` then shows it at the tick that it leaves.
-- In a script with a `slow` line, an answer that repeats results which the voter has got since it voted
-  counts toward that 100. After those, such an answer leaves them out, and isn't sent if it has no news.
+- In a script with a `slow` line, an answer counts toward that 100 if it repeats results that the voter
+  has got since it voted, or that the same member has already sent on their way to it. After those, such
+  an answer leaves them out, and isn't sent if it has no news.
 - A commit is printed once, for the first member that makes it.
 - The plant's results wait for a crashed member, and so do its timers, until it recovers. So do the
   messages that a `slow` member is holding when it crashes.

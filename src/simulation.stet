@@ -81,8 +81,9 @@ pub type Simulation {
   passed_over: Mark? = none,  // When the head last passed over a benched spare.
   // How many more resends and votes are made in vain, for a trace to show, before they're skipped.
   futile_turns_left: Size = 100,
-  skipped_until: Ticks = 0,  // Nothing more can be skipped before this.
-  has_slowness: Bool,        // Only then can there be backlogs.
+  skipped_until: Ticks = 0,                            // Nothing more can be skipped before this.
+  answers: Map<(MemberId, MemberId), Answer> = Map(),  // The latest, by sender and voter.
+  has_slowness: Bool,                                  // Only then can there be backlogs.
 }
   // Each member has its own key, and the script's faults for it. All count the same members.
   claim @liars.size == @script.names.size and @members.size == @liars.size
@@ -362,7 +363,7 @@ fn Simulation.attend(edit self, appointment: Appointment) -> List<Action> {
     if not @liars[member].hears(@now, message) { return actions }
   }
 
-  omitted = @omissible(input)
+  omitted = @omissible(member, input)
   asked = @deliver(member, spoiled else input, omitted)
   spec undistorted = asked
   done = @liars[member].distort(@now, appointment.since, @members[member].is_head(), asked)
@@ -429,7 +430,11 @@ fn Simulation.perform(edit self, member: MemberId, action: Action) -> Observatio
     :send(to, message) => {
       departure = @liars[member].departure(@now)
       arrival = if departure is some(tick) { @network.arrival(member, to, tick) } else { none }
-      if arrival is some(tick) { @schedule(tick, to, :message(member, message)) }
+      if arrival is some(tick) {
+        @schedule(tick, to, :message(member, message))
+        @note_answer(member, to, message, tick)
+      }
+
       :sent(to, message, arrival)
     }
     :set_timer(timer, after) => {

@@ -393,6 +393,9 @@ test "a slow member's held votes aren't each answered with all that it once miss
   var text = "{members(4)}patience 15\nfault m3 slow {40 * gap + lag}\n"
   text.add(if is_mutinous { "fault m3 mutiny\n" } else { "fault m3 crash until {50 * gap}\n" })
   for serial in 0..results { text.add("submit {serial * gap} x\n") }
+
+  // After this, it lets go of many votes at once.
+  text.add(each("", "fault m3 crash from {80 * gap} until {125 * gap}"))
   var simulation = Simulation(script.parse(text), seed), carried = 0, answers = 0
   simulation.futile_turns_left = 0
   simulation.run(seen => if seen.deed is :sent(_, :catch_up(_, tallies), _) {

@@ -7,6 +7,9 @@ part of simulation
 // appointment's `since`. Each leaves `lag` ticks later, or when the member recovers from a crash.
 data Backlog { to: MemberId, message: Message, lag: Ticks, period: Ticks = 1, count: Int = 1 }
 
+// An answer to a vote, after which the voter holds every result up to `height`.
+data Answer { arrival: Ticks, height: Size }
+
 // It's quicker to play this many turns than to skip them.
 const few_turns = 10
 
@@ -23,14 +26,39 @@ fn Simulation.skips(edit self, due: Appointment) -> Bool {
   true
 }
 
-// Returns the number up to which an answer to this input can leave results out. By the time that a
-// slow member's vote arrives, it may hold thousands that it was missing.
-fn Simulation.omissible(edit self, input: Input) -> Size {
+// Returns the number up to which a member's answer to this input can leave results out. By the time
+// that a slow member's vote is answered, it may have been sent thousands that it was missing.
+fn Simulation.omissible(edit self, member: MemberId, input: Input) -> Size {
   claim only_skips(old self, self)
 
-  :message(from, :vote(vote)) = input else return 0
-  height = @ledger(from).height
-  if @has_slowness and height >= vote.statement.number and not @shows_repeat() { height } else { 0 }
+  :message(voter, :vote(vote)) = input else return 0
+  if not @has_slowness { return 0 }
+  soonest = (@liars[member].departure(@now) else @now) + @delay().least
+  height = @height_by(soonest, member, voter)
+  if height >= vote.statement.number and not @shows_repeat() { height } else { 0 }
+}
+
+// The height that a voter is sure to have by this tick, given what this member has answered it.
+fn Simulation.height_by(self, tick: Ticks, member: MemberId, voter: MemberId) -> Size {
+  height = @ledger(voter).height
+  latest = @answers.get((member, voter)) else return height
+  if latest.arrival <= tick { max(height, latest.height) } else { height }
+}
+
+// Remembers a message that's on its way, if it's an answer that will bring its voter up to date.
+fn Simulation.note_answer(
+  edit self,
+  from: MemberId,
+  to: MemberId,
+  message: Message,
+  arrival: Ticks,
+) {
+  claim identical(self, Simulation { ..old self, answers: @answers })
+
+  :catch_up(_, [first, ..]) = message else return
+  if @liars[to].crash(arrival) is none and first.entry.number <= @height_by(arrival, from, to) + 1 {
+    @answers[(from, to)] = Answer { arrival, height: @ledger(from).height }
+  }
 }
 
 // Returns true for the first few, which are played in full.
@@ -79,17 +107,20 @@ fn Simulation.sequels(self, due: Appointment) -> List<Appointment>? {
   for action in take try @idle_sends(due, lag) {
     :send(to, message) = take action else continue
     if lag == 0 and not @can_hear(id, to) { continue }
-    backlog = Backlog { to, message, lag }
-    input = Frozen.of(Input.backlog(backlog))
-    held = Appointment {
-      ..due,
-      tick: due.tick + lag,
-      since: due.tick,
-      causes: due.lineage(),
-      input,
+    (ticks, member, input) = if lag > 0 {
+      (lag, id, Input.backlog(Backlog { to, message, lag }))
+    } else {
+      (Int(@delay().least), to, Input.message(id, message))
     }
 
-    sequels.push(if lag > 0 { held } else { @in_flight(held, backlog) })
+    sequels.push(Appointment {
+      tick: due.tick + ticks,
+      since: due.tick,
+      causes: due.lineage(),
+      sequence: due.sequence,
+      member,
+      input: Frozen.of(input),
+    })
   }
 
   sequels
@@ -120,7 +151,8 @@ fn Simulation.idle_sends(self, due: Appointment, lag: Ticks) -> List<Action>? {
     :confirm(_) if @has_slowness => member.reread(from, message)
     // A reply to this would have the same causes as a timer's messages.
     _ if lag > 0 and due.tick - due.since == due.causes.0 => none
-    :vote(_) if lag > 0 => member.reread(from, message, omitted: @ledger(from).height)
+    :vote(_) if lag > 0 =>
+      member.reread(from, message, @height_by(due.tick + lag, due.member, from))
     :follow(_) if @has_slowness => member.reread(from, message)
     else => none
   }

@@ -59,3 +59,6 @@ check_slow_spare 10 'fault D crash until 1000000\nfault D slow 100000 until 3000
 
 # Here its votes arrive while a result is in the chain, so they can't be skipped.
 check_slow_spare 100 'fault D crash until 5000000\nfault D slow 1000036'
+
+# And here it lets go of 500 votes at once.
+check_slow_spare 100 'fault D crash until 5000000\nfault D slow 100000\nfault D crash from 5050000 until 5200000'
