@@ -611,6 +611,22 @@ test "a vote and an answer that are held from the same tick keep their order" {
   expect history(text, futile_turns: each(0, 100)) == history(text, futile_turns: 1_000_000)
 }
 
+test "every confirmation that a slow spare was holding when it crashed has its chance" (seed: Int) {
+  // The 100,000 or so all leave as it recovers, and any later one is held for too long.
+  text =
+    "{members(4)}fault m3 slow 600000 until 4294967295\nfault m3 crash from 599000 until 2000000\n"
+      + "lose 90 from 2000000 until 2000001\nsubmit 0 a\nsubmit 3000000 b\nstop 2500000"
+  var simulation = Simulation(script.parse(text), seed), confirmations = 0
+  simulation.futile_turns_left = 0
+  simulation.run(
+    seen => if seen.deed is :sent(0, :confirm(1), some(2_000_001)) and seen.tick > 999 {
+      confirmations += 1
+    }
+  )
+
+  expect confirmations >= 1
+}
+
 test "a head is voted out on the same tick, whether or not votes are skipped" {
   outage = each("fault m3 crash", "cut m1 m3", "lose 100")
   others = each("", "fault m1 slow 9", "delay 9 9", "fault m2 crash from 1 until 11")

@@ -20,7 +20,11 @@ fn Simulation.skips(edit self, due: Appointment) -> Bool {
 
   if @now < @skipped_until { return false }
   effect = @first_effect(due)
-  if effect is some(tick) and tick <= @now + few_turns * @period(due.input) { return false }
+  if effect is some(tick) and tick <= @now + few_turns * @period(due.input) {
+    @skipped_until = tick
+    return false
+  }
+
   if @shows_repeat() { return false }
   @skip_futile(due, earliest(effect, @changes.first_after(@now)))
   true
@@ -140,6 +144,8 @@ fn Simulation.idle_sends(self, due: Appointment, lag: Ticks) -> List<Action>? {
   member = @members[due.member]
   if due.input is :timer(timer) {
     period = @period(due.input)
+
+    // Only a timer that has been setting itself has the same causes at every turn.
     if @has_slowness and due.lineage() != (period, period) { return none }
     return member.repeat(timer)
   }
@@ -148,6 +154,7 @@ fn Simulation.idle_sends(self, due: Appointment, lag: Ticks) -> List<Action>? {
   match message {
     :vote(vote) if member.gains_nothing(@members[from], vote.statement) => []
     :catch_up(_, _) => member.reread(from, message)
+    // With no slow member, confirmations and results are soon over, and aren't worth skipping.
     :confirm(_) if @has_slowness => member.reread(from, message)
     // A reply to this would have the same causes as a timer's messages.
     _ if lag > 0 and due.tick - due.since == due.causes.0 => none
@@ -181,7 +188,8 @@ fn Simulation.skip_futile(edit self, due: Appointment, limit: Ticks?) {
   until = change else return
   @skipped_until = max(until, @now + 1)
 
-  // Backlogs are made in the order that their causes come in, where those share a tick.
+  // Backlogs are made in the order that their causes come in, where those share a tick. That's
+  // messages by their sequence, and then timers.
   var timers = futile.filter(skipped => skipped.input is :timer(_))
   futile.retain(skipped => skipped.input is not :timer(_))
   futile.sort_by_int(skipped => skipped.sequence)
@@ -196,11 +204,15 @@ fn Simulation.skip_futile(edit self, due: Appointment, limit: Ticks?) {
   }
 
   last_ticks = Map.of(timers, timer => (@period(timer.input), timer.tick))
+
+  // Of two timers that share their turns, one that's due later has had this turn, so it's first.
   timers.sort_by_int(timer => -timer.tick)
   for timer in timers {
     period = @period(timer.input)
     turns = max(until - 1 - @flight() - last_ticks[period], 0) / period
     if not @is_spent(timer) { @skip_turns(timer, turns, period, until) }
+
+    // Its turn is futile, so its place in that tick matters only to backlogs.
     since = if @has_slowness { timer.since + turns * period } else { timer.since }
     @agenda.push(Appointment { ..timer, tick: timer.tick + turns * period, since }, is_earlier)
   }
