@@ -43,6 +43,7 @@ so that several liars can't stall it by taking turns. Without `patience`, the he
 
 src/head.stet and src/follower.stet have the members' rules, src/chain.stet the rearrangement, and
 src/simulation.stet the simulator. src/member.stet and src/term.stet have the rules for votes.
+src/timetable.stet finds the faults that are in force, and src/skipping.stet skips idle stretches.
 
 ## Voting out a head
 With a `patience TICKS` line, the plant hands each result to every member, and a result's number is
@@ -132,6 +133,18 @@ both, as in `fault B crash from 10 until 50`.
 `withhold` and `frame` do nothing while the member is the head, and without `patience` the head can't
 be given them.
 
+## What a run costs
+100,000 results on four members take a few seconds, even with a `fault`, `cut` or `lose` line for each.
+An idle stretch costs next to nothing, whether a member is down, cut off or very slow, since repeats
+that change nothing are skipped. With a fixed delay and no partial loss, that shows only in `--trace`.
+Besides the mutineer's, these costs remain:
+- A chain that's stuck on a result is rearranged at every timeout, and each time is played and printed.
+  A slow member keeps all that it sends meanwhile in memory, so a very slow head can use that up.
+- A slow member's replies aren't skipped if what they answer takes exactly as long to reach it as the
+  sender waits between repeats, as with `patience 1` and the default delay. Time and memory then grow
+  with its slowness.
+- Each message takes its chance with every `lose` line that's in force, so thousands at once are slow.
+
 ## What's proved, and what's tested
 The proofs say what may be committed, and how the chain may change. That results get through at all is
 only tested. A member is sound if no `fault` line names it.
@@ -212,8 +225,7 @@ With any number of liars, the simulator also compares each commit with the earli
 - Reading scripts, the network's delays and losses, the rest of what each fault does, and when a run
   stops.
 - That a long crash, cut, total loss or slowness takes no longer to simulate than a short one, apart
-  from the rearrangements that it causes, and that skipping resends and votes for that (NOTES.md)
-  changes no result.
+  from the costs above, and that skipping resends and votes for that (NOTES.md) changes no result.
 - That a slow member's held votes aren't each answered with all that it once missed.
 - That a script with 100,000 `fault`, `cut` or `lose` lines takes seconds.
 - Handing each event on to be printed, wording it, the closing list of members and the counts, and
