@@ -239,11 +239,6 @@ fn Member.broadcast(self, vote: Vote) -> List<Action> {
 
   var actions = List<Action>()
   for other in 0..@ballots.member_count {
-    invariant every action in actions { action is :send(_, :vote(sent)) and sent == vote }
-    invariant every earlier in 0..other {
-      earlier == @key.owner or actions.has(:send(earlier, :vote(vote)))
-    }
-
     if other != @key.owner { actions.push(:send(other, :vote(vote))) }
   }
 

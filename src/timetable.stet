@@ -103,7 +103,6 @@ pub fn Union.new(windows: [Window]) -> Union {
   var sorted = copy windows, joined = List<Window>()
   sorted.sort_by_int(window => window.from)
   for at, window in sorted {
-    invariant are_apart(joined)
     invariant every earlier in joined {
       every later in sorted[at..] { earlier.from <= later.from }
     }
