@@ -5,8 +5,16 @@ import ./signing { MemberId }
 
 const cut_link = "members A B C D\ncut B C\nsubmit 0 washer 1 pass\nsubmit 0 dryer 2 fail\n"
 
+// The machine has that script in a file named "cut".
 fn with_tool(scene: fn()) {
   scenarios.run(main, autostart: false, files: [("cut", cut_link)], scene)
+}
+
+// Runs the tool once, with the script on its standard input.
+pub fn run_script(input: [u8], args: Str = "") -> CommandResult {
+  var ran = CommandResult {}
+  with_tool(() => { ran = run_command(args, input: input) })
+  ran
 }
 
 test "a run prints each rearrangement and the committed results" with scenarios {
@@ -29,27 +37,23 @@ test "a run prints each rearrangement and the committed results" with scenarios 
     Finished: 2 of 2 results committed, 1 rearrangement.
 
     """
-  with_tool(() => {
-    expect run_command("cut") == CommandResult { stdout: expected }
-    expect run_command("", input: cut_link) == CommandResult { stdout: expected }
-  })
+  expect run_script("", args: "cut") == CommandResult { stdout: expected }
+  expect run_script(cut_link) == CommandResult { stdout: expected }
 }
 
 test "a trace shows endorsements going forward and acknowledgments coming back" with scenarios {
-  with_tool(() => {
-    expect run_command("--trace", input: "members A B C D\nsubmit 0 x").stdout.starts_with("""
-      tick 0: chain 1 is A B C | D
-      tick 0:   A -> B: pass #1, endorsed by A (arrives at 1)
-      tick 1:   B -> C: pass #1, endorsed by A B (arrives at 2)
-      tick 2: C commits #1, endorsed by A B C
-      tick 2:   C -> B: acknowledged by C (arrives at 3)
-      tick 3:   B -> A: acknowledged by C B (arrives at 4)
-      tick 4:   A -> D: follow #1 (arrives at 5)
-      tick 5:   D -> A: confirm up to #1 (arrives at 6)
+  expect run_script("members A B C D\nsubmit 0 x", args: "--trace").stdout.starts_with("""
+    tick 0: chain 1 is A B C | D
+    tick 0:   A -> B: pass #1, endorsed by A (arrives at 1)
+    tick 1:   B -> C: pass #1, endorsed by A B (arrives at 2)
+    tick 2: C commits #1, endorsed by A B C
+    tick 2:   C -> B: acknowledged by C (arrives at 3)
+    tick 3:   B -> A: acknowledged by C B (arrives at 4)
+    tick 4:   A -> D: follow #1 (arrives at 5)
+    tick 5:   D -> A: confirm up to #1 (arrives at 6)
 
-      Committed results
-      """)
-  })
+    Committed results
+    """)
 }
 
 test "a dismissed accusation says who dismissed it, and why" with scenarios {
@@ -61,82 +65,66 @@ test "a dismissed accusation says who dismissed it, and why" with scenarios {
     submit 0 x
     submit 20 y
     """
-  with_tool(() => {
-    expect run_command("", input: input).stdout.starts_with("""
-      tick 0: chain 1 is A B C D E | F G
-      tick 4: D accuses B over #1, and C dismisses it: not its successor
-      tick 4: E commits #1, endorsed by A B C D E
-      tick 22: B accuses C over #2, so chain 2 is A F D E B | G C
-      tick 24: C accuses D over #2, and A dismisses it: that was in chain 1
-      """)
-  })
+  expect run_script(input).stdout.starts_with("""
+    tick 0: chain 1 is A B C D E | F G
+    tick 4: D accuses B over #1, and C dismisses it: not its successor
+    tick 4: E commits #1, endorsed by A B C D E
+    tick 22: B accuses C over #2, so chain 2 is A F D E B | G C
+    tick 24: C accuses D over #2, and A dismisses it: that was in chain 1
+    """)
 }
 
 test "a trace shows accusations, and the messages that are lost" with scenarios {
-  with_tool(() => {
-    printed = run_command("--trace", input: "members A B C D\ncut B C\nsubmit 0 x").stdout
-    expect printed.contains("""
-      tick 1:   B -> C: pass #1, endorsed by A B (lost)
-      tick 4:   B -> A: B accuses C over #1 (arrives at 5)
-      """)
-  })
+  printed = run_script("members A B C D\ncut B C\nsubmit 0 x", args: "--trace").stdout
+  expect printed.contains("""
+    tick 1:   B -> C: pass #1, endorsed by A B (lost)
+    tick 4:   B -> A: B accuses C over #1 (arrives at 5)
+    """)
 }
 
 test "a conflict counts a member with two faults once" with scenarios {
   input = "members A B C D\nfault A renumber until 1\nfault B blame\nfault B slow 0\nsubmit 0 x"
-  with_tool(() => {
-    expect run_command("", input: input).stdout.ends_with("with 2 of 4 members faulty.\n")
-  })
+  expect run_script(input).stdout.ends_with("with 2 of 4 members faulty.\n")
 }
 
 test "a seed repeats its run, and another seed gives another" with scenarios {
   input = "members A B C D\ndelay 1 50\nlose 20 until 900\nsubmit 0 x\nsubmit 0 y"
-  with_tool(() => {
-    first = run_command("--seed 5", input: input)
-    expect first.exit_code == 0 and run_command("--seed 5", input: input) == first
-    expect run_command("--seed 6", input: input) != first
-  })
+  first = run_script(input, args: "--seed 5")
+  expect first.exit_code == 0 and run_script(input, args: "--seed 5") == first
+  expect run_script(input, args: "--seed 6") != first
 }
 
 test "a run that doesn't finish says so, and exits with 1" with scenarios {
-  with_tool(() => {
-    ran = run_command("", input: "members A B C D\nlose 100\nsubmit 0 x")
-    expect ran.exit_code == 1 and ran.stdout.contains("Committed results\n  none\n")
-    expect ran.stdout.ends_with("Unfinished: 0 of 1 result committed, 16 rearrangements.\n")
-  })
+  ran = run_script("members A B C D\nlose 100\nsubmit 0 x")
+  expect ran.exit_code == 1 and ran.stdout.contains("Committed results\n  none\n")
+  expect ran.stdout.ends_with("Unfinished: 0 of 1 result committed, 16 rearrangements.\n")
 }
 
 test "a run isn't finished if its results are held under the wrong numbers" with scenarios {
-  with_tool(() => {
-    ran = run_command("", input: "members A B C D\nfault A renumber\nsubmit 0 x")
-    expect ran.exit_code == 1 and ran.stdout.contains("Committed results\n  #2 x\n")
-    expect ran.stdout.count("holds 1 of 1") == 3
-  })
+  ran = run_script("members A B C D\nfault A renumber\nsubmit 0 x")
+  expect ran.exit_code == 1 and ran.stdout.contains("Committed results\n  #2 x\n")
+  expect ran.stdout.count("holds 1 of 1") == 3
 }
 
 test "two liars among four can cause a conflict, which exits with 4" with scenarios {
   input = "members A B C D\nfault A renumber until 1\nfault B blame\nsubmit 0 x"
-  with_tool(() => {
-    ran = run_command("", input: input)
-    expect ran.exit_code == 4 and ran.stderr == ""
-    expect ran.stdout.ends_with(
-      `Conflict: #2 "x" and #1 "x" were both committed, with 2 of 4 members faulty.` + "\n"
-    )
-  })
+  ran = run_script(input)
+  expect ran.exit_code == 4 and ran.stderr == ""
+  expect ran.stdout.ends_with(
+    `Conflict: #2 "x" and #1 "x" were both committed, with 2 of 4 members faulty.` + "\n"
+  )
 }
 
 test "a script that can't be used exits with 2" with scenarios {
-  with_tool(() => {
-    expect run_command("x")
-      == CommandResult { exit_code: 2, stderr: "suspects: \"x\": no such file or folder\n" }
-    expect run_command("", input: "members A B C D\ncut A E")
-      == CommandResult { exit_code: 2, stderr: "suspects: line 2: no member is named `E`\n" }
-    expect run_command("", input: "")
-      == CommandResult { exit_code: 2, stderr: "suspects: the script has no `members` line\n" }
-    expect run_command("", input: [0xff])
-      == CommandResult { exit_code: 2, stderr: "suspects: the script isn't UTF-8\n" }
-    expect run_command("--help").stdout.contains("usage")
-  })
+  expect run_script("", args: "x")
+    == CommandResult { exit_code: 2, stderr: "suspects: \"x\": no such file or folder\n" }
+  expect run_script("members A B C D\ncut A E")
+    == CommandResult { exit_code: 2, stderr: "suspects: line 2: no member is named `E`\n" }
+  expect run_script("")
+    == CommandResult { exit_code: 2, stderr: "suspects: the script has no `members` line\n" }
+  expect run_script([0xff])
+    == CommandResult { exit_code: 2, stderr: "suspects: the script isn't UTF-8\n" }
+  expect run_script("", args: "--help").stdout.contains("usage")
 }
 
 test "a reader that goes away ends the tool with 141" with scenarios {
@@ -177,9 +165,7 @@ test "a crashed head is voted out, and the next one carries on" with scenarios {
     Finished: 3 of 3 results committed, 0 rearrangements, 1 head voted out.
 
     """
-  with_tool(() => {
-    expect run_command("", input: input) == CommandResult { stdout: expected }
-  })
+  expect run_script(input) == CommandResult { stdout: expected }
 }
 
 test "two crashed heads are voted out in turn" with scenarios {
@@ -211,9 +197,7 @@ test "two crashed heads are voted out in turn" with scenarios {
     Finished: 1 of 1 result committed, 0 rearrangements, 2 heads voted out.
 
     """
-  with_tool(() => {
-    expect run_command("", input: input) == CommandResult { stdout: expected }
-  })
+  expect run_script(input) == CommandResult { stdout: expected }
 }
 
 test "a head that renumbers is voted out, and then follows" with scenarios {
@@ -245,9 +229,7 @@ test "a head that renumbers is voted out, and then follows" with scenarios {
     Finished: 2 of 2 results committed, 2 rearrangements, 1 head voted out.
 
     """
-  with_tool(() => {
-    expect run_command("", input: input) == CommandResult { stdout: expected }
-  })
+  expect run_script(input) == CommandResult { stdout: expected }
 }
 
 test "accusations work in a later term, and the old head joins it when it recovers" with scenarios {
@@ -282,9 +264,7 @@ test "accusations work in a later term, and the old head joins it when it recove
     Finished: 2 of 2 results committed, 1 rearrangement, 1 head voted out.
 
     """
-  with_tool(() => {
-    expect run_command("", input: input) == CommandResult { stdout: expected }
-  })
+  expect run_script(input) == CommandResult { stdout: expected }
 }
 
 test "a hopeless run with patience gives up" with scenarios {
@@ -311,9 +291,7 @@ test "a hopeless run with patience gives up" with scenarios {
     Unfinished: 0 of 1 result committed, 0 rearrangements, 0 heads voted out.
 
     """
-  with_tool(() => {
-    expect run_command("", input: input) == CommandResult { exit_code: 1, stdout: expected }
-  })
+  expect run_script(input) == CommandResult { exit_code: 1, stdout: expected }
 }
 
 test "a spare that is cut off from the head catches up from the answers to its vote"
@@ -347,21 +325,17 @@ test "a spare that is cut off from the head catches up from the answers to its v
     Finished: 3 of 3 results committed, 0 rearrangements, 0 heads voted out.
 
     """
-  with_tool(() => {
-    expect run_command("", input: input) == CommandResult { stdout: expected }
-  })
+  expect run_script(input) == CommandResult { stdout: expected }
 }
 
 test "a trace shows votes, and their answers" with scenarios {
   input = "members A B C D\npatience 20\ncut A D\nsubmit 0 x\nsubmit 0 y"
-  with_tool(() => {
-    expect run_command("--trace", input: input).stdout.contains("""
-      tick 20:   D -> A: vote in term 1 against A over #1 (lost)
-      tick 20:   D -> B: vote in term 1 against A over #1 (arrives at 21)
-      tick 20:   D -> C: vote in term 1 against A over #1 (arrives at 21)
-      tick 21:   B -> D: news of term 1, with #1 #2 (arrives at 22)
-      """)
-  })
+  expect run_script(input, args: "--trace").stdout.contains("""
+    tick 20:   D -> A: vote in term 1 against A over #1 (lost)
+    tick 20:   D -> B: vote in term 1 against A over #1 (arrives at 21)
+    tick 20:   D -> C: vote in term 1 against A over #1 (arrives at 21)
+    tick 21:   B -> D: news of term 1, with #1 #2 (arrives at 22)
+    """)
 }
 
 test "mutineers replace a head only with enough votes over one result" with scenarios {
@@ -401,17 +375,13 @@ test "mutineers replace a head only with enough votes over one result" with scen
     Finished: 3 of 3 results committed, 0 rearrangements, 1 head voted out.
 
     """
-  with_tool(() => {
-    expect run_command("", input: input) == CommandResult { stdout: expected }
-  })
+  expect run_script(input) == CommandResult { stdout: expected }
 }
 
 test "mutiny is refused without patience" with scenarios {
   input = "members A B C D\nfault B mutiny\nsubmit 0 washer 1001 pass\n"
   stderr = "suspects: line 2: `mutiny` needs a `patience` line\n"
-  with_tool(() => {
-    expect run_command("", input: input) == CommandResult { exit_code: 2, stderr }
-  })
+  expect run_script(input) == CommandResult { exit_code: 2, stderr }
 }
 
 test "a dead member is benched at its second strike, and then passed over" with scenarios {
@@ -467,9 +437,7 @@ test "a dead member is benched at its second strike, and then passed over" with 
     Finished: 6 of 6 results committed, 7 rearrangements.
 
     """
-  with_tool(() => {
-    expect run_command("", input: input) == CommandResult { stdout: expected }
-  })
+  expect run_script(input) == CommandResult { stdout: expected }
 }
 
 test "a member isn't benched until it has as many strikes as the script says" with scenarios {
@@ -521,9 +489,7 @@ test "a member isn't benched until it has as many strikes as the script says" wi
     Finished: 5 of 5 results committed, 7 rearrangements.
 
     """
-  with_tool(() => {
-    expect run_command("", input: input) == CommandResult { stdout: expected }
-  })
+  expect run_script(input) == CommandResult { stdout: expected }
 }
 
 test "a commit clears its chain's strikes, so sound members keep taking turns" with scenarios {
@@ -578,9 +544,7 @@ test "a commit clears its chain's strikes, so sound members keep taking turns" w
     Finished: 6 of 6 results committed, 6 rearrangements.
 
     """
-  with_tool(() => {
-    expect run_command("", input: input) == CommandResult { stdout: expected }
-  })
+  expect run_script(input) == CommandResult { stdout: expected }
 }
 
 test "a benched member that recovers is sent every result, and stays benched" with scenarios {
@@ -631,9 +595,7 @@ test "a benched member that recovers is sent every result, and stays benched" wi
     Finished: 5 of 5 results committed, 6 rearrangements.
 
     """
-  with_tool(() => {
-    expect run_command("", input: input) == CommandResult { stdout: expected }
-  })
+  expect run_script(input) == CommandResult { stdout: expected }
 }
 
 test "a member that withholds is benched, and one that's framed isn't" with scenarios {
@@ -692,9 +654,7 @@ test "a member that withholds is benched, and one that's framed isn't" with scen
     Finished: 5 of 5 results committed, 6 rearrangements.
 
     """
-  with_tool(() => {
-    expect run_command("", input: input) == CommandResult { stdout: expected }
-  })
+  expect run_script(input) == CommandResult { stdout: expected }
 }
 
 test "a benched member keeps its place among three spares" with scenarios {
@@ -763,9 +723,7 @@ test "a benched member keeps its place among three spares" with scenarios {
     Finished: 8 of 8 results committed, 9 rearrangements.
 
     """
-  with_tool(() => {
-    expect run_command("", input: input) == CommandResult { stdout: expected }
-  })
+  expect run_script(input) == CommandResult { stdout: expected }
 }
 
 test "a new term starts with no strikes" with scenarios {
@@ -821,17 +779,13 @@ test "a new term starts with no strikes" with scenarios {
     Finished: 5 of 5 results committed, 7 rearrangements, 1 head voted out.
 
     """
-  with_tool(() => {
-    expect run_command("", input: input) == CommandResult { stdout: expected }
-  })
+  expect run_script(input) == CommandResult { stdout: expected }
 }
 
 test "`strikes 0` is refused" with scenarios {
   input = "members A B C D E F G\nstrikes 0\nsubmit 0 washer 1001 pass\n"
   stderr = "suspects: line 2: strikes have to be from 1 to 4294967295\n"
-  with_tool(() => {
-    expect run_command("", input: input) == CommandResult { exit_code: 2, stderr }
-  })
+  expect run_script(input) == CommandResult { exit_code: 2, stderr }
 }
 
 test "a run without #1 isn't finished, though every member is faulty for good" with scenarios {
@@ -876,9 +830,7 @@ test "a run without #1 isn't finished, though every member is faulty for good" w
     Unfinished: 1 of 1 result committed, 17 rearrangements.
 
     """
-  with_tool(() => {
-    expect run_command("", input: input) == CommandResult { exit_code: 1, stdout: expected }
-  })
+  expect run_script(input) == CommandResult { exit_code: 1, stdout: expected }
 }
 
 test "a run that skips a later number isn't finished either" with scenarios {
@@ -911,9 +863,7 @@ test "a run that skips a later number isn't finished either" with scenarios {
     Unfinished: 2 of 2 results committed, 1 rearrangement.
 
     """
-  with_tool(() => {
-    expect run_command("", input: input) == CommandResult { exit_code: 1, stdout: expected }
-  })
+  expect run_script(input) == CommandResult { exit_code: 1, stdout: expected }
 }
 
 test "three members that renumber among four leave too few to commit" with scenarios {
@@ -955,9 +905,7 @@ test "three members that renumber among four leave too few to commit" with scena
     Unfinished: 0 of 1 result committed, 16 rearrangements.
 
     """
-  with_tool(() => {
-    expect run_command("", input: input) == CommandResult { exit_code: 1, stdout: expected }
-  })
+  expect run_script(input) == CommandResult { exit_code: 1, stdout: expected }
 }
 
 test "the accusation of a member that renumbers is ignored" with scenarios {
@@ -983,9 +931,7 @@ test "the accusation of a member that renumbers is ignored" with scenarios {
     Finished: 1 of 1 result committed, 1 rearrangement.
 
     """
-  with_tool(() => {
-    expect run_command("", input: input) == CommandResult { stdout: expected }
-  })
+  expect run_script(input) == CommandResult { stdout: expected }
 }
 
 test "a tail that renumbers doesn't commit, and takes the result as a spare" with scenarios {
@@ -1011,9 +957,7 @@ test "a tail that renumbers doesn't commit, and takes the result as a spare" wit
     Finished: 1 of 1 result committed, 1 rearrangement.
 
     """
-  with_tool(() => {
-    expect run_command("", input: input) == CommandResult { stdout: expected }
-  })
+  expect run_script(input) == CommandResult { stdout: expected }
 }
 
 test "a tail that begins to renumber commits only the results before that" with scenarios {
@@ -1043,9 +987,7 @@ test "a tail that begins to renumber commits only the results before that" with 
     Finished: 2 of 2 results committed, 1 rearrangement, 0 heads voted out.
 
     """
-  with_tool(() => {
-    expect run_command("", input: input) == CommandResult { stdout: expected }
-  })
+  expect run_script(input) == CommandResult { stdout: expected }
 }
 
 test "the false accusation of a member that renumbers is ignored too" with scenarios {
@@ -1075,9 +1017,7 @@ test "the false accusation of a member that renumbers is ignored too" with scena
     Finished: 1 of 1 result committed, 1 rearrangement.
 
     """
-  with_tool(() => {
-    expect run_command("", input: input) == CommandResult { stdout: expected }
-  })
+  expect run_script(input) == CommandResult { stdout: expected }
 }
 
 test "a very slow spare doesn't hold up the run" with scenarios {
@@ -1105,9 +1045,7 @@ test "a very slow spare doesn't hold up the run" with scenarios {
     Finished: 2 of 2 results committed, 0 rearrangements.
 
     """
-  with_tool(() => {
-    expect run_command("", input: input) == CommandResult { stdout: expected }
-  })
+  expect run_script(input) == CommandResult { stdout: expected }
 }
 
 // What a reader can work out from the printed lines alone. It's written from README.md, and shares
@@ -1196,70 +1134,68 @@ fn check_printed(count: Int, lines: Str, seed: Int) {
   var simulation = Simulation(parsed, seed)
   simulation.run(_ => {})
 
-  with_tool(() => {
-    ran = run_command("--seed {seed}", input: input)
-    [events, listed, roles, verdict] =
-      ran.stdout.split_text("\n\n").list() else panic("a report has four parts")
-    reading = read_events(events, count)
-    last = reading.chains[reading.chains.size - 1]
-    expect (reading.chains.size, last.step)
-      == (simulation.chain.epoch.term, simulation.chain.epoch.step)
+  ran = run_script(input, args: "--seed {seed}")
+  [events, listed, roles, verdict] =
+    ran.stdout.split_text("\n\n").list() else panic("a report has four parts")
+  reading = read_events(events, count)
+  last = reading.chains[reading.chains.size - 1]
+  expect (reading.chains.size, last.step)
+    == (simulation.chain.epoch.term, simulation.chain.epoch.step)
 
-    // Each printed commit is in that member's ledger, with those endorsements.
-    for commit in reading.commits {
-      member = commit.member.trim_prefix("m").to_int() else panic("no such member")
-      tally = simulation.ledger(MemberId(member)).committed[commit.number]
-      expect commit.endorsers == tally.endorsements().map(signed => "m{signed.signer}")
+  // Each printed commit is in that member's ledger, with those endorsements.
+  for commit in reading.commits {
+    member = commit.member.trim_prefix("m").to_int() else panic("no such member")
+    tally = simulation.ledger(MemberId(member)).committed[commit.number]
+    expect commit.endorsers == tally.endorsements().map(signed => "m{signed.signer}")
+  }
+
+  var held = Set<(Int, Text)>(), expected_roles = "Members", is_everywhere = true
+  for at, name in last.active + last.spares {
+    member = name.trim_prefix("m").to_int() else panic("no such member")
+    committed = simulation.ledger(MemberId(member)).committed
+    for number, tally in committed { held.add((number, tally.entry.result.text.value)) }
+    tail_at = last.active.size - 1
+    role = if at == 0 {
+      "head"
+    } else if at < tail_at {
+      "middle"
+    } else if at == tail_at {
+      "tail"
+    } else {
+      "spare"
     }
 
-    var held = Set<(Int, Text)>(), expected_roles = "Members", is_everywhere = true
-    for at, name in last.active + last.spares {
-      member = name.trim_prefix("m").to_int() else panic("no such member")
-      committed = simulation.ledger(MemberId(member)).committed
-      for number, tally in committed { held.add((number, tally.entry.result.text.value)) }
-      tail_at = last.active.size - 1
-      role = if at == 0 {
-        "head"
-      } else if at < tail_at {
-        "middle"
-      } else if at == tail_at {
-        "tail"
-      } else {
-        "spare"
-      }
+    expected_roles.add("\n  {name}: {role}, holds {committed.size} of 3")
+    is_excused = parsed.faults.any(fault => fault.member == member and fault.window.until is none)
+    if not is_excused and not [1, 2, 3].all(number => committed.has(number)) {
+      is_everywhere = false
+    }
+  }
 
-      expected_roles.add("\n  {name}: {role}, holds {committed.size} of 3")
-      is_excused = parsed.faults.any(fault => fault.member == member and fault.window.until is none)
-      if not is_excused and not [1, 2, 3].all(number => committed.has(number)) {
-        is_everywhere = false
-      }
+  expect roles == expected_roles
+  results = held.keys().sorted()
+  if results.any(a => results.any(b => (a.0 == b.0) != (a.1 == b.1))) {
+    expect ran.exit_code == 4 and verdict.starts_with("Conflict")
+    return
+  }
+
+  // Whatever any member holds is printed once as it commits, and once in the list.
+  expect reading.commits.map(commit => commit.number).sorted()
+    == results.map(held_result => held_result.0)
+  expect listed.lines()[1..].join("\n")
+    == if results.is_empty() {
+      "  none"
+    } else {
+      results.map(((number, text)) => "  #{number} {text}").join("\n")
     }
 
-    expect roles == expected_roles
-    results = held.keys().sorted()
-    if results.any(a => results.any(b => (a.0 == b.0) != (a.1 == b.1))) {
-      expect ran.exit_code == 4 and verdict.starts_with("Conflict")
-      return
-    }
-
-    // Whatever any member holds is printed once as it commits, and once in the list.
-    expect reading.commits.map(commit => commit.number).sorted()
-      == results.map(held_result => held_result.0)
-    expect listed.lines()[1..].join("\n")
-      == if results.is_empty() {
-        "  none"
-      } else {
-        results.map(((number, text)) => "  #{number} {text}").join("\n")
-      }
-
-    is_done = is_everywhere and results.map(held_result => held_result.0) == [1, 2, 3]
-    expect ran.exit_code == if is_done { 0 } else { 1 }
-    expect verdict.starts_with(
-      "{if is_done { "Finished" } else { "Unfinished" }}: {results.size} of 3 results committed, {reading.rearrangements} rearrangement"
-    )
-    heads = (reading.chains.size - 1).with_noun("head", "heads")
-    expect verdict.ends_with(", {heads} voted out.\n") == (parsed.patience is not none)
-  })
+  is_done = is_everywhere and results.map(held_result => held_result.0) == [1, 2, 3]
+  expect ran.exit_code == if is_done { 0 } else { 1 }
+  expect verdict.starts_with(
+    "{if is_done { "Finished" } else { "Unfinished" }}: {results.size} of 3 results committed, {reading.rearrangements} rearrangement"
+  )
+  heads = (reading.chains.size - 1).with_noun("head", "heads")
+  expect verdict.ends_with(", {heads} voted out.\n") == (parsed.patience is not none)
 }
 
 test "what's printed keeps the rules, and is what the members hold" (
