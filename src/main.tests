@@ -83,6 +83,44 @@ test "a trace shows accusations, and the messages that are lost" with scenarios 
     """)
 }
 
+test "a trace follows a result around a cut link, from a script in a file" with scenarios {
+  input = """
+    members A B C D
+    cut B C
+    submit 0 washer 1001 pass
+    """
+  expected = """
+    tick 0: chain 1 is A B C | D
+    tick 0:   A -> B: pass #1, endorsed by A (arrives at 1)
+    tick 1:   B -> C: pass #1, endorsed by A B (lost)
+    tick 4:   B -> A: B accuses C over #1 (arrives at 5)
+    tick 5: B accuses C over #1, so chain 2 is A D B | C
+    tick 5:   A -> D: pass #1, endorsed by A (arrives at 6)
+    tick 6:   D -> B: pass #1, endorsed by A D (arrives at 7)
+    tick 7: B commits #1, endorsed by A B D
+    tick 7:   B -> D: acknowledged by B (arrives at 8)
+    tick 8:   D -> A: acknowledged by B D (arrives at 9)
+    tick 9:   A -> C: follow #1 (arrives at 10)
+    tick 10:   C -> A: confirm up to #1 (arrives at 11)
+
+    Committed results
+      #1 washer 1001 pass
+
+    Members
+      A: head, holds 1 of 1
+      D: middle, holds 1 of 1
+      B: tail, holds 1 of 1
+      C: spare, holds 1 of 1
+
+    Finished: 1 of 1 result committed, 1 rearrangement.
+
+    """
+  with_tool(() => {
+    scenarios.write_file("cut.txt", input)
+    expect run_command("--trace cut.txt") == CommandResult { stdout: expected }
+  })
+}
+
 test "a trace shows votes, and their answers" with scenarios {
   input = "members A B C D\npatience 20\ncut A D\nsubmit 0 x\nsubmit 0 y"
   expect run_script(input, args: "--trace").stdout.contains("""
@@ -132,6 +170,17 @@ test "a script that can't be used exits with 2" with scenarios {
   expect run_script([0xff])
     == CommandResult { exit_code: 2, stderr: "suspects: the script isn't UTF-8\n" }
   expect run_script("", args: "--help").stdout.contains("usage")
+}
+
+test "a script's mistake is reported by its line, with comments counted" with scenarios {
+  input = """
+    members A B C D
+    # The window is empty.
+    cut A D from 50 until 50
+    submit 0 washer 1001 pass
+    """
+  stderr = "suspects: line 3: `until` has to be later than `from`\n"
+  expect run_script(input) == CommandResult { exit_code: 2, stderr }
 }
 
 test "a reader that goes away ends the tool with 141" with scenarios {

@@ -344,6 +344,39 @@ test "a benched member keeps its place among three spares" with scenarios {
   expect run_script(input) == CommandResult { stdout: expected }
 }
 
+test "the first spare is drawn in when every spare is benched" with scenarios {
+  input = """
+    members A B C D E F G
+    strikes 1
+    lose 100 until 40
+    submit 0 washer 1001 pass
+    """
+  expected = """
+    tick 0: chain 1 is A B C D E | F G
+    tick 12: A accuses B over #1, so chain 2 is A F C D E | G B
+    tick 24: A accuses F over #1, so chain 3 is A G C D E | B F
+    tick 36: A accuses G over #1, so chain 4 is A B C D E | F G
+    tick 48: A accuses B over #1, so chain 5 is A F C D E | G B
+    tick 52: E commits #1, endorsed by A C D E F
+
+    Committed results
+      #1 washer 1001 pass
+
+    Members
+      A: head, holds 1 of 1
+      F: middle, holds 1 of 1
+      C: middle, holds 1 of 1
+      D: middle, holds 1 of 1
+      E: tail, holds 1 of 1
+      G: spare, holds 1 of 1
+      B: spare, holds 1 of 1
+
+    Finished: 1 of 1 result committed, 4 rearrangements.
+
+    """
+  expect run_script(input) == CommandResult { stdout: expected }
+}
+
 test "a new term starts with no strikes" with scenarios {
   input = """
     members A B C D E F G

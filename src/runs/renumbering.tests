@@ -58,6 +58,34 @@ test "the false accusation of a member that renumbers is ignored too" with scena
   expect run_script(input) == CommandResult { stdout: expected }
 }
 
+test "an accusation counts if its sender began to renumber after passing the result on"
+    with scenarios {
+  input = """
+    members A B C D
+    fault C withhold until 3
+    fault B renumber from 2 until 5
+    submit 0 washer 1001 pass
+    """
+  expected = """
+    tick 0: chain 1 is A B C | D
+    tick 2: C commits #1, endorsed by A B C
+    tick 5: B accuses C over #1, so chain 2 is A D B | C
+
+    Committed results
+      #1 washer 1001 pass
+
+    Members
+      A: head, holds 1 of 1
+      D: middle, holds 1 of 1
+      B: tail, holds 1 of 1
+      C: spare, holds 1 of 1
+
+    Finished: 1 of 1 result committed, 1 rearrangement.
+
+    """
+  expect run_script(input) == CommandResult { stdout: expected }
+}
+
 test "a tail that renumbers doesn't commit, and takes the result as a spare" with scenarios {
   input = """
     members A B C D
@@ -238,4 +266,34 @@ test "a run that skips a later number isn't finished either" with scenarios {
 
     """
   expect run_script(input) == CommandResult { exit_code: 1, stdout: expected }
+}
+
+test "a head that renumbers and a member that blames give one result two numbers" with scenarios {
+  input = """
+    members A B C D
+    fault A renumber until 1
+    fault B blame
+    submit 0 washer 1001 pass
+    """
+  expected = """
+    tick 0: chain 1 is A B C | D
+    tick 2: C commits #2, endorsed by A B C
+    tick 6: A accuses B over #1, so chain 2 is A D C | B
+    tick 11: D accuses C over #1, so chain 3 is A B D | C
+    tick 13: B accuses D over #1, so chain 4 is A C B | D
+    tick 13: A commits #1, endorsed by A B D
+
+    Committed results
+      #2 washer 1001 pass
+
+    Members
+      A: head, holds 1 of 1
+      C: middle, holds 1 of 1
+      B: tail, holds 1 of 1
+      D: spare, holds 0 of 1
+
+    Conflict: #2 "washer 1001 pass" and #1 "washer 1001 pass" were both committed, with 2 of 4 members faulty.
+
+    """
+  expect run_script(input) == CommandResult { exit_code: 4, stdout: expected }
 }
