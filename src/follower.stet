@@ -15,10 +15,8 @@ pub type Follower {
   key: Key,
   max_delay: MaxDelay,
   pub readonly chain: Chain,  // The latest that it has heard of.
-  pub readonly ledger: Ledger,
-  pub readonly endorser: Endorser,
-  pub readonly results: List<TestResult>,  // All that the plant has handed it, in order.
-  last_number: Int = 0,  // The last result that it took from its predecessor in this chain.
+  pub readonly memory: Memory,
+  last_number: Int = 0,    // The last result that it took from its predecessor in this chain.
   waiting: Tally? = none,  // That result, until the successor answers.
 }
   // It only waits while it has a neighbor on each side.
@@ -26,43 +24,50 @@ pub type Follower {
   claim @waiting is none or any at in 1..@chain.active.size - 1 { @chain.active[at] == @key.owner }
 
   // Its ledger counts two thirds of all the members, spares included.
-  claim @ledger.member_count == @chain.active.size + @chain.spares.size
+  claim @memory.ledger.member_count == @chain.active.size + @chain.spares.size
 
   // Nothing that a member hears, of a new chain or anything else, changes a committed result.
-  claim every method { keeps_results(old @ledger, @ledger) }
+  claim every method { keeps_results(old @memory.ledger, @memory.ledger) }
 
   // Nor does anything make it forget what it has endorsed, or change the name that it signs with.
-  claim every method { remembers(old @endorser, @endorser) and @key == old @key }
+  claim every method {
+    remembers(old @memory.endorser, @memory.endorser) and @key == old @key
+  }
 
 pub fn Follower.new(key: Key, chain: Chain, max_delay: MaxDelay, take memory: Memory) -> Follower {
   require key.owner != chain.head(), memory.ledger.member_count == chain.member_count()
-  claim result.chain == chain and identical(result.memory(), old memory)
+  claim result.chain == chain and identical(result.memory, old memory)
   claim result.id() == key.owner and result.waiting is none
 
-  Memory { results, ledger, endorser } = take memory
-  Follower { key, max_delay, chain, ledger, endorser, results }
+  Follower { key, max_delay, chain, memory }
 }
 
-pub fn Follower.memory(take self) -> Memory {
-  Memory { results: take @results, ledger: take @ledger, endorser: take @endorser }
-}
+pub fn Follower.into_memory(take self) -> Memory { take @memory }
 
 // It keeps the plant's results in case it becomes the head.
 pub fn Follower.submit(edit self, take submitted: TestResult) {
-  claim identical(self, Follower { ..old self, results: @results })
-  claim @results == old @results + [submitted]
+  claim identical(self, Follower {
+    ..old self,
+    memory: Memory { ..old @memory, results: @memory.results },
+  })
 
-  @results.push(submitted)
+  claim @memory.results == old @memory.results + [submitted]
+
+  @memory.results.push(submitted)
 }
 
 // Commits what other members have.
 pub fn Follower.catch_up(edit self, tallies: [Tally]) -> List<Action> {
   claim reports_truly(result, old self, self)
   claim signs_truly(result, endorsements_of(tallies), old self, self)
-  claim identical(self, Follower { ..old self, ledger: @ledger })
-  claim gains_only(old @ledger, @ledger, tallies, @results)
+  claim identical(self, Follower {
+    ..old self,
+    memory: Memory { ..old @memory, ledger: @memory.ledger },
+  })
 
-  commit_all(edit @ledger, @results, tallies)
+  claim gains_only(old @memory.ledger, @memory.ledger, tallies, @memory.results)
+
+  commit_all(edit @memory.ledger, @memory.results, tallies)
 }
 
 // The network vouches for `from`.
@@ -163,7 +168,7 @@ fn Follower.take_result(edit self, from: MemberId, parcel: Parcel) -> List<Actio
   position = @position()
   var tally =
     answer.tally_with(@chain, @chain.active[..position], entry, parcel.endorsements) else return []
-  tally.add([@endorser.endorse(@key, entry) else return []])
+  tally.add([@memory.endorser.endorse(@key, entry) else return []])
   @last_number = entry.number
 
   prove every member in @chain.active[..position + 1] { tally.slots[member] is not none }
@@ -200,7 +205,7 @@ fn Follower.take_acknowledgments(
 // Commits a result that the whole chain has endorsed, and adds this member's acknowledgment.
 fn Follower.acknowledge(edit self, tally: Tally, earlier: [Acknowledgment]) -> List<Action> {
   proved require @chain.active[1..].has(@key.owner)
-  proved require tally.slots.size == @ledger.member_count
+  proved require tally.slots.size == @memory.ledger.member_count
   proved require every member in @chain.active { tally.slots[member] is not none }
   proved require every at, member in @chain.active {
     if member == @key.owner { all_acknowledge(@chain, at, tally.entry, earlier) }
@@ -210,12 +215,16 @@ fn Follower.acknowledge(edit self, tally: Tally, earlier: [Acknowledgment]) -> L
   claim @acknowledges(result, tally.entry) and takes_only(tally.entry, old self, self)
   claim signs_truly(result, tally.endorsements(), old self, self)
   claim reports_truly(result, old self, self) and @vouches_truly(result) and accuses_nobody(result)
-  claim identical(self, Follower { ..old self, ledger: @ledger, waiting: @waiting })
+  claim identical(self, Follower {
+    ..old self,
+    memory: Memory { ..old @memory, ledger: @memory.ledger },
+    waiting: @waiting,
+  })
 
   proof answer.chain_is_quorum(@chain, tally)
   proof answer.lists_endorsers(tally, @chain.active)
   var actions = @commit(tally)
-  if not @ledger.holds(tally.entry) { return actions }
+  if not @memory.ledger.holds(tally.entry) { return actions }
   var acknowledgments = copy earlier
   acknowledgments.push(@key.sign(Receipt { epoch: @chain.epoch, entry: tally.entry }))
   actions.push(@answer(:acknowledge(tally.endorsements(), acknowledgments)))
@@ -230,21 +239,22 @@ fn Follower.follow(edit self, from: MemberId, parcel: Parcel) -> List<Action> {
   claim reports_truly(result, old self, self) and @vouches_truly(result) and accuses_nobody(result)
 
   @adopt(parcel.announced)
-  var tally = Tally(parcel.entry, @ledger.member_count)
+  var tally = Tally(parcel.entry, @memory.ledger.member_count)
   tally.add(parcel.endorsements)
   prove every member in 0..tally.slots.size {
     (tally.slots[member] is not none) == endorses(member, parcel.entry, parcel.endorsements)
   }
 
-  prove tally.slots.count(slot => slot is not none) == range_list(0, @ledger.member_count)
-    .count(member => endorses(member, parcel.entry, parcel.endorsements))
+  prove tally.slots.count(slot => slot is not none)
+    == range_list(0, @memory.ledger.member_count)
+      .count(member => endorses(member, parcel.entry, parcel.endorsements))
   var actions = @commit(tally)
-  actions.push(:send(from, :confirm(@ledger.height)))
+  actions.push(:send(from, :confirm(@memory.ledger.height)))
   actions
 }
 
 fn Follower.commit(edit self, tally: Tally) -> List<Action> {
-  if @ledger.commit(tally) { [:report(:committed(tally))] } else { [] }
+  if @memory.ledger.commit(tally) { [:report(:committed(tally))] } else { [] }
 }
 
 // A good accusation from further down explains the silence, so this member makes none of its own.
@@ -280,7 +290,7 @@ fn Follower.position(self) -> Size {
 pub spec fn Follower.id(self) -> MemberId { @key.owner }
 
 pub spec fn Follower.has(self, endorsement: Endorsement) -> Bool {
-  @ledger.has(endorsement) or (@waiting is some(tally) and tally.has(endorsement))
+  @memory.ledger.has(endorsement) or (@waiting is some(tally) and tally.has(endorsement))
 }
 
 // True if each endorsement that the member keeps or sends is one that it had, one that it has just
@@ -295,28 +305,31 @@ spec fn signs_truly(
     if now.has(signed) or sends(actions, signed) {
       before.has(signed)
         or heard.has(signed)
-        or (signed.signer == now.id() and has_endorsed(now.endorser, signed.statement))
+        or (signed.signer == now.id() and has_endorsed(now.memory.endorser, signed.statement))
     }
   }
 }
 
 // True if all that it holds or waits on has its place in the plant's order as its number.
 pub spec fn Follower.is_in_order(self) -> Bool {
-  @ledger.is_in_order(@results) and if @waiting is some(tally) { tally.entry.is_in_place(@results) }
+  @memory.ledger.is_in_order(@memory.results)
+    and if @waiting is some(tally) { tally.entry.is_in_place(@memory.results) }
 }
 
 // True if it's still in order, unless the message had a result under another number.
 spec fn keeps_order(message: Message, before: Follower, now: Follower) -> Bool {
-  identical(now.results, before.results)
-    and if before.is_in_order() and is_in_place(message, before.results) { now.is_in_order() }
+  identical(now.memory.results, before.memory.results)
+    and if before.is_in_order() and is_in_place(message, before.memory.results) {
+      now.is_in_order()
+    }
 }
 
 // True if it has begun to hold, or to wait on, no entry but this one.
 spec fn takes_only(entry: Entry, before: Follower, now: Follower) -> Bool {
-  identical(now.results, before.results)
+  identical(now.memory.results, before.memory.results)
     and (now.waiting is none or now.waiting == before.waiting or now.waiting?.entry == entry)
-    and every _, tally in now.ledger.committed {
-      tally.entry == entry or before.ledger.holds(tally.entry)
+    and every _, tally in now.memory.ledger.committed {
+      tally.entry == entry or before.memory.ledger.holds(tally.entry)
     }
 }
 
@@ -329,7 +342,7 @@ spec fn accuses_fairly(chain: Chain, actions: [Action]) -> Bool {
 
 // It's for the head to report rearrangements.
 spec fn reports_truly(actions: [Action], before: Follower, now: Follower) -> Bool {
-  reports_commits(actions, before.ledger, now.ledger)
+  reports_commits(actions, before.memory.ledger, now.memory.ledger)
     and dismisses_fairly(actions, before.chain)
     and leaves_terms_alone(actions)
     and every action in actions { action is not :report(:rearranged(_, _)) }
@@ -378,8 +391,8 @@ spec fn Follower.passes_on(self, actions: [Action], entry: Entry) -> Bool {
 // True if the entry's number is committed and, if it's to this entry, the actions acknowledge it to
 // the predecessor for this member and all those behind it.
 spec fn Follower.acknowledges(self, actions: [Action], entry: Entry) -> Bool {
-  @ledger.committed.has(entry.number)
-    and if @ledger.holds(entry) {
+  @memory.ledger.committed.has(entry.number)
+    and if @memory.ledger.holds(entry) {
       actions is [.., :send(to, :acknowledge(endorsements, acknowledgments))]
         and @waiting is none
         and all_endorse(@chain.active, entry, endorsements)
@@ -396,9 +409,9 @@ spec fn Follower.vouches_truly(self, actions: [Action]) -> Bool {
   every action in actions {
     match action {
       :send(_, :acknowledge(_, acknowledgments)) => every signed in acknowledgments {
-        @ledger.holds(signed.statement.entry)
+        @memory.ledger.holds(signed.statement.entry)
       }
-      :send(_, :confirm(height)) => height == @ledger.height
+      :send(_, :confirm(height)) => height == @memory.ledger.height
       else => true
     }
   }
@@ -410,7 +423,7 @@ spec fn adopts(announced: Signed<Chain>, before: Follower, now: Follower) -> Boo
   offered = announced.statement
   is_newer = announced.signer == before.chain.active[0]
     and offered.active[0] == announced.signer
-    and offered.active.size + offered.spares.size == before.ledger.member_count
+    and offered.active.size + offered.spares.size == before.memory.ledger.member_count
     and offered.epoch.term == before.chain.epoch.term
     and offered.epoch.step > before.chain.epoch.step
   now.chain == if is_newer { offered } else { before.chain }
@@ -428,8 +441,8 @@ spec fn answers_pass(
   entry = parcel.entry
   adopts(parcel.announced, before, now)
     and if is_due(from, parcel, before, now.chain)
-        and not has_endorsed_rival(before.endorser, entry) {
-          has_endorsed(now.endorser, entry)
+        and not has_endorsed_rival(before.memory.endorser, entry) {
+          has_endorsed(now.memory.endorser, entry)
             and now.last_number == entry.number
             and if now.chain.active.last() == now.key.owner {
               now.acknowledges(actions, entry)
@@ -490,16 +503,16 @@ spec fn answers_follow(
   before: Follower,
   now: Follower,
 ) -> Bool {
-  members = range_list(0, now.ledger.member_count)
+  members = range_list(0, now.memory.ledger.member_count)
   endorsers = members.count(member => endorses(member, parcel.entry, parcel.endorsements))
   adopts(parcel.announced, before, now)
     and (now.chain != before.chain or now.waiting == before.waiting)
-    and actions.last() == :send(from, :confirm(now.ledger.height))
+    and actions.last() == :send(from, :confirm(now.memory.ledger.height))
     and if 3 * endorsers > 2 * members.size
-        and not before.ledger.committed.has(parcel.entry.number) {
-          now.ledger.holds(parcel.entry)
+        and not before.memory.ledger.committed.has(parcel.entry.number) {
+          now.memory.ledger.holds(parcel.entry)
         } else {
-          identical(now.ledger, before.ledger)
+          identical(now.memory.ledger, before.memory.ledger)
         }
 }
 

@@ -19,13 +19,13 @@ test "a member endorses a result, passes it on, and waits by its distance from t
     == [:send(2, :pass(parcel(Chain(7), entry(1, 1), [0, 1]))), :set_timer(answer_timer(1, 1), 9)]
   expect fourth.receive(2, :pass(parcel(Chain(7), entry(1, 1), [0, 1, 2])))[1]
     == :set_timer(answer_timer(1, 1), 3)
-  expect fourth.ledger.height == 0
+  expect fourth.memory.ledger.height == 0
 }
 
 test "the tail commits and acknowledges" {
   var tail = member(4)
   actions = tail.receive(3, :pass(parcel(Chain(7), entry(1, 1), [0, 1, 2, 3])))
-  expect tail.ledger.holds(entry(1, 1))
+  expect tail.memory.ledger.holds(entry(1, 1))
   expect actions.last()
     == :send(3, :acknowledge(all_endorsements(), acknowledged_by([4], entry(1, 1))))
 }
@@ -64,7 +64,7 @@ test "a member commits only on acknowledgments from everyone behind it, and adds
   expect follower.receive(3, :acknowledge(all_endorsements()[..4], good)) == []
   expect follower.receive(3, :acknowledge(all_endorsements(), good)).last()
     == :send(1, :acknowledge(all_endorsements(), acknowledged_by([4, 3, 2], entry(1, 1))))
-  expect follower.ledger.holds(entry(1, 1)) and follower.time_out(answer_timer(1, 1)) == []
+  expect follower.memory.ledger.holds(entry(1, 1)) and follower.time_out(answer_timer(1, 1)) == []
 }
 
 test "a member that times out accuses its successor, once" {
@@ -109,7 +109,7 @@ test "a spare follows the chain, and commits only what a quorum has endorsed" {
   expect spare.chain == next
   expect spare.receive(0, :follow(parcel(next, entry(1, 1), [0, 2, 3, 4, 5]))).last()
     == :send(0, :confirm(1))
-  expect spare.ledger.holds(entry(1, 1))
+  expect spare.memory.ledger.holds(entry(1, 1))
 }
 
 test "a member takes no result, timer or acknowledgment from another term's chain" {

@@ -22,20 +22,18 @@ pub type Head {
   max_delay: MaxDelay,
   term: Term,
   pub readonly chain: Chain,
-  pub readonly ledger: Ledger,
-  pub readonly endorser: Endorser,
-  pub readonly results: List<TestResult>,  // All that the plant has handed it, in order.
+  pub readonly memory: Memory,
   current: Tally? = none,  // The result that's under way. It keeps its number until it commits.
   // For each member, the height that it's known to have reached.
   pub readonly confirmed: List<Size>,
   is_resend_due: Bool = false,
   bench: Bench,  // It isn't part of a member's Memory, so each term starts with no strikes.
 }
-  claim @key.owner == @chain.active[0] and @confirmed.size == @ledger.member_count
-  claim @bench.strikes.size == @ledger.member_count
+  claim @key.owner == @chain.active[0] and @confirmed.size == @memory.ledger.member_count
+  claim @bench.strikes.size == @memory.ledger.member_count
 
   // Its ledger counts two thirds of all the members, spares included.
-  claim @ledger.member_count == @chain.active.size + @chain.spares.size
+  claim @memory.ledger.member_count == @chain.active.size + @chain.spares.size
 
   // The result that's under way is the first that it doesn't hold, and its number is its place in
   // the plant's order.
@@ -47,23 +45,29 @@ pub type Head {
   }
 
   // Neither a rearrangement nor anything else changes a committed result.
-  claim every method { keeps_results(old @ledger, @ledger) }
+  claim every method { keeps_results(old @memory.ledger, @memory.ledger) }
 
   // It commits no result under another number.
   claim every pub method {
-    if (old @ledger).is_in_order(old @results) { @ledger.is_in_order(@results) }
+    if (old @memory.ledger).is_in_order(old @memory.results) {
+      @memory.ledger.is_in_order(@memory.results)
+    }
   }
 
   // It stays in its term.
   claim every method { @chain.epoch.term == (old @chain).epoch.term }
 
   // Nor does anything make it forget what it has endorsed, or change the name that it signs with.
-  claim every method { remembers(old @endorser, @endorser) and @key == old @key }
+  claim every method {
+    remembers(old @memory.endorser, @memory.endorser) and @key == old @key
+  }
 
   // The tail may have committed the result that's under way, so the head never renumbers or drops
   // it.
   claim every pub method {
-    if old @current is some(tally) { @current?.entry == tally.entry or @ledger.holds(tally.entry) }
+    if old @current is some(tally) {
+      @current?.entry == tally.entry or @memory.ledger.holds(tally.entry)
+    }
   }
 
 // A head that remembers results which it doesn't hold has to be started, by `catch_up`.
@@ -76,19 +80,16 @@ pub fn Head.new(
   strike_limit: StrikeLimit? = none,
 ) -> Head {
   require key.owner == chain.head(), memory.ledger.member_count == chain.member_count()
-  claim result.chain == chain and identical(result.memory(), old memory)
+  claim result.chain == chain and identical(result.memory, old memory)
   claim result.id() == key.owner and result.current is none
   claim result.bench.limit == strike_limit and every count in result.bench.strikes { count == 0 }
 
-  Memory { results, ledger, endorser } = take memory
   confirmed = List<Size>.filled(chain.member_count(), 0)
   bench = Bench(chain.member_count(), strike_limit)
-  Head { key, max_delay, term, chain, ledger, endorser, results, confirmed, bench }
+  Head { key, max_delay, term, chain, memory, confirmed, bench }
 }
 
-pub fn Head.memory(take self) -> Memory {
-  Memory { results: take @results, ledger: take @ledger, endorser: take @endorser }
-}
+pub fn Head.into_memory(take self) -> Memory { take @memory }
 
 // Commits what other members have, and sends down the first result that it still doesn't hold.
 pub fn Head.catch_up(edit self, tallies: [Tally]) -> List<Action> {
@@ -96,12 +97,13 @@ pub fn Head.catch_up(edit self, tallies: [Tally]) -> List<Action> {
   claim signs_truly(result, endorsements_of(tallies), old self, self)
   claim @is_working() and moves_on(result, old self, self)
   claim if tallies.size == 0 { is_quiet(result, old self, self) }
-  claim identical(@results, old @results) and gains_only(old @ledger, @ledger, tallies, @results)
+  claim identical(@memory.results, old @memory.results)
+    and gains_only(old @memory.ledger, @memory.ledger, tallies, @memory.results)
   claim identical(@bench, old @bench)
 
-  next = @ledger.height + 1
-  var actions = commit_all(edit @ledger, @results, tallies)
-  if @ledger.height >= next {
+  next = @memory.ledger.height + 1
+  var actions = commit_all(edit @memory.ledger, @memory.results, tallies)
+  if @memory.ledger.height >= next {
     @current = none
     actions.append(@share_with_all(next))
   }
@@ -116,16 +118,17 @@ pub fn Head.submit(edit self, take submitted: TestResult) -> List<Action> {
   claim reports_truly(result, old self, self)
   claim signs_truly(result, [], old self, self)
   claim @chain == old @chain and identical(@bench, old @bench)
-  claim identical(@ledger, old @ledger) and @results == old @results + [submitted]
+  claim identical(@memory.ledger, old @memory.ledger)
+    and @memory.results == old @memory.results + [submitted]
   claim @is_working() and moves_on(result, old self, self)
 
-  @results.push(submitted)
+  @memory.results.push(submitted)
   if @current is none { @start_next() } else { [] }
 }
 
 // The network vouches for `from`.
 pub fn Head.receive(edit self, from: MemberId, message: Message) -> List<Action> {
-  require from < @ledger.member_count
+  require from < @memory.ledger.member_count
 
   // No message can crash it. `send_down` panics if the plant submits a result twice, and the other
   // exceptions take billions of members, results or rearrangements.
@@ -139,7 +142,7 @@ pub fn Head.receive(edit self, from: MemberId, message: Message) -> List<Action>
 
   // It commits when the whole chain has endorsed and acknowledged the result that's under way.
   claim if message is :acknowledge(endorsements, acknowledgments) and old @current is some(tally) {
-    @ledger.holds(tally.entry)
+    @memory.ledger.holds(tally.entry)
       == (all_endorse(@chain.active, tally.entry, endorsements)
         and all_acknowledge(@chain, 0, tally.entry, acknowledgments))
   }
@@ -163,7 +166,7 @@ pub fn Head.receive(edit self, from: MemberId, message: Message) -> List<Action>
   // any.
   claim if message is :acknowledge(_, _)
       and old @current is some(tally)
-      and @ledger.holds(tally.entry) {
+      and @memory.ledger.holds(tally.entry) {
     clears_only(@chain.active, old @bench, @bench)
   } else {
     keeps_bench(old self, self)
@@ -220,8 +223,10 @@ fn Head.start_next(edit self) -> List<Action> {
   claim signs_truly(result, [], old self, self)
   claim @is_working() and @sends_down(result)
 
-  next = @results.get(@ledger.height) else return []
-  @send_down(Tally(Entry { number: @ledger.height + 1, result: next }, @chain.member_count()))
+  next = @memory.results.get(@memory.ledger.height) else return []
+  @send_down(
+    Tally(Entry { number: @memory.ledger.height + 1, result: next }, @chain.member_count())
+  )
 }
 
 fn Head.send_down(edit self, take tally: Tally) -> List<Action> {
@@ -231,7 +236,7 @@ fn Head.send_down(edit self, take tally: Tally) -> List<Action> {
   claim @current?.entry == tally.entry and @sends_down(result)
 
   entry = tally.entry
-  own = @endorser.endorse(@key, entry) else panic("the head gives each result one number")
+  own = @memory.endorser.endorse(@key, entry) else panic("the head gives each result one number")
   tally.add([own])
   @current = tally
   parcel = Parcel { term: @term, announced: @key.sign(@chain), entry, endorsements: [own] }
@@ -276,7 +281,7 @@ fn Head.take_accusation(
 
 fn Head.rearrange(edit self, accusation: Accusation, take tally: Tally) -> List<Action> {
   proved require accuses_successor(@chain, accusation)
-  proved require @current?.entry == tally.entry, tally.slots.size == @ledger.member_count
+  proved require @current?.entry == tally.entry, tally.slots.size == @memory.ledger.member_count
   claim keeps_order(old self, self) and @is_working() and @sends_down(result)
   claim @chain == (old self).next_chain(accusation) and @keeps(tally.entry)
   claim reports_truly(result, old self, self)
@@ -296,15 +301,15 @@ fn Head.next_chain(self, accusation: Accusation) -> Chain {
 }
 
 fn Head.commit_or_retry(edit self, take tally: Tally) -> List<Action> {
-  proved require @current?.entry == tally.entry, tally.slots.size == @ledger.member_count
-  claim @ledger.holds(tally.entry) == has_over_two_thirds(tally, @ledger.member_count)
+  proved require @current?.entry == tally.entry, tally.slots.size == @memory.ledger.member_count
+  claim @memory.ledger.holds(tally.entry) == has_over_two_thirds(tally, @memory.ledger.member_count)
   claim keeps_order(old self, self) and @is_working() and @sends_down(result)
   claim identical(@chain, old @chain) and identical(@bench, old @bench) and @keeps(tally.entry)
   claim signs_truly(result, tally.endorsements(), old self, self)
-  claim reports_commits(result, old @ledger, @ledger) and leaves_terms_alone(result)
+  claim reports_commits(result, old @memory.ledger, @memory.ledger) and leaves_terms_alone(result)
   claim every action in result { action is not :report(:rearranged(_, _) | :dismissed(_, _)) }
 
-  if not @ledger.commit(tally) { return @send_down(tally) }
+  if not @memory.ledger.commit(tally) { return @send_down(tally) }
   @current = none
   var actions: List<Action> = [:report(:committed(tally))]
   actions.append(@share_with_all(tally.entry.number))
@@ -319,7 +324,7 @@ fn Head.take_confirmation(edit self, from: MemberId, height: Size) -> List<Actio
 
   if height <= @confirmed[from] { return [] }
   @confirmed[from] = height
-  if height < @ledger.height { [@share(from, height + 1)] } else { [] }
+  if height < @memory.ledger.height { [@share(from, height + 1)] } else { [] }
 }
 
 fn Head.resend(edit self) -> List<Action> {
@@ -336,7 +341,7 @@ fn Head.resend(edit self) -> List<Action> {
 pub fn Head.resends(self) -> List<Action> {
   claim every action in result { action is :send(_, :follow(_)) }
   claim every signed: Endorsement {
-    if sends(result, signed) { @ledger.has(signed) }
+    if sends(result, signed) { @memory.ledger.has(signed) }
   }
 
   @members_behind().map(member => @share(member, @confirmed[member] + 1))
@@ -349,25 +354,26 @@ fn Head.plan_resend(edit self) -> List<Action> {
 }
 
 fn Head.members_behind(self) -> List<MemberId> {
-  (@chain.active[1..] + @chain.spares).filter(member => @confirmed[member] < @ledger.height)
+  (@chain.active[1..] + @chain.spares).filter(member => @confirmed[member] < @memory.ledger.height)
 }
 
 fn Head.share_with_all(self, number: Int) -> List<Action> {
-  proved require @ledger.committed.has(number)
+  proved require @memory.ledger.committed.has(number)
   claim every action in result { action is :send(_, :follow(_)) }
   claim every signed: Endorsement {
-    if sends(result, signed) { @ledger.has(signed) }
+    if sends(result, signed) { @memory.ledger.has(signed) }
   }
 
   @members_behind().map(member => @share(member, number))
 }
 
 fn Head.share(self, member: MemberId, number: Int) -> Action {
-  proved require @ledger.committed.has(number)
+  proved require @memory.ledger.committed.has(number)
   claim result is :send(_, :follow(parcel))
-    and every signed in parcel.endorsements { @ledger.has(signed) }
+    and every signed in parcel.endorsements { @memory.ledger.has(signed) }
 
-  tally = @ledger.committed.get(number) else panic("the head shares only what it has committed")
+  tally =
+    @memory.ledger.committed.get(number) else panic("the head shares only what it has committed")
   announced = @key.sign(@chain)
   :send(member, :follow(Parcel {
     term: @term,
@@ -380,7 +386,7 @@ fn Head.share(self, member: MemberId, number: Int) -> Action {
 // The rest of this file defines the words that the claims use.
 
 spec fn reports_truly(actions: [Action], before: Head, now: Head) -> Bool {
-  reports_commits(actions, before.ledger, now.ledger)
+  reports_commits(actions, before.memory.ledger, now.memory.ledger)
     and reports_rearrangements(actions, before.chain, now.chain)
     and dismisses_fairly(actions, before.chain)
     and leaves_terms_alone(actions)
@@ -389,7 +395,7 @@ spec fn reports_truly(actions: [Action], before: Head, now: Head) -> Bool {
 pub spec fn Head.id(self) -> MemberId { @key.owner }
 
 pub spec fn Head.has(self, endorsement: Endorsement) -> Bool {
-  @ledger.has(endorsement) or (@current is some(tally) and tally.has(endorsement))
+  @memory.ledger.has(endorsement) or (@current is some(tally) and tally.has(endorsement))
 }
 
 // True if each endorsement that the head keeps or sends is one that it had, one that it has just
@@ -399,7 +405,7 @@ spec fn signs_truly(actions: [Action], heard: [Endorsement], before: Head, now: 
     if now.has(signed) or sends(actions, signed) {
       before.has(signed)
         or heard.has(signed)
-        or (signed.signer == now.key.owner and has_endorsed(now.endorser, signed.statement))
+        or (signed.signer == now.key.owner and has_endorsed(now.memory.endorser, signed.statement))
     }
   }
 }
@@ -408,8 +414,8 @@ spec fn signs_truly(actions: [Action], heard: [Endorsement], before: Head, now: 
 // nothing to report.
 spec fn is_quiet(actions: [Action], before: Head, now: Head) -> Bool {
   identical(now.chain, before.chain)
-    and identical(now.ledger, before.ledger)
-    and identical(now.results, before.results)
+    and identical(now.memory.ledger, before.memory.ledger)
+    and identical(now.memory.results, before.memory.results)
     and identical(now.bench, before.bench)
     and every action in actions { action is not :report(_) | :send(_, :vote(_)) }
 }
@@ -423,27 +429,32 @@ spec fn keeps_bench(before: Head, now: Head) -> Bool {
 }
 
 // True if the entry is still under way, or has committed.
-spec fn Head.keeps(self, entry: Entry) -> Bool { @current?.entry == entry or @ledger.holds(entry) }
+spec fn Head.keeps(self, entry: Entry) -> Bool {
+  @current?.entry == entry or @memory.ledger.holds(entry)
+}
 
 // True if this is the timer for the result that's under way, in the current chain.
 spec fn Head.awaits(self, timer: Timer) -> Bool {
   timer is :answer(epoch, number) and epoch == @chain.epoch and @current?.entry.number == number
 }
 
-spec fn Head.is_working(self) -> Bool { @current is not none or @results.size <= @ledger.height }
+spec fn Head.is_working(self) -> Bool {
+  @current is not none or @memory.results.size <= @memory.ledger.height
+}
 
 // True if the tally is for the first result that it doesn't hold, under that result's own number.
 spec fn Head.is_next(self, tally: Tally) -> Bool {
-  tally.entry.number == @ledger.height + 1
-    and @results.get(@ledger.height) == tally.entry.result
-    and tally.slots.size == @ledger.member_count
+  tally.entry.number == @memory.ledger.height + 1
+    and @memory.results.get(@memory.ledger.height) == tally.entry.result
+    and tally.slots.size == @memory.ledger.member_count
 }
 
 // True if it has dropped no result, and committed none but the one that was under way.
 spec fn keeps_order(before: Head, now: Head) -> Bool {
-  identical(now.results, before.results) and every number, tally in now.ledger.committed {
-    before.ledger.committed.has(number) or before.current?.entry == tally.entry
-  }
+  identical(now.memory.results, before.memory.results)
+    and every number, tally in now.memory.ledger.committed {
+      before.memory.ledger.committed.has(number) or before.current?.entry == tally.entry
+    }
 }
 
 // True if the actions send the result that's under way down the current chain, and set its timer.

@@ -22,7 +22,7 @@ test "the head commits on the chain's acknowledgments, and starts the next resul
   expect head.receive(1, acknowledgments([1])) == []
   expect head.receive(1, acknowledgments([2, 1]))
     .has(:send(1, :pass(parcel(Chain(4), entry(2, 2), [0]))))
-  expect head.ledger.holds(entry(1, 1)) and head.ledger.height == 1
+  expect head.memory.ledger.holds(entry(1, 1)) and head.memory.ledger.height == 1
   expect head.receive(1, acknowledgments([2, 1])) == [] and head.time_out(answer_timer(1, 1)) == []
 }
 
@@ -57,9 +57,9 @@ test "a head that hears nothing replaces its successor" {
 test "endorsements from two spoiled chains add up to a quorum" {
   var head = busy_head()
   _ = head.receive(1, :accuse(accuse(1, 2), endorsed_by([0, 1], entry(1, 1))))
-  expect head.ledger.height == 0
+  expect head.memory.ledger.height == 0
   _ = head.receive(1, :accuse(accuse(3, 1, step: 2), endorsed_by([0, 3], entry(1, 1))))
-  expect head.ledger.holds(entry(1, 1)) and head.chain.epoch.step == 3
+  expect head.memory.ledger.holds(entry(1, 1)) and head.chain.epoch.step == 3
 }
 
 fn shared(number: Size) -> Message { :follow(parcel(Chain(4), entry(number, number), [0, 1, 2])) }
@@ -172,11 +172,11 @@ test "a commit on gathered endorsements, or on another member's word, clears no 
   var told = copy head, tally = Tally(entry(1, 1), 7)
   tally.add(endorsed_by([0, 1, 2, 3, 4], entry(1, 1)))
   _ = told.catch_up([tally])
-  expect told.ledger.height == 1 and told.bench.strikes == [0, 1, 0, 0, 0, 1, 1]
+  expect told.memory.ledger.height == 1 and told.bench.strikes == [0, 1, 0, 0, 0, 1, 1]
 
   _ = head.receive(1, :accuse(accuse(3, 4, step: 4), endorsed_by([0, 1, 2, 3], entry(1, 1))))
   _ = head.receive(5, :accuse(accuse(5, 1, step: 5), endorsed_by([0, 5], entry(1, 1))))
-  expect head.ledger.height == 1 and head.bench.strikes == [0, 2, 0, 0, 1, 1, 1]
+  expect head.memory.ledger.height == 1 and head.bench.strikes == [0, 2, 0, 0, 1, 1, 1]
 }
 
 test "a benched member is sent a committed result, and again until it confirms it" {
@@ -192,7 +192,7 @@ test "a benched member is sent a committed result, and again until it confirms i
 // returns the most rearrangements that they can force before the result commits. It's written from
 // the rules: a liar can accuse its successor, or keep silent so that its predecessor accuses it.
 fn longest_holdup(head: Head, liars: [MemberId], edit known: Map<Text, Int>, limit: Int) -> Int {
-  if head.ledger.height == 1 { return 0 }
+  if head.memory.ledger.height == 1 { return 0 }
   expect limit > 0
   active = head.chain.active
   state = "{active} {head.chain.spares} {head.endorsers()} {head.bench.strikes}"

@@ -52,7 +52,7 @@ pub type Member {
 
   // With patience, it holds each result under its place in the order that it was handed them.
   claim @patience is none or match @role {
-    :head(head) => head.ledger.is_in_order(head.results)
+    :head(head) => head.memory.ledger.is_in_order(head.memory.results)
     :follower(follower) => follower.is_in_order()
   }
 
@@ -339,8 +339,8 @@ fn Role.changed(
   strike_limit: StrikeLimit?,
 ) -> Role {
   memory = match take self {
-    :head(head) => head.memory()
-    :follower(follower) => follower.memory()
+    :head(head) => head.into_memory()
+    :follower(follower) => follower.into_memory()
   }
 
   Role(key, term, max_delay, memory, strike_limit)
@@ -403,30 +403,22 @@ pub fn Member.chain(self) -> read Chain {
   }
 }
 
-pub fn Member.ledger(self) -> read Ledger {
+fn Member.memory(self) -> read Memory {
   match @role {
-    :head(head) => head.ledger
-    :follower(follower) => follower.ledger
+    :head(head) => head.memory
+    :follower(follower) => follower.memory
   }
 }
 
-fn Member.results(self) -> [TestResult] {
-  match @role {
-    :head(head) => head.results
-    :follower(follower) => follower.results
-  }
-}
+pub fn Member.ledger(self) -> read Ledger { @memory().ledger }
+
+fn Member.results(self) -> [TestResult] { @memory().results }
 
 // The rest of this file defines the words that the claims use.
 
 pub spec fn Member.id(self) -> MemberId { @key.owner }
 
-pub spec fn Member.endorser(self) -> Endorser {
-  match @role {
-    :head(head) => head.endorser
-    :follower(follower) => follower.endorser
-  }
-}
+pub spec fn Member.endorser(self) -> Endorser { @memory().endorser }
 
 pub spec fn Member.has(self, endorsement: Endorsement) -> Bool {
   match @role {
