@@ -121,7 +121,7 @@ test "a trace follows a result around a cut link, from a script in a file" with 
   })
 }
 
-test "a trace shows votes, and their answers" with scenarios {
+test "a trace shows votes, and the catch-ups that they bring" with scenarios {
   input = "members A B C D\npatience 20\ncut A D\nsubmit 0 x\nsubmit 0 y"
   expect run_script(input, args: "--trace").stdout.contains("""
     tick 20:   D -> A: vote in term 1 against A over #1 (lost)

@@ -102,7 +102,7 @@ pub fn Member.submit(edit self, take submitted: TestResult) -> List<Action> {
   @wait_afresh(before, actions)
 }
 
-// The network vouches for `from`. An answer to a vote leaves out the results up to `omitted`.
+// The network vouches for `from`. The catch-up for a vote leaves out the results up to `omitted`.
 pub fn Member.receive(
   edit self,
   from: MemberId,
@@ -216,12 +216,12 @@ fn Member.take_message(edit self, from: MemberId, message: Message, omitted: Siz
   }
 }
 
-// It counts the vote first, so that the answer tells of a term that this vote begins.
+// It counts the vote first, so that the catch-up tells of a term that this vote begins.
 fn Member.take_vote(edit self, from: MemberId, vote: Vote, omitted: Size) -> List<Action> {
   claim is_quiet(result, old self, self)
   claim casts_no_vote(result) and counts(vote, old self, self)
 
-  @count(vote) + @answer(from, vote.statement, omitted)
+  @count(vote) + @offer_catch_up(from, vote.statement, omitted)
 }
 
 fn Member.cast(edit self, number: Int) -> List<Action> {
@@ -253,7 +253,7 @@ fn Member.count(edit self, vote: Vote) -> List<Action> {
   @catch_up(@ballots.add(vote) else return [], [])
 }
 
-fn Member.answer(self, voter: MemberId, ballot: Ballot, omitted: Size) -> List<Action> {
+fn Member.offer_catch_up(self, voter: MemberId, ballot: Ballot, omitted: Size) -> List<Action> {
   claim every action in result { action is :send(_, :catch_up(_, _)) }
   claim every signed: Endorsement {
     if sends(result, signed) { @ledger().has(signed) }
@@ -368,7 +368,7 @@ pub fn Member.reread(self, from: MemberId, message: Message, omitted: Size = 0) 
     :follow(parcel) if @knows(parcel) => [:send(from, :confirm(@ledger().height))]
     :confirm(height) if not (@role is :head(head) and height > head.confirmed[from]) => []
     :vote(vote) if @has_counted(vote.signer, vote.statement) =>
-      @answer(from, vote.statement, omitted)
+      @offer_catch_up(from, vote.statement, omitted)
     :catch_up(term, tallies)
       if term.number <= @term.number and tallies.all(tally => @ledger().holds(tally.entry)) => []
     else => none
@@ -386,7 +386,7 @@ fn Member.has_counted(self, voter: MemberId, ballot: Ballot) -> Bool {
   ballot.term < @term.number or @ballots.has_vote(voter, ballot)
 }
 
-// True if this vote from that member would change nothing here, and nor would the answer there.
+// True if this vote from that member would change nothing here, and nor would the catch-up there.
 pub fn Member.gains_nothing(self, voter: Member, ballot: Ballot) -> Bool {
   @has_counted(voter.key.owner, ballot)
     and @term.number <= voter.term.number

@@ -80,7 +80,7 @@ test "neither a stranger's vote nor a term that fewer members voted for counts" 
   expect wary.term.number == 1
 }
 
-test "a vote is answered with what the member holds from that result on, and with a later term" {
+test "the catch-up for a vote has what the member holds from that result on, and any later term" {
   var holder = member(3)
   _ = holder.receive(0, committed(1))
   expect holder.receive(2, :vote(vote(2, number: 2))) == []
@@ -94,7 +94,7 @@ test "a vote is answered with what the member holds from that result on, and wit
   expect holder.receive(2, :vote(vote(2, term: 2, number: 4))) == []
 }
 
-test "a member that learns from an answer that it's the head sends down what the answer lacks" {
+test "a member that learns from a catch-up that it's the head sends down what that lacks" {
   var next = member(1)
   passed = next.receive(2, :catch_up(nth_term(2), [certified(nth(1))])).filter_map(action => {
     if action is :send(_, :pass(sent)) { sent.entry } else { none }
@@ -103,7 +103,7 @@ test "a member that learns from an answer that it's the head sends down what the
   expect passed == [nth(2)]
 }
 
-test "a result in an answer needs a quorum, and its own number" {
+test "a result in a catch-up needs a quorum, and its own number" {
   var wary = member(3)
   expect wary.receive(1, :catch_up(Term.first(), [Tally(nth(1), 4), certified(entry(2, 0))])) == []
 }

@@ -37,7 +37,7 @@ pub type Message =
   | confirm(height: Size)
   // Goes to all the others from a member that has waited too long for a result.
   | vote(Vote)
-  // Answers a vote, with the sender's term and the results that the voter may be missing.
+  // Goes back to a voter, with the sender's term and the results that the voter may be missing.
   | catch_up(Term, List<Tally>)
 
 // Timers are never canceled. A member ignores one that it no longer needs.

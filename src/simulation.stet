@@ -81,9 +81,9 @@ pub type Simulation {
   passed_over: Mark? = none,  // When the head last passed over a benched spare.
   // How many more resends and votes are made in vain, for a trace to show, before they're skipped.
   futile_turns_left: Size = 100,
-  skipped_until: Ticks = 0,                            // Nothing more can be skipped before this.
-  answers: Map<(MemberId, MemberId), Answer> = Map(),  // The latest, by sender and voter.
-  has_slowness: Bool,                                  // Only then can there be backlogs.
+  skipped_until: Ticks = 0,  // Nothing more can be skipped before this.
+  catch_ups: Map<(MemberId, MemberId), CatchUp> = Map(),  // The latest, by sender and voter.
+  has_slowness: Bool,  // Only then can there be backlogs.
 }
   // Each member has its own key, and the script's faults for it. All count the same members.
   claim @liars.size == @script.names.size and @members.size == @liars.size
@@ -320,8 +320,8 @@ fn Simulation.is_spent(self, due: Appointment) -> Bool {
   match due.input {
     // Otherwise the head would go on for ever, for a member that will never confirm.
     :timer(:resend) => @is_finished()
-    // Nor does the run wait for such a member's votes. But a head needs the answers, or it would go
-    // on rearranging for a result that has committed.
+    // Nor does the run wait for such a member's votes. But a head needs the catch-ups, or it would
+    // go on rearranging for a result that has committed.
     :timer(:patience(_)) => not @members[due.member].is_head() and @is_finished()
     else => false
   }
@@ -432,7 +432,7 @@ fn Simulation.perform(edit self, member: MemberId, action: Action) -> Observatio
       arrival = if departure is some(tick) { @network.arrival(member, to, tick) } else { none }
       if arrival is some(tick) {
         @schedule(tick, to, :message(member, message))
-        @note_answer(member, to, message, tick)
+        @note_catch_up(member, to, message, tick)
       }
 
       :sent(to, message, arrival)

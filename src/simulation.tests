@@ -383,7 +383,7 @@ test "the work in an idle stretch doesn't grow with how slow any member is" (
 
 type Gap = Int where 20 <= it <= 150
 
-test "a slow member's held votes aren't each answered with all that it once missed" (
+test "a slow member's held votes don't each bring it all that it once missed" (
   gap: Gap,
   lag: u8,
   is_mutinous: Bool,
@@ -396,14 +396,14 @@ test "a slow member's held votes aren't each answered with all that it once miss
 
   // After this, it lets go of many votes at once.
   text.add(each("", "fault m3 crash from {80 * gap} until {125 * gap}"))
-  var simulation = Simulation(script.parse(text), seed), carried = 0, answers = 0
+  var simulation = Simulation(script.parse(text), seed), carried = 0, catch_ups = 0
   simulation.futile_turns_left = 0
   simulation.run(seen => if seen.deed is :sent(_, :catch_up(_, tallies), _) {
-    (carried, answers) = (carried + tallies.size, answers + 1)
+    (carried, catch_ups) = (carried + tallies.size, catch_ups + 1)
   })
 
   // Each of the other three may send it each result once, and one that's still on its way.
-  expect simulation.is_finished() and carried <= 3 * results + answers
+  expect simulation.is_finished() and carried <= 3 * results + catch_ups
 }
 
 // The reports of a run, and what each member holds at its end.
@@ -597,7 +597,7 @@ test "a slow spare's later confirmation does the work of the first, if the head 
   expect history(text, futile_turns: 0) == history(text, futile_turns: 1_000_000)
 }
 
-test "a vote and an answer that are held from the same tick keep their order" {
+test "a vote and a catch-up that are held from the same tick keep their order" {
   text = """
     {members(4)}patience 12
     fault m1 slow 103 until 5340

@@ -7,8 +7,8 @@ part of simulation
 // appointment's `since`. Each leaves `lag` ticks later, or when the member recovers from a crash.
 data Backlog { to: MemberId, message: Message, lag: Ticks, period: Ticks = 1, count: Int = 1 }
 
-// An answer to a vote, after which the voter holds every result up to `height`.
-data Answer { arrival: Ticks, height: Size }
+// A catch-up, after which the voter holds every result up to `height`.
+data CatchUp { arrival: Ticks, height: Size }
 
 // It's quicker to play this many turns than to skip them.
 const few_turns = 10
@@ -30,8 +30,8 @@ fn Simulation.skips(edit self, due: Appointment) -> Bool {
   true
 }
 
-// Returns the number up to which a member's answer to this input can leave results out. By the time
-// that a slow member's vote is answered, it may have been sent thousands that it was missing.
+// Returns the number up to which a member's catch-up for this input can leave results out. By the
+// time that a slow member's vote arrives, it may have been sent thousands that it was missing.
 fn Simulation.omissible(edit self, member: MemberId, input: Input) -> Size {
   claim only_skips(old self, self)
 
@@ -42,26 +42,26 @@ fn Simulation.omissible(edit self, member: MemberId, input: Input) -> Size {
   if height >= vote.statement.number and not @shows_repeat() { height } else { 0 }
 }
 
-// The height that a voter is sure to have by this tick, given what this member has answered it.
+// The height that a voter is sure to have by this tick, given what this member has sent it.
 fn Simulation.height_by(self, tick: Ticks, member: MemberId, voter: MemberId) -> Size {
   height = @ledger(voter).height
-  latest = @answers.get((member, voter)) else return height
+  latest = @catch_ups.get((member, voter)) else return height
   if latest.arrival <= tick { max(height, latest.height) } else { height }
 }
 
-// Remembers a message that's on its way, if it's an answer that will bring its voter up to date.
-fn Simulation.note_answer(
+// Remembers a message that's on its way, if it's a catch-up that will bring its voter up to date.
+fn Simulation.note_catch_up(
   edit self,
   from: MemberId,
   to: MemberId,
   message: Message,
   arrival: Ticks,
 ) {
-  claim identical(self, Simulation { ..old self, answers: @answers })
+  claim identical(self, Simulation { ..old self, catch_ups: @catch_ups })
 
   :catch_up(_, [first, ..]) = message else return
   if @liars[to].crash(arrival) is none and first.entry.number <= @height_by(arrival, from, to) + 1 {
-    @answers[(from, to)] = Answer { arrival, height: @ledger(from).height }
+    @catch_ups[(from, to)] = CatchUp { arrival, height: @ledger(from).height }
   }
 }
 
@@ -242,7 +242,7 @@ fn Simulation.skip_turns(edit self, first: Appointment, turns: Int, period: Tick
   }
 }
 
-// Skips the copies that would have arrived, and been answered, before `until`.
+// Skips the copies that would have arrived, and had their replies, before `until`.
 fn Simulation.skip_backlog(edit self, due: Appointment, backlog: Backlog, until: Ticks) {
   proved require @is_genuine_input(due.input), @is_genuine_input(:message(0, backlog.message))
   claim only_skips(old self, self)

@@ -174,8 +174,7 @@ test "mutineers replace a head only with enough votes over one result" with scen
   expect run_script(input) == CommandResult { stdout: expected }
 }
 
-test "a spare that is cut off from the head catches up from the answers to its vote"
-    with scenarios {
+test "a spare that is cut off from the head catches up by voting" with scenarios {
   input = """
     members A B C D
     patience 20
