@@ -338,6 +338,7 @@ fn Head.resend(edit self) -> List<Action> {
   actions
 }
 
+// src/foresight.stet takes it that a resend only sends these, and plans the next.
 pub fn Head.resends(self) -> List<Action> {
   claim every action in result { action is :send(_, :follow(_)) }
   claim every signed: Endorsement {

@@ -1,5 +1,10 @@
 // One member, which is the head or a follower by turns. If it has patience, it also waits for each
 // result, votes against a head that lets one wait, and moves from term to term.
+//
+// The protocol needs nothing from src/foresight.stet. That foretells what `receive` and `time_out`
+// would do, for the simulator's shortcuts, so a change to their rules may need one there too.
+part foresight
+
 import ./answer { MaxDelay }
 import ./bench { StrikeLimit }
 import ./chain { Chain }
@@ -102,13 +107,8 @@ pub fn Member.submit(edit self, take submitted: TestResult) -> List<Action> {
   @wait_afresh(before, actions)
 }
 
-// The network vouches for `from`. The catch-up for a vote leaves out the results up to `omitted`.
-pub fn Member.receive(
-  edit self,
-  from: MemberId,
-  message: Message,
-  omitted: Size = 0,
-) -> List<Action> {
+// The network vouches for `from`.
+pub fn Member.receive(edit self, from: MemberId, message: Message) -> List<Action> {
   require from < @ledger().member_count
 
   // No message can crash it. The exceptions are the roles' own, or take billions of terms or waits.
@@ -136,7 +136,7 @@ pub fn Member.receive(
 
   if @patience is none { return @play_role(from, message) }
   before = @progress()
-  actions = @take_message(from, message, omitted)
+  actions = @take_message(from, message)
   @wait_afresh(before, actions)
 }
 
@@ -202,7 +202,7 @@ fn Member.start_wait(edit self) -> List<Action> {
   if @awaited() is none { [] } else { [:set_timer(:patience(@wait), patience)] }
 }
 
-fn Member.take_message(edit self, from: MemberId, message: Message, omitted: Size) -> List<Action> {
+fn Member.take_message(edit self, from: MemberId, message: Message) -> List<Action> {
   proved require from < @ledger().member_count
   claim acts_truly(result, endorsements_in(message), old self, self)
   claim @results() == (old self).results()
@@ -211,17 +211,17 @@ fn Member.take_message(edit self, from: MemberId, message: Message, omitted: Siz
   match message {
     :pass(parcel) | :follow(parcel) => @take_parcel(from, parcel, message)
     :acknowledge(_, _) | :accuse(_, _) | :confirm(_) => @play_role(from, message)
-    :vote(vote) => @take_vote(from, vote, omitted)
+    :vote(vote) => @take_vote(from, vote)
     :catch_up(term, tallies) => @catch_up(term, tallies)
   }
 }
 
 // It counts the vote first, so that the catch-up tells of a term that this vote begins.
-fn Member.take_vote(edit self, from: MemberId, vote: Vote, omitted: Size) -> List<Action> {
+fn Member.take_vote(edit self, from: MemberId, vote: Vote) -> List<Action> {
   claim is_quiet(result, old self, self)
   claim casts_no_vote(result) and counts(vote, old self, self)
 
-  @count(vote) + @offer_catch_up(from, vote.statement, omitted)
+  @count(vote) + @offer_catch_up(from, vote.statement)
 }
 
 fn Member.cast(edit self, number: Int) -> List<Action> {
@@ -253,13 +253,13 @@ fn Member.count(edit self, vote: Vote) -> List<Action> {
   @catch_up(@ballots.add(vote) else return [], [])
 }
 
-fn Member.offer_catch_up(self, voter: MemberId, ballot: Ballot, omitted: Size) -> List<Action> {
+fn Member.offer_catch_up(self, voter: MemberId, ballot: Ballot) -> List<Action> {
   claim every action in result { action is :send(_, :catch_up(_, _)) }
   claim every signed: Endorsement {
     if sends(result, signed) { @ledger().has(signed) }
   }
 
-  tallies = @ledger().tallies_from(max(ballot.number, omitted + 1))
+  tallies = @ledger().tallies_from(ballot.number)
   if tallies.is_empty() and @term.number <= ballot.term { return [] }
   [:send(voter, :catch_up(@term, tallies))]
 }
@@ -346,53 +346,6 @@ fn Role.changed(
   Role(key, term, max_delay, memory, strike_limit)
 }
 
-// Returns what it sends when this timer runs out, if all else that it does is to set it again.
-pub fn Member.repeat(self, timer: Timer) -> List<Action>? {
-  claim if result is some(actions) { @sends_own(actions) }
-
-  if timer is :resend and @role is :head(head) {
-    resends = head.resends()
-    return if resends.is_empty() { none } else { resends }
-  }
-
-  ballot = Ballot { term: @term.number, number: try @due_vote(timer) }
-  if @has_counted(@key.owner, ballot) { @broadcast(@key.sign(ballot)) } else { none }
-}
-
-// Returns what it sends in reply to a message, if that's one which leaves it as it is.
-pub fn Member.reread(self, from: MemberId, message: Message, omitted: Size = 0) -> List<Action>? {
-  claim if result is some(actions) { @sends_own(actions) }
-
-  match message {
-    :follow(parcel) if parcel.term.number <= @term.number and @is_head() => []
-    :follow(parcel) if @knows(parcel) => [:send(from, :confirm(@ledger().height))]
-    :confirm(height) if not (@role is :head(head) and height > head.confirmed[from]) => []
-    :vote(vote) if @has_counted(vote.signer, vote.statement) =>
-      @offer_catch_up(from, vote.statement, omitted)
-    :catch_up(term, tallies)
-      if term.number <= @term.number and tallies.all(tally => @ledger().holds(tally.entry)) => []
-    else => none
-  }
-}
-
-// True if it holds the parcel's result, and has heard of its chain or a later one.
-fn Member.knows(self, parcel: Parcel) -> Bool {
-  (announced, known) = (parcel.announced.statement.epoch, @chain().epoch)
-  @ledger().holds(parcel.entry) and (announced.term, announced.step) <= (known.term, known.step)
-}
-
-// A vote from an earlier term needs no counting.
-fn Member.has_counted(self, voter: MemberId, ballot: Ballot) -> Bool {
-  ballot.term < @term.number or @ballots.has_vote(voter, ballot)
-}
-
-// True if this vote from that member would change nothing here, and nor would the catch-up there.
-pub fn Member.gains_nothing(self, voter: Member, ballot: Ballot) -> Bool {
-  @has_counted(voter.key.owner, ballot)
-    and @term.number <= voter.term.number
-    and not @ledger().is_ahead_of(voter.ledger())
-}
-
 pub fn Member.is_head(self) -> Bool { @role is :head(_) }
 
 // The latest that it knows of.
@@ -424,13 +377,6 @@ pub spec fn Member.has(self, endorsement: Endorsement) -> Bool {
   match @role {
     :head(head) => head.has(endorsement)
     :follower(follower) => follower.has(endorsement)
-  }
-}
-
-// True if the actions send no endorsement but those in its ledger.
-spec fn Member.sends_own(self, actions: [Action]) -> Bool {
-  every signed: Endorsement {
-    if sends(actions, signed) { @ledger().has(signed) }
   }
 }
 

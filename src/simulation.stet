@@ -397,7 +397,8 @@ fn react(edit member: Member, input: Input, omitted: Size) -> List<Action> {
 
   match input {
     :submission(submitted) => member.submit(submitted)
-    :message(from, message) => member.receive(from, message, omitted)
+    :message(from, :vote(vote)) if omitted > 0 => member.receive_trimmed(from, vote, omitted)
+    :message(from, message) => member.receive(from, message)
     :timer(timer) => member.time_out(timer)
     :mutiny(number) => member.mutiny(number)
     :backlog(_) => panic("a backlog is released, and not delivered")

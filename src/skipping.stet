@@ -147,20 +147,20 @@ fn Simulation.idle_sends(self, due: Appointment, lag: Ticks) -> List<Action>? {
 
     // Only a timer that has been setting itself has the same causes at every turn.
     if @has_slowness and due.lineage() != (period, period) { return none }
-    return member.repeat(timer)
+    return member.foretell_time_out(timer)
   }
 
   :message(from, message) = due.input else return none
   match message {
     :vote(vote) if member.gains_nothing(@members[from], vote.statement) => []
-    :catch_up(_, _) => member.reread(from, message)
+    :catch_up(_, _) => member.foretell_receive(from, message)
     // With no slow member, confirmations and results are soon over, and aren't worth skipping.
-    :confirm(_) if @has_slowness => member.reread(from, message)
+    :confirm(_) if @has_slowness => member.foretell_receive(from, message)
     // A reply to this would have the same causes as a timer's messages.
     _ if lag > 0 and due.tick - due.since == due.causes.0 => none
     :vote(_) if lag > 0 =>
-      member.reread(from, message, @height_by(due.tick + lag, due.member, from))
-    :follow(_) if @has_slowness => member.reread(from, message)
+      member.foretell_receive(from, message, @height_by(due.tick + lag, due.member, from))
+    :follow(_) if @has_slowness => member.foretell_receive(from, message)
     else => none
   }
 }
