@@ -1,6 +1,9 @@
 // Runs the members of a script over the simulated network, one input at a time.
 part skipping
 
+import ./agenda {
+  Agenda, Appointment, Backlog, Causes, Errand, Input, carried_by, heard_in, stands_still,
+}
 import ./answer
 import ./chain { Chain, first_head, is_rearrangement }
 import ./endorser { Endorser, are_rivals, has_endorsed, is_unforged, remembers }
@@ -26,32 +29,6 @@ pub type Deed = reported(Event) | sent(to: MemberId, Message, arrival: Ticks?)
 // members to bring that about.
 pub data Conflict { earlier: Entry, later: Entry }
 
-type Input =
-  | submission(TestResult)
-  | message(from: MemberId, Message)
-  | timer(Timer)
-  // Comes right after a submission, and counts only if the member is mutinous then.
-  | mutiny(number: Int)
-  // Isn't for the member's rules. It's the turn of the next copy to leave.
-  | backlog(Backlog)
-
-// Inputs for the same tick are taken in the order that they were scheduled, which was at `since`.
-// A backlog's copies have no `sequence` of their own to say when that was, so they go by `causes`.
-data Appointment {
-  tick: Ticks,
-  since: Ticks,
-  causes: Causes,
-  sequence: Int,
-  member: MemberId,
-  input: Frozen<Input>,  // The agenda moves appointments about, so they're kept small.
-}
-
-// How long the appointment that led to this one had been on the agenda, and the one before that.
-type Causes = (Ticks, Ticks)
-
-// The causes of whatever it leads to.
-fn Appointment.lineage(self) -> Causes { (@tick - @since, @causes.0) }
-
 // A point in a run.
 data Mark { tick: Ticks, rearrangements: Int }
 
@@ -64,10 +41,7 @@ pub type Simulation {
   // The latest term's last chain, and the number of rearrangements in all terms.
   pub readonly chain: Chain,
   pub readonly rearrangements: Int = 0,
-  agenda: Heap<Appointment> = Heap(),
-  scheduled_count: Int = 0,
-  now: Ticks = 0,
-  causes: Causes = (0, 0),  // Of what's scheduled now.
+  agenda: Agenda = Agenda(),
   // What any member has committed, by number, and those results' numbers, by serial.
   pub readonly committed: Map<Int, TestResult> = Map(),
   numbers: Map<Size, Int> = Map(),
@@ -102,7 +76,7 @@ pub type Simulation {
     }
   }
 
-  claim every appointment in @agenda.items() { @is_genuine_input(appointment.input) }
+  claim every appointment in @agenda.items() { @is_genuine_errand(appointment.errand) }
 
   // Each result that it lists as committed is in a member's ledger, and is listed once.
   claim every number, listed in @committed {
@@ -206,9 +180,9 @@ pub fn Simulation.new(script: Script, seed: Int) -> Simulation {
 
     submitted = plant.record(serial, submission.text)
     for member in recipients {
-      simulation.schedule(submission.tick, member, :submission(submitted))
+      simulation.agenda.schedule(submission.tick, member, :submission(submitted))
       if mutineers.has(member) {
-        simulation.schedule(submission.tick, member, :mutiny(serial + 1))
+        simulation.agenda.schedule(submission.tick, member, :mutiny(serial + 1))
       }
     }
   }
@@ -220,17 +194,18 @@ pub fn Simulation.new(script: Script, seed: Int) -> Simulation {
 pub fn Simulation.run<E>(edit self, observe: fn(Observation) fails E) {
   claim if succeeds and (old self).lists_every_commit() { @lists_every_commit() }
 
-  while @agenda.pop(is_earlier) is some(next) {
+  while @agenda.advance() is some(next) {
     invariant if (old self).lists_every_commit() { @lists_every_commit() }
 
     if @conflict is not none or @should_stop(next.tick) { return }
-    (@now, @causes) = (next.tick, next.lineage())
-    if next.input is :backlog(backlog) {
-      if @release(next, backlog) is some(seen) { observe(seen) }
-      continue
+    actions = match next.errand {
+      :deliver(input) => @attend(next, input)
+      :release(backlog) => {
+        if @release(next, backlog) is some(seen) { observe(seen) }
+        continue
+      }
     }
 
-    actions = @attend(next)
     for done, action in actions {
       invariant if (old self).lists_every_commit() {
         every entry: Entry {
@@ -255,33 +230,6 @@ pub fn Simulation.is_finished(self) -> Bool {
     and @committed.size == total
     and @height == total
     and every member, liar in @liars { liar.never_recovers or @ledger(member).height == total }
-}
-
-fn is_earlier(a: Appointment, b: Appointment) -> Bool {
-  if a.tick != b.tick { return a.tick < b.tick }
-  (a.since, b.causes, a.sequence) < (b.since, a.causes, b.sequence)
-}
-
-fn Simulation.schedule(edit self, tick: Ticks, member: MemberId, take input: Input) {
-  proved require @is_genuine_input(input)
-  claim identical(self, Simulation {
-    ..old self,
-    agenda: @agenda,
-    scheduled_count: @scheduled_count,
-  })
-
-  @agenda.push(
-    Appointment {
-      tick,
-      since: @now,
-      causes: @causes,
-      sequence: @scheduled_count,
-      member,
-      input: Frozen.of(input),
-    },
-    is_earlier,
-  )
-  @scheduled_count += 1
 }
 
 // The members never give up, so the simulator has to. Liars can hold up one result for at most
@@ -317,56 +265,58 @@ fn Simulation.head_timeout(self) -> Ticks { answer.timeout(@chain.active.size - 
 
 // True for a timer that a finished run has no use for.
 fn Simulation.is_spent(self, due: Appointment) -> Bool {
-  match due.input {
+  :deliver(:timer(timer)) = due.errand else return false
+  match timer {
     // Otherwise the head would go on for ever, for a member that will never confirm.
-    :timer(:resend) => @is_finished()
+    :resend => @is_finished()
     // Nor does the run wait for such a member's votes. But a head needs the catch-ups, or it would
     // go on rearranging for a result that has committed.
-    :timer(:patience(_)) => not @members[due.member].is_head() and @is_finished()
-    else => false
+    :patience(_) => not @members[due.member].is_head() and @is_finished()
+    :answer(_, _) => false
   }
 }
 
 // Returns true if the member is crashed. It then misses its messages, but all else waits for it.
 fn Simulation.waits_out_crash(edit self, due: Appointment) -> Bool {
-  proved require @is_genuine_input(due.input)
-  claim identical(self, Simulation { ..old self, agenda: @agenda })
-  claim result == @liars[due.member].is_crashed(@now)
+  proved require @is_genuine_errand(due.errand)
+  claim only_schedules(old self, self)
+  claim result == @liars[due.member].is_crashed(@agenda.now)
 
-  window = @liars[due.member].crash(@now) else return false
-  if window.until is some(tick) and due.input is not :message(_, _) {
-    @agenda.push(Appointment { ..due, tick }, is_earlier)
+  window = @liars[due.member].crash(@agenda.now) else return false
+  if window.until is some(tick) and not due.is_message() {
+    @agenda.put(Appointment { ..due, tick })
   }
 
   true
 }
 
 // Returns what a member does with an input, once its faults have had their say.
-fn Simulation.attend(edit self, appointment: Appointment) -> List<Action> {
-  proved require @is_genuine_input(appointment.input)
+fn Simulation.attend(edit self, appointment: Appointment, input: Input) -> List<Action> {
+  proved require @is_genuine_errand(appointment.errand), @is_genuine_input(input)
   claim @sends_genuine(result) and reports_step(result, appointment.member, old self, self)
 
   member = appointment.member
-  input = appointment.input
   if @is_spent(appointment) or @waits_out_crash(appointment) { return [] }
   if input is :timer(_) and @skips(appointment) { return [] }
-  if input is :mutiny(_) and not @liars[member].mutinies(@now) { return [] }
+  if input is :mutiny(_) and not @liars[member].mutinies(@agenda.now) { return [] }
 
   var actions = List<Action>(), spoiled: Input? = none
   if input is :message(from, message) {
     // Even a liar ignores an earlier term's chain, and no other chain passes a result to a head.
     if message is :pass(parcel) and parcel.term.number >= @members[member].term.number {
-      actions = @liars[member].slander(@now, from, parcel)
-      if @liars[member].spoil(@now, parcel) is some(bare) { spoiled = :message(from, :pass(bare)) }
+      actions = @liars[member].slander(@agenda.now, from, parcel)
+      if @liars[member].spoil(@agenda.now, parcel) is some(bare) {
+        spoiled = :message(from, :pass(bare))
+      }
     }
 
-    if not @liars[member].hears(@now, message) { return actions }
+    if not @liars[member].hears(@agenda.now, message) { return actions }
   }
 
   omitted = @omissible(member, input)
   asked = @deliver(member, spoiled else input, omitted)
   spec undistorted = asked
-  done = @liars[member].distort(@now, appointment.since, @members[member].is_head(), asked)
+  done = @liars[member].distort(@agenda.now, appointment.since, @members[member].is_head(), asked)
   prove every action in undistorted {
     if action is :report(event) {
       undistorted.has(:report(event))
@@ -401,7 +351,6 @@ fn react(edit member: Member, input: Input, omitted: Size) -> List<Action> {
     :message(from, message) => member.receive(from, message)
     :timer(timer) => member.time_out(timer)
     :mutiny(number) => member.mutiny(number)
-    :backlog(_) => panic("a backlog is released, and not delivered")
   }
 }
 
@@ -422,24 +371,24 @@ fn Simulation.perform(edit self, member: MemberId, action: Action) -> Observatio
     :report(event) => if (old self).has_seen(event) {
       result is none
     } else {
-      result == Observation { tick: old @now, member, deed: :reported(event) }
+      result == Observation { tick: (old @agenda).now, member, deed: :reported(event) }
     }
     :send(_, _) | :set_timer(_, _) => result?.deed is not some(:reported(_))
   }
 
   deed: Deed = match action {
     :send(to, message) => {
-      departure = @liars[member].departure(@now)
+      departure = @liars[member].departure(@agenda.now)
       arrival = if departure is some(tick) { @network.arrival(member, to, tick) } else { none }
       if arrival is some(tick) {
-        @schedule(tick, to, :message(member, message))
+        @agenda.schedule(tick, to, :message(member, message))
         @note_catch_up(member, to, message, tick)
       }
 
       :sent(to, message, arrival)
     }
     :set_timer(timer, after) => {
-      @schedule(@now + after, member, :timer(timer))
+      @agenda.schedule(@agenda.now + after, member, :timer(timer))
       return none
     }
     :report(event) => {
@@ -448,7 +397,7 @@ fn Simulation.perform(edit self, member: MemberId, action: Action) -> Observatio
     }
   }
 
-  Observation { tick: @now, member, deed }
+  Observation { tick: @agenda.now, member, deed }
 }
 
 // Returns true if the event is news.
@@ -457,8 +406,8 @@ fn Simulation.note(edit self, event: Event) -> Bool {
 
   match event {
     :committed(tally) => {
-      if @now >= @quiet_since {
-        (@quiet_since, @quiet_rearrangements, @quiet_terms) = (@now, 0, 0)
+      if @agenda.now >= @quiet_since {
+        (@quiet_since, @quiet_rearrangements, @quiet_terms) = (@agenda.now, 0, 0)
       }
 
       return @audit(tally.entry)
@@ -467,20 +416,20 @@ fn Simulation.note(edit self, event: Event) -> Bool {
       @rearrangements += 1
       if chain.epoch.term == @chain.epoch.term {
         if chain.active[1] != @chain.spares[0] {
-          @passed_over = Mark { tick: @now, rearrangements: @rearrangements }
+          @passed_over = Mark { tick: @agenda.now, rearrangements: @rearrangements }
         }
 
         @chain = chain
       }
 
-      if @now > @quiet_since { @quiet_rearrangements += 1 }
+      if @agenda.now > @quiet_since { @quiet_rearrangements += 1 }
     }
     :dismissed(_, _) => {}
     :entered(_, first) => {
       if first.epoch.term <= @chain.epoch.term { return false }
       @chain = first
-      if @now > @quiet_since {
-        (@quiet_since, @quiet_rearrangements, @quiet_terms) = (@now, 0, @quiet_terms + 1)
+      if @agenda.now > @quiet_since {
+        (@quiet_since, @quiet_rearrangements, @quiet_terms) = (@agenda.now, 0, @quiet_terms + 1)
       }
     }
   }
@@ -519,18 +468,20 @@ spec fn Simulation.is_genuine_input(self, input: Input) -> Bool {
   every signed in heard_in(input) { @is_genuine(signed) }
 }
 
-spec fn heard_in(input: Input) -> [Endorsement] {
-  match input {
-    :message(_, message) => endorsements_in(message)
-    :backlog(backlog) => endorsements_in(backlog.message)
-    :submission(_) | :timer(_) | :mutiny(_) => []
-  }
+spec fn Simulation.is_genuine_errand(self, errand: Errand) -> Bool {
+  every signed in carried_by(errand) { @is_genuine(signed) }
 }
 
 spec fn Simulation.sends_genuine(self, actions: [Action]) -> Bool {
   every signed: Endorsement {
     if sends(actions, signed) { @is_genuine(signed) }
   }
+}
+
+// True if nothing has changed but what's on the agenda.
+spec fn only_schedules(before: Simulation, now: Simulation) -> Bool {
+  identical(now, Simulation { ..before, agenda: now.agenda })
+    and stands_still(before.agenda, now.agenda)
 }
 
 spec fn has_same_members(before: Simulation, now: Simulation) -> Bool {
