@@ -56,7 +56,7 @@ fn run(options: Options) -> u8 {
   }
 
   proof conflict_takes_more_than_a_third(simulation)
-  if simulation.conflict is not none { return 4 }
+  if simulation.commits.conflict is not none { return 4 }
   if simulation.is_finished() { 0 } else { 1 }
 }
 

@@ -28,11 +28,12 @@ pub fn Report.line(self, seen: Observation) -> Text? {
 
 pub fn Report.closing(self, simulation: Simulation) -> Text {
   var text = "\nCommitted results\n"
-  for number in simulation.committed.keys().sorted() {
-    text.add("  #{number} {simulation.committed[number].text.value}\n")
+  committed = simulation.commits.results
+  for number in committed.keys().sorted() {
+    text.add("  #{number} {committed[number].text.value}\n")
   }
 
-  if simulation.committed.is_empty() { text.add("  none\n") }
+  if committed.is_empty() { text.add("  none\n") }
 
   total = @script.submissions.size
   chain = simulation.chain
@@ -48,7 +49,7 @@ pub fn Report.closing(self, simulation: Simulation) -> Text {
 }
 
 fn Report.verdict(self, simulation: Simulation) -> Text {
-  if simulation.conflict is some(conflict) {
+  if simulation.commits.conflict is some(conflict) {
     faulty = Set.of(@script.faults.map(fault => fault.member)).size
     both = "{quoted(conflict.earlier)} and {quoted(conflict.later)} were both committed"
     return "Conflict: {both}, with {faulty} of {@script.names.size} members faulty."
@@ -56,8 +57,8 @@ fn Report.verdict(self, simulation: Simulation) -> Text {
 
   total = @script.submissions.size
   verdict = if simulation.is_finished() { "Finished" } else { "Unfinished" }
-  results =
-    "{simulation.committed.size.with_commas()} of {total.with_noun("result", "results")} committed"
+  committed = simulation.commits.results.size
+  results = "{committed.with_commas()} of {total.with_noun("result", "results")} committed"
   rearrangements = simulation.rearrangements.with_noun("rearrangement", "rearrangements")
   if @script.patience is none { return "{verdict}: {results}, {rearrangements}." }
   heads = (simulation.chain.epoch.term - 1).with_noun("head", "heads")

@@ -6,6 +6,7 @@ import ./agenda {
 }
 import ./answer
 import ./chain { Chain, first_head, is_rearrangement }
+import ./commits { CommitList }
 import ./endorser { Endorser, are_rivals, has_endorsed, is_unforged, remembers }
 import ./ledger { Endorsement, Entry, Ledger, keeps_results }
 import ./member { Member, acts_truly }
@@ -25,10 +26,6 @@ pub data Observation { tick: Ticks, member: MemberId, deed: Deed }
 // A message with no arrival is lost.
 pub type Deed = reported(Event) | sent(to: MemberId, Message, arrival: Ticks?)
 
-// Two commits that share a number or a result, but not both. It takes more than a third of the
-// members to bring that about.
-pub data Conflict { earlier: Entry, later: Entry }
-
 // A point in a run.
 data Mark { tick: Ticks, rearrangements: Int }
 
@@ -42,11 +39,7 @@ pub type Simulation {
   pub readonly chain: Chain,
   pub readonly rearrangements: Int = 0,
   agenda: Agenda = Agenda(),
-  // What any member has committed, by number, and those results' numbers, by serial.
-  pub readonly committed: Map<Int, TestResult> = Map(),
-  numbers: Map<Size, Int> = Map(),
-  height: Size = 0,  // There is no gap in `committed` up to this number.
-  pub readonly conflict: Conflict? = none,
+  pub readonly commits: CommitList = CommitList(),
   // When a member last committed a result or a term last began, or when the script makes its last
   // change if that's later.
   quiet_since: Ticks,
@@ -78,19 +71,12 @@ pub type Simulation {
 
   claim every appointment in @agenda.items() { @is_genuine_errand(appointment.errand) }
 
-  // Each result that it lists as committed is in a member's ledger, and is listed once.
-  claim every number, listed in @committed {
-    @holds(Entry { number, result: listed }) and @numbers.get(listed.serial) == number
-  }
-
-  claim every serial, number in @numbers { @committed.get(number)?.serial == serial }
-  claim every number in 1..=@height { @committed.has(number) }
+  // Each result that it lists as committed is in a member's ledger.
+  claim every number, listed in @commits.results { @holds(Entry { number, result: listed }) }
 
   // It reports no conflict that isn't there.
-  claim if @conflict is some(conflict) {
-    @holds(conflict.earlier)
-      and @holds(conflict.later)
-      and are_rivals(conflict.earlier, conflict.later)
+  claim if @commits.conflict is some(conflict) {
+    @holds(conflict.earlier) and @holds(conflict.later)
   }
 
   claim every method { identical(@script, old @script) }
@@ -133,9 +119,9 @@ pub proof fn members_agree(simulation: Simulation, a: Entry, b: Entry) {
 }
 
 pub proof fn conflict_takes_more_than_a_third(simulation: Simulation) {
-  claim simulation.conflict is none or not simulation.tolerates_faults()
+  claim simulation.commits.conflict is none or not simulation.tolerates_faults()
 
-  if simulation.conflict is some(conflict) and simulation.tolerates_faults() {
+  if simulation.commits.conflict is some(conflict) and simulation.tolerates_faults() {
     members_agree(simulation, conflict.earlier, conflict.later)
   }
 }
@@ -197,7 +183,7 @@ pub fn Simulation.run<E>(edit self, observe: fn(Observation) fails E) {
   while @agenda.advance() is some(next) {
     invariant if (old self).lists_every_commit() { @lists_every_commit() }
 
-    if @conflict is not none or @should_stop(next.tick) { return }
+    if @commits.conflict is not none or @should_stop(next.tick) { return }
     actions = match next.errand {
       :deliver(input) => @attend(next, input)
       :release(backlog) => {
@@ -226,9 +212,7 @@ pub fn Simulation.is_finished(self) -> Bool {
   claim if result { @lists_up_to(@script.submissions.size) }
 
   total = @script.submissions.size
-  @conflict is none
-    and @committed.size == total
-    and @height == total
+  @commits.is_complete(total)
     and every member, liar in @liars { liar.never_recovers or @ledger(member).height == total }
 }
 
@@ -410,7 +394,7 @@ fn Simulation.note(edit self, event: Event) -> Bool {
         (@quiet_since, @quiet_rearrangements, @quiet_terms) = (@agenda.now, 0, 0)
       }
 
-      return @audit(tally.entry)
+      return @commits.audit(tally.entry)
     }
     :rearranged(_, chain) => {
       @rearrangements += 1
@@ -432,24 +416,6 @@ fn Simulation.note(edit self, event: Event) -> Bool {
         (@quiet_since, @quiet_rearrangements, @quiet_terms) = (@agenda.now, 0, @quiet_terms + 1)
       }
     }
-  }
-
-  true
-}
-
-// Checks a commit against all the others, and returns true if no member made it before.
-fn Simulation.audit(edit self, entry: Entry) -> Bool {
-  proved require @holds(entry)
-
-  if @committed.get(entry.number) is some(earlier) {
-    if earlier == entry.result { return false }
-    @conflict = Conflict { earlier: Entry { ..entry, result: earlier }, later: entry }
-  } else if @numbers.get(entry.result.serial) is some(number) {
-    @conflict = Conflict { earlier: Entry { number, result: @committed[number] }, later: entry }
-  } else {
-    @committed[entry.number] = entry.result
-    @numbers[entry.result.serial] = entry.number
-    while @committed.has(@height + 1) { @height += 1 }
   }
 
   true
@@ -504,7 +470,7 @@ spec fn Simulation.sound_endorser(self, member: Int) -> Endorser? {
 // True if the entry is among the committed results that get printed, or a conflict has ended the
 // run.
 spec fn Simulation.lists(self, entry: Entry) -> Bool {
-  @conflict is not none or @committed.get(entry.number) == entry.result
+  @commits.conflict is not none or @commits.results.get(entry.number) == entry.result
 }
 
 pub spec fn Simulation.lists_every_commit(self) -> Bool {
@@ -515,12 +481,12 @@ pub spec fn Simulation.lists_every_commit(self) -> Bool {
 
 // True if it lists this many results as committed, and they're numbered from 1 with no gap.
 pub spec fn Simulation.lists_up_to(self, total: Int) -> Bool {
-  @committed.size == total and every number in 1..=total { @committed.has(number) }
+  @commits.results.size == total and every number in 1..=total { @commits.results.has(number) }
 }
 
 spec fn Simulation.has_seen(self, event: Event) -> Bool {
   match event {
-    :committed(tally) => @committed.get(tally.entry.number) == tally.entry.result
+    :committed(tally) => @commits.results.get(tally.entry.number) == tally.entry.result
     :entered(_, first) => first.epoch.term <= @chain.epoch.term
     :rearranged(_, _) | :dismissed(_, _) => false
   }

@@ -1,5 +1,6 @@
 import random
-import ./helpers { Spell, Spells, entry, fault_lines, members }
+import ./commits { Conflict }
+import ./helpers { Spell, Spells, fault_lines, members }
 import ./script
 
 data Outcome {
@@ -16,10 +17,10 @@ fn outcome_of(text: Str, seed: Int = 1) -> Outcome {
   simulation.run(seen => if seen.deed is :reported(:rearranged(_, chain)) { chains.push(chain) })
   Outcome {
     is_finished: simulation.is_finished(),
-    conflict: simulation.conflict,
+    conflict: simulation.commits.conflict,
     chains,
     heights: List.filled_by(parsed.names.size, member => Int(simulation.ledger(member).height)),
-    texts: simulation.committed.entry_list()
+    texts: simulation.commits.results.entry_list()
       .sorted_by(held => held.key)
       .map(held => held.value.text.value),
   }
@@ -136,7 +137,7 @@ test "a run ends at the first conflict" {
     }
   })
 
-  expect simulation.conflict is not none and commits == 2 and last_tick == last_commit_tick
+  expect simulation.commits.conflict is not none and commits == 2 and last_tick == last_commit_tick
 }
 
 // Each chain after the first, as its members' numbers, with the spares last.
@@ -243,7 +244,7 @@ test "a tail that renumbers still learns of the chain, and endorses again afterw
   text = "{members(4)}fault m1 crash\nfault m2 renumber until 9\nsubmit 0 a\n"
   var simulation = Simulation(script.parse("{text}stop 8"), 1)
   simulation.run(_ => {})
-  expect simulation.committed.is_empty() and simulation.members[2].chain().epoch.step == 2
+  expect simulation.commits.results.is_empty() and simulation.members[2].chain().epoch.step == 2
   expect outcome_of(text).is_finished
 }
 
@@ -491,14 +492,7 @@ test "with any number of faulty members, the run ends, and any disagreement is r
   }
 
   agree = held.all(a => held.all(b => (a.number == b.number) == (a.result == b.result)))
-  expect agree == (simulation.conflict is none)
-}
-
-test "the audit notices two results under one number" {
-  var simulation = Simulation(script.parse(members(4)), 1)
-  expect simulation.audit(entry(1, 1)) and not simulation.audit(entry(1, 1))
-  expect simulation.conflict is none and simulation.audit(entry(1, 2))
-  expect simulation.conflict == Conflict { earlier: entry(1, 1), later: entry(1, 2) }
+  expect agree == (simulation.commits.conflict is none)
 }
 
 test "with patience, a result that's passed under another number doesn't commit" {
@@ -696,7 +690,7 @@ test "whatever the faults, a term takes a quorum's votes, and each result keeps 
     }
   })
 
-  expect simulation.conflict is none
+  expect simulation.commits.conflict is none
   for member in simulation.members {
     expect member.term.number <= term
     for number, tally in member.ledger().committed {
