@@ -13,6 +13,11 @@ pub fn timeout(hops_to_tail: Size, max_delay: MaxDelay) -> Ticks {
   hops_to_tail * (2 * Int(max_delay) + 1)
 }
 
+// How long the head waits for its successor. No member waits longer.
+pub fn head_timeout(chain: Chain, max_delay: MaxDelay) -> Ticks {
+  timeout(chain.active.size - 1, max_delay)
+}
+
 // A member waits longer than it takes for a result to reach its successor, for the successor to
 // time out, and for that accusation to come back. Otherwise one fault would have every member
 // before it accuse a sound neighbor.

@@ -208,8 +208,7 @@ pub fn Head.time_out(edit self, timer: Timer) -> List<Action> {
   }
 }
 
-// How long the head waits for its successor. No member waits longer.
-fn Head.timeout(self) -> Ticks { answer.timeout(@chain.active.size - 1, @max_delay) }
+fn Head.timeout(self) -> Ticks { answer.head_timeout(@chain, @max_delay) }
 
 fn Head.accuse_successor(edit self, epoch: Epoch, number: Int) -> List<Action> {
   tally = @current else return []

@@ -20,7 +20,7 @@ pub data Outage { trouble: Trouble, window: Window }
 
 // Its timetables' lines are positions in `outages`.
 pub type Network {
-  delay: Delay,
+  pub readonly delay: Delay,
   outages: List<Outage>,
   cuts: Map<(MemberId, MemberId), Timetable>,  // By link.
   losses: Timetable,

@@ -18,6 +18,7 @@ import ./script { Script }
 import ./signing { MemberId }
 import ./term { Ballot }
 import ./timetable { Changes }
+import ./watchdog { Watchdog }
 
 // Something that a member did. Only the first member to commit a result, or to enter a term, is
 // seen to.
@@ -25,9 +26,6 @@ pub data Observation { tick: Ticks, member: MemberId, deed: Deed }
 
 // A message with no arrival is lost.
 pub type Deed = reported(Event) | sent(to: MemberId, Message, arrival: Ticks?)
-
-// A point in a run.
-data Mark { tick: Ticks, rearrangements: Int }
 
 pub type Simulation {
   pub readonly script: Script,
@@ -40,12 +38,7 @@ pub type Simulation {
   pub readonly rearrangements: Int = 0,
   agenda: Agenda = Agenda(),
   pub readonly commits: CommitList = CommitList(),
-  // When a member last committed a result or a term last began, or when the script makes its last
-  // change if that's later.
-  quiet_since: Ticks,
-  quiet_rearrangements: Int = 0,
-  quiet_terms: Int = 0,       // Since the last commit.
-  passed_over: Mark? = none,  // When the head last passed over a benched spare.
+  watchdog: Watchdog,
   // How many more resends and votes are made in vain, for a trace to show, before they're skipped.
   futile_turns_left: Size = 100,
   skipped_until: Ticks = 0,  // Nothing more can be skipped before this.
@@ -148,7 +141,7 @@ pub fn Simulation.new(script: Script, seed: Int) -> Simulation {
     ),
     liars: List.filled_by(count, member => Liar(signing.issue_key(member), script.faults)),
     chain: Chain(count),
-    quiet_since: script.last_change(),
+    watchdog: Watchdog(script, delay.most),
     has_slowness: script.faults.any(fault => fault.trick is :slow(_)),
   }
 
@@ -183,7 +176,7 @@ pub fn Simulation.run<E>(edit self, observe: fn(Observation) fails E) {
   while @agenda.advance() is some(next) {
     invariant if (old self).lists_every_commit() { @lists_every_commit() }
 
-    if @commits.conflict is not none or @should_stop(next.tick) { return }
+    if @commits.conflict is not none or @watchdog.should_stop(next.tick, @chain) { return }
     actions = match next.errand {
       :deliver(input) => @attend(next, input)
       :release(backlog) => {
@@ -215,37 +208,6 @@ pub fn Simulation.is_finished(self) -> Bool {
   @commits.is_complete(total)
     and every member, liar in @liars { liar.never_recovers or @ledger(member).height == total }
 }
-
-// The members never give up, so the simulator has to. Liars can hold up one result for at most
-// members * (spares + 1) rearrangements, and it waits for twice that many, or as long as they'd
-// take.
-fn Simulation.should_stop(self, tick: Ticks) -> Bool {
-  if @script.stop is some(stop) { return tick > stop }
-  holdup = @chain.member_count() * (@chain.spares.size + 1)
-  limit = 2 * holdup
-  quiet = tick - @quiet_since
-  is_stuck = @quiet_rearrangements >= limit or quiet / @head_timeout() > limit
-  patience = @script.patience else return is_stuck and not @has_passed_over_within(holdup, tick)
-
-  // Each member has had two terms, or could have.
-  terms = 2 * @chain.member_count()
-  @quiet_terms >= terms or (is_stuck and quiet / (Int(patience) + @max_delay()) > terms)
-}
-
-// Liars can hold a result up for longer while a sound member is benched, until they're benched too.
-// So their time counts from when the spares last missed a turn. With patience, a new term ends
-// that.
-fn Simulation.has_passed_over_within(self, turns: Int, tick: Ticks) -> Bool {
-  @passed_over is some(last)
-    and @rearrangements - last.rearrangements < turns
-    and (tick - last.tick) / @head_timeout() <= turns
-}
-
-fn Simulation.delay(self) -> Delay { @script.delay else Delay {} }
-
-fn Simulation.max_delay(self) -> u32 { @delay().most }
-
-fn Simulation.head_timeout(self) -> Ticks { answer.timeout(@chain.active.size - 1, @max_delay()) }
 
 // True for a timer that a finished run has no use for.
 fn Simulation.is_spent(self, due: Appointment) -> Bool {
@@ -376,6 +338,7 @@ fn Simulation.perform(edit self, member: MemberId, action: Action) -> Observatio
       return none
     }
     :report(event) => {
+      @watchdog.watch(@agenda.now, @chain, event)
       if not @note(event) { return none }
       :reported(event)
     }
@@ -389,32 +352,15 @@ fn Simulation.note(edit self, event: Event) -> Bool {
   proved require if event is :committed(tally) { @holds(tally.entry) }
 
   match event {
-    :committed(tally) => {
-      if @agenda.now >= @quiet_since {
-        (@quiet_since, @quiet_rearrangements, @quiet_terms) = (@agenda.now, 0, 0)
-      }
-
-      return @commits.audit(tally.entry)
-    }
+    :committed(tally) => return @commits.audit(tally.entry)
     :rearranged(_, chain) => {
       @rearrangements += 1
-      if chain.epoch.term == @chain.epoch.term {
-        if chain.active[1] != @chain.spares[0] {
-          @passed_over = Mark { tick: @agenda.now, rearrangements: @rearrangements }
-        }
-
-        @chain = chain
-      }
-
-      if @agenda.now > @quiet_since { @quiet_rearrangements += 1 }
+      if chain.epoch.term == @chain.epoch.term { @chain = chain }
     }
     :dismissed(_, _) => {}
     :entered(_, first) => {
       if first.epoch.term <= @chain.epoch.term { return false }
       @chain = first
-      if @agenda.now > @quiet_since {
-        (@quiet_since, @quiet_rearrangements, @quiet_terms) = (@agenda.now, 0, @quiet_terms + 1)
-      }
     }
   }
 

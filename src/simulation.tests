@@ -3,7 +3,7 @@ import ./commits { Conflict }
 import ./helpers { Spell, Spells, fault_lines, members }
 import ./script
 
-data Outcome {
+pub data Outcome {
   is_finished: Bool,
   conflict: Conflict? = none,
   chains: List<Chain>,
@@ -11,7 +11,7 @@ data Outcome {
   texts: List<Text>,
 }
 
-fn outcome_of(text: Str, seed: Int = 1) -> Outcome {
+pub fn outcome_of(text: Str, seed: Int = 1) -> Outcome {
   parsed = script.parse(text)
   var simulation = Simulation(parsed, seed), chains = List<Chain>()
   simulation.run(seen => if seen.deed is :reported(:rearranged(_, chain)) { chains.push(chain) })
@@ -26,7 +26,7 @@ fn outcome_of(text: Str, seed: Int = 1) -> Outcome {
   }
 }
 
-const three_results = "submit 0 a\nsubmit 0 b\nsubmit 30 c\n"
+pub const three_results = "submit 0 a\nsubmit 0 b\nsubmit 30 c\n"
 
 type MemberCount = Int where 4 <= it <= 13
 type MostDelay = Int where 1 <= it <= 9
@@ -63,31 +63,6 @@ test "everybody catches up after a spell of loss" (
 test "the chain goes around a link that stays cut" {
   outcome = outcome_of("{members(4)}cut m1 m2\n{three_results}")
   expect outcome.is_finished and outcome.chains.map(chain => chain.active) == [[0, 3, 1]]
-}
-
-test "a dead network commits nothing, and the run still ends" {
-  outcome = outcome_of("{members(4)}lose 100\n{three_results}")
-  expect not outcome.is_finished and outcome.texts == []
-}
-
-test "a stop line ends the run" {
-  outcome = outcome_of("{members(4)}stop 30\n{three_results}")
-  expect not outcome.is_finished and outcome.texts == ["a", "b"]
-}
-
-test "a run includes the tick of its stop line" {
-  // The tail commits at tick 2.
-  expect outcome_of("{members(4)}stop 1\nsubmit 0 a").texts == []
-  expect outcome_of("{members(4)}stop 2\nsubmit 0 a").texts == ["a"]
-}
-
-test "a run doesn't give up while results keep committing" {
-  backlog = "submit 0 x\n".repeat(200)
-  expect outcome_of("{members(4)}{backlog}").is_finished
-
-  // Four members are allowed 16 rearrangements for one commit, and not for the whole run.
-  lossy = outcome_of("{members(4)}lose 10\n{backlog}")
-  expect lossy.is_finished and lossy.chains.size > 16
 }
 
 // The ticks at which the head rearranges the chain, for one result among four members.
@@ -214,7 +189,7 @@ test "a faulty head holds results up, but commits none twice" {
 }
 
 // All that the members are seen to do in a run.
-fn observations(text: Str, seed: Int = 1) -> List<Observation> {
+pub fn observations(text: Str, seed: Int = 1) -> List<Observation> {
   var simulation = Simulation(script.parse(text), seed), all_seen = List<Observation>()
   simulation.run(seen => all_seen.push(seen))
   all_seen
@@ -503,7 +478,7 @@ test "with patience, a result that's passed under another number doesn't commit"
 }
 
 // The ticks at which the terms after the first begin.
-fn term_ticks(text: Str, seed: Int = 1) -> List<Ticks> {
+pub fn term_ticks(text: Str, seed: Int = 1) -> List<Ticks> {
   observations(text, seed)
     .filter(seen => seen.deed is :reported(:entered(_, _)))
     .map(seen => seen.tick)
@@ -699,14 +674,6 @@ test "whatever the faults, a term takes a quorum's votes, and each result keeps 
   }
 }
 
-test "a hopeless run gives up when each member has had two terms, or could have" {
-  expect term_ticks("{members(4)}patience 1\ndelay 9 9\nsubmit 0 a").size == 8
-
-  // The head rearranges every 6 ticks, and the run lasts for over 2 * 4 * (100 + 1).
-  stuck = observations("{members(4)}patience 100\nlose 100\nsubmit 0 a")
-  expect stuck.last()?.tick == 906
-}
-
 test "a finished run doesn't wait for a faulty spare, but does for a head that keeps rearranging" {
   text = "{members(4)}patience 50\nsubmit 0 a\n"
   expect outcome_of("{text}cut m0 m3\nfault m3 drop").heights == [1, 1, 1, 0]
@@ -715,38 +682,11 @@ test "a finished run doesn't wait for a faulty spare, but does for a head that k
 }
 
 // A loss benches m5 and m6. Then m1 and m2 crash, and the chain can't do without both m5 and m6.
-fn with_sound_members_benched(limit: Int) -> Text {
+pub fn with_sound_members_benched(limit: Int) -> Text {
   recovery = 3 * limit * 12  // m1, m5 and m6 are put out in turn, every 12 ticks.
   later = recovery + 100
   "{members(7)}strikes {limit}\nlose 100 until {recovery}\nsubmit 0 a\nsubmit {later} b\n"
     + "fault m1 crash from {later}\nfault m2 crash from {later}\n"
-}
-
-test "a run doesn't give up while dead members take turns and a sound one waits on the bench" {
-  limit = each(1, 2, 20, 21, 22, 200)
-  outcome = outcome_of(with_sound_members_benched(limit))
-  expect outcome.is_finished and outcome.texts == ["a", "b"]
-}
-
-test "a hopeless run gives up with strikes too, however many they are" {
-  hopeless = "{members(7)}fault m1 crash\nfault m2 crash\nfault m3 crash\nsubmit 0 a\n"
-  expect outcome_of("{hopeless}strikes {each(1, 2, 30, 4294967295)}").chains.size == 42
-}
-
-// The rearrangements that it takes to give up, if the network dies while a member is benched.
-fn rearrangements_in_vain(limit: Int) -> Int {
-  text = "{with_sound_members_benched(limit)}lose 100 from {3 * limit * 12 + 100}"
-  outcome = outcome_of(text)
-  expect outcome.texts == ["a"]
-  outcome.chains.size - 3 * limit
-}
-
-// A spare is last passed over in rearrangement 2 * limit - 2, and 21 more are allowed after that.
-test rearrangements_in_vain {
-  1  => 42
-  11 => 42
-  12 => 43
-  50 => 119
 }
 
 // Follows a sound head's messages, and expects each chain to draw in the spare that the rules for

@@ -33,7 +33,7 @@ fn Simulation.omissible(edit self, member: MemberId, input: Input) -> Size {
 
   :message(voter, :vote(vote)) = input else return 0
   if not @has_slowness { return 0 }
-  soonest = (@liars[member].departure(@agenda.now) else @agenda.now) + @delay().least
+  soonest = (@liars[member].departure(@agenda.now) else @agenda.now) + @network.delay.least
   height = @height_by(soonest, member, voter)
   if height >= vote.statement.number and not @shows_repeat() { height } else { 0 }
 }
@@ -110,7 +110,7 @@ fn Simulation.sequels(self, due: Appointment) -> List<Appointment>? {
     (ticks, member, errand) = if lag > 0 {
       (lag, id, Errand.release(Backlog { to, message, lag }))
     } else {
-      (Int(@delay().least), to, Errand.deliver(:message(id, message)))
+      (Int(@network.delay.least), to, Errand.deliver(:message(id, message)))
     }
 
     sequels.push(Appointment {
@@ -129,7 +129,7 @@ fn Simulation.sequels(self, due: Appointment) -> List<Appointment>? {
 // The soonest that the copy which leaves now can arrive.
 fn Simulation.in_flight(self, leaving: Appointment, backlog: Backlog) -> Appointment {
   errand = Frozen.of(Errand.deliver(:message(leaving.member, backlog.message)))
-  Appointment { ..leaving, tick: leaving.tick + @delay().least, member: backlog.to, errand }
+  Appointment { ..leaving, tick: leaving.tick + @network.delay.least, member: backlog.to, errand }
 }
 
 // Returns what a member sends for an input that leaves it as it is, or none for any other input.
@@ -195,7 +195,7 @@ fn Simulation.skip_futile(edit self, due: Appointment, limit: Ticks?) {
   for skipped in futile {
     if skipped.errand is :release(backlog) {
       @skip_backlog(skipped, backlog, until)
-    } else if @has_slowness and skipped.tick + @max_delay() >= until {
+    } else if @has_slowness and skipped.tick + @network.delay.most >= until {
       @agenda.put(skipped)
     } else {
       @skip_turns(skipped, 1, 1, until)
@@ -221,7 +221,7 @@ fn Simulation.skip_futile(edit self, due: Appointment, limit: Ticks?) {
 // turn, but a lone resend can't. With backlogs, the reply has to have arrived too.
 fn Simulation.flight(self) -> Ticks {
   hops = if @has_slowness { 2 } else if @script.patience is not none { 1 } else { 0 }
-  hops * Int(@max_delay())
+  hops * Int(@network.delay.most)
 }
 
 // Leaves slow members holding what they'd have after these turns of something futile.
@@ -291,7 +291,7 @@ fn Simulation.period(self, errand: Errand) -> Ticks {
   match errand {
     :deliver(:timer(:patience(_))) if @script.patience is some(ticks) => ticks
     :release(backlog) => backlog.period
-    else => @head_timeout()
+    else => answer.head_timeout(@chain, @network.delay.most)
   }
 }
 
