@@ -1,5 +1,9 @@
 // Scripted faults. A faulty member runs the same rules as a sound one, behind a Liar that keeps
 // messages from them, and changes what they send. It can sign anything, but only with its own key.
+//
+// A fault can act at four points. A `crash` stops the member altogether, `intercept` comes before
+// its rules, `distort` comes after them, and `departure` holds back what they send.
+import ./agenda { Input, heard_in }
 import ./chain { Charge }
 import ./ledger { Endorsement, Entry }
 import ./message { Action, Event, Message, Parcel, Ticks, endorsements_in, sends }
@@ -17,6 +21,9 @@ pub type Trick =
   | mutiny           // Also votes over each result as soon as it's handed it.
 
 pub data Fault { member: MemberId, trick: Trick, window: Window }
+
+// What becomes of an input on its way to the member's rules.
+pub type Fate = delivered | ignored | replaced(Input)
 
 // For a sound member, this has no faults and changes nothing.
 pub type Liar {
@@ -75,49 +82,36 @@ pub fn Liar.crash(self, now: Ticks) -> Window? {
   @crashes.window_at(now)
 }
 
-pub fn Liar.hears(self, now: Ticks, message: Message) -> Bool {
-  claim if @is_sound() { result }
+// Returns any false accusations that an input prompts, and what becomes of the input. `term` is the
+// one that the member is in.
+pub fn Liar.intercept(self, now: Ticks, term: Int, input: Input) -> (List<Action>, Fate) {
+  claim if @is_sound() {
+    result.0.is_empty() and result.1 == if input is :mutiny(_) { Fate.ignored } else { :delivered }
+  }
 
-  not (message is :pass(_) and @tricks(now).has(:drop))
-}
+  claim every action in result.0 { action is :send(_, :accuse(_, _)) }
+  claim every signed: Endorsement {
+    if sends(result.0, signed) { heard_in(input).has(signed) or @may_have_signed(signed) }
+  }
 
-// Returns what the rules get in place of a result that's passed to the member, if that differs. A
-// tail that renumbers has no quorum, so its rules get no endorsements, and just learn of the chain.
-pub fn Liar.spoil(self, now: Ticks, parcel: Parcel) -> Parcel? {
-  claim if @is_sound() { result is none }
-  claim if result is some(spoiled) { spoiled.endorsements.is_empty() }
+  claim if result.1 is :replaced(other) { heard_in(other).is_empty() }
 
-  is_tail = parcel.announced.statement.active.last() == @key.owner
-  if is_tail and @renumbers(now) { Parcel { ..parcel, endorsements: [] } } else { none }
-}
+  if input is :mutiny(_) and not @mutinies(now) { return ([], :ignored) }
+  :message(from, :pass(parcel)) = input else return ([], :delivered)
 
-fn Liar.renumbers(self, now: Ticks) -> Bool { @tricks(now).has(:renumber) }
+  // Even a liar ignores an earlier term's chain, and no other chain passes a result to a head.
+  is_current = parcel.term.number >= term
+  slander = if is_current { @slander(now, from, parcel) } else { [] }
+  if @drops(now) { return (slander, :ignored) }
+  if is_current and @spoil(now, parcel) is some(bare) {
+    return (slander, :replaced(:message(from, :pass(bare))))
+  }
 
-pub fn Liar.mutinies(self, now: Ticks) -> Bool {
-  claim if @is_sound() { not result }
-
-  @tricks(now).has(:mutiny)
-}
-
-pub fn Liar.lag(self, now: Ticks) -> Ticks {
-  claim if @is_sound() { result == 0 }
-
-  if @faults.is_empty() { 0 } else { @slowness.at(now) }
-}
-
-// Returns when a message that the rules send now leaves the member, or none if it never does. What
-// a slow member is holding when it crashes waits until it recovers.
-pub fn Liar.departure(self, now: Ticks) -> Ticks? {
-  claim if @is_sound() { result == now }
-  claim if result is some(tick) { not @is_crashed(tick) }
-
-  var tick = now + @lag(now)
-  while @crash(tick) is some(window) { tick = try window.until }
-  tick
+  (slander, :delivered)
 }
 
 // Returns the false accusations that the member sends back when a result reaches it.
-pub fn Liar.slander(self, now: Ticks, from: MemberId, parcel: Parcel) -> List<Action> {
+fn Liar.slander(self, now: Ticks, from: MemberId, parcel: Parcel) -> List<Action> {
   claim if @is_sound() { result.is_empty() }
   claim every action in result { action is :send(_, :accuse(_, _)) }
   claim every signed: Endorsement {
@@ -137,6 +131,30 @@ pub fn Liar.slander(self, now: Ticks, from: MemberId, parcel: Parcel) -> List<Ac
     Action.send(from, :accuse(@key.sign(charge), parcel.endorsements + [own]))
   })
 }
+
+// Returns what the rules get in place of a result that's passed to the member, if that differs. A
+// tail that renumbers has no quorum, so its rules get no endorsements, and just learn of the chain.
+fn Liar.spoil(self, now: Ticks, parcel: Parcel) -> Parcel? {
+  claim if @is_sound() { result is none }
+  claim if result is some(spoiled) { spoiled.endorsements.is_empty() }
+
+  is_tail = parcel.announced.statement.active.last() == @key.owner
+  if is_tail and @renumbers(now) { Parcel { ..parcel, endorsements: [] } } else { none }
+}
+
+fn Liar.drops(self, now: Ticks) -> Bool {
+  claim if @is_sound() { not result }
+
+  @tricks(now).has(:drop)
+}
+
+fn Liar.mutinies(self, now: Ticks) -> Bool {
+  claim if @is_sound() { not result }
+
+  @tricks(now).has(:mutiny)
+}
+
+fn Liar.renumbers(self, now: Ticks) -> Bool { @tricks(now).has(:renumber) }
 
 // Returns what the member does in place of the actions that the rules asked for. If they're
 // answering a timer, `since` is when that was set.
@@ -199,6 +217,23 @@ fn Liar.renumber_own(self, endorsements: [Endorsement]) -> List<Endorsement> {
 }
 
 fn renumbered(entry: Entry) -> Entry { Entry { ..entry, number: entry.number + 1 } }
+
+// Returns when a message that the rules send now leaves the member, or none if it never does. What
+// a slow member is holding when it crashes waits until it recovers.
+pub fn Liar.departure(self, now: Ticks) -> Ticks? {
+  claim if @is_sound() { result == now }
+  claim if result is some(tick) { not @is_crashed(tick) }
+
+  var tick = now + @lag(now)
+  while @crash(tick) is some(window) { tick = try window.until }
+  tick
+}
+
+pub fn Liar.lag(self, now: Ticks) -> Ticks {
+  claim if @is_sound() { result == 0 }
+
+  if @faults.is_empty() { 0 } else { @slowness.at(now) }
+}
 
 // Those that it plays now, apart from crashing and being slow, in the script's order. A trick that
 // several faults name at once is played once.

@@ -237,52 +237,47 @@ fn Simulation.waits_out_crash(edit self, due: Appointment) -> Bool {
 }
 
 // Returns what a member does with an input, once its faults have had their say.
-fn Simulation.attend(edit self, appointment: Appointment, input: Input) -> List<Action> {
-  proved require @is_genuine_errand(appointment.errand), @is_genuine_input(input)
-  claim @sends_genuine(result) and reports_step(result, appointment.member, old self, self)
+fn Simulation.attend(edit self, due: Appointment, input: Input) -> List<Action> {
+  proved require @is_genuine_errand(due.errand), @is_genuine_input(input)
+  claim @sends_genuine(result) and reports_step(result, due.member, old self, self)
 
-  member = appointment.member
-  if @is_spent(appointment) or @waits_out_crash(appointment) { return [] }
-  if input is :timer(_) and @skips(appointment) { return [] }
-  if input is :mutiny(_) and not @liars[member].mutinies(@agenda.now) { return [] }
+  if @is_spent(due) or @waits_out_crash(due) or (input is :timer(_) and @skips(due)) { return [] }
 
-  var actions = List<Action>(), spoiled: Input? = none
-  if input is :message(from, message) {
-    // Even a liar ignores an earlier term's chain, and no other chain passes a result to a head.
-    if message is :pass(parcel) and parcel.term.number >= @members[member].term.number {
-      actions = @liars[member].slander(@agenda.now, from, parcel)
-      if @liars[member].spoil(@agenda.now, parcel) is some(bare) {
-        spoiled = :message(from, :pass(bare))
-      }
-    }
-
-    if not @liars[member].hears(@agenda.now, message) { return actions }
+  (member, now) = (due.member, @agenda.now)
+  (slander, fate) = @liars[member].intercept(now, @members[member].term.number, input)
+  asked = match fate {
+    :delivered => @deliver(member, input)
+    :replaced(other) => @deliver(member, other)
+    :ignored => return slander
   }
 
-  omitted = @omissible(member, input)
-  asked = @deliver(member, spoiled else input, omitted)
   spec undistorted = asked
-  done = @liars[member].distort(@agenda.now, appointment.since, @members[member].is_head(), asked)
+  done = @liars[member].distort(now, due.since, @members[member].is_head(), asked)
   prove every action in undistorted {
     if action is :report(event) {
       undistorted.has(:report(event))
         and done.has(:report(event))
-        and (actions + done).has(:report(event))
+        and (slander + done).has(:report(event))
     }
   }
 
-  actions + done
+  slander + done
 }
 
-fn Simulation.deliver(edit self, member: MemberId, input: Input, omitted: Size) -> List<Action> {
+fn Simulation.deliver(edit self, member: MemberId, input: Input) -> List<Action> {
   proved require @is_genuine_input(input)
   claim @sends_genuine(result) and reports_step(result, member, old self, self)
   claim every signed: Endorsement {
     if (old self).is_genuine(signed) { @is_genuine(signed) }
   }
 
-  claim identical(self, Simulation { ..old self, members: @members })
+  claim identical(self, Simulation {
+    ..old self,
+    members: @members,
+    futile_turns_left: @futile_turns_left,
+  })
 
+  omitted = @omissible(member, input)
   react(edit @members[member], input, omitted)
 }
 
