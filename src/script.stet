@@ -34,6 +34,8 @@ pub spec fn Script.has_at_most_a_third_faulty(self) -> Bool {
   3 * range_list(0, @names.size).count(member => @is_faulty(member)) <= @names.size
 }
 
+pub fn Script.has_slow_member(self) -> Bool { @faults.any(fault => fault.trick is :slow(_)) }
+
 // After this tick, the script changes nothing.
 pub fn Script.last_change(self) -> Ticks {
   var last = 0

@@ -1,9 +1,10 @@
 // Runs the members of a script over the simulated network, one input at a time.
-part skipping
+part skipping, plain_skipping, slow_skipping, trimming
 
 import ./agenda {
   Agenda, Appointment, Backlog, Causes, Errand, Input, carried_by, heard_in, stands_still,
 }
+import ./allowance { Allowance }
 import ./answer
 import ./chain { Chain, first_head, is_rearrangement }
 import ./commits { CommitList }
@@ -29,7 +30,6 @@ pub type Deed = reported(Event) | sent(to: MemberId, Message, arrival: Ticks?)
 
 pub type Simulation {
   pub readonly script: Script,
-  changes: Changes,  // The script's.
   network: Network,
   members: List<Member>,  // By MemberId.
   liars: List<Liar>,      // By MemberId.
@@ -39,11 +39,9 @@ pub type Simulation {
   agenda: Agenda = Agenda(),
   pub readonly commits: CommitList = CommitList(),
   watchdog: Watchdog,
-  // How many more resends and votes are made in vain, for a trace to show, before they're skipped.
-  futile_turns_left: Size = 100,
-  skipped_until: Ticks = 0,  // Nothing more can be skipped before this.
-  catch_ups: Map<(MemberId, MemberId), CatchUp> = Map(),  // The latest, by sender and voter.
-  has_slowness: Bool,  // Only then can there be backlogs.
+  allowance: Allowance = Allowance {},
+  skipper: Skipper,
+  trimmer: Trimmer,
 }
   // Each member has its own key, and the script's faults for it. All count the same members.
   claim @liars.size == @script.names.size and @members.size == @liars.size
@@ -127,7 +125,6 @@ pub fn Simulation.new(script: Script, seed: Int) -> Simulation {
   count = script.names.size
   var simulation = Simulation {
     script,
-    changes: script.changes(),
     network: Network(delay, script.outages, seed),
     members: List.filled_by(
       count,
@@ -142,7 +139,8 @@ pub fn Simulation.new(script: Script, seed: Int) -> Simulation {
     liars: List.filled_by(count, member => Liar(signing.issue_key(member), script.faults)),
     chain: Chain(count),
     watchdog: Watchdog(script, delay.most),
-    has_slowness: script.faults.any(fault => fault.trick is :slow(_)),
+    skipper: Skipper(script),
+    trimmer: Trimmer { is_on: script.has_slow_member() },
   }
 
   recipients: List<MemberId> = if script.patience is none {
@@ -271,24 +269,23 @@ fn Simulation.deliver(edit self, member: MemberId, input: Input) -> List<Action>
     if (old self).is_genuine(signed) { @is_genuine(signed) }
   }
 
-  claim identical(self, Simulation {
-    ..old self,
-    members: @members,
-    futile_turns_left: @futile_turns_left,
-  })
+  claim identical(self, Simulation { ..old self, members: @members, allowance: @allowance })
 
-  omitted = @omissible(member, input)
-  react(edit @members[member], input, omitted)
+  if input is :message(voter, :vote(vote))
+      and @trim(member, voter, vote.statement) is some(omitted) {
+    return @members[member].receive_trimmed(voter, vote, omitted)
+  }
+
+  react(edit @members[member], input)
 }
 
-fn react(edit member: Member, input: Input, omitted: Size) -> List<Action> {
+fn react(edit member: Member, input: Input) -> List<Action> {
   claim acts_truly(result, heard_in(input), old member, member)
   claim keeps_results((old member).ledger(), member.ledger()) and member.id() == (old member).id()
   claim remembers((old member).endorser(), member.endorser())
 
   match input {
     :submission(submitted) => member.submit(submitted)
-    :message(from, :vote(vote)) if omitted > 0 => member.receive_trimmed(from, vote, omitted)
     :message(from, message) => member.receive(from, message)
     :timer(timer) => member.time_out(timer)
     :mutiny(number) => member.mutiny(number)

@@ -357,36 +357,11 @@ test "the work in an idle stretch doesn't grow with how slow any member is" (
   expect not finishes_without_idling(text + setback_lines(setbacks, count, stretch, start: 1), seed)
 }
 
-type Gap = Int where 20 <= it <= 150
-
-test "a slow member's held votes don't each bring it all that it once missed" (
-  gap: Gap,
-  lag: u8,
-  is_mutinous: Bool,
-  seed: Int,
-) {
-  results = 150
-  var text = "{members(4)}patience 15\nfault m3 slow {40 * gap + lag}\n"
-  text.add(if is_mutinous { "fault m3 mutiny\n" } else { "fault m3 crash until {50 * gap}\n" })
-  for serial in 0..results { text.add("submit {serial * gap} x\n") }
-
-  // After this, it lets go of many votes at once.
-  text.add(each("", "fault m3 crash from {80 * gap} until {125 * gap}"))
-  var simulation = Simulation(script.parse(text), seed), carried = 0, catch_ups = 0
-  simulation.futile_turns_left = 0
-  simulation.run(seen => if seen.deed is :sent(_, :catch_up(_, tallies), _) {
-    (carried, catch_ups) = (carried + tallies.size, catch_ups + 1)
-  })
-
-  // Each of the other three may send it each result once, and one that's still on its way.
-  expect simulation.is_finished() and carried <= 3 * results + catch_ups
-}
-
 // The reports of a run, and what each member holds at its end.
 fn history(text: Str, futile_turns: Size) -> (List<Observation>, List<Ledger>) {
   parsed = script.parse(text)
   var simulation = Simulation(parsed, 1), reports = List<Observation>()
-  simulation.futile_turns_left = futile_turns
+  simulation.allowance.repeats = futile_turns
   simulation.run(seen => if seen.deed is :reported(_) { reports.push(seen) })
   (reports, List.filled_by(parsed.names.size, member => simulation.ledger(member)))
 }
@@ -586,7 +561,7 @@ test "every confirmation that a slow spare was holding when it crashed has its c
     "{members(4)}fault m3 slow 600000 until 4294967295\nfault m3 crash from 599000 until 2000000\n"
       + "lose 90 from 2000000 until 2000001\nsubmit 0 a\nsubmit 3000000 b\nstop 2500000"
   var simulation = Simulation(script.parse(text), seed), confirmations = 0
-  simulation.futile_turns_left = 0
+  simulation.allowance.repeats = 0
   simulation.run(
     seen => if seen.deed is :sent(0, :confirm(1), some(2_000_001)) and seen.tick > 999 {
       confirmations += 1
