@@ -78,17 +78,17 @@ pub fn Agenda.next_sequence(edit self) -> Int {
 }
 
 // Adds an appointment that already has its place in the order.
-pub fn Agenda.put(edit self, take appointment: Appointment) {
+pub inline fn Agenda.put(edit self, take appointment: Appointment) {
   @appointments.push(appointment, is_earlier)
 }
 
 pub fn Agenda.first(self) -> read Appointment? { @appointments.peek() }
 
 // Takes off the first appointment, and leaves the time as it is.
-pub fn Agenda.remove_first(edit self) -> Appointment? { @appointments.pop(is_earlier) }
+pub inline fn Agenda.remove_first(edit self) -> Appointment? { @appointments.pop(is_earlier) }
 
 // Takes off the first appointment, and moves on to its tick.
-pub fn Agenda.advance(edit self) -> Appointment? {
+pub inline fn Agenda.advance(edit self) -> Appointment? {
   next = try @remove_first()
   (@now, @causes) = (next.tick, next.lineage())
   next

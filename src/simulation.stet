@@ -123,6 +123,7 @@ pub fn Simulation.new(script: Script, seed: Int) -> Simulation {
 
   delay = script.delay else Delay {}
   count = script.names.size
+  first = Chain(count)
   var simulation = Simulation {
     script,
     network: Network(delay, script.outages, seed),
@@ -137,8 +138,8 @@ pub fn Simulation.new(script: Script, seed: Int) -> Simulation {
       ),
     ),
     liars: List.filled_by(count, member => Liar(signing.issue_key(member), script.faults)),
-    chain: Chain(count),
-    watchdog: Watchdog(script, delay.most),
+    chain: first,
+    watchdog: Watchdog(script, first, delay.most),
     skipper: Skipper(script),
     trimmer: Trimmer { is_on: script.has_slow_member() },
   }
@@ -174,7 +175,7 @@ pub fn Simulation.run<E>(edit self, observe: fn(Observation) fails E) {
   while @agenda.advance() is some(next) {
     invariant if (old self).lists_every_commit() { @lists_every_commit() }
 
-    if @commits.conflict is not none or @watchdog.should_stop(next.tick, @chain) { return }
+    if @commits.conflict is not none or @watchdog.should_stop(next.tick) { return }
     actions = match next.errand {
       :deliver(input) => @attend(next, input)
       :release(backlog) => {

@@ -87,18 +87,19 @@ fn Simulation.idle_sends(self, due: Appointment, lag: Ticks) -> List<Action>? {
 
 // Puts back what's left of each backlog and message at `until`, and each timer at its last turn
 // whose messages can't be affected by the change then.
-fn Simulation.skip_slow(edit self, futile: [Appointment], until: Ticks) {
+fn Simulation.skip_slow(edit self, take futile: List<Appointment>, until: Ticks) {
   proved require every skipped in futile { @is_genuine_errand(skipped.errand) }
   claim only_schedules(old self, self)
 
   // A skipped turn's messages, and the replies to them, must have arrived before the change.
   end = until - 2 * Int(@network.delay.most)
+  leaps = @leaps(futile, end)
 
   // Backlogs are made in the order that their causes come in, where those share a tick. That's
   // messages by their sequence, and then timers.
-  var others = futile.filter(skipped => not skipped.is_timer())
-  others.sort_by_int(skipped => skipped.sequence)
-  for skipped in others {
+  futile.retain(skipped => not skipped.is_timer())
+  futile.sort_by_int(skipped => skipped.sequence)
+  for skipped in futile {
     if skipped.errand is :release(backlog) {
       @skip_backlog(skipped, backlog, end)
     } else if skipped.tick + @network.delay.most >= until {
@@ -108,7 +109,7 @@ fn Simulation.skip_slow(edit self, futile: [Appointment], until: Ticks) {
     }
   }
 
-  for Leap { timer, period, turns } in @leaps(futile, end) {
+  for Leap { timer, period, turns } in leaps {
     if not @is_spent(timer) { @skip_turns(timer, turns, period, end) }
 
     // Backlogs go by `since`, so that moves too.

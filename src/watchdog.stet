@@ -12,6 +12,9 @@ pub type Watchdog {
   stop: u32?,
   patience: Patience?,
   max_delay: MaxDelay,
+  member_count: Size,
+  timeout: Ticks,  // The head's.
+  holdup: Int,     // The most rearrangements that liars can hold up one result for.
   // When a member last committed a result or a term last began, or when the script makes its last
   // change if that's later.
   quiet_since: Ticks,
@@ -20,11 +23,15 @@ pub type Watchdog {
   passed_over: PassingOver? = none,
 }
 
-pub fn Watchdog.new(script: Script, max_delay: MaxDelay) -> Watchdog {
+// All of a run's chains have as many members and spares as this one.
+pub fn Watchdog.new(script: Script, chain: Chain, max_delay: MaxDelay) -> Watchdog {
   Watchdog {
     stop: script.stop,
     patience: script.patience,
     max_delay,
+    member_count: chain.member_count(),
+    timeout: answer.head_timeout(chain, max_delay),
+    holdup: chain.member_count() * (chain.spares.size + 1),
     quiet_since: script.last_change(),
   }
 }
@@ -50,27 +57,24 @@ pub fn Watchdog.watch(edit self, now: Ticks, latest: Chain, event: Event) {
   }
 }
 
-// Liars can hold up one result for at most members * (spares + 1) rearrangements. With no `stop`
-// line, a run waits for twice that many, or as long as they'd take.
-pub fn Watchdog.should_stop(self, now: Ticks, chain: Chain) -> Bool {
+// With no `stop` line, a run waits for twice the longest holdup, or as long as that would take.
+pub fn Watchdog.should_stop(self, now: Ticks) -> Bool {
   if @stop is some(stop) { return now > stop }
-  holdup = chain.member_count() * (chain.spares.size + 1)
-  limit = 2 * holdup
-  timeout = answer.head_timeout(chain, @max_delay)
+  limit = 2 * @holdup
   quiet = now - @quiet_since
-  is_stuck = @quiet_rearrangements >= limit or quiet / timeout > limit
-  patience = @patience else return is_stuck and not @has_passed_over_within(holdup, timeout, now)
+  is_stuck = @quiet_rearrangements >= limit or quiet / @timeout > limit
+  patience = @patience else return is_stuck and not @has_just_passed_over(now)
 
   // Each member has had two terms, or could have.
-  terms = 2 * chain.member_count()
+  terms = 2 * @member_count
   @quiet_terms >= terms or (is_stuck and quiet / (Int(patience) + @max_delay) > terms)
 }
 
 // Liars can hold a result up for longer while a sound member is benched, until they're benched too.
 // So their time counts from when the spares last missed a turn. With patience, a new term ends
 // that.
-fn Watchdog.has_passed_over_within(self, turns: Int, timeout: Ticks, now: Ticks) -> Bool {
+fn Watchdog.has_just_passed_over(self, now: Ticks) -> Bool {
   @passed_over is some(last)
-    and last.rearrangements < turns
-    and (now - last.tick) / timeout <= turns
+    and last.rearrangements < @holdup
+    and (now - last.tick) / @timeout <= @holdup
 }
