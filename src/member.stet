@@ -280,6 +280,7 @@ fn Member.catch_up(edit self, term: Term, tallies: [Tally]) -> List<Action> {
 
 // Moves to the term, if it's a later one, and takes up its role in the first chain.
 fn Member.enter(edit self, term: Term) -> List<Action> {
+  claim never panics
   claim is_quiet(result, old self, self)
   claim casts_no_vote(result) and joins(term, old self, self)
 

@@ -155,9 +155,16 @@ pub fn Simulation.new(script: Script, seed: Int) -> Simulation {
   for serial, submission in script.submissions.sorted_by(submission => submission.tick) {
     invariant identical(simulation.script, script)
       and every entry: Entry { not simulation.holds(entry) }
+    invariant every appointment in simulation.agenda.items() {
+      carried_by(appointment.errand).is_empty()
+    }
 
     submitted = plant.record(serial, submission.text)
     for member in recipients {
+      invariant every appointment in simulation.agenda.items() {
+        carried_by(appointment.errand).is_empty()
+      }
+
       simulation.agenda.schedule(submission.tick, member, :submission(submitted))
       if mutineers.has(member) {
         simulation.agenda.schedule(submission.tick, member, :mutiny(serial + 1))
