@@ -1,7 +1,16 @@
+// These run scripts through the simulator, and look at what the members do and hold. The tests of
+// stopping, skipping and trimming are beside their own code.
 import random
 import ./commits { Conflict }
 import ./helpers { Spell, Spells, fault_lines, members }
 import ./script
+
+type MemberCount = Int where 4 <= it <= 13
+type MostDelay = Int where 1 <= it <= 9
+
+pub const three_results = "submit 0 a\nsubmit 0 b\nsubmit 30 c\n"
+
+const steady_results = "submit 0 a\nsubmit 0 b\nsubmit 30 c\nsubmit 100 d\nsubmit 260 e\n"
 
 pub data Outcome {
   is_finished: Bool,
@@ -26,10 +35,54 @@ pub fn outcome_of(text: Str, seed: Int = 1) -> Outcome {
   }
 }
 
-pub const three_results = "submit 0 a\nsubmit 0 b\nsubmit 30 c\n"
+// All that the members are seen to do in a run.
+pub fn observations(text: Str, seed: Int = 1) -> List<Observation> {
+  var simulation = Simulation(script.parse(text), seed), all_seen = List<Observation>()
+  simulation.run(seen => all_seen.push(seen))
+  all_seen
+}
 
-type MemberCount = Int where 4 <= it <= 13
-type MostDelay = Int where 1 <= it <= 9
+// The ticks at which the head rearranges the chain, for one result among four members.
+fn rearrangement_ticks(faults: Str) -> List<Ticks> {
+  var simulation = Simulation(script.parse("{members(4)}{faults}\nsubmit 0 a"), 1)
+  var ticks = List<Ticks>()
+  simulation.run(seen => if seen.deed is :reported(:rearranged(_, _)) { ticks.push(seen.tick) })
+  expect simulation.is_finished()
+  ticks
+}
+
+// Each chain after the first, as its members' numbers, with the spares last.
+fn chains_with(faults: Str, count: Int = 4) -> Text {
+  outcome = outcome_of("{members(count)}{faults}\n{three_results}")
+  expect outcome.is_finished and outcome.texts == ["a", "b", "c"]
+  outcome.chains.map(chain => (chain.active + chain.spares).map(id => "{id}").join("")).join(" ")
+}
+
+// The ticks at which the terms after the first begin.
+pub fn term_ticks(text: Str, seed: Int = 1) -> List<Ticks> {
+  observations(text, seed)
+    .filter(seen => seen.deed is :reported(:entered(_, _)))
+    .map(seen => seen.tick)
+}
+
+fn some_followers(count: Int, how_many: Int, seed: Int) -> List<Int> {
+  var rng = random.new(seed)
+  rng.sample(List.filled_by(count - 1, id => id + 1), Size(how_many))
+}
+
+// Up to a third of the members, less one. The first is the head, and the others head later terms.
+fn some_heads(count: Int, seed: Int) -> List<Int> {
+  if seed % 2 == 0 { return List.filled_by((count - 1) / 3, id => id) }
+  [0] + some_followers(count, (count - 1) / 3 - 1, seed)
+}
+
+// README.md's figure.
+fn enough_patience(count: Int, most: Int) -> Int {
+  chain_length = 2 * count / 3 + 1
+  (count * (count - chain_length + 1) + 2) * (chain_length - 1) * (2 * most + 1)
+}
+
+// Sound members, on a good network or a bad one.
 
 test "with no faults, nobody is accused and everybody gets every result" (
   count: MemberCount,
@@ -65,62 +118,12 @@ test "the chain goes around a link that stays cut" {
   expect outcome.is_finished and outcome.chains.map(chain => chain.active) == [[0, 3, 1]]
 }
 
-// The ticks at which the head rearranges the chain, for one result among four members.
-fn rearrangement_ticks(faults: Str) -> List<Ticks> {
-  var simulation = Simulation(script.parse("{members(4)}{faults}\nsubmit 0 a"), 1)
-  var ticks = List<Ticks>()
-  simulation.run(seen => if seen.deed is :reported(:rearranged(_, _)) { ticks.push(seen.tick) })
-  expect simulation.is_finished()
-  ticks
-}
-
-test "a crashed member misses its messages, but its timers wait for it" {
-  expect rearrangement_ticks("fault m1 crash until 2") == [6]
-  expect rearrangement_ticks("fault m1 drop\nfault m0 crash from 1 until 50") == [50]
-}
-
-test "what a slow member is holding when it crashes waits until it recovers" {
-  // m1 gets the result at tick 1, and holds it until tick 3. The tail commits a tick after it's
-  // sent.
-  holding = "{members(4)}fault m1 slow 2\nfault m3 crash\nsubmit 0 a\n"
-  expect outcome_of("{holding}fault m1 crash from 2").texts == []
-  expect outcome_of("{holding}fault m1 crash from 2 until 5\nstop 5").texts == []
-  expect outcome_of("{holding}fault m1 crash from 2 until 5\nstop 6").texts == ["a"]
-  expect outcome_of("{holding}fault m1 crash from 2 until 3\nstop 4").texts == ["a"]
-  expect outcome_of("{holding}fault m1 crash from 4\nstop 4").texts == ["a"]
-}
-
-test "slow faults add up" {
-  // The tail would commit at tick 2.
-  slow = "{members(4)}fault m1 slow 1\nfault m1 slow 1\nsubmit 0 a\n"
-  expect outcome_of("{slow}stop 3").texts == [] and outcome_of("{slow}stop 4").texts == ["a"]
-}
-
 test "a member that is cut off from the head stays behind, and the run isn't finished" {
   outcome = outcome_of("{members(4)}cut m0 m3\n{three_results}")
   expect not outcome.is_finished and outcome.heights == [3, 3, 3, 0]
 }
 
-test "a run ends at the first conflict" {
-  faults = "fault m0 renumber until 1\nfault m1 blame\n"
-  var simulation = Simulation(script.parse("{members(4)}{faults}submit 0 a\nsubmit 99 b"), 1)
-  var last_tick = 0, last_commit_tick = 0, commits = 0
-  simulation.run(seen => {
-    last_tick = seen.tick
-    if seen.deed is :reported(:committed(_)) {
-      (commits, last_commit_tick) = (commits + 1, seen.tick)
-    }
-  })
-
-  expect simulation.commits.conflict is not none and commits == 2 and last_tick == last_commit_tick
-}
-
-// Each chain after the first, as its members' numbers, with the spares last.
-fn chains_with(faults: Str, count: Int = 4) -> Text {
-  outcome = outcome_of("{members(count)}{faults}\n{three_results}")
-  expect outcome.is_finished and outcome.texts == ["a", "b", "c"]
-  outcome.chains.map(chain => (chain.active + chain.spares).map(id => "{id}").join("")).join(" ")
-}
+// What each fault does.
 
 fn among_four(faults: Str) -> Text { chains_with(faults) }
 
@@ -147,6 +150,11 @@ test "of all the members that wait, only the one next to the fault accuses" {
   expect chains_with("fault m3 drop", 7) == "0514263"
 }
 
+test "a crashed member misses its messages, but its timers wait for it" {
+  expect rearrangement_ticks("fault m1 crash until 2") == [6]
+  expect rearrangement_ticks("fault m1 drop\nfault m0 crash from 1 until 50") == [50]
+}
+
 test "a member that comes back from a crash catches up" {
   expect outcome_of("{members(4)}fault m1 crash until 5000\n{three_results}").heights
     == [3, 3, 3, 3]
@@ -157,6 +165,23 @@ test "two crashes among four leave too few to commit" {
   expect not outcome.is_finished and outcome.texts == []
 }
 
+test "what a slow member is holding when it crashes waits until it recovers" {
+  // m1 gets the result at tick 1, and holds it until tick 3. The tail commits a tick after it's
+  // sent.
+  holding = "{members(4)}fault m1 slow 2\nfault m3 crash\nsubmit 0 a\n"
+  expect outcome_of("{holding}fault m1 crash from 2").texts == []
+  expect outcome_of("{holding}fault m1 crash from 2 until 5\nstop 5").texts == []
+  expect outcome_of("{holding}fault m1 crash from 2 until 5\nstop 6").texts == ["a"]
+  expect outcome_of("{holding}fault m1 crash from 2 until 3\nstop 4").texts == ["a"]
+  expect outcome_of("{holding}fault m1 crash from 4\nstop 4").texts == ["a"]
+}
+
+test "slow faults add up" {
+  // The tail would commit at tick 2.
+  slow = "{members(4)}fault m1 slow 1\nfault m1 slow 1\nsubmit 0 a\n"
+  expect outcome_of("{slow}stop 3").texts == [] and outcome_of("{slow}stop 4").texts == ["a"]
+}
+
 test "a faulty head holds results up, but commits none twice" {
   trick = each("crash", "drop", "blame", "renumber")
   outcome = outcome_of("{members(4)}fault m0 {trick} from 4\n{three_results}")
@@ -164,11 +189,11 @@ test "a faulty head holds results up, but commits none twice" {
   expect outcome.texts == if trick is "crash" | "drop" { ["a"] } else { ["a", "b"] }
 }
 
-// All that the members are seen to do in a run.
-pub fn observations(text: Str, seed: Int = 1) -> List<Observation> {
-  var simulation = Simulation(script.parse(text), seed), all_seen = List<Observation>()
-  simulation.run(seen => all_seen.push(seen))
-  all_seen
+test "scripting a fault twice changes nothing, unless it's a slowness" (spells: Spells, seed: Int) {
+  liars = [each(0..4)]
+  once = "{members(4)}delay 1 3\n{steady_results}{fault_lines(spells, liars)}"
+  again = fault_lines(spells.filter(spell => spell.kind is not :slow), liars)
+  expect observations(once + again, seed) == observations(once, seed)
 }
 
 test "a member that renumbers in two spells at once still uses the next number" {
@@ -198,13 +223,6 @@ test "a tail that renumbers still learns of the chain, and endorses again afterw
   expect simulation.commits.results.is_empty() and simulation.members[2].chain().epoch.step == 2
   expect outcome_of(text).is_finished
 }
-
-fn some_followers(count: Int, how_many: Int, seed: Int) -> List<Int> {
-  var rng = random.new(seed)
-  rng.sample(List.filled_by(count - 1, id => id + 1), Size(how_many))
-}
-
-const steady_results = "submit 0 a\nsubmit 0 b\nsubmit 30 c\nsubmit 100 d\nsubmit 260 e\n"
 
 fn endorsements_shown(deed: Deed) -> List<Endorsement> {
   match deed {
@@ -241,6 +259,8 @@ test "a member that always renumbers never endorses a result under its place in 
   }
 }
 
+// Results get through, and ledgers agree.
+
 test "whatever one liar does, it takes at most two rearrangements" (
   count: MemberCount,
   most: MostDelay,
@@ -251,13 +271,6 @@ test "whatever one liar does, it takes at most two rearrangements" (
   outcome = outcome_of("{members(count)}delay 1 {most}\n{faults}{steady_results}", seed)
   expect outcome.is_finished and outcome.texts == ["a", "b", "c", "d", "e"]
   expect outcome.chains.size <= 2
-}
-
-test "scripting a fault twice changes nothing, unless it's a slowness" (spells: Spells, seed: Int) {
-  liars = [each(0..4)]
-  once = "{members(4)}delay 1 3\n{steady_results}{fault_lines(spells, liars)}"
-  again = fault_lines(spells.filter(spell => spell.kind is not :slow), liars)
-  expect observations(once + again, seed) == observations(once, seed)
 }
 
 test "every result gets through while fewer than a third are faulty" (
@@ -310,18 +323,27 @@ test "with any number of faulty members, the run ends, and any disagreement is r
   expect agree == (simulation.commits.conflict is none)
 }
 
+test "a run ends at the first conflict" {
+  faults = "fault m0 renumber until 1\nfault m1 blame\n"
+  var simulation = Simulation(script.parse("{members(4)}{faults}submit 0 a\nsubmit 99 b"), 1)
+  var last_tick = 0, last_commit_tick = 0, commits = 0
+  simulation.run(seen => {
+    last_tick = seen.tick
+    if seen.deed is :reported(:committed(_)) {
+      (commits, last_commit_tick) = (commits + 1, seen.tick)
+    }
+  })
+
+  expect simulation.commits.conflict is not none and commits == 2 and last_tick == last_commit_tick
+}
+
+// Votes and terms.
+
 test "with patience, a result that's passed under another number doesn't commit" {
   renumbering = "{members(4)}fault m0 renumber until 1\nsubmit 0 a\n"
   expect outcome_of(renumbering).heights == [0, 0, 0, 0]
   expect outcome_of("{renumbering}patience 50\nstop 5").texts == []
   expect outcome_of("{renumbering}patience 50").heights == [1, 1, 1, 1]
-}
-
-// The ticks at which the terms after the first begin.
-pub fn term_ticks(text: Str, seed: Int = 1) -> List<Ticks> {
-  observations(text, seed)
-    .filter(seen => seen.deed is :reported(:entered(_, _)))
-    .map(seen => seen.tick)
 }
 
 test "a mutineer that was crashed votes when it's handed the result, on recovering" {
@@ -350,18 +372,6 @@ test "a member blames as a head while it's the head, and as a follower afterward
   expect observations(text + later).any(seen => {
     seen.tick == 57 and seen.member == 0 and seen.deed is :sent(1, :accuse(_, _), _)
   })
-}
-
-// README.md's figure.
-fn enough_patience(count: Int, most: Int) -> Int {
-  chain_length = 2 * count / 3 + 1
-  (count * (count - chain_length + 1) + 2) * (chain_length - 1) * (2 * most + 1)
-}
-
-// Up to a third of the members, less one. The first is the head, and the others head later terms.
-fn some_heads(count: Int, seed: Int) -> List<Int> {
-  if seed % 2 == 0 { return List.filled_by((count - 1) / 3, id => id) }
-  [0] + some_followers(count, (count - 1) / 3 - 1, seed)
 }
 
 test "with enough patience, every result gets through in order, though the head is faulty" (
@@ -429,6 +439,10 @@ test "a finished run doesn't wait for a faulty spare, but does for a head that k
   expect blamed.heights == [1, 1, 1, 1] and blamed.chains.size <= 52
 }
 
+// Strikes.
+
+type SmallLimit = Int where 1 <= it <= 4
+
 // A loss benches m5 and m6. Then m1 and m2 crash, and the chain can't do without both m5 and m6.
 pub fn with_sound_members_benched(limit: Int) -> Text {
   recovery = 3 * limit * 12  // m1, m5 and m6 are put out in turn, every 12 ticks.
@@ -465,8 +479,6 @@ fn check_strikes(text: Str, limit: Int, seed: Int) -> Int {
   expect simulation.is_finished()
   passed_over
 }
-
-type SmallLimit = Int where 1 <= it <= 4
 
 test "strikes follow their rules, and every result gets through while fewer than a third are faulty" (
   count: MemberCount,
