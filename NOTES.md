@@ -64,8 +64,6 @@
 ### Runs and their output
 - A run ends at the first conflict. It doesn't wait for a member with a fault that never ends, even one
   that hasn't begun yet, so that member may be left behind.
-- With no `stop` or `patience` line, a run gives up after 2 × members × (spares + 1) rearrangements
-  with no commit, or after that many of the head's timeouts. It counts from the script's last change.
 - A commit is printed once, for the first member that makes it.
 - The closing list of members follows the latest term's last chain, even if some haven't heard of it.
 - A run plays its first 100 futile repeats in full. Both of these kinds count toward that one 100:

@@ -1,13 +1,29 @@
 # Moving Suspects Down the Chain
 
-Simulates a chain of servers that stores an appliance plant's test results, though some members may
-drop results or blame their neighbors. It prints every rearrangement and the committed results.
+An appliance plant stores its test results on a chain of servers, which are called members. A faulty
+member may drop results or blame its neighbor, so the chain moves suspects out of key positions and
+draws in spares. This program simulates that. You give it a script of members, results and faults, and
+it prints each rearrangement of the chain and the results that were committed.
+
+A member is **faulty**, or a liar, if a `fault` line in the script names it. All the others are **sound**.
+
+## Running a script
+This script is examples/liar.txt. It has four members, and the plant submits two results at tick 0.
+
+    # B blames its neighbor, and drops results as well.
+    members A B C D
+    fault B blame
+    fault B drop
+    submit 0 washer 1001 pass
+    submit 0 dryer 2001 fail
+
+From the top of the project, these commands build the program and run that script:
 
     stet build
     tmp/main examples/liar.txt
 
-That script has four members, of which B blames its neighbor and drops results. The output begins
-like this, with the spares after the bar:
+The program prints the following. Each chain runs from its head to its tail, and the spares come after
+the bar.
 
     tick 0: chain 1 is A B C | D
     tick 2: B accuses C over #1, so chain 2 is A D B | C
@@ -19,8 +35,16 @@ like this, with the spares after the bar:
       #1 washer 1001 pass
       #2 dryer 2001 fail
 
-With no file, it reads standard input. `--trace` prints every message too, and `--seed N` chooses
-other delays and losses. The same script and seed always give the same run.
+    Members
+      A: head, holds 2 of 2
+      C: middle, holds 2 of 2
+      D: tail, holds 2 of 2
+      B: spare, holds 2 of 2
+
+    Finished: 2 of 2 results committed, 2 rearrangements.
+
+If you name no file, the program reads the script from standard input. `--trace` prints every message
+too, and `--seed N` chooses other delays and losses. The same script and seed always give the same run.
 
 | Exit code | Meaning |
 |-|-|
@@ -30,78 +54,7 @@ other delays and losses. The same script and seed always give the same run.
 | 3 | The output couldn't be written. |
 | 4 | Two commits conflict. That takes more than a third of the members, as in examples/too_many_liars.txt. |
 
-## How the chain works
-The chain has just over two thirds of the members, and the rest are spares. The head numbers a result
-and sends it forward, and each member adds its endorsement. The tail then has a quorum and commits.
-Acknowledgments gather on the way back, where each member commits, and the head tells the spares.
-
-A member that gets no answer in time accuses its successor. Those nearer the tail wait less, so the
-accusation comes from next to the fault. The head makes the accused the last spare and the accuser
-the tail, draws the first spare in behind itself, and sends the same result again under the same
-number. It keeps the endorsements that come with accusations, and commits if they add up to a quorum,
-so that several liars can't stall it by taking turns. Without `patience`, the head is never replaced.
-
-src/head.stet and src/follower.stet have the members' rules, src/chain.stet the rearrangement, and
-src/simulation.stet the simulator. src/member.stet and src/term.stet have the rules for votes.
-src/timetable.stet finds the faults that are in force, and src/skipping.stet skips idle stretches.
-
-## Voting out a head
-With a `patience TICKS` line, the plant hands each result to every member, and a result's number is
-its place in the plant's order. This is examples/crashed_head.txt, and how its output begins:
-
-    members A B C D
-    patience 20
-    fault A crash from 10
-    submit 0 washer 1001 pass
-    submit 30 dryer 2001 fail
-    submit 30 oven 3001 pass
-
-    tick 0: chain 1 is A B C | D
-    tick 2: C commits #1, endorsed by A B C
-    tick 51: B C D vote out A over #2, so chain 2.1 is B C D | A
-    tick 53: D commits #2, endorsed by B C D
-    tick 57: D commits #3, endorsed by B C D
-
-Each member waits for the first result that it's missing, afresh whenever it commits or enters a term.
-Every TICKS, it sends the others a vote against the head. Votes for the same term and result from more
-than two thirds of all members begin the next term, which the next of the `members` heads. Chain 2.1 is
-term 2's first. A vote is also answered with the results that the voter is missing, and with news of
-any later term, so a member that's cut off from the head still catches up.
-
-**How much patience is enough?** A sound head needs time to get a result past the liars, and
-(members × (spares + 1) + 2) of its timeouts are enough. Its timeout is (2 × MOST + 1) ticks for each
-member behind it in the chain. With the default delay, that's a patience of 60 for four members, and
-276 for seven. Less will often do. Too little loses no committed result, but can vote out one sound
-head after another, with nothing committed.
-
-**When does a run give up?** With no `stop` line, it counts from the last commit, or from the script's
-last change if that's later. It gives up once 2 × members heads have been voted out. It also gives up
-when, since then or since the last new term, over 2 × members × (TICKS + MOST) ticks have passed, and
-so have 2 × members × (spares + 1) rearrangements or head's timeouts.
-
-An answer carries every later result, so a mutineer that recovers from a crash, and votes over all
-that it missed at once, is costly to simulate: 3,000 results take over 2 GB.
-
-## Benching a dead server
-Spares are drawn in by turns, so a dead one keeps coming back, and costs a timeout and a rearrangement
-each time. With a `strikes COUNT` line, the head gives a member a strike each time it moves it out as
-the accused. When it commits on a chain's acknowledgments, that chain's members lose all their strikes.
-A member with COUNT strikes is benched. It keeps its place among the spares and is still sent every
-result, but the head draws in the first of the others. In examples/dead_server.txt, B is passed over:
-
-    tick 312: A accuses F over #4, so chain 6 is A G C D E | B F
-    tick 412: A accuses G over #5, so chain 7 is A F C D E | B G
-
-If every spare is benched, the head draws in the first all the same. So `strikes` changes nothing with
-one spare, and `strikes 1`, which benches every member that's put out, does little. Try 2 or 3. Each
-term starts with no strikes. src/bench.stet has the rules.
-
-While a sound member is benched, faulty ones can take turns in the chain until they're benched too. So
-without `patience`, a run doesn't give up within members × (spares + 1) rearrangements or head's
-timeouts of passing over a spare, whichever comes first. With `patience`, the head may be voted out in
-that time, which clears the bench. To avoid that, add members × COUNT timeouts to the patience.
-
-## Scripts
+## Writing a script
 Each line is one of these, or is blank, or begins with `#`. Time is in ticks, from 0 to 4294967295.
 
 | Line | Meaning |
@@ -133,21 +86,96 @@ both, as in `fault B crash from 10 until 50`.
 `withhold` and `frame` do nothing while the member is the head, and without `patience` the head can't
 be given them.
 
+## How the chain works
+The chain has just over two thirds of the members, which is a quorum, and the rest are spares. The head
+numbers a result and sends it forward, and each member adds its endorsement. The tail then has a
+quorum's endorsements, and commits. Acknowledgments gather on the way back, where each member commits
+the result to its own ledger, and the head tells the spares.
+
+A member that gets no answer in time accuses its successor. Those nearer the tail wait less, so the
+accusation comes from next to the fault. The head makes the accused the last spare and the accuser
+the tail, draws the first spare in behind itself, and sends the same result again under the same
+number. It keeps the endorsements that come with accusations, and commits if they add up to a quorum,
+so that several liars can't stall it by taking turns. Without `patience`, the head is never replaced.
+
+### Voting out a head
+With a `patience TICKS` line, the plant hands each result to every member, and a result's number is
+its place in the plant's order. This is examples/crashed_head.txt, and how its output begins:
+
+    members A B C D
+    patience 20
+    fault A crash from 10
+    submit 0 washer 1001 pass
+    submit 30 dryer 2001 fail
+    submit 30 oven 3001 pass
+
+    tick 0: chain 1 is A B C | D
+    tick 2: C commits #1, endorsed by A B C
+    tick 51: B C D vote out A over #2, so chain 2.1 is B C D | A
+    tick 53: D commits #2, endorsed by B C D
+    tick 57: D commits #3, endorsed by B C D
+
+Each member waits for the first result that it's missing, afresh whenever it commits or enters a term,
+which is one head's time in charge. Every TICKS, it sends the others a vote against the head. Votes for
+the same term and result from more than two thirds of all members begin the next term, which the next
+of the `members` heads. Chain 2.1 is term 2's first. The others reply to a vote with a catch-up, which
+has the results that the voter is missing and news of any later term. So a member that's cut off from
+the head still catches up.
+
+**How much patience is enough?** A sound head needs time to get a result past the liars, and
+(members × (spares + 1) + 2) of its timeouts are enough. Its timeout is (2 × MOST + 1) ticks for each
+member behind it in the chain. With the default delay, that's a patience of 60 for four members, and
+276 for seven. With a `strikes COUNT` line, add members × COUNT timeouts to that, for the reason that
+the next section gives. Less will often do. Too little loses no committed result, but can vote out one
+sound head after another, with nothing committed.
+
+### Benching a dead server
+Spares are drawn in by turns, so a dead one keeps coming back, and costs a timeout and a rearrangement
+each time. With a `strikes COUNT` line, the head gives a member a strike each time it moves it out as
+the accused. When it commits on a chain's acknowledgments, that chain's members lose all their strikes.
+A member with COUNT strikes is benched. It keeps its place among the spares and is still sent every
+result, but the head draws in the first of the others. In examples/dead_server.txt, B is passed over:
+
+    tick 312: A accuses F over #4, so chain 6 is A G C D E | B F
+    tick 412: A accuses G over #5, so chain 7 is A F C D E | B G
+
+If every spare is benched, the head draws in the first all the same. So `strikes` changes nothing with
+one spare, and `strikes 1`, which benches every member that's put out, does little. Try 2 or 3. Each
+term starts with no strikes.
+
+While a sound member is benched, faulty ones can take turns in the chain until they're benched too, so
+a result can take longer. Without the extra patience, the head may be voted out in that time, which
+clears the bench.
+
+### When a run gives up
+With no `stop` line, a run gives up when nothing has committed for a long time. It counts from the last
+commit, or from the script's last change if that's later. Its limit is 2 × members × (spares + 1)
+rearrangements, or that many of the head's timeouts, whichever comes first.
+- Without `patience`, it gives up at that limit. But if the head has passed over a benched spare, the
+  run goes on until half the limit has gone by since it last did so.
+- With `patience`, it gives up once 2 × members heads have been voted out. It also gives up when it has
+  reached the limit and over 2 × members × (TICKS + MOST) ticks have passed. For those two, a new term
+  starts the count afresh.
+
 ## What a run costs
 100,000 results on four members take a few seconds, even with a `fault`, `cut` or `lose` line for each.
 An idle stretch costs next to nothing, whether a member is down, cut off or very slow, since repeats
 that change nothing are skipped. With a fixed delay and no partial loss, that shows only in `--trace`.
-Besides the mutineer's, these costs remain:
+These things do cost time or memory:
+- Memory grows with members × members × results, since each member keeps every result's endorsements.
+  100 members and 3,000 results take about 1 GB.
+- A catch-up carries every later result. So a member with `mutiny` that recovers from a crash, and votes
+  over all that it missed at once, is costly to simulate: 3,000 results take over 2 GB.
 - A chain that's stuck on a result is rearranged at every timeout, and each time is played and printed.
   A slow member keeps all that it sends meanwhile in memory, so a very slow head can use that up.
-- A slow member's replies aren't skipped if what they answer takes exactly as long to reach it as the
+- A slow member's replies aren't skipped if what they reply to takes exactly as long to reach it as the
   sender waits between repeats, as with `patience 1` and the default delay. Time and memory then grow
   with its slowness.
 - Each message takes its chance with every `lose` line that's in force, so thousands at once are slow.
 
 ## What's proved, and what's tested
 The proofs say what may be committed, and how the chain may change. That results get through at all is
-only tested. A member is sound if no `fault` line names it.
+only tested. `stet prove` checks the proofs, and `stet test --scripts` runs the tests.
 
 ### Proved of a sound member, whatever it's sent
 Each rule is about what one member does with one message, timer or result. That the member is given
@@ -174,7 +202,7 @@ role is only tested too.
   that the member was handed.
 - **Terms.** A member enters a new term only with matching signed votes against the previous term's
   head from more than two thirds of all members. With `patience`, it enters the next term as soon as a
-  vote that it's sent makes that many, and joins a later term that an answer or a result tells it of.
+  vote that it's sent makes that many, and joins a later term that a catch-up or a result tells it of.
   It never goes back. A term's first chain is the `members` line, turned to begin at that term's head.
 - **Votes.** A member sends all the others a vote when the timer for its latest wait runs out, over the
   first result that it's been handed and doesn't hold. No other timer, message or result makes it vote.
@@ -187,7 +215,7 @@ role is only tested too.
   The head reports each rearrangement once, with the accusation that caused it and the chain that it made.
 - **Bad messages** can't crash a member while it checks them. The proof leaves out some of what it does
   next, which is only tested: storing a commit, sending a result down from the head, rearranging the
-  chain, counting a vote, finding the results to answer it with, and starting a wait.
+  chain, counting a vote, finding the results for its catch-up, and starting a wait.
 
 ### Proved of every run, for any script and seed
 - No endorsement in a sound member's name is ever held or sent unless that member gave it.
@@ -210,24 +238,34 @@ only the simulator hands out keys and makes results, and that a signature takes 
 With any number of liars, the simulator also compares each commit with the earlier ones as it runs.
 
 ### Only tested
-- With a sound head, fewer than a third faulty and a network that recovers, every result reaches every
-  sound member. On a timely network, one liar costs at most two rearrangements.
-- With enough patience, the same holds though the head is faulty, and results are numbered in the
-  plant's order. On a timely network, a sound head then isn't voted out.
-- In both of those cases, every result reaches every sound member with `strikes` too. Each term's
-  head starts afresh with the script's COUNT, and sends results to benched members like any others.
-- That the plant hands every member each result in order, when a wait starts afresh, that a member
-  keeps the votes that it's sent and counts its own, what a vote is answered with, that a new head
-  starts at once, and that each voter in a printed term sent its vote.
-- How long each member waits, that the head adds up endorsements from one chain to the next, and that
-  it sends results to the spares and to members that are behind.
-- That a member that always renumbers never endorses a result under its place in the plant's order.
-- Reading scripts, the network's delays and losses, the rest of what each fault does, and when a run
-  stops.
-- That a long crash, cut, total loss or slowness takes no longer to simulate than a short one, apart
-  from the costs above, and that skipping resends and votes for that (NOTES.md) changes no result.
-- That a slow member's held votes aren't each answered with all that it once missed.
-- That a script with 100,000 `fault`, `cut` or `lose` lines takes seconds.
-- Handing each event on to be printed, wording it, the closing list of members and the counts, and
-  the rest of choosing the exit code. A test reads the output of generated scripts, and checks it against the
-  spec's rules and the members' ledgers.
+- **Results get through.** With a sound head, fewer than a third faulty and a network that recovers,
+  every result reaches every sound member. With enough patience, that holds though the head is faulty,
+  and results are numbered in the plant's order. Both hold with `strikes` too. On a timely network, one
+  liar costs at most two rearrangements, and a sound head with enough patience isn't voted out.
+- **The rest of a member's rules.** Tests check how long each member waits, and when a wait starts
+  afresh. They check that the head adds up endorsements from one chain to the next, and sends results to
+  the spares, benched or not, and to members that are behind. They check that a member keeps the votes
+  that it's sent and counts its own, what a catch-up holds, and that a new head starts at once, with no
+  strikes and the script's COUNT.
+- **The simulated world.** Tests cover reading scripts, the plant handing every member each result in
+  order, the network's delays and losses, when a run stops, and the rest of what each fault does. That
+  includes that a member which always renumbers never endorses a result under its place in the plant's
+  order.
+- **Speed and shortcuts.** A long crash, cut, total loss or slowness takes no longer to simulate than a
+  short one, apart from the costs above, and a script with 100,000 `fault`, `cut` or `lose` lines takes
+  seconds. A slow member's held votes don't each bring it all that it once missed. The shortcuts for
+  this, which NOTES.md describes, agree with the members' rules, and skipping changes no result.
+- **The output.** Tests cover handing each event on to be printed, its wording, the closing list of
+  members, the counts, and the rest of choosing the exit code. They check that each voter in a printed
+  term sent its vote. One reads the output of generated scripts, and checks it against the spec's rules
+  and the members' ledgers.
+
+## Where the code is
+- The members' rules are in src/head.stet and src/follower.stet, and those for votes in src/member.stet
+  and src/term.stet. src/chain.stet has the rearrangement, and src/bench.stet the strikes.
+- The simulator is src/simulation.stet. src/agenda.stet orders what happens, src/commits.stet audits the
+  commits, and src/watchdog.stet stops a run. src/misbehavior.stet plays the faults, and
+  src/timetable.stet finds those that are in force.
+- The simulator's shortcuts begin in src/skipping.stet, which skips idle stretches, and src/trimming.stet,
+  which shortens catch-ups. Both ask src/foresight.stet what a member would do.
+- A module's tests are beside it. src/runs/ has the tests of whole runs, and test/ tries the built program.
