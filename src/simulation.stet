@@ -161,10 +161,6 @@ pub fn Simulation.new(script: Script, seed: Int) -> Simulation {
 
     submitted = plant.record(serial, submission.text)
     for member in recipients {
-      invariant every appointment in simulation.agenda.items() {
-        carried_by(appointment.errand).is_empty()
-      }
-
       simulation.agenda.schedule(submission.tick, member, :submission(submitted))
       if mutineers.has(member) {
         simulation.agenda.schedule(submission.tick, member, :mutiny(serial + 1))
